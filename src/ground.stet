@@ -1,0 +1,26 @@
+// What lies on each cell of the map.
+import ./cell { Cell, cell_count }
+
+pub type Terrain = sand | scrub | mound
+
+pub const max_grubs = 4
+pub type Grubs = Int where 0 <= it <= max_grubs
+
+pub type Capacity = Int where 1 <= it <= 6
+pub data Burrow { at: Cell, capacity: Capacity }
+
+pub data Ground {
+  terrain: [Terrain; cell_count] = [:sand; cell_count],
+  grubs: [Grubs; cell_count] = [0; cell_count],
+  // The troop wakes beside the first one.
+  burrows: List<Burrow> = [],
+}
+
+pub fn Ground.terrain_at(self, cell: Cell) -> Terrain { @terrain[cell.index()] }
+
+pub fn Ground.grubs_at(self, cell: Cell) -> Grubs { @grubs[cell.index()] }
+
+// Returns the position in `burrows` of the one that opens here.
+pub fn Ground.burrow_at(self, cell: Cell) -> Size? {
+  @burrows.find_where(burrow => burrow.at == cell)
+}

@@ -1,0 +1,30 @@
+import random
+
+fn ground_for(seed: u32) -> Ground {
+  var rng = random.new(seed)
+  generate(edit rng)
+}
+
+test "a seed always gives the same ground" {
+  expect ground_for(1) == ground_for(1) and ground_for(1) != ground_for(2)
+}
+
+test "every map has mounds, scrub, food and shelter for six" (seed: u32) {
+  ground = ground_for(seed)
+  expect ground.terrain.count(terrain => terrain is :mound) == mound_count
+  expect ground.terrain.count(terrain => terrain is :scrub) >= thicket_count
+  expect ground.grubs.sum() >= 70
+  expect ground.burrows.sum(burrow => burrow.capacity) >= 6
+}
+
+test "only bare sand touches a mound or a burrow" (seed: u32) {
+  ground = ground_for(seed)
+  for cell in all_cells {
+    if ground.terrain_at(cell) is not :mound and ground.burrow_at(cell) is none { continue }
+    expect ground.grubs_at(cell) == 0
+    for next in cell.neighbors() {
+      expect ground.terrain_at(next) is :sand and ground.grubs_at(next) == 0
+      expect ground.burrow_at(next) is none
+    }
+  }
+}
