@@ -3,15 +3,18 @@ import extra/tui { Frame, Style }
 import ./app { App }
 import ./cell { Cell, all_cells, map_width }
 import ./ground { Ground, Grubs }
+import ./shading { shade_at, shaded }
 
 pub const map_columns = 2 * map_width
 
 data Tile { glyph: Text, style: Style = Style {} }
 
 pub fn draw_map(edit frame: Frame, app: App) {
+  posts = app.shaded_posts()
   for cell in all_cells {
     tile = ground_tile(app.ground, cell)
-    style = Style { ..tile.style, background: :numbered(234), reverse: cell == app.cursor }
+    style =
+      shaded(Style { ..tile.style, reverse: cell == app.cursor }, shade_at(app.ground, posts, cell))
     frame.put(2 * cell.x, cell.y, tile.glyph, style)
   }
 }

@@ -14,8 +14,9 @@ pub fn show(edit app: App) {
     (edit frame) => draw_map(edit frame, app),
   )
   ui.spacer()
-  ui.label("arrows cursor  q quit")
+  ui.label("arrows cursor  v view from a mound  q quit")
   cursor_keys(edit app)
+  if ui.is_pressed(:char('v')) { app.is_surveying = not app.is_surveying }
   if ui.is_pressed(:char('q')) { ui.quit() }
 }
 

@@ -1,5 +1,12 @@
 // A Session runs the view with no terminal.
 import ./cell { Cell }
+import ./pictures { at, ground_from }
+import ./shading { Shade }
+
+fn app_on(picture: Str) -> App {
+  ground = ground_from(picture)
+  App { seed: 0, ground, cursor: ground.burrows[0].at }
+}
 
 // Types the keys, and returns the screen that they leave.
 fn press(edit app: App, keys: Str, size: (Int, Int) = (80, 24)) -> tui.Frame {
@@ -17,5 +24,26 @@ test "the map shows mounds, scrub and burrows" {
 test "the cursor moves by arrows or letters, and stops at the edge" {
   var app = App.new(1)
   _ = press(edit app, "h".repeat(30) + "k".repeat(30) + "llj\x1b[C\x1b[B")
-  expect app.cursor == Cell { x: 3, y: 2 }
+  expect app.cursor == at(3, 2)
+}
+
+// Reads a cell's shade back from the screen.
+fn shade_on(screen: tui.Frame, cell: Cell) -> Shade {
+  var column = 0
+  for run in screen.runs()[cell.y + 1] {
+    column += run.text.char_count()
+    if column <= 2 * cell.x { continue }
+    return Shade.all.first_where(shade => run.style.background == :numbered(shade.background))
+      else panic("the cell has no shade")
+  }
+
+  panic("the cell isn't on the screen")
+}
+
+test "v shades the view from the mound nearest the cursor" {
+  var app = app_on("^..#.....3\n\n\n\n\n\n\n\n\n\n....................^")
+  screen = press(edit app, "v")
+  expect shade_on(screen, at(0, 6)) is :guarded and shade_on(screen, at(0, 7)) is :watched
+  expect shade_on(screen, at(4, 0)) is :earshot and shade_on(screen, at(20, 9)) is :dark
+  expect shade_on(press(edit app, "v"), at(0, 6)) is :dark
 }

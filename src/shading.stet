@@ -1,0 +1,28 @@
+// Shades the map by what the sentries can see, and by how far their calls carry.
+import extra/tui { Style }
+import ./cell { Cell }
+import ./ground { Ground }
+import ./sight
+
+pub table Shade | background: u8 {
+  dark          | 234
+  earshot       | 17
+  watched       | 58
+  guarded       | 94  // both watched and in earshot
+}
+
+pub fn shade_at(ground: Ground, posts: [Cell], cell: Cell) -> Shade {
+  claim (result is :watched | :guarded) == sight.is_watched(ground, posts, cell)
+  claim (result is :earshot | :guarded) == sight.is_in_earshot(posts, cell)
+
+  match (sight.is_watched(ground, posts, cell), sight.is_in_earshot(posts, cell)) {
+    (true, true) => :guarded
+    (true, false) => :watched
+    (false, true) => :earshot
+    (false, false) => :dark
+  }
+}
+
+pub fn shaded(style: Style, shade: Shade) -> Style {
+  Style { ..style, background: :numbered(shade.background) }
+}
