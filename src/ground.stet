@@ -24,3 +24,8 @@ pub fn Ground.grubs_at(self, cell: Cell) -> Grubs { @grubs[cell.index()] }
 pub fn Ground.burrow_at(self, cell: Cell) -> Size? {
   @burrows.find_where(burrow => burrow.at == cell)
 }
+
+// Whether any meerkat may stop here. Mounds are kept for sentries, and burrows for shelter.
+pub fn Ground.is_open(self, cell: Cell) -> Bool {
+  @terrain_at(cell) is not :mound and @burrow_at(cell) is none
+}

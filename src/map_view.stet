@@ -3,7 +3,8 @@ import extra/tui { Frame, Style }
 import ./app { App }
 import ./cell { Cell, all_cells, map_width }
 import ./ground { Ground, Grubs }
-import ./shading { shade_at, shaded }
+import ./roster_view { badge, badge_style }
+import ./shading { Shade, shade_at, shaded }
 
 pub const map_columns = 2 * map_width
 
@@ -12,10 +13,30 @@ data Tile { glyph: Text, style: Style = Style {} }
 pub fn draw_map(edit frame: Frame, app: App) {
   posts = app.shaded_posts()
   for cell in all_cells {
-    tile = ground_tile(app.ground, cell)
-    style =
-      shaded(Style { ..tile.style, reverse: cell == app.cursor }, shade_at(app.ground, posts, cell))
-    frame.put(2 * cell.x, cell.y, tile.glyph, style)
+    var tile = tile_at(app, cell, shade_at(app.troop.ground, posts, cell))
+    if cell == app.cursor { tile = under_cursor(tile) }
+    frame.put(2 * cell.x, cell.y, tile.glyph, tile.style)
+  }
+}
+
+fn tile_at(app: App, cell: Cell, shade: Shade) -> Tile {
+  if app.troop.standing_at(cell) is some(who) {
+    meerkat = app.troop.meerkats[who]
+    return Tile { glyph: badge(meerkat), style: badge_style(meerkat, who == app.selected) }
+  }
+
+  var tile = ground_tile(app.troop.ground, cell)
+  if cell == app.troop.meerkats[app.selected].order.at {
+    tile = Tile { glyph: "×{app.selected + 1}", style: Style { color: :numbered(231), bold: true } }
+  }
+
+  Tile { ..tile, style: shaded(tile.style, shade) }
+}
+
+fn under_cursor(tile: Tile) -> Tile {
+  Tile {
+    glyph: if tile.glyph.is_blank() { "[]" } else { tile.glyph },
+    style: Style { color: :numbered(231), background: :numbered(163), bold: true },
   }
 }
 

@@ -1,6 +1,7 @@
-// Builds ground for a test from a picture of the map's top left corner.
+// Builds ground and meerkats for a test from a picture of the map's top left corner.
 import ./cell { Cell }
 import ./ground { Burrow, Capacity, Ground }
+import ./troop { Troop }
 
 pub fn at(x: Int, y: Int) -> Cell { Cell { x, y } }
 
@@ -16,11 +17,23 @@ pub fn ground_from(picture: Str) -> Ground {
         ',' => ground.grubs[cell.index()] = 1
         ':' => ground.grubs[cell.index()] = 4
         '1'..='6' => ground.burrows.push(Burrow { at: cell, capacity: Capacity(mark - '0') })
-        '.' => {}
+        '.' | 'A'..='F' => {}
         else => panic("the picture has an unknown mark")
       }
     }
   }
 
   ground
+}
+
+// `A` to `F` are the meerkats. Any that the picture leaves out are far off, in the opposite corner.
+pub fn troop_from(picture: Str) -> Troop {
+  var places = [at(20, 15), at(21, 15), at(22, 15), at(23, 15), at(24, 15), at(25, 15)]
+  for y, line in picture.lines() {
+    for x, mark in line.bytes {
+      if mark is 'A'..='F' { places[mark - 'A'] = at(x, y) }
+    }
+  }
+
+  Troop.new(ground_from(picture), places)
 }

@@ -4,20 +4,42 @@ import extra/tui { Style }
 import ./app { App }
 import ./cell { map_height }
 import ./map_view { draw_map, map_columns }
+import ./roster_view { roster }
 
 // This runs again after every key or timer, so it changes the state only inside a handler.
 pub fn show(edit app: App) {
   ui.label("Who Stands Sentry", style: Style { bold: true })
-  ui.canvas(
-    width: :fixed(map_columns),
-    height: :fixed(map_height),
-    (edit frame) => draw_map(edit frame, app),
-  )
+  ui.row(height: :fixed(map_height), gap: 1, () => {
+    ui.canvas(width: :fixed(map_columns), (edit frame) => draw_map(edit frame, app))
+    ui.column(width: :fill, () => roster(app.troop, app.selected))
+  })
+
+  ui.label(app.notice, style: Style { color: :yellow, bold: true })
   ui.spacer()
-  ui.label("arrows cursor  v view from a mound  q quit")
+  ui.label("1-6 pick  arrows cursor  d dig  w watch  m move  v view  space end turn  q quit")
+
+  // A notice lasts until the next key.
+  ui.intercept_keys(_ => {
+    app.notice.clear()
+    false
+  })
+
   cursor_keys(edit app)
-  if ui.is_pressed(:char('v')) { app.is_surveying = not app.is_surveying }
+  order_keys(edit app)
   if ui.is_pressed(:char('q')) { ui.quit() }
+}
+
+fn order_keys(edit app: App) {
+  for who, digit in "123456".bytes {
+    if ui.is_pressed(:char(Char(digit))) { app.select(who) }
+  }
+
+  if ui.is_pressed(:tab) { app.select_next(1) }
+  if ui.is_pressed(:tab, mods: :shift) { app.select_next(-1) }
+  if ui.is_pressed(:char('d')) { app.give_order(:dig) }
+  if ui.is_pressed(:char('w')) { app.give_order(:watch) }
+  if ui.is_pressed(:char('m')) { app.give_order(:wait) }
+  if ui.is_pressed(:char(' ')) { app.end_turn() }
 }
 
 fn cursor_keys(edit app: App) {
@@ -25,4 +47,5 @@ fn cursor_keys(edit app: App) {
   if ui.is_pressed(:down) or ui.is_pressed(:char('j')) { app.move_cursor(0, 1) }
   if ui.is_pressed(:up) or ui.is_pressed(:char('k')) { app.move_cursor(0, -1) }
   if ui.is_pressed(:right) or ui.is_pressed(:char('l')) { app.move_cursor(1, 0) }
+  if ui.is_pressed(:char('v')) { app.is_surveying = not app.is_surveying }
 }

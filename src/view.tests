@@ -1,11 +1,11 @@
 // A Session runs the view with no terminal.
 import ./cell { Cell }
-import ./pictures { at, ground_from }
+import ./pictures { at, troop_from }
 import ./shading { Shade }
 
 fn app_on(picture: Str) -> App {
-  ground = ground_from(picture)
-  App { seed: 0, ground, cursor: ground.burrows[0].at }
+  troop = troop_from(picture)
+  App { seed: 0, troop, cursor: troop.ground.burrows[0].at }
 }
 
 // Types the keys, and returns the screen that they leave.
@@ -46,4 +46,23 @@ test "v shades the view from the mound nearest the cursor" {
   expect shade_on(screen, at(0, 6)) is :guarded and shade_on(screen, at(0, 7)) is :watched
   expect shade_on(screen, at(4, 0)) is :earshot and shade_on(screen, at(20, 9)) is :dark
   expect shade_on(press(edit app, "v"), at(0, 6)) is :dark
+}
+
+test "posting a sentry shades the map once it has climbed the mound" {
+  var app = app_on("3...^....B")
+  expect shade_on(press(edit app, "2w"), at(4, 3)) is :dark
+  screen = press(edit app, " ")
+  expect shade_on(screen, at(4, 3)) is :guarded and screen.text().contains("2▴ Bongo sentry")
+}
+
+test "Tab and Shift-Tab go round the troop" {
+  var app = App.new(1)
+  expect press(edit app, "6\t").text().contains("▸1? Asha")
+  expect press(edit app, "\x1b[Z").text().contains("▸6? Fig")
+}
+
+test "an order that's refused says why, until the next key" {
+  var app = app_on("3.A")
+  expect press(edit app, "d").text().contains("Asha can't find a free place")
+  expect not press(edit app, "l").text().contains("can't")
 }

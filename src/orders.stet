@@ -1,0 +1,51 @@
+// Giving a meerkat a job, and walking it there.
+part of troop
+
+pub table Refusal | reason: Str {
+  no_place        | "can't find a free place for that"
+}
+
+// Sends a meerkat to the nearest place to `near` that suits the job, so the player needn't aim.
+pub fn Troop.give_order(edit self, who: Member, job: Job, near: Cell) {
+  at = @place_for(who, job, near) else fail Refusal.no_place
+  @meerkats[who].order = Order { job, at }
+  @walk(who)
+}
+
+fn Troop.place_for(self, who: Member, job: Job, near: Cell) -> Cell? {
+  free = all_cells.filter(cell => suits(@ground, job, cell) and not @is_promised(cell, who))
+  free.min_by(cell => cell.distance_squared(near))
+}
+
+fn suits(ground: Ground, job: Job, cell: Cell) -> Bool {
+  match job {
+    :wait => ground.is_open(cell)
+    :dig => ground.grubs_at(cell) > 0
+    :watch => ground.terrain_at(cell) is :mound
+  }
+}
+
+// Whether anyone but `who` has been sent to this cell.
+fn Troop.is_promised(self, cell: Cell, who: Member) -> Bool {
+  @meerkats.any(other => other.name != @meerkats[who].name and other.order.at == cell)
+}
+
+fn Troop.walk(edit self, who: Member) {
+  meerkat = @meerkats[who]
+  @meerkats[who].at = @stop_on_way(who, meerkat.start, meerkat.order.at)
+}
+
+// Returns the free cell within a turn's walk of `from` that's nearest to `goal`. Meerkats slip past
+// each other and through scrub, but only stop on a mound if it's their goal.
+fn Troop.stop_on_way(self, who: Member, from: Cell, goal: Cell) -> Cell {
+  stops = all_cells.filter(cell => {
+    from.is_within(pace, cell)
+      and (@ground.is_open(cell) or cell == goal)
+      and (@standing_at(cell) else who) == who
+  })
+
+  stops.min_by(cell => {
+    is_in_the_way = cell != goal and @is_promised(cell, who)
+    (is_in_the_way, cell.distance_squared(goal), cell.distance_squared(from))
+  }) else panic("five meerkats can't block every cell in reach")
+}

@@ -1,0 +1,47 @@
+// The list of meerkats beside the map.
+import extra/term_ui as ui
+import extra/tui { Run, Style }
+import ./meerkat { Meerkat }
+import ./troop { Member, Troop }
+
+pub fn roster(troop: Troop, selected: Member) {
+  for who, meerkat in troop.meerkats {
+    is_selected = who == selected
+    ui.styled_text(
+      [
+        Run { text: if is_selected { "▸" } else { " " } },
+        Run { text: badge(meerkat), style: badge_style(meerkat, is_selected) },
+        Run { text: " {meerkat.name.title.pad_end(6)}", style: Style { bold: is_selected } },
+        Run {
+          text: activity(meerkat).title,
+          style: Style { color: :numbered(activity(meerkat).color) },
+        },
+      ],
+      wraps: false,
+    )
+  }
+}
+
+table Activity | title: Str | mark: Str | color: u8 {
+  idle         | "idle"     | "?"       | 250
+  walking      | "walking"  | "»"       | 152
+  digging      | "digging"  | "▾"       | 150
+  watching     | "sentry"   | "▴"       | 220
+}
+
+fn activity(meerkat: Meerkat) -> Activity {
+  if not meerkat.is_at_work() { return :walking }
+  match meerkat.order.job {
+    :wait => :idle
+    :dig => :digging
+    :watch => :watching
+  }
+}
+
+// How a meerkat looks, both here and on the map: the key that selects it, and what it's doing.
+pub fn badge(meerkat: Meerkat) -> Text { "{Int(meerkat.name) + 1}{activity(meerkat).mark}" }
+
+pub fn badge_style(meerkat: Meerkat, is_selected: Bool) -> Style {
+  color = if is_selected { 231 } else { activity(meerkat).color }
+  Style { color: :numbered(16), background: :numbered(color), bold: true, underline: is_selected }
+}

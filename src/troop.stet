@@ -1,0 +1,42 @@
+// The six meerkats, and the ground that they're on.
+part orders
+
+import arrays
+import ./cell { Cell, all_cells }
+import ./ground { Ground }
+import ./meerkat { Job, Meerkat, Name, Order }
+
+pub const troop_size = 6
+pub type Member = Int where 0 <= it < troop_size
+
+// How far a meerkat walks in a turn.
+pub const pace = 3
+
+pub type Troop { pub readonly ground: Ground, pub readonly meerkats: [Meerkat; troop_size] }
+
+pub fn Troop.new(ground: Ground, places: [Cell; troop_size]) -> Troop {
+  Troop { ground, meerkats: arrays.filled_by(who => Meerkat.new(Name.all[who], places[who])) }
+}
+
+// The troop as it wakes, around the first burrow.
+pub fn Troop.at_dawn(ground: Ground) -> Troop {
+  home = ground.burrows[0].at
+  around =
+    all_cells.filter(cell => ground.is_open(cell)).sorted_by(cell => cell.distance_squared(home))
+  Troop.new(ground, arrays.filled_by(who => around[who]))
+}
+
+// Where the sentries stand.
+pub fn Troop.posts(self) -> List<Cell> {
+  @meerkats.filter(meerkat => meerkat.is_sentry()).map(meerkat => meerkat.at)
+}
+
+pub fn Troop.standing_at(self, cell: Cell) -> Size? {
+  @meerkats.find_where(meerkat => meerkat.at == cell)
+}
+
+// Everyone sets off from where the last turn left them.
+pub fn Troop.begin_turn(edit self) {
+  for who in 0..troop_size { @meerkats[who].start = @meerkats[who].at }
+  for who in 0..troop_size { @walk(who) }
+}

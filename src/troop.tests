@@ -1,0 +1,42 @@
+import ./pictures { at, ground_from, troop_from }
+
+test "the troop wakes on six cells around the first burrow" {
+  troop = Troop.at_dawn(ground_from("\n.^3.....2"))
+  expect troop.meerkats.all(
+    meerkat => meerkat.at.touches(at(2, 1)) and troop.ground.is_open(meerkat.at)
+  )
+  expect Set.of(troop.meerkats.map(meerkat => meerkat.at)).size == 6
+}
+
+test "a meerkat walks three cells a turn, and starts work when it arrives" {
+  var troop = troop_from("A......^")
+  troop.give_order(0, :watch, at(0, 0))
+  expect troop.meerkats[0].at == at(3, 0) and troop.posts().is_empty()
+  troop.begin_turn()
+  expect troop.meerkats[0].at == at(6, 0) and troop.posts().is_empty()
+  troop.begin_turn()
+  expect troop.posts() == [at(7, 0)]
+}
+
+test "a second order in one turn walks from the same start" {
+  var troop = troop_from(".....A")
+  troop.give_order(0, :wait, at(20, 0))
+  troop.give_order(0, :wait, at(20, 0))
+  expect troop.meerkats[0].at == at(8, 0)
+  troop.give_order(0, :wait, at(0, 0))
+  expect troop.meerkats[0].at == at(2, 0)
+}
+
+test "diggers who are sent to one place spread over the nearest grubs" {
+  var troop = troop_from("AB::.....:\nC")
+  for who in 0..3 { troop.give_order(who, :dig, at(0, 0)) }
+  expect troop.meerkats[..3].map(meerkat => meerkat.order.at) == [at(2, 0), at(3, 0), at(9, 0)]
+  expect troop.meerkats[0].is_digging() and not troop.meerkats[2].is_digging()
+  expect troop.give_order(3, :dig, at(0, 0)) fails :no_place
+}
+
+test "a walker doesn't stop on a mound, a burrow or another meerkat" {
+  var troop = troop_from(each("A..^", "A..2", "A..B"))
+  troop.give_order(0, :wait, at(20, 0))
+  expect troop.meerkats[0].at == at(2, 0)
+}
