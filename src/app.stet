@@ -1,13 +1,12 @@
 // The state of the interface, and what the player can do to it.
-import random
 import ./cell { Cell, all_cells }
-import ./landscape
+import ./day { Day }
 import ./meerkat { Job }
-import ./troop { Member, Troop, troop_size }
+import ./troop { Member, troop_size }
 
 pub data App {
   seed: u32,
-  troop: Troop,
+  day: Day,
   cursor: Cell,
   selected: Member = 0,
   is_surveying: Bool = false,
@@ -16,9 +15,8 @@ pub data App {
 }
 
 pub fn App.new(seed: u32) -> App {
-  var rng = random.new(seed)
-  ground = landscape.generate(edit rng)
-  App { seed, troop: Troop.at_dawn(ground), cursor: ground.burrows[0].at }
+  day = Day.new(seed)
+  App { seed, day, cursor: day.troop.ground.burrows[0].at }
 }
 
 // The cursor stops at the edge of the map.
@@ -33,20 +31,20 @@ pub fn App.select_next(edit self, step: Int) { @select((@selected + step).floor_
 
 pub fn App.give_order(edit self, job: Job) {
   @is_surveying = false
-  @troop.give_order(@selected, job, @cursor) catch refusal {
-    @notice = "{@troop.meerkats[@selected].name.title} {refusal.reason}."
+  @day.troop.give_order(@selected, job, @cursor) catch refusal {
+    @notice = "{@day.troop.meerkats[@selected].name.title} {refusal.reason}."
   }
 }
 
 pub fn App.end_turn(edit self) {
   @is_surveying = false
-  @troop.begin_turn()
+  if not @day.is_over() { @day.end_turn() }
 }
 
 // The mounds that the map is shaded from. A survey shows what a sentry would cover from the mound
 // nearest the cursor, before anyone is sent there.
 pub fn App.shaded_posts(self) -> List<Cell> {
-  if not @is_surveying { return @troop.posts() }
-  mounds = all_cells.filter(cell => @troop.ground.terrain_at(cell) is :mound)
+  if not @is_surveying { return @day.troop.posts() }
+  mounds = all_cells.filter(cell => @day.troop.ground.terrain_at(cell) is :mound)
   [mounds.min_by(cell => cell.distance_squared(@cursor)) else panic("every map has mounds")]
 }

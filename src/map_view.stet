@@ -13,20 +13,20 @@ data Tile { glyph: Text, style: Style = Style {} }
 pub fn draw_map(edit frame: Frame, app: App) {
   posts = app.shaded_posts()
   for cell in all_cells {
-    var tile = tile_at(app, cell, shade_at(app.troop.ground, posts, cell))
+    var tile = tile_at(app, cell, shade_at(app.day.troop.ground, posts, cell))
     if cell == app.cursor { tile = under_cursor(tile) }
     frame.put(2 * cell.x, cell.y, tile.glyph, tile.style)
   }
 }
 
 fn tile_at(app: App, cell: Cell, shade: Shade) -> Tile {
-  if app.troop.standing_at(cell) is some(who) {
-    meerkat = app.troop.meerkats[who]
+  if app.day.troop.standing_at(cell) is some(who) {
+    meerkat = app.day.troop.meerkats[who]
     return Tile { glyph: badge(meerkat), style: badge_style(meerkat, who == app.selected) }
   }
 
-  var tile = ground_tile(app.troop.ground, cell)
-  if cell == app.troop.meerkats[app.selected].order.at {
+  var tile = ground_tile(app.day.troop.ground, cell)
+  if cell == app.day.troop.meerkats[app.selected].order.at {
     tile = Tile { glyph: "×{app.selected + 1}", style: Style { color: :numbered(231), bold: true } }
   }
 

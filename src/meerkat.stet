@@ -10,6 +10,15 @@ pub table Name | title: Str {
   fig          | "Fig"
 }
 
+pub const full_belly = 20
+pub type Belly = Int where 0 <= it <= full_belly
+
+// What a meerkat needs in its belly at dusk, to last the night.
+pub const fed_belly = 12
+
+const dawn_belly = 10
+const grub_food = 3
+
 pub type Job = wait | dig | watch
 
 // An order stands until it's replaced. The meerkat walks to the place, and then does the job there.
@@ -21,6 +30,9 @@ pub data Meerkat {
   // Where this turn's walk began. A new order walks from here again, so changing your mind is free.
   start: Cell,
   order: Order,
+  belly: Belly = dawn_belly,
+  grubs_eaten: Size = 0,
+  turns_watched: Size = 0,
 }
 
 pub fn Meerkat.new(name: Name, at: Cell) -> Meerkat {
@@ -32,3 +44,14 @@ pub fn Meerkat.is_at_work(self) -> Bool { @at == @order.at }
 pub fn Meerkat.is_digging(self) -> Bool { @is_at_work() and @order.job is :dig }
 
 pub fn Meerkat.is_sentry(self) -> Bool { @is_at_work() and @order.job is :watch }
+
+pub fn Meerkat.is_fed(self) -> Bool { @belly >= fed_belly }
+
+// A belly can't be less than empty, and food that doesn't fit is wasted.
+pub fn Meerkat.spend_turn(edit self, has_grub: Bool) {
+  hunger = if @is_sentry() { 2 } else { 1 }
+  food = if has_grub { grub_food } else { 0 }
+  @belly = (@belly + food - hunger).clamp(0, full_belly)
+  if has_grub { @grubs_eaten += 1 }
+  if @is_sentry() { @turns_watched += 1 }
+}

@@ -3,10 +3,12 @@ part of troop
 
 pub table Refusal | reason: Str {
   no_place        | "can't find a free place for that"
+  too_hungry      | "is too hungry to stand sentry"
 }
 
 // Sends a meerkat to the nearest place to `near` that suits the job, so the player needn't aim.
 pub fn Troop.give_order(edit self, who: Member, job: Job, near: Cell) {
+  if job is :watch and @meerkats[who].belly == 0 { fail Refusal.too_hungry }
   at = @place_for(who, job, near) else fail Refusal.no_place
   @meerkats[who].order = Order { job, at }
   @walk(who)

@@ -1,7 +1,7 @@
 // The list of meerkats beside the map.
 import extra/term_ui as ui
 import extra/tui { Run, Style }
-import ./meerkat { Meerkat }
+import ./meerkat { Meerkat, fed_belly, full_belly }
 import ./troop { Member, Troop }
 
 pub fn roster(troop: Troop, selected: Member) {
@@ -19,7 +19,26 @@ pub fn roster(troop: Troop, selected: Member) {
       ],
       wraps: false,
     )
+    belly_bar(meerkat)
   }
+}
+
+// The mark across the bar is what the meerkat needs by dusk.
+fn belly_bar(meerkat: Meerkat) {
+  color: u8 = if meerkat.is_fed() { 114 } else if meerkat.belly > fed_belly / 3 { 179 } else { 203 }
+  var runs: List<Run> = [Run { text: " {meerkat.belly.text().pad_start(2)} " }]
+  for level in 0..full_belly {
+    if level == fed_belly { runs.push(Run { text: "┃" }) }
+    runs.push(
+      if level < meerkat.belly {
+        Run { text: "■", style: Style { color: :numbered(color) } }
+      } else {
+        Run { text: "·", style: Style { dim: true } }
+      }
+    )
+  }
+
+  ui.styled_text(runs, wraps: false)
 }
 
 table Activity | title: Str | mark: Str | color: u8 {

@@ -1,10 +1,11 @@
 // The six meerkats, and the ground that they're on.
-part orders
+part orders, meals
 
 import arrays
 import ./cell { Cell, all_cells }
 import ./ground { Ground }
 import ./meerkat { Job, Meerkat, Name, Order }
+import ./news { News }
 
 pub const troop_size = 6
 pub type Member = Int where 0 <= it < troop_size
@@ -36,7 +37,13 @@ pub fn Troop.standing_at(self, cell: Cell) -> Size? {
 }
 
 // Everyone sets off from where the last turn left them.
-pub fn Troop.begin_turn(edit self) {
+pub fn Troop.begin_turn(edit self) -> List<News> {
   for who in 0..troop_size { @meerkats[who].start = @meerkats[who].at }
+  var news = List<News>()
+  for who in 0..troop_size {
+    if @reconsider(who) is some(item) { news.push(item) }
+  }
+
   for who in 0..troop_size { @walk(who) }
+  news
 }

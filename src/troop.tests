@@ -12,9 +12,9 @@ test "a meerkat walks three cells a turn, and starts work when it arrives" {
   var troop = troop_from("A......^")
   troop.give_order(0, :watch, at(0, 0))
   expect troop.meerkats[0].at == at(3, 0) and troop.posts().is_empty()
-  troop.begin_turn()
+  _ = troop.begin_turn()
   expect troop.meerkats[0].at == at(6, 0) and troop.posts().is_empty()
-  troop.begin_turn()
+  _ = troop.begin_turn()
   expect troop.posts() == [at(7, 0)]
 }
 

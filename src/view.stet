@@ -1,21 +1,25 @@
 // What the screen shows, and what each key does.
 import extra/term_ui as ui
-import extra/tui { Style }
+import extra/tui { Run, Style }
 import ./app { App }
 import ./cell { map_height }
+import ./day { time_of, turns_in_day }
 import ./map_view { draw_map, map_columns }
 import ./roster_view { roster }
 
 // This runs again after every key or timer, so it changes the state only inside a handler.
 pub fn show(edit app: App) {
-  ui.label("Who Stands Sentry", style: Style { bold: true })
+  header(app)
   ui.row(height: :fixed(map_height), gap: 1, () => {
     ui.canvas(width: :fixed(map_columns), (edit frame) => draw_map(edit frame, app))
-    ui.column(width: :fill, () => roster(app.troop, app.selected))
+    ui.column(width: :fill, () => roster(app.day.troop, app.selected))
   })
 
   ui.label(app.notice, style: Style { color: :yellow, bold: true })
-  ui.spacer()
+  ui.column(height: :fill, () => {
+    for item in app.day.news { ui.label(item.text()) }
+  })
+
   ui.label("1-6 pick  arrows cursor  d dig  w watch  m move  v view  space end turn  q quit")
 
   // A notice lasts until the next key.
@@ -27,6 +31,22 @@ pub fn show(edit app: App) {
   cursor_keys(edit app)
   order_keys(edit app)
   if ui.is_pressed(:char('q')) { ui.quit() }
+}
+
+// The sun crosses the top of the screen as the turns go by.
+fn header(app: App) {
+  played = app.day.turns_played
+  left = turns_in_day - played
+  ui.styled_text(
+    [
+      Run { text: "Who Stands Sentry  ", style: Style { bold: true } },
+      Run { text: "━".repeat(played) + "☼", style: Style { color: :numbered(214), bold: true } },
+      Run { text: "─".repeat(left), style: Style { dim: true } },
+      Run { text: "  {time_of(played)}  {left.with_noun("turn", "turns")} left" },
+      Run { text: "  #{app.seed}", style: Style { dim: true } },
+    ],
+    wraps: false,
+  )
 }
 
 fn order_keys(edit app: App) {

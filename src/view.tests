@@ -1,11 +1,12 @@
 // A Session runs the view with no terminal.
 import ./cell { Cell }
+import ./day { Day }
 import ./pictures { at, troop_from }
 import ./shading { Shade }
 
 fn app_on(picture: Str) -> App {
   troop = troop_from(picture)
-  App { seed: 0, troop, cursor: troop.ground.burrows[0].at }
+  App { seed: 0, day: Day { troop }, cursor: troop.ground.burrows[0].at }
 }
 
 // Types the keys, and returns the screen that they leave.
@@ -65,4 +66,10 @@ test "an order that's refused says why, until the next key" {
   var app = app_on("3.A")
   expect press(edit app, "d").text().contains("Asha can't find a free place")
   expect not press(edit app, "l").text().contains("can't")
+}
+
+test "ending a turn moves the clock on, and a sentry's belly bar shrinks" {
+  var app = app_on("3.A^")
+  screen = press(edit app, "w ").text()
+  expect screen.contains("06:30  23 turns left") and screen.contains(" 8 ■■■■■■■■····┃········")
 }

@@ -1,0 +1,41 @@
+import ./pictures { at, troop_from }
+
+fn play(edit day: Day, turns: Int) {
+  for _ in 0..turns { day.end_turn() }
+}
+
+test "the day runs from six to six" {
+  var day = Day { troop: troop_from("") }
+  expect time_of(day.turns_played) == "06:00"
+  play(edit day, 23)
+  expect time_of(day.turns_played) == "17:30" and not day.is_over()
+  play(edit day, 1)
+  expect time_of(day.turns_played) == "18:00" and day.is_over()
+}
+
+test "a digger fills up, an idler gets hungry, and a sentry gets hungry twice as fast" {
+  var day = Day { troop: troop_from("A:B^C") }
+  day.troop.give_order(0, :dig, at(0, 0))
+  day.troop.give_order(1, :watch, at(0, 0))
+  play(edit day, 3)
+  expect day.troop.meerkats[..3].map(meerkat => meerkat.belly) == [16, 4, 7]
+  expect day.troop.meerkats[..3].map(meerkat => meerkat.grubs_eaten) == [3, 0, 0]
+  expect day.troop.meerkats[..3].map(meerkat => meerkat.turns_watched) == [0, 3, 0]
+  expect day.troop.ground.grubs_at(at(1, 0)) == 1
+}
+
+test "a digger moves along its bed by itself, and says when that's empty" {
+  var day = Day { troop: troop_from("A,.,...,") }
+  day.troop.give_order(0, :dig, at(0, 0))
+  play(edit day, 2)
+  expect day.troop.meerkats[0].grubs_eaten == 2 and day.news == [:out_of_grubs(:asha)]
+  expect day.troop.meerkats[0].order.job is :wait
+}
+
+test "a sentry with an empty belly climbs down, and won't go back up until it has eaten" {
+  var day = Day { troop: troop_from(each("A^.:", "A^")) }
+  day.troop.give_order(0, :watch, at(0, 0))
+  play(edit day, 5)
+  expect day.news == [:too_hungry(:asha)] and day.troop.posts().is_empty()
+  expect day.troop.give_order(0, :watch, at(0, 0)) fails :too_hungry
+}
