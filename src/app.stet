@@ -36,6 +36,16 @@ pub fn App.give_order(edit self, job: Job) {
   }
 }
 
+pub fn App.take_cover(edit self) {
+  @is_surveying = false
+  @day.troop.take_cover(@selected)
+}
+
+pub fn App.resume_work(edit self) {
+  @is_surveying = false
+  @day.troop.resume_work()
+}
+
 pub fn App.end_turn(edit self) {
   @is_surveying = false
   if not @day.is_over() { @day.end_turn() }

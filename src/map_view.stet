@@ -2,9 +2,10 @@
 import extra/tui { Frame, Style }
 import ./app { App }
 import ./cell { Cell, all_cells, map_width }
-import ./ground { Ground, Grubs }
+import ./ground { Grubs }
 import ./roster_view { badge, badge_style }
 import ./shading { Shade, shade_at, shaded }
+import ./troop { Troop }
 
 pub const map_columns = 2 * map_width
 
@@ -25,7 +26,7 @@ fn tile_at(app: App, cell: Cell, shade: Shade) -> Tile {
     return Tile { glyph: badge(meerkat), style: badge_style(meerkat, who == app.selected) }
   }
 
-  var tile = ground_tile(app.day.troop.ground, cell)
+  var tile = ground_tile(app.day.troop, cell)
   if cell == app.day.troop.meerkats[app.selected].order.at {
     tile = Tile { glyph: "×{app.selected + 1}", style: Style { color: :numbered(231), bold: true } }
   }
@@ -40,10 +41,11 @@ fn under_cursor(tile: Tile) -> Tile {
   }
 }
 
-fn ground_tile(ground: Ground, cell: Cell) -> Tile {
+fn ground_tile(troop: Troop, cell: Cell) -> Tile {
+  ground = troop.ground
   if ground.burrow_at(cell) is some(burrow) {
     return Tile {
-      glyph: "Ω{ground.burrows[burrow].capacity}",
+      glyph: "Ω{troop.room_in(burrow)}",
       style: Style { color: :numbered(123), bold: true },
     }
   }

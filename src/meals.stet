@@ -34,9 +34,9 @@ fn Troop.reconsider(edit self, who: Member) -> News? {
     return :too_hungry(meerkat.name)
   }
 
-  if meerkat.is_digging() and @ground.grubs_at(meerkat.at) == 0 {
-    if @place_for(who, :dig, meerkat.at) is some(next)
-        and next.is_within(forage_range, meerkat.at) {
+  if meerkat.order.job is :dig and @ground.grubs_at(meerkat.order.at) == 0 {
+    if @place_for(who, :dig, meerkat.order.at) is some(next)
+        and next.is_within(forage_range, meerkat.order.at) {
       @meerkats[who].order.at = next
     } else {
       @meerkats[who].order.job = :wait

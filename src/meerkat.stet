@@ -24,12 +24,16 @@ pub type Job = wait | dig | watch
 // An order stands until it's replaced. The meerkat walks to the place, and then does the job there.
 pub data Order { job: Job, at: Cell }
 
+// A burrow is named by its position in the ground's list.
+pub type State = out | fleeing(Size) | hiding(Size)
+
 pub data Meerkat {
   name: Name,
   at: Cell,
   // Where this turn's walk began. A new order walks from here again, so changing your mind is free.
   start: Cell,
   order: Order,
+  state: State = :out,
   belly: Belly = dawn_belly,
   grubs_eaten: Size = 0,
   turns_watched: Size = 0,
@@ -39,7 +43,17 @@ pub fn Meerkat.new(name: Name, at: Cell) -> Meerkat {
   Meerkat { name, at, start: at, order: Order { job: :wait, at } }
 }
 
-pub fn Meerkat.is_at_work(self) -> Bool { @at == @order.at }
+// The burrow in which it has a place, whether or not it has got there.
+pub fn Meerkat.refuge(self) -> Size? {
+  match @state {
+    :fleeing(burrow) | :hiding(burrow) => burrow
+    :out => none
+  }
+}
+
+pub fn Meerkat.is_in_the_open(self) -> Bool { @state is :out | :fleeing(_) }
+
+pub fn Meerkat.is_at_work(self) -> Bool { @state is :out and @at == @order.at }
 
 pub fn Meerkat.is_digging(self) -> Bool { @is_at_work() and @order.job is :dig }
 

@@ -11,6 +11,7 @@ pub fn Troop.give_order(edit self, who: Member, job: Job, near: Cell) {
   if job is :watch and @meerkats[who].belly == 0 { fail Refusal.too_hungry }
   at = @place_for(who, job, near) else fail Refusal.no_place
   @meerkats[who].order = Order { job, at }
+  @meerkats[who].state = :out
   @walk(who)
 }
 
@@ -32,9 +33,19 @@ fn Troop.is_promised(self, cell: Cell, who: Member) -> Bool {
   @meerkats.any(other => other.name != @meerkats[who].name and other.order.at == cell)
 }
 
+fn Troop.is_blocked(self, cell: Cell, who: Member) -> Bool {
+  @meerkats.any(
+    other => other.name != @meerkats[who].name and other.is_in_the_open() and other.at == cell
+  )
+}
+
 fn Troop.walk(edit self, who: Member) {
   meerkat = @meerkats[who]
-  @meerkats[who].at = @stop_on_way(who, meerkat.start, meerkat.order.at)
+  match meerkat.state {
+    :out => @meerkats[who].at = @stop_on_way(who, meerkat.start, meerkat.order.at)
+    :fleeing(burrow) => @run_for(who, burrow, meerkat.start)
+    :hiding(_) => {}
+  }
 }
 
 // Returns the free cell within a turn's walk of `from` that's nearest to `goal`. Meerkats slip past
@@ -43,7 +54,7 @@ fn Troop.stop_on_way(self, who: Member, from: Cell, goal: Cell) -> Cell {
   stops = all_cells.filter(cell => {
     from.is_within(pace, cell)
       and (@ground.is_open(cell) or cell == goal)
-      and (@standing_at(cell) else who) == who
+      and not @is_blocked(cell, who)
   })
 
   stops.min_by(cell => {

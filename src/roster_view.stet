@@ -41,19 +41,23 @@ fn belly_bar(meerkat: Meerkat) {
   ui.styled_text(runs, wraps: false)
 }
 
-table Activity | title: Str | mark: Str | color: u8 {
-  idle         | "idle"     | "?"       | 250
-  walking      | "walking"  | "»"       | 152
-  digging      | "digging"  | "▾"       | 150
-  watching     | "sentry"   | "▴"       | 220
+table Activity | title: Str    | mark: Str | color: u8 {
+  idle         | "idle"        | "?"       | 250
+  walking      | "walking"     | "»"       | 152
+  digging      | "digging"     | "▾"       | 150
+  watching     | "sentry"      | "▴"       | 220
+  fleeing      | "fleeing"     | "!"       | 209
+  hiding       | "in a burrow" | "Ω"       | 123
 }
 
 fn activity(meerkat: Meerkat) -> Activity {
-  if not meerkat.is_at_work() { return :walking }
-  match meerkat.order.job {
-    :wait => :idle
-    :dig => :digging
-    :watch => :watching
+  match (meerkat.state, meerkat.order.job) {
+    (:fleeing(_), _) => :fleeing
+    (:hiding(_), _) => :hiding
+    (:out, _) if not meerkat.is_at_work() => :walking
+    (:out, :wait) => :idle
+    (:out, :dig) => :digging
+    (:out, :watch) => :watching
   }
 }
 

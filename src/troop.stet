@@ -1,5 +1,5 @@
 // The six meerkats, and the ground that they're on.
-part orders, meals
+part orders, meals, refuge
 
 import arrays
 import ./cell { Cell, all_cells }
@@ -14,6 +14,10 @@ pub type Member = Int where 0 <= it < troop_size
 pub const pace = 3
 
 pub type Troop { pub readonly ground: Ground, pub readonly meerkats: [Meerkat; troop_size] }
+  // No burrow exceeds its capacity, counting those inside and those on their way.
+  claim every burrow in 0..@ground.burrows.size {
+    @meerkats.count(meerkat => meerkat.refuge() == some(burrow)) <= @ground.burrows[burrow].capacity
+  }
 
 pub fn Troop.new(ground: Ground, places: [Cell; troop_size]) -> Troop {
   Troop { ground, meerkats: arrays.filled_by(who => Meerkat.new(Name.all[who], places[who])) }
@@ -33,7 +37,7 @@ pub fn Troop.posts(self) -> List<Cell> {
 }
 
 pub fn Troop.standing_at(self, cell: Cell) -> Size? {
-  @meerkats.find_where(meerkat => meerkat.at == cell)
+  @meerkats.find_where(meerkat => meerkat.is_in_the_open() and meerkat.at == cell)
 }
 
 // Everyone sets off from where the last turn left them.

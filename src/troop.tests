@@ -40,3 +40,34 @@ test "a walker doesn't stop on a mound, a burrow or another meerkat" {
   troop.give_order(0, :wait, at(20, 0))
   expect troop.meerkats[0].at == at(2, 0)
 }
+
+test "a meerkat takes the nearest burrow that has room, even if another has only set off for it" {
+  var troop = troop_from("1....AB......6")
+  troop.take_cover(0)
+  troop.take_cover(1)
+  expect troop.meerkats[0].state == :fleeing(0) and troop.meerkats[1].state == :fleeing(1)
+  _ = troop.begin_turn()
+  expect troop.meerkats[0].state == :hiding(0) and troop.meerkats[0].at == at(0, 0)
+  expect troop.meerkats[1].state == :fleeing(1) and troop.meerkats[1].at == at(12, 0)
+}
+
+test "a new order gives up a meerkat's place" {
+  var troop = troop_from("1A.B.........6")
+  troop.take_cover(0)
+  expect troop.room_in(0) == 0
+  troop.give_order(0, :wait, at(1, 1))
+  troop.take_cover(1)
+  expect troop.meerkats[1].state == :hiding(0)
+}
+
+test "those who took cover go back to the jobs that they left" {
+  var troop = troop_from("6A^\nB:")
+  troop.give_order(0, :watch, at(0, 0))
+  troop.give_order(1, :dig, at(0, 0))
+  troop.take_cover(0)
+  troop.take_cover(1)
+  _ = troop.begin_turn()
+  expect troop.posts().is_empty() and troop.room_in(0) == 4
+  troop.resume_work()
+  expect troop.posts() == [at(2, 0)] and troop.meerkats[1].is_digging() and troop.room_in(0) == 6
+}

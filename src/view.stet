@@ -20,7 +20,20 @@ pub fn show(edit app: App) {
     for item in app.day.news { ui.label(item.text()) }
   })
 
-  ui.label("1-6 pick  arrows cursor  d dig  w watch  m move  v view  space end turn  q quit")
+  key_line([
+    ("1-6", "pick"),
+    ("arrows", "aim"),
+    ("d", "dig"),
+    ("w", "watch"),
+    ("m", "move"),
+    ("b", "bolt for a burrow"),
+  ])
+  key_line([
+    ("space", "end turn"),
+    ("r", "all back to work"),
+    ("v", "view from a mound"),
+    ("q", "quit"),
+  ])
 
   // A notice lasts until the next key.
   ui.intercept_keys(_ => {
@@ -49,6 +62,16 @@ fn header(app: App) {
   )
 }
 
+fn key_line(keys: [(Str, Str)]) {
+  var runs = List<Run>()
+  for (key, meaning) in keys {
+    runs.push(Run { text: key, style: Style { color: :numbered(214), bold: true } })
+    runs.push(Run { text: " {meaning}  " })
+  }
+
+  ui.styled_text(runs, wraps: false)
+}
+
 fn order_keys(edit app: App) {
   for who, digit in "123456".bytes {
     if ui.is_pressed(:char(Char(digit))) { app.select(who) }
@@ -59,6 +82,8 @@ fn order_keys(edit app: App) {
   if ui.is_pressed(:char('d')) { app.give_order(:dig) }
   if ui.is_pressed(:char('w')) { app.give_order(:watch) }
   if ui.is_pressed(:char('m')) { app.give_order(:wait) }
+  if ui.is_pressed(:char('b')) { app.take_cover() }
+  if ui.is_pressed(:char('r')) { app.resume_work() }
   if ui.is_pressed(:char(' ')) { app.end_turn() }
 }
 

@@ -73,3 +73,10 @@ test "ending a turn moves the clock on, and a sentry's belly bar shrinks" {
   screen = press(edit app, "w ").text()
   expect screen.contains("06:30  23 turns left") and screen.contains(" 8 ■■■■■■■■····┃········")
 }
+
+test "a burrow shows how many places are left" {
+  var app = app_on("3.A")
+  screen = press(edit app, "b").text()
+  expect screen.contains("Ω2") and screen.contains("Asha  in a burrow")
+  expect press(edit app, "r").text().contains("Ω3")
+}
