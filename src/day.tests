@@ -39,3 +39,18 @@ test "a sentry with an empty belly climbs down, and won't go back up until it ha
   expect day.news == [:too_hungry(:asha)] and day.troop.posts().is_empty()
   expect day.troop.give_order(0, :watch, at(0, 0)) fails :too_hungry
 }
+
+test "a predator is announced a turn before it moves, and gives up in the end" {
+  var day = Day {
+    troop: troop_from("\n".repeat(14) + "......................6"),
+    raids: [Raid { turn: 2, species: :hawk, at: at(0, 9) }],
+  }
+
+  for who in 0..6 { day.troop.take_cover(who) }
+  play(edit day, 2)
+  expect day.news == [:arrived(:hawk, at(0, 9))] and day.predators[0].at == at(0, 9)
+  play(edit day, 4)
+  expect day.predators.size == 1
+  play(edit day, 1)
+  expect day.predators.is_empty()
+}

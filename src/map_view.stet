@@ -27,7 +27,10 @@ fn tile_at(app: App, cell: Cell, shade: Shade) -> Tile {
   }
 
   var tile = ground_tile(app.day.troop, cell)
-  if cell == app.day.troop.meerkats[app.selected].order.at {
+  selected = app.day.troop.meerkats[app.selected]
+  if app.day.is_rumored(cell) {
+    tile = Tile { glyph: "??", style: Style { color: :numbered(203), bold: true } }
+  } else if selected.state is :out and cell == selected.order.at {
     tile = Tile { glyph: "×{app.selected + 1}", style: Style { color: :numbered(231), bold: true } }
   }
 

@@ -20,6 +20,7 @@ pub fn Troop.work(edit self) {
 
   for who in 0..troop_size {
     meerkat = @meerkats[who]
+    if meerkat.state is :chased_away { continue }
     has_grub = meerkat.is_digging() and @ground.grubs_at(meerkat.at) > 0
     if has_grub { @ground.grubs[meerkat.at.index()] -= 1 }
     @meerkats[who].spend_turn(has_grub)
@@ -29,6 +30,7 @@ pub fn Troop.work(edit self) {
 // Replaces an order that can't be carried on with.
 fn Troop.reconsider(edit self, who: Member) -> News? {
   meerkat = @meerkats[who]
+  if meerkat.state is :chased_away { return none }
   if meerkat.order.job is :watch and meerkat.belly == 0 {
     @send_foraging(who)
     return :too_hungry(meerkat.name)

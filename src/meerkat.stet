@@ -25,7 +25,7 @@ pub type Job = wait | dig | watch
 pub data Order { job: Job, at: Cell }
 
 // A burrow is named by its position in the ground's list.
-pub type State = out | fleeing(Size) | hiding(Size)
+pub type State = out | fleeing(Size) | hiding(Size) | chased_away
 
 pub data Meerkat {
   name: Name,
@@ -47,7 +47,7 @@ pub fn Meerkat.new(name: Name, at: Cell) -> Meerkat {
 pub fn Meerkat.refuge(self) -> Size? {
   match @state {
     :fleeing(burrow) | :hiding(burrow) => burrow
-    :out => none
+    :out | :chased_away => none
   }
 }
 

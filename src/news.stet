@@ -1,12 +1,29 @@
 // What the player is told after a turn.
+import ./cell { Cell, map_height, map_width }
 import ./meerkat { Name }
+import ./species { Species }
 
-pub type News = dawn | too_hungry(Name) | out_of_grubs(Name)
+pub type News =
+  | dawn
+  | too_hungry(Name)
+  | out_of_grubs(Name)
+  | arrived(Species, Cell)
+  | chased(Name, Species)
 
 pub fn News.text(self) -> Text {
   match self {
     :dawn => "Dawn. Post a sentry with w, set the others digging with d, then press Space."
     :too_hungry(name) => "{name.title} is too hungry to stand sentry, and goes to look for food."
     :out_of_grubs(name) => "{name.title} has run out of grubs, and needs a new order."
+    :arrived(species, at) =>
+      "A {species.name} {species.cry} to the {compass(at)}, at the ?? on the map."
+    :chased(name, species) => "A {species.name} chases {name.title} away!"
   }
 }
+
+// Predators come in at the edge, so this is never asked about the middle of the map.
+fn compass(edge: Cell) -> Text {
+  ["north", "", "south"][3 * edge.y / map_height] + ["west", "", "east"][3 * edge.x / map_width]
+}
+
+expect compass(Cell { x: 0, y: 0 }) == "northwest" and compass(Cell { x: 25, y: 8 }) == "east"

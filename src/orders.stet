@@ -4,10 +4,12 @@ part of troop
 pub table Refusal | reason: Str {
   no_place        | "can't find a free place for that"
   too_hungry      | "is too hungry to stand sentry"
+  chased_away     | "was chased away, and won't be back today"
 }
 
 // Sends a meerkat to the nearest place to `near` that suits the job, so the player needn't aim.
 pub fn Troop.give_order(edit self, who: Member, job: Job, near: Cell) {
+  if @meerkats[who].state is :chased_away { fail Refusal.chased_away }
   if job is :watch and @meerkats[who].belly == 0 { fail Refusal.too_hungry }
   at = @place_for(who, job, near) else fail Refusal.no_place
   @meerkats[who].order = Order { job, at }
@@ -30,7 +32,11 @@ fn suits(ground: Ground, job: Job, cell: Cell) -> Bool {
 
 // Whether anyone but `who` has been sent to this cell.
 fn Troop.is_promised(self, cell: Cell, who: Member) -> Bool {
-  @meerkats.any(other => other.name != @meerkats[who].name and other.order.at == cell)
+  @meerkats.any(
+    other => other.name != @meerkats[who].name
+      and other.state is not :chased_away
+      and other.order.at == cell
+  )
 }
 
 fn Troop.is_blocked(self, cell: Cell, who: Member) -> Bool {
@@ -44,7 +50,7 @@ fn Troop.walk(edit self, who: Member) {
   match meerkat.state {
     :out => @meerkats[who].at = @stop_on_way(who, meerkat.start, meerkat.order.at)
     :fleeing(burrow) => @run_for(who, burrow, meerkat.start)
-    :hiding(_) => {}
+    :hiding(_) | :chased_away => {}
   }
 }
 

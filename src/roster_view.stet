@@ -48,10 +48,12 @@ table Activity | title: Str    | mark: Str | color: u8 {
   watching     | "sentry"      | "▴"       | 220
   fleeing      | "fleeing"     | "!"       | 209
   hiding       | "in a burrow" | "Ω"       | 123
+  gone         | "chased away" | "×"       | 203
 }
 
 fn activity(meerkat: Meerkat) -> Activity {
   match (meerkat.state, meerkat.order.job) {
+    (:chased_away, _) => :gone
     (:fleeing(_), _) => :fleeing
     (:hiding(_), _) => :hiding
     (:out, _) if not meerkat.is_at_work() => :walking

@@ -9,6 +9,7 @@ import ./news { News }
 
 pub const troop_size = 6
 pub type Member = Int where 0 <= it < troop_size
+pub const members: List<Member> = [0, 1, 2, 3, 4, 5]
 
 // How far a meerkat walks in a turn.
 pub const pace = 3
@@ -50,4 +51,12 @@ pub fn Troop.begin_turn(edit self) -> List<News> {
 
   for who in 0..troop_size { @walk(who) }
   news
+}
+
+// The meerkat is out of the game until dusk, and any place that it had in a burrow is free again.
+pub fn Troop.chase_away(edit self, who: Member) {
+  // Nobody is chased out of a burrow.
+  proved require @meerkats[who].is_in_the_open()
+
+  @meerkats[who].state = :chased_away
 }

@@ -2,6 +2,7 @@
 import ./cell { Cell }
 import ./day { Day }
 import ./pictures { at, troop_from }
+import ./raids { Raid }
 import ./shading { Shade }
 
 fn app_on(picture: Str) -> App {
@@ -79,4 +80,12 @@ test "a burrow shows how many places are left" {
   screen = press(edit app, "b").text()
   expect screen.contains("Ω2") and screen.contains("Asha  in a burrow")
   expect press(edit app, "r").text().contains("Ω3")
+}
+
+test "a predator's cry is marked on the map for two turns" {
+  var app = app_on("3")
+  app.day.raids = [Raid { turn: 1, species: :jackal, at: at(0, 5) }]
+  expect press(edit app, " ").text().contains("A jackal yips to the northwest")
+  expect press(edit app, " ").text().contains("??")
+  expect not press(edit app, " ").text().contains("??")
 }
