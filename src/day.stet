@@ -4,7 +4,9 @@ import ./landscape
 import ./news { News }
 import ./predator { Predator }
 import ./raids { Raid }
-import ./troop { Troop }
+import ./shading { shade_at }
+import ./sight
+import ./troop { Troop, troop_size }
 import ./cell { Cell }
 
 // A turn is half an hour, from six in the morning to six at night.
@@ -36,6 +38,9 @@ pub fn Day.end_turn(edit self) {
   @news.clear()
   @troop.work()
   @move_predators()
+  callers = @sound_alarm()
+  @troop.dash(callers)
+  @let_predators_go()
   @turns_played += 1
   if @is_over() { return }
   @let_predators_in()
@@ -45,6 +50,66 @@ pub fn Day.end_turn(edit self) {
 fn Day.move_predators(edit self) {
   for edit predator in @predators {
     if predator.hunt(edit @troop) is some(item) { @news.push(item) }
+  }
+}
+
+// Returns the posts that called.
+fn Day.sound_alarm(edit self) -> List<Cell> {
+  // There's an alarm exactly when a predator stands on ground that's shaded as watched.
+  claim result.is_empty() == every predator in old @predators {
+    shade_at(old @troop.ground, (old @troop).posts(), predator.at) is :dark | :earshot
+  }
+
+  // Whoever is out, and near a sentry who sees a predator, makes for the nearest burrow with room.
+  // Nobody else is disturbed.
+  claim every who in 0..troop_size {
+    before = (old @troop.meerkats)[who]
+    if before.state is :out and (old self).is_warned(before.at) {
+      @troop.meerkats[who].at == before.at and @troop.flees_to_nearest(who)
+    } else {
+      @troop.meerkats[who] == before
+    }
+  }
+
+  callers = @troop.posts().filter(post => {
+    @predators.any(predator => sight.can_see(@troop.ground, post, predator.at))
+  })
+
+  @announce_sightings()
+  @troop.scatter(callers)
+  callers
+}
+
+spec fn Day.is_warned(self, listener: Cell) -> Bool {
+  any sentry in @troop.meerkats {
+    sentry.is_sentry()
+      and sight.can_hear(sentry.at, listener)
+      and any predator in @predators { sight.can_see(@troop.ground, sentry.at, predator.at) }
+  }
+}
+
+fn Day.announce_sightings(edit self) {
+  for edit predator in @predators {
+    for sentry in @troop.meerkats {
+      if sentry.is_sentry() and sight.can_see(@troop.ground, sentry.at, predator.at) {
+        predator.be_spotted()
+        @news.push(:alarm(sentry.name, predator.species))
+      }
+    }
+  }
+}
+
+// The player only hears what becomes of those that have been seen.
+fn Day.let_predators_go(edit self) {
+  for predator in @predators {
+    if predator.mood is not :spotted { continue }
+    @news.push(
+      if predator.patience > 0 {
+        :lingers(predator.species, predator.patience)
+      } else {
+        :gave_up(predator.species)
+      }
+    )
   }
 
   @predators.retain(predator => predator.patience > 0)

@@ -1,4 +1,5 @@
 import ./pictures { at, troop_from }
+import ./species { Species }
 
 fn play(edit day: Day, turns: Int) {
   for _ in 0..turns { day.end_turn() }
@@ -53,4 +54,59 @@ test "a predator is announced a turn before it moves, and gives up in the end" {
   expect day.predators.size == 1
   play(edit day, 1)
   expect day.predators.is_empty()
+}
+
+// Asha stands sentry on the nearest mound.
+fn watched_day(picture: Str, species: Species, from: Cell) -> Day {
+  var day = Day { troop: troop_from(picture), predators: [Predator.new(species, from)] }
+  day.troop.give_order(0, :watch, day.troop.meerkats[0].at)
+  day
+}
+
+test "a hawk is stopped at the edge of watched ground, and only those in earshot flee" {
+  var day = watched_day("6.A^.....B\n\n\n\n\n\n\n...C", :hawk, at(13, 0))
+  play(edit day, 1)
+  expect day.predators[0].at == at(11, 0) and day.predators[0].mood is :spotted
+  expect day.news == [:alarm(:asha, :hawk), :lingers(:hawk, 1)]
+  expect day.troop.meerkats[..3].map(meerkat => meerkat.state) == [:hiding(0), :fleeing(0), :out]
+  expect day.troop.meerkats[1].at == at(4, 0)
+}
+
+test "a predator behind scrub or a mound raises no alarm" {
+  var day = watched_day(each("6.A^..#", "6.A^..^"), :jackal, at(7, 0))
+  expect day.sound_alarm().is_empty() and day.troop.posts() == [at(3, 0)]
+}
+
+test "a digger on the unwatched side of the scrub is taken by surprise" {
+  var day = watched_day("6.A^.#.B\n.....#", :jackal, at(10, 0))
+  play(edit day, 1)
+  expect day.news == [:chased(:bongo, :jackal)] and day.predators.is_empty()
+}
+
+test "only a sentry can raise the alarm" {
+  var day = Day { troop: troop_from("6.A^"), predators: [Predator.new(:jackal, at(8, 0))] }
+  expect day.sound_alarm().is_empty()
+}
+
+test "the last place goes to whoever is nearest to it, and the rest run on" {
+  var day = watched_day("1.CB.^.....6\n.....A", :jackal, at(5, 7))
+  _ = day.sound_alarm()
+  expect day.troop.meerkats[..3].map(meerkat => meerkat.state)
+    == [:fleeing(1), :fleeing(1), :fleeing(0)]
+}
+
+test "a spotted predator hunts on for a while, and can catch a straggler" {
+  var day = watched_day("6.A^......B", :hawk, at(11, 0))
+  play(edit day, 1)
+  expect day.troop.meerkats[1].state is :out
+  play(edit day, 1)
+  expect day.news == [:chased(:bongo, :hawk)]
+}
+
+test "a spotted predator that finds nobody gives up" {
+  var day = watched_day("6.A^", :jackal, at(9, 0))
+  play(edit day, 2)
+  expect day.news == [:lingers(:jackal, 1)]
+  play(edit day, 1)
+  expect day.news == [:gave_up(:jackal)] and day.predators.is_empty()
 }

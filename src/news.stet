@@ -8,6 +8,9 @@ pub type News =
   | too_hungry(Name)
   | out_of_grubs(Name)
   | arrived(Species, Cell)
+  | alarm(Name, Species)
+  | lingers(Species, Int)
+  | gave_up(Species)
   | chased(Name, Species)
 
 pub fn News.text(self) -> Text {
@@ -17,6 +20,10 @@ pub fn News.text(self) -> Text {
     :out_of_grubs(name) => "{name.title} has run out of grubs, and needs a new order."
     :arrived(species, at) =>
       "A {species.name} {species.cry} to the {compass(at)}, at the ?? on the map."
+    :alarm(name, species) => "{name.title} sees a {species.name} and calls the alarm!"
+    :lingers(species, turns) =>
+      "The {species.name} will hunt for {turns.with_noun("more turn", "more turns")}."
+    :gave_up(species) => "The {species.name} gives up and leaves."
     :chased(name, species) => "A {species.name} chases {name.title} away!"
   }
 }

@@ -5,9 +5,13 @@ import ./sight
 import ./species { Species }
 import ./troop { Member, Troop, members }
 
+// The player can't see a predator while it's stalking.
+pub type Mood = stalking | spotted | pounced
+
 pub data Predator {
   species: Species,
   at: Cell,
+  mood: Mood = :stalking,
   // The turns that it will go on hunting for.
   patience: Int,
   // The cells that it has left behind, from the one where it came in.
@@ -23,10 +27,13 @@ pub fn Predator.new(species: Species, at: Cell) -> Predator {
 pub fn Predator.hunt(edit self, edit troop: Troop) -> News? {
   @patience -= 1
   for _ in 0..@species.speed {
+    // A stalker freezes on watched ground, so it can't slip across within one turn.
+    if @mood is :stalking and sight.is_watched(troop.ground, troop.posts(), @at) { break }
     prey = nearest_prey(troop, @at) else break
     target = troop.meerkats[prey]
     if @at.touches(target.at) {
       troop.chase_away(prey)
+      @mood = :pounced
       @patience = 0
       return :chased(target.name, @species)
     }
@@ -36,6 +43,12 @@ pub fn Predator.hunt(edit self, edit troop: Troop) -> News? {
   }
 
   none
+}
+
+pub fn Predator.be_spotted(edit self) {
+  if @mood is not :stalking { return }
+  @mood = :spotted
+  @patience = @species.lingers
 }
 
 fn nearest_prey(troop: Troop, from: Cell) -> Member? {

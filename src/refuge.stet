@@ -33,10 +33,84 @@ fn Troop.distance_to(self, burrow: Size, from: Cell) -> Int {
   from.distance_squared(@ground.burrows[burrow].at)
 }
 
+// Picks a burrow for everyone in the open who hears a call from one of `callers`.
+pub fn Troop.scatter(edit self, callers: [Cell]) {
+  claim @ground == old @ground
+  claim every who in 0..troop_size {
+    if (old self).is_startled(who, callers) {
+      @meerkats[who].at == (old @meerkats)[who].at and @flees_to_nearest(who)
+    } else {
+      @meerkats[who] == (old @meerkats)[who]
+    }
+  }
+
+  // Whoever is closest to a free place goes first, so nobody loses one to a meerkat from farther
+  // off.
+  loop {
+    invariant @ground == old @ground
+    invariant every who in 0..troop_size {
+      @meerkats[who] == (old @meerkats)[who]
+        or ((old self).is_startled(who, callers)
+          and @meerkats[who].at == (old @meerkats)[who].at
+          and @flees_to_nearest(who))
+    }
+
+    waiting = members.filter(who => @is_startled(who, callers))
+    first = waiting.min_by(who => @distance_to_shelter(@meerkats[who].at)) else break
+    @flee(first)
+  }
+}
+
+// Those who are already running keep the places that they have.
+pub fn Troop.is_startled(self, who: Member, callers: [Cell]) -> Bool {
+  @meerkats[who].state is :out and sight.is_in_earshot(callers, @meerkats[who].at)
+}
+
+// The meerkat is running for a burrow, and every nearer one is full.
+pub spec fn Troop.flees_to_nearest(self, who: Member) -> Bool {
+  here = @meerkats[who].at
+  @meerkats[who].state is :fleeing(chosen)
+    and chosen < @ground.burrows.size
+    and every other in 0..@ground.burrows.size {
+      if @distance_to(other, here) < @distance_to(chosen, here) { @is_full(other) }
+    }
+}
+
+pub spec fn Troop.is_full(self, burrow: Size) -> Bool {
+  @meerkats.count(meerkat => meerkat.refuge() == some(burrow)) >= @ground.burrows[burrow].capacity
+}
+
+fn Troop.distance_to_shelter(self, from: Cell) -> Int {
+  @distance_to(@nearest_with_room(from), from)
+}
+
+fn Troop.flee(edit self, who: Member) {
+  proved require @meerkats[who].state is :out
+
+  claim @ground == old @ground and @meerkats[who].at == (old @meerkats)[who].at
+  claim @flees_to_nearest(who)
+  claim every other in 0..troop_size { other == who or @meerkats[other] == (old @meerkats)[other] }
+  claim every burrow in 0..@ground.burrows.size {
+    if (old self).is_full(burrow) { @is_full(burrow) }
+  }
+
+  @meerkats[who].state = :fleeing(@nearest_with_room(@meerkats[who].at))
+}
+
+// Fright gives those who heard the call an extra run, before their next turn's.
+pub fn Troop.dash(edit self, callers: [Cell]) {
+  for who in 0..troop_size {
+    meerkat = @meerkats[who]
+    if meerkat.state is :fleeing(burrow) and sight.is_in_earshot(callers, meerkat.at) {
+      @run_for(who, burrow, meerkat.at)
+    }
+  }
+}
+
 // Sends a meerkat to shelter without waiting for an alarm.
 pub fn Troop.take_cover(edit self, who: Member) {
   if @meerkats[who].state is not :out { return }
-  @meerkats[who].state = :fleeing(@nearest_with_room(@meerkats[who].at))
+  @flee(who)
   @walk(who)
 }
 

@@ -1,6 +1,7 @@
-// The two kinds of predator. Speed is in cells a turn, and patience in turns.
+// The two kinds of predator. Speed is in cells a turn, and patience in turns. One
+// that's spotted has lost its surprise, and only lingers for a few turns more.
 
-pub table Species | speed: Int | patience: Int | sneaks: Bool | cry: Str {
-  jackal          | 3          | 8             | true         | "yips"
-  hawk            | 5          | 5             | false        | "screams"
+pub table Species | speed: Int | patience: Int | lingers: Int | sneaks: Bool | cry: Str {
+  jackal          | 3          | 8             | 2            | true         | "yips"
+  hawk            | 5          | 5             | 1            | false        | "screams"
 }

@@ -6,6 +6,7 @@ import ./cell { Cell, all_cells }
 import ./ground { Ground }
 import ./meerkat { Job, Meerkat, Name, Order }
 import ./news { News }
+import ./sight
 
 pub const troop_size = 6
 pub type Member = Int where 0 <= it < troop_size
