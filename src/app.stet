@@ -7,6 +7,8 @@ import ./troop { Member, troop_size }
 pub data App {
   seed: u32,
   day: Day,
+  // A fright that stays on the screen until the player has had a look at it.
+  scene: Day? = none,
   cursor: Cell,
   selected: Member = 0,
   is_surveying: Bool = false,
@@ -48,13 +50,17 @@ pub fn App.resume_work(edit self) {
 
 pub fn App.end_turn(edit self) {
   @is_surveying = false
-  if not @day.is_over() { @day.end_turn() }
+  if not @day.is_over() { @scene = @day.end_turn() }
+}
+
+pub fn App.shown_day(self) -> read Day {
+  if @scene is some(scene) { scene } else { @day }
 }
 
 // The mounds that the map is shaded from. A survey shows what a sentry would cover from the mound
 // nearest the cursor, before anyone is sent there.
 pub fn App.shaded_posts(self) -> List<Cell> {
-  if not @is_surveying { return @day.troop.posts() }
+  if not @is_surveying { return @shown_day().troop.posts() }
   mounds = all_cells.filter(cell => @day.troop.ground.terrain_at(cell) is :mound)
   [mounds.min_by(cell => cell.distance_squared(@cursor)) else panic("every map has mounds")]
 }

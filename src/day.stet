@@ -13,8 +13,6 @@ import ./cell { Cell }
 pub const turns_in_day = 24
 pub type Turn = Int where 0 <= it <= turns_in_day
 
-const rumor_turns = 2
-
 pub data Day {
   troop: Troop,
   raids: List<Raid> = [],
@@ -32,19 +30,26 @@ pub fn Day.new(seed: u32) -> Day {
 
 pub fn Day.is_over(self) -> Bool { @turns_played == turns_in_day }
 
-pub fn Day.end_turn(edit self) {
+// If there's an alarm or a chase, this returns the day as it stood at that moment, before anyone
+// ran.
+pub fn Day.end_turn(edit self) -> Day? {
   require not @is_over()
 
   @news.clear()
   @troop.work()
   @move_predators()
+  unalarmed = @troop
   callers = @sound_alarm()
+  scene = if @news.is_empty() { none } else { some(Day { ..self, troop: unalarmed }) }
   @troop.dash(callers)
   @let_predators_go()
   @turns_played += 1
-  if @is_over() { return }
-  @let_predators_in()
-  @news += @troop.begin_turn()
+  if not @is_over() {
+    @let_predators_in()
+    @news += @troop.begin_turn()
+  }
+
+  scene
 }
 
 fn Day.move_predators(edit self) {
@@ -123,9 +128,12 @@ fn Day.let_predators_in(edit self) {
   }
 }
 
-// Where a predator has just been heard. That's all the player knows of one that nobody has seen.
+pub fn Day.seen_predators(self) -> List<Predator> {
+  @predators.filter(predator => predator.mood is not :stalking)
+}
+
 pub fn Day.is_rumored(self, cell: Cell) -> Bool {
-  @raids.any(raid => raid.at == cell and raid.turn <= @turns_played < raid.turn + rumor_turns)
+  @predators.any(predator => predator.rumor() == some(cell))
 }
 
 pub fn time_of(turn: Turn) -> Text { "{(6 + turn / 2).zero_pad(2)}:{(turn % 2 * 30).zero_pad(2)}" }

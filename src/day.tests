@@ -2,7 +2,7 @@ import ./pictures { at, troop_from }
 import ./species { Species }
 
 fn play(edit day: Day, turns: Int) {
-  for _ in 0..turns { day.end_turn() }
+  for _ in 0..turns { _ = day.end_turn() }
 }
 
 test "the day runs from six to six" {

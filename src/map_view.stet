@@ -2,39 +2,55 @@
 import extra/tui { Frame, Style }
 import ./app { App }
 import ./cell { Cell, all_cells, map_width }
+import ./day { Day }
 import ./ground { Grubs }
 import ./roster_view { badge, badge_style }
 import ./shading { Shade, shade_at, shaded }
-import ./troop { Troop }
+import ./troop { Member, Troop }
 
 pub const map_columns = 2 * map_width
 
 data Tile { glyph: Text, style: Style = Style {} }
 
+const danger = Style { color: :numbered(210), bold: true }
+
 pub fn draw_map(edit frame: Frame, app: App) {
+  day = app.shown_day()
   posts = app.shaded_posts()
   for cell in all_cells {
-    var tile = tile_at(app, cell, shade_at(app.day.troop.ground, posts, cell))
-    if cell == app.cursor { tile = under_cursor(tile) }
+    var floor = mark_tile(day, app.selected, cell) else ground_tile(day.troop, cell)
+    floor.style = shaded(floor.style, shade_at(day.troop.ground, posts, cell))
+    var tile = animal_tile(day, app.selected, cell) else floor
+    if cell == app.cursor and app.scene is none { tile = under_cursor(tile) }
     frame.put(2 * cell.x, cell.y, tile.glyph, tile.style)
   }
 }
 
-fn tile_at(app: App, cell: Cell, shade: Shade) -> Tile {
-  if app.day.troop.standing_at(cell) is some(who) {
-    meerkat = app.day.troop.meerkats[who]
-    return Tile { glyph: badge(meerkat), style: badge_style(meerkat, who == app.selected) }
+fn animal_tile(day: Day, selected: Member, cell: Cell) -> Tile? {
+  if day.seen_predators().first_where(predator => predator.at == cell) is some(predator) {
+    return Tile {
+      glyph: predator.species.glyph,
+      style: Style { color: :numbered(231), background: :numbered(160), bold: true },
+    }
   }
 
-  var tile = ground_tile(app.day.troop, cell)
-  selected = app.day.troop.meerkats[app.selected]
-  if app.day.is_rumored(cell) {
-    tile = Tile { glyph: "??", style: Style { color: :numbered(203), bold: true } }
-  } else if selected.state is :out and cell == selected.order.at {
-    tile = Tile { glyph: "×{app.selected + 1}", style: Style { color: :numbered(231), bold: true } }
+  who = try day.troop.standing_at(cell)
+  meerkat = day.troop.meerkats[who]
+  Tile { glyph: badge(meerkat), style: badge_style(meerkat, who == selected) }
+}
+
+// A predator's cry or tracks, or where the selected meerkat is going.
+fn mark_tile(day: Day, selected: Member, cell: Cell) -> Tile? {
+  meerkat = day.troop.meerkats[selected]
+  if day.troop.ground.burrow_at(cell) is not none { return none }
+  if day.is_rumored(cell) { return Tile { glyph: "??", style: danger } }
+  if day.seen_predators().any(predator => predator.trail.has(cell))
+      and day.troop.ground.is_open(cell) {
+    return Tile { glyph: "~~", style: danger }
   }
 
-  Tile { ..tile, style: shaded(tile.style, shade) }
+  if meerkat.state is not :out or meerkat.order.at != cell { return none }
+  Tile { glyph: "×{selected + 1}", style: Style { color: :numbered(231), bold: true } }
 }
 
 fn under_cursor(tile: Tile) -> Tile {

@@ -5,6 +5,8 @@ import ./sight
 import ./species { Species }
 import ./troop { Member, Troop, members }
 
+const rumor_turns = 2
+
 // The player can't see a predator while it's stalking.
 pub type Mood = stalking | spotted | pounced
 
@@ -43,6 +45,12 @@ pub fn Predator.hunt(edit self, edit troop: Troop) -> News? {
   }
 
   none
+}
+
+// Where it cried out as it came in, while that's recent. The player knows no more of a stalker.
+pub fn Predator.rumor(self) -> Cell? {
+  if @mood is not :stalking or @species.patience - @patience >= rumor_turns { return none }
+  @trail.first() else @at
 }
 
 pub fn Predator.be_spotted(edit self) {

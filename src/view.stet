@@ -1,10 +1,11 @@
 // What the screen shows, and what each key does.
 import extra/term_ui as ui
-import extra/tui { Run, Style }
+import extra/tui { Color, Run, Style }
 import ./app { App }
 import ./cell { map_height }
 import ./day { time_of, turns_in_day }
 import ./map_view { draw_map, map_columns }
+import ./news { News }
 import ./roster_view { roster }
 
 // This runs again after every key or timer, so it changes the state only inside a handler.
@@ -12,14 +13,23 @@ pub fn show(edit app: App) {
   header(app)
   ui.row(height: :fixed(map_height), gap: 1, () => {
     ui.canvas(width: :fixed(map_columns), (edit frame) => draw_map(edit frame, app))
-    ui.column(width: :fill, () => roster(app.day.troop, app.selected))
+    ui.column(width: :fill, () => roster(app.shown_day().troop, app.selected))
   })
 
   ui.label(app.notice, style: Style { color: :yellow, bold: true })
-  ui.column(height: :fill, () => {
-    for item in app.day.news { ui.label(item.text()) }
+  ui.column(height: :fill, () => news_report(app.shown_day().news))
+
+  // A notice lasts until the next key.
+  ui.intercept_keys(_ => {
+    app.notice.clear()
+    false
   })
 
+  if app.scene is none { planning_keys(edit app) } else { scene_keys(edit app) }
+  if ui.is_pressed(:char('q')) { ui.quit() }
+}
+
+fn planning_keys(edit app: App) {
   key_line([
     ("1-6", "pick"),
     ("arrows", "aim"),
@@ -34,21 +44,37 @@ pub fn show(edit app: App) {
     ("v", "view from a mound"),
     ("q", "quit"),
   ])
-
-  // A notice lasts until the next key.
-  ui.intercept_keys(_ => {
-    app.notice.clear()
-    false
-  })
-
   cursor_keys(edit app)
   order_keys(edit app)
-  if ui.is_pressed(:char('q')) { ui.quit() }
+}
+
+fn scene_keys(edit app: App) {
+  ui.label(" DANGER! Press Space to see what happens next.", style: Style {
+    color: :red,
+    reverse: true,
+    bold: true,
+  })
+
+  if ui.is_pressed(:char(' ')) { app.scene = none }
+}
+
+fn news_report(news: [News]) {
+  ui.styled_text(news.map(item => Run {
+    text: "{item.text()} ",
+    style: Style { color: news_color(item) },
+  }))
+}
+
+table news_color(item: News) -> Color {
+  :chased(_, _) or :alarm(_, _)               => :numbered(203)
+  :arrived(_, _) or :lingers(_, _)            => :numbered(215)
+  :gave_up(_)                                 => :numbered(114)
+  :dawn or :too_hungry(_) or :out_of_grubs(_) => :usual
 }
 
 // The sun crosses the top of the screen as the turns go by.
 fn header(app: App) {
-  played = app.day.turns_played
+  played = app.shown_day().turns_played
   left = turns_in_day - played
   ui.styled_text(
     [

@@ -2,6 +2,7 @@
 import ./cell { Cell }
 import ./day { Day }
 import ./pictures { at, troop_from }
+import ./predator { Predator }
 import ./raids { Raid }
 import ./shading { Shade }
 
@@ -88,4 +89,18 @@ test "a predator's cry is marked on the map for two turns" {
   expect press(edit app, " ").text().contains("A jackal yips to the northwest")
   expect press(edit app, " ").text().contains("??")
   expect not press(edit app, " ").text().contains("??")
+}
+
+test "a predator is hidden until it's seen, and then the screen holds that moment" {
+  var app = app_on("6.A^.B")
+  app.day.predators = [Predator.new(:hawk, at(13, 0))]
+  expect not press(edit app, "w").text().contains("Hk")
+  scene = press(edit app, " ")
+  expect scene.text().contains("Hk~~~~") and scene.text().contains("Asha sees a hawk")
+  expect scene.text().contains("Asha  sentry") and shade_on(scene, at(10, 0)) is :watched
+
+  // Orders wait until the player has seen what came of it.
+  after = press(edit app, "m ")
+  expect after.text().contains("Asha  in a burrow") and after.text().contains("Hk")
+  expect shade_on(after, at(10, 0)) is :dark and app.day.turns_played == 1
 }
