@@ -17,8 +17,11 @@ pub fn Troop.give_order(edit self, who: Member, job: Job, near: Cell) {
   @walk(who)
 }
 
+// A mound can be promised twice, since the second to arrive relieves the first.
 fn Troop.place_for(self, who: Member, job: Job, near: Cell) -> Cell? {
-  free = all_cells.filter(cell => suits(@ground, job, cell) and not @is_promised(cell, who))
+  free = all_cells.filter(
+    cell => suits(@ground, job, cell) and (job is :watch or not @is_promised(cell, who))
+  )
   free.min_by(cell => cell.distance_squared(near))
 }
 
@@ -48,10 +51,29 @@ fn Troop.is_blocked(self, cell: Cell, who: Member) -> Bool {
 fn Troop.walk(edit self, who: Member) {
   meerkat = @meerkats[who]
   match meerkat.state {
-    :out => @meerkats[who].at = @stop_on_way(who, meerkat.start, meerkat.order.at)
+    :out => {
+      if meerkat.order.job is :watch and meerkat.start.is_within(pace, meerkat.order.at) {
+        @relieve(who)
+      }
+
+      @step_to_work(who)
+    }
     :fleeing(burrow) => @run_for(who, burrow, meerkat.start)
     :hiding(_) | :chased_away => {}
   }
+}
+
+fn Troop.step_to_work(edit self, who: Member) {
+  meerkat = @meerkats[who]
+  @meerkats[who].at = @stop_on_way(who, meerkat.start, meerkat.order.at)
+}
+
+// The old sentry stays up until the new one can take over, and then goes to eat.
+fn Troop.relieve(edit self, newcomer: Member) {
+  sentry = @standing_at(@meerkats[newcomer].order.at) else return
+  if sentry == newcomer { return }
+  @send_foraging(sentry)
+  @step_to_work(sentry)
 }
 
 // Returns the free cell within a turn's walk of `from` that's nearest to `goal`. Meerkats slip past

@@ -71,3 +71,20 @@ test "those who took cover go back to the jobs that they left" {
   troop.resume_work()
   expect troop.posts() == [at(2, 0)] and troop.meerkats[1].is_digging() and troop.room_in(0) == 6
 }
+
+test "a sentry stays up until its relief arrives, and then goes to dig" {
+  var troop = troop_from(":A^.....B")
+  troop.give_order(0, :watch, at(2, 0))
+  troop.give_order(1, :watch, at(2, 0))
+  expect troop.meerkats[0].is_sentry() and not troop.meerkats[1].is_sentry()
+  _ = troop.begin_turn()
+  expect troop.meerkats[0].is_digging() and troop.meerkats[1].is_sentry()
+}
+
+test "two who are sent to one mound at once leave one sentry on it" {
+  var troop = troop_from(each(":A^B", "A^B"))
+  troop.give_order(1, :watch, at(0, 0))
+  troop.give_order(0, :watch, at(0, 0))
+  _ = troop.begin_turn()
+  expect troop.posts().size == 1 and troop.meerkats[0].is_sentry()
+}
