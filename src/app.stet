@@ -50,7 +50,7 @@ pub fn App.resume_work(edit self) {
 
 pub fn App.end_turn(edit self) {
   @is_surveying = false
-  if not @day.is_over() { @scene = @day.end_turn() }
+  @scene = @day.end_turn()
 }
 
 pub fn App.shown_day(self) -> read Day {

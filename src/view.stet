@@ -7,10 +7,23 @@ import ./day { time_of, turns_in_day }
 import ./map_view { draw_map, map_columns }
 import ./news { News }
 import ./roster_view { roster }
+import ./tally_view { evening_tally }
 
 // This runs again after every key or timer, so it changes the state only inside a handler.
 pub fn show(edit app: App) {
   header(app)
+  if app.day.is_over() and app.scene is none { evening(edit app) } else { daytime(edit app) }
+  if ui.is_pressed(:char('q')) { ui.quit() }
+}
+
+fn evening(edit app: App) {
+  evening_tally(app.day.troop)
+  key_line([("n", "next day"), ("a", "this day again"), ("q", "quit")])
+  if ui.is_pressed(:char('n')) { app = App.new(app.seed +% 1) }
+  if ui.is_pressed(:char('a')) { app = App.new(app.seed) }
+}
+
+fn daytime(edit app: App) {
   ui.row(height: :fixed(map_height), gap: 1, () => {
     ui.canvas(width: :fixed(map_columns), (edit frame) => draw_map(edit frame, app))
     ui.column(width: :fill, () => roster(app.shown_day().troop, app.selected))
@@ -26,7 +39,6 @@ pub fn show(edit app: App) {
   })
 
   if app.scene is none { planning_keys(edit app) } else { scene_keys(edit app) }
-  if ui.is_pressed(:char('q')) { ui.quit() }
 }
 
 fn planning_keys(edit app: App) {

@@ -104,3 +104,24 @@ test "a predator is hidden until it's seen, and then the screen holds that momen
   expect after.text().contains("Asha  in a burrow") and after.text().contains("Hk")
   expect shade_on(after, at(10, 0)) is :dark and app.day.turns_played == 1
 }
+
+test "the evening tally shows who fed, who watched and who was chased away" {
+  var app = app_on("6A:.B^.......C")
+  app.day.turns_played = 22
+  app.day.predators = [Predator.new(:jackal, at(16, 0))]
+  screen = press(edit app, "1d2w   ").text()
+  expect screen.contains("Asha    fed              14      2   0")
+  expect screen.contains("Bongo   hungry            6      0   2 ▴▴")
+  expect screen.contains("Cleo    chased away       9      0   0")
+  expect screen.contains("1 fed, 4 hungry, 1 chased away")
+    and screen.contains("longest watch: Bongo.")
+}
+
+test "after the tally, the same day or the next can be played" {
+  var app = App.new(7)
+  expect press(edit app, " ".repeat(60)).text().contains("Evening tally")
+  _ = press(edit app, "a")
+  expect app == App.new(7)
+  _ = press(edit app, " ".repeat(60) + "n")
+  expect app == App.new(8)
+}
