@@ -19,7 +19,7 @@ test "a digger fills up, an idler gets hungry, and a sentry gets hungry twice as
   day.troop.give_order(0, :dig, at(0, 0))
   day.troop.give_order(1, :watch, at(0, 0))
   play(edit day, 3)
-  expect day.troop.meerkats[..3].map(meerkat => meerkat.belly) == [16, 4, 7]
+  expect day.troop.meerkats[..3].map(meerkat => meerkat.belly) == [19, 4, 7]
   expect day.troop.meerkats[..3].map(meerkat => meerkat.grubs_eaten) == [3, 0, 0]
   expect day.troop.meerkats[..3].map(meerkat => meerkat.turns_watched) == [0, 3, 0]
   expect day.troop.ground.grubs_at(at(1, 0)) == 1
@@ -69,7 +69,7 @@ test "a hawk is stopped at the edge of watched ground, and only those in earshot
   expect day.predators[0].at == at(11, 0) and day.predators[0].mood is :spotted
   expect day.news == [:alarm(:asha, :hawk), :lingers(:hawk, 1)]
   expect day.troop.meerkats[..3].map(meerkat => meerkat.state) == [:hiding(0), :fleeing(0), :out]
-  expect day.troop.meerkats[1].at == at(4, 0)
+  expect day.troop.meerkats[1].at == at(1, 0)
 }
 
 test "a predator behind scrub or a mound raises no alarm" {

@@ -4,10 +4,10 @@ import ./cell { Cell, all_cells, map_height, map_width }
 import ./ground { Burrow, Capacity, Ground, Grubs }
 
 // No one burrow takes the whole troop, so a crowd has to scatter.
-const capacities: List<Capacity> = [3, 2, 2, 1, 1]
+const capacities: List<Capacity> = [3, 2, 2, 2, 1, 1]
 const mound_count = 7
 const thicket_count = 11
-const bed_count = 10
+const bed_count = 12
 const home_range = 6
 
 pub fn generate(edit rng: Rng) -> Ground {
@@ -55,7 +55,7 @@ fn bury_grubs(edit ground: Ground, home: Cell, edit rng: Rng) {
     centers.push(center)
     size = rng.between(4, 7)
     for cell in clump(ground, center, size, edit rng) {
-      grubs = if cell.is_within(home_range, home) { rng.between(1, 2) } else { rng.between(2, 4) }
+      grubs = if cell.is_within(home_range, home) { rng.between(1, 3) } else { rng.between(3, 4) }
       ground.grubs[cell.index()] = Grubs(grubs)
     }
   }

@@ -29,7 +29,7 @@ pub fn draw_map(edit frame: Frame, app: App) {
 fn animal_tile(day: Day, selected: Member, cell: Cell) -> Tile? {
   if day.seen_predators().first_where(predator => predator.at == cell) is some(predator) {
     return Tile {
-      glyph: predator.species.glyph,
+      glyph: predator.species.glyph(),
       style: Style { color: :numbered(231), background: :numbered(160), bold: true },
     }
   }

@@ -14,10 +14,10 @@ pub const full_belly = 20
 pub type Belly = Int where 0 <= it <= full_belly
 
 // What a meerkat needs in its belly at dusk, to last the night.
-pub const fed_belly = 12
+pub const fed_belly = 15
 
 const dawn_belly = 10
-const grub_food = 3
+const grub_food = 4
 
 pub type Job = wait | dig | watch
 

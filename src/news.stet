@@ -19,7 +19,7 @@ pub fn News.text(self) -> Text {
     :too_hungry(name) => "{name.title} is too hungry to stand sentry, and goes to look for food."
     :out_of_grubs(name) => "{name.title} has run out of grubs, and needs a new order."
     :arrived(species, at) =>
-      "A {species.name} {species.cry} to the {compass(at)}, at the ?? on the map."
+      "A {species.name} {species.cry()} to the {compass(at)}, at the ?? on the map."
     :alarm(name, species) => "{name.title} sees a {species.name} and calls the alarm!"
     :lingers(species, turns) =>
       "The {species.name} will hunt for {turns.with_noun("more turn", "more turns")}."

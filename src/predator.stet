@@ -28,7 +28,7 @@ pub fn Predator.new(species: Species, at: Cell) -> Predator {
 // patience.
 pub fn Predator.hunt(edit self, edit troop: Troop) -> News? {
   @patience -= 1
-  for _ in 0..@species.speed {
+  for _ in 0..@speed() {
     // A stalker freezes on watched ground, so it can't slip across within one turn.
     if @mood is :stalking and sight.is_watched(troop.ground, troop.posts(), @at) { break }
     prey = nearest_prey(troop, @at) else break
@@ -53,6 +53,10 @@ pub fn Predator.rumor(self) -> Cell? {
   @trail.first() else @at
 }
 
+pub fn Predator.speed(self) -> Int {
+  if @mood is :stalking { @species.speed } else { @species.spotted_speed }
+}
+
 pub fn Predator.be_spotted(edit self) {
   if @mood is not :stalking { return }
   @mood = :spotted
@@ -69,6 +73,6 @@ fn Predator.next_step(self, troop: Troop, goal: Cell) -> Cell {
   posts = troop.posts()
   nearer = @at.neighbors().filter(cell => cell.distance_squared(goal) < @at.distance_squared(goal))
   nearer.min_by(cell => {
-    (@species.sneaks and sight.is_watched(troop.ground, posts, cell), cell.distance_squared(goal))
+    (@species.sneaks() and sight.is_watched(troop.ground, posts, cell), cell.distance_squared(goal))
   }) else panic("some step leads toward any other cell")
 }

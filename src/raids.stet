@@ -7,10 +7,10 @@ import ./species { Species }
 pub data Raid { turn: Int, species: Species, at: Cell }
 
 // The raids come closer together as the day wears on.
-const earliest_turns = [2, 7, 12, 16, 19]
+const earliest_turns = [3, 9, 15, 19]
 
 pub fn plan(edit rng: Rng) -> List<Raid> {
-  var hunters: List<Species> = [:jackal, :jackal, :jackal, :hawk, :hawk]
+  var hunters: List<Species> = [:jackal, :jackal, :hawk, :hawk]
   rng.shuffle(edit hunters)
   edge = all_cells.filter(
     cell => cell.x == 0 or cell.x == map_width - 1 or cell.y == 0 or cell.y == map_height - 1

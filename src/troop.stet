@@ -13,7 +13,7 @@ pub type Member = Int where 0 <= it < troop_size
 pub const members: List<Member> = [0, 1, 2, 3, 4, 5]
 
 // How far a meerkat walks in a turn.
-pub const pace = 3
+pub const pace = 4
 
 pub type Troop { pub readonly ground: Ground, pub readonly meerkats: [Meerkat; troop_size] }
   // No burrow exceeds its capacity, counting those inside and those on their way.

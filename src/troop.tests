@@ -8,23 +8,23 @@ test "the troop wakes on six cells around the first burrow" {
   expect Set.of(troop.meerkats.map(meerkat => meerkat.at)).size == 6
 }
 
-test "a meerkat walks three cells a turn, and starts work when it arrives" {
-  var troop = troop_from("A......^")
+test "a meerkat walks four cells a turn, and starts work when it arrives" {
+  var troop = troop_from("A........^")
   troop.give_order(0, :watch, at(0, 0))
-  expect troop.meerkats[0].at == at(3, 0) and troop.posts().is_empty()
+  expect troop.meerkats[0].at == at(4, 0) and troop.posts().is_empty()
   _ = troop.begin_turn()
-  expect troop.meerkats[0].at == at(6, 0) and troop.posts().is_empty()
+  expect troop.meerkats[0].at == at(8, 0) and troop.posts().is_empty()
   _ = troop.begin_turn()
-  expect troop.posts() == [at(7, 0)]
+  expect troop.posts() == [at(9, 0)]
 }
 
 test "a second order in one turn walks from the same start" {
   var troop = troop_from(".....A")
   troop.give_order(0, :wait, at(20, 0))
   troop.give_order(0, :wait, at(20, 0))
-  expect troop.meerkats[0].at == at(8, 0)
+  expect troop.meerkats[0].at == at(9, 0)
   troop.give_order(0, :wait, at(0, 0))
-  expect troop.meerkats[0].at == at(2, 0)
+  expect troop.meerkats[0].at == at(1, 0)
 }
 
 test "diggers who are sent to one place spread over the nearest grubs" {
@@ -36,19 +36,19 @@ test "diggers who are sent to one place spread over the nearest grubs" {
 }
 
 test "a walker doesn't stop on a mound, a burrow or another meerkat" {
-  var troop = troop_from(each("A..^", "A..2", "A..B"))
+  var troop = troop_from(each("A...^", "A...2", "A...B"))
   troop.give_order(0, :wait, at(20, 0))
-  expect troop.meerkats[0].at == at(2, 0)
+  expect troop.meerkats[0].at == at(3, 0)
 }
 
 test "a meerkat takes the nearest burrow that has room, even if another has only set off for it" {
-  var troop = troop_from("1....AB......6")
+  var troop = troop_from("1....AB.........6")
   troop.take_cover(0)
   troop.take_cover(1)
   expect troop.meerkats[0].state == :fleeing(0) and troop.meerkats[1].state == :fleeing(1)
   _ = troop.begin_turn()
   expect troop.meerkats[0].state == :hiding(0) and troop.meerkats[0].at == at(0, 0)
-  expect troop.meerkats[1].state == :fleeing(1) and troop.meerkats[1].at == at(12, 0)
+  expect troop.meerkats[1].state == :fleeing(1) and troop.meerkats[1].at == at(14, 0)
 }
 
 test "a new order gives up a meerkat's place" {

@@ -21,7 +21,7 @@ fn press(edit app: App, keys: Str, size: (Int, Int) = (80, 24)) -> tui.Frame {
 test "the map shows mounds, scrub and burrows" {
   var app = App.new(1)
   screen = press(edit app, "").text()
-  expect screen.count("▟▙") == 7 and screen.count("Ω") == 5 and screen.contains("♣♣")
+  expect screen.count("▟▙") == 7 and screen.count("Ω") == 6 and screen.contains("♣♣")
 }
 
 test "the cursor moves by arrows or letters, and stops at the edge" {
@@ -73,7 +73,7 @@ test "an order that's refused says why, until the next key" {
 test "ending a turn moves the clock on, and a sentry's belly bar shrinks" {
   var app = app_on("3.A^")
   screen = press(edit app, "w ").text()
-  expect screen.contains("06:30  23 turns left") and screen.contains(" 8 ■■■■■■■■····┃········")
+  expect screen.contains("06:30  23 turns left") and screen.contains(" 8 ■■■■■■■■·······┃·····")
 }
 
 test "a burrow shows how many places are left" {
@@ -110,7 +110,7 @@ test "the evening tally shows who fed, who watched and who was chased away" {
   app.day.turns_played = 22
   app.day.predators = [Predator.new(:jackal, at(16, 0))]
   screen = press(edit app, "1d2w   ").text()
-  expect screen.contains("Asha    fed              14      2   0")
+  expect screen.contains("Asha    fed              16      2   0")
   expect screen.contains("Bongo   hungry            6      0   2 ▴▴")
   expect screen.contains("Cleo    chased away       9      0   0")
   expect screen.contains("1 fed, 4 hungry, 1 chased away")
