@@ -1,0 +1,110 @@
+// Plays days with random orders, and checks the rules in NOTES.md after each one.
+import random { Rng }
+import ./cell { Cell, all_cells }
+import ./day { Day }
+import ./meerkat { Job, Meerkat }
+import ./shading { shade_at }
+import ./troop { Member, Troop, members }
+
+fn distance_squared(a: Cell, b: Cell) -> Int { (a.x - b.x).pow(2) + (a.y - b.y).pow(2) }
+
+fn give_random_order(edit troop: Troop, edit rng: Rng) {
+  who = Member(rng.below(6))
+  near = if rng.chance(0.8) { troop.meerkats[who].at } else { all_cells[rng.below(all_cells.size)] }
+  before = troop
+  match rng.below(8) {
+    0 => troop.take_cover(who)
+    1..=2 => troop.resume_work()
+    else => troop.give_order(who, Job.all[rng.below(3)], near) catch _ { expect troop == before }
+  }
+}
+
+// This goes by where the meerkats are, and not by the places that they're said to have.
+fn check_positions(troop: Troop) {
+  present = troop.meerkats.filter(meerkat => meerkat.state is not :chased_away)
+  for meerkat in present {
+    crowd = present.count(other => other.at == meerkat.at)
+    if troop.ground.burrows.first_where(burrow => burrow.at == meerkat.at) is some(burrow) {
+      expect crowd <= burrow.capacity and meerkat.state is :hiding(_)
+    } else {
+      expect crowd == 1 and meerkat.state is not :hiding(_)
+    }
+
+    expect distance_squared(meerkat.start, meerkat.at) <= 16
+    if meerkat.is_sentry() { expect troop.ground.terrain_at(meerkat.at) is :mound }
+  }
+}
+
+fn check_meal(before: Meerkat, after: Meerkat) {
+  if before.is_sentry() { expect after.belly < before.belly }
+  if after.belly > before.belly { expect after.grubs_eaten == before.grubs_eaten + 1 }
+  if before.is_digging() { expect after.grubs_eaten == before.grubs_eaten + 1 }
+}
+
+// `scene` is the moment of the fright, and `after` is when the player next gives orders.
+fn check_fright(scene: Day, after: Day) {
+  ground = scene.troop.ground
+  posts = scene.troop.posts()
+  callers = posts.filter(post => {
+    scene.predators.any(predator => shade_at(ground, [post], predator.at) is :watched | :guarded)
+  })
+
+  expect scene.news.any(item => item is :alarm(_, _)) == not callers.is_empty()
+  for who in members {
+    was = scene.troop.meerkats[who]
+    now = after.troop.meerkats[who]
+    if was.state is not :out { continue }
+    expect (now.state is not :out) == callers.any(post => distance_squared(post, was.at) <= 36)
+    chosen = now.refuge() else continue
+    gap = distance_squared(was.at, ground.burrows[chosen].at)
+    expect distance_squared(now.at, ground.burrows[chosen].at) < gap
+    for index, burrow in ground.burrows {
+      if distance_squared(was.at, burrow.at) >= gap { continue }
+      expect after.troop.meerkats.count(other => other.refuge() == some(index)) == burrow.capacity
+    }
+  }
+}
+
+// Returns how many alarms there were.
+fn play_at_random(seed: u32) -> Int {
+  var day = Day.new(seed), rng = random.stream(seed, 1), alarms = 0
+  while not day.is_over() {
+    for _ in 0..rng.below(8) {
+      give_random_order(edit day.troop, edit rng)
+      check_positions(day.troop)
+    }
+
+    before = day
+    if day.end_turn() is some(scene) {
+      check_fright(scene, day)
+      alarms += scene.news.count(item => item is :alarm(_, _))
+    } else {
+      // No predator stands on the ground that the player was shown as watched.
+      posts = before.troop.posts()
+      for predator in day.predators.filter(
+        each_one => each_one.patience < each_one.species.patience
+      ) {
+        expect shade_at(day.troop.ground, posts, predator.at) is :dark | :earshot
+      }
+    }
+
+    if not day.is_over() { check_positions(day.troop) }
+    for who in members {
+      check_meal(before.troop.meerkats[who], day.troop.meerkats[who])
+      if before.troop.meerkats[who].state is :hiding(_) {
+        expect day.troop.meerkats[who].state is :hiding(_)
+      }
+    }
+
+    expect day.troop.ground.grubs.sum() + day.troop.meerkats.sum(meerkat => meerkat.grubs_eaten)
+      == before.troop.ground.grubs.sum() + before.troop.meerkats.sum(meerkat => meerkat.grubs_eaten)
+  }
+
+  alarms
+}
+
+test "the rules hold whatever orders are given" (seed: u32) { _ = play_at_random(seed) }
+
+test "those days have enough alarms to be worth checking" {
+  expect List.filled_by(300, seed => play_at_random(u32(seed))).sum() >= 300
+}
