@@ -12,6 +12,7 @@ pub data App {
   cursor: Cell,
   selected: Member = 0,
   is_surveying: Bool = false,
+  is_reading_help: Bool = false,
   // Why the last order couldn't be carried out.
   notice: Text = "",
 }

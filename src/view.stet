@@ -4,6 +4,7 @@ import extra/tui { Color, Run, Style }
 import ./app { App }
 import ./cell { map_height }
 import ./day { time_of, turns_in_day }
+import ./guide_view { describe, help_page, legend }
 import ./map_view { draw_map, map_columns }
 import ./news { News }
 import ./roster_view { roster }
@@ -12,8 +13,23 @@ import ./tally_view { evening_tally }
 // This runs again after every key or timer, so it changes the state only inside a handler.
 pub fn show(edit app: App) {
   header(app)
-  if app.day.is_over() and app.scene is none { evening(edit app) } else { daytime(edit app) }
+  if app.is_reading_help {
+    help(edit app)
+  } else if app.day.is_over() and app.scene is none {
+    evening(edit app)
+  } else {
+    daytime(edit app)
+  }
+
   if ui.is_pressed(:char('q')) { ui.quit() }
+}
+
+fn help(edit app: App) {
+  help_page()
+  key_line([("space", "play"), ("q", "quit")])
+  if ui.is_pressed(:char(' ')) or ui.is_pressed(:char('?')) or ui.is_pressed(:escape) {
+    app.is_reading_help = false
+  }
 }
 
 fn evening(edit app: App) {
@@ -26,10 +42,13 @@ fn evening(edit app: App) {
 fn daytime(edit app: App) {
   ui.row(height: :fixed(map_height), gap: 1, () => {
     ui.canvas(width: :fixed(map_columns), (edit frame) => draw_map(edit frame, app))
-    ui.column(width: :fill, () => roster(app.shown_day().troop, app.selected))
+    ui.column(width: :fill, () => {
+      roster(app.shown_day().troop, app.selected)
+      legend()
+    })
   })
 
-  ui.label(app.notice, style: Style { color: :yellow, bold: true })
+  status_line(app)
   ui.column(height: :fill, () => news_report(app.shown_day().news))
 
   // A notice lasts until the next key.
@@ -39,6 +58,23 @@ fn daytime(edit app: App) {
   })
 
   if app.scene is none { planning_keys(edit app) } else { scene_keys(edit app) }
+}
+
+fn status_line(app: App) {
+  alert = Style { color: :yellow, bold: true }
+  if not app.notice.is_empty() {
+    ui.label(app.notice, style: alert)
+  } else if app.is_surveying {
+    ui.label(
+      "Just a preview: the view from the mound nearest the cursor. Press v to go back.",
+      style: alert,
+    )
+  } else {
+    ui.label(
+      if app.scene is none { describe(app.day.troop, app.cursor) } else { "" },
+      style: Style { dim: true },
+    )
+  }
 }
 
 fn planning_keys(edit app: App) {
@@ -54,8 +90,10 @@ fn planning_keys(edit app: App) {
     ("space", "end turn"),
     ("r", "all back to work"),
     ("v", "view from a mound"),
+    ("?", "help"),
     ("q", "quit"),
   ])
+  if ui.is_pressed(:char('?')) { app.is_reading_help = true }
   cursor_keys(edit app)
   order_keys(edit app)
 }

@@ -18,10 +18,10 @@ fn press(edit app: App, keys: Str, size: (Int, Int) = (80, 24)) -> tui.Frame {
   session.render((edit provider) => with ui.View = edit provider { show(edit app) })
 }
 
-test "the map shows mounds, scrub and burrows" {
+test "the map shows mounds, scrub and burrows, and the legend has one of each" {
   var app = App.new(1)
   screen = press(edit app, "").text()
-  expect screen.count("▟▙") == 7 and screen.count("Ω") == 6 and screen.contains("♣♣")
+  expect screen.count("▟▙") == 7 + 1 and screen.count("Ω") == 6 + 1 and screen.count("♣♣") > 1
 }
 
 test "the cursor moves by arrows or letters, and stops at the edge" {
@@ -79,7 +79,7 @@ test "ending a turn moves the clock on, and a sentry's belly bar shrinks" {
 test "a burrow shows how many places are left" {
   var app = app_on("3.A")
   screen = press(edit app, "b").text()
-  expect screen.contains("Ω2") and screen.contains("Asha  in a burrow")
+  expect screen.contains("\nΩ2") and screen.contains("Asha  in a burrow")
   expect press(edit app, "r").text().contains("Ω3")
 }
 
@@ -124,4 +124,19 @@ test "after the tally, the same day or the next can be played" {
   expect app == App.new(7)
   _ = press(edit app, " ".repeat(60) + "n")
   expect app == App.new(8)
+}
+
+test "the help fits on the screen, and takes no orders" {
+  var app = App.new(1)
+  screen = press(edit app, "?dw").text()
+  expect screen.contains("back to work.") and not screen.contains("…")
+  _ = press(edit app, " ")
+  expect app == App.new(1)
+}
+
+test "the status line describes the cursor's cell, and says when the shading is a preview" {
+  var app = app_on("3:A^")
+  expect press(edit app, "").text().contains("A burrow for 3, with room for 3. Not watched")
+  expect press(edit app, "wl").text().contains("Sand with 4 grubs. Watched, and in earshot")
+  expect press(edit app, "v").text().contains("Just a preview")
 }

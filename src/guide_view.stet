@@ -1,0 +1,78 @@
+// What explains the game: the help page, the map's legend, and a line about the cursor's cell.
+import extra/term_ui as ui
+import extra/tui { Run, Style }
+import ./cell { Cell }
+import ./meerkat { fed_belly }
+import ./shading { Shade, shade_at, shaded }
+import ./sight { call_range, sight_range }
+import ./species { Species }
+import ./troop { Troop, pace }
+
+pub fn help_page() {
+  ui.panel("How to play", height: :fill, gap: 1, padding: (1, 0), () => {
+    topic(
+      "Goal",
+      "Bring all six meerkats to dusk with a belly of {fed_belly} or more. Each turn a digger gains 3, a sentry loses 2, and anyone else loses 1.",
+    )
+    topic(
+      "Orders",
+      "Pick a meerkat with 1-6 or Tab, and aim with the arrows or hjkl. Then d digs at the grubs nearest the cursor, w stands sentry on the nearest mound, and m just moves. They walk {pace} cells a turn, and keep at a job until you change it. Send another to a sentry's mound to relieve it.",
+    )
+    topic(
+      "Sentries",
+      "A sentry sees {sight_range} cells, but not into scrub, or past scrub or a mound. Its call carries {call_range} cells. Press v for a preview.",
+    )
+    topic(
+      "Danger",
+      "You hear where a predator comes in (??), but it's hidden until it steps on watched ground. It pounces on a meerkat from the next cell and chases it away, so keep the ground around your diggers watched. Jackals sneak {Species.jackal.speed} steps a turn and hawks fly {Species.hawk.speed}, or {Species.jackal.spotted_speed} and {Species.hawk.spotted_speed} once they're seen.",
+    )
+    topic(
+      "Alarm",
+      "All who hear it run for the nearest burrow with room. Use b for anyone who didn't hear, and r to send everyone back to work.",
+    )
+  })
+}
+
+fn topic(title: Str, text: Str) {
+  ui.row(() => {
+    ui.label(title, style: Style { color: :numbered(214), bold: true }, width: :fixed(9))
+    ui.text(text, width: :fill)
+  })
+}
+
+pub fn legend() {
+  ui.styled_text([swatch(:guarded), Run { text: " watched and in earshot" }], wraps: false)
+  ui.styled_text(
+    [swatch(:watched), Run { text: " watched  " }, swatch(:earshot), Run { text: " in earshot" }],
+    wraps: false,
+  )
+  ui.label("▟▙ mound ♣♣ scrub :. grubs", style: Style { dim: true })
+  ui.label("Ω2 burrow with room for 2", style: Style { dim: true })
+}
+
+fn swatch(shade: Shade) -> Run { Run { text: "  ", style: shaded(Style {}, shade) } }
+
+pub fn describe(troop: Troop, cell: Cell) -> Text {
+  cover = match shade_at(troop.ground, troop.posts(), cell) {
+    :guarded => "Watched, and in earshot of a sentry."
+    :watched => "Watched, but too far to hear a call."
+    :earshot => "In earshot of a sentry, but not watched."
+    :dark => "Not watched, and out of earshot."
+  }
+
+  "{describe_ground(troop, cell)}. {cover}"
+}
+
+fn describe_ground(troop: Troop, cell: Cell) -> Text {
+  if troop.ground.burrow_at(cell) is some(burrow) {
+    return "A burrow for {troop.ground.burrows[burrow].capacity}, with room for {troop.room_in(burrow)}"
+  }
+
+  grubs = troop.ground.grubs_at(cell)
+  match troop.ground.terrain_at(cell) {
+    :mound => "A mound"
+    :scrub => "Scrub"
+    :sand if grubs > 0 => "Sand with {grubs.with_noun("grub", "grubs")}"
+    :sand => "Bare sand"
+  }
+}
