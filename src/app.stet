@@ -13,6 +13,7 @@ pub data App {
   selected: Member = 0,
   is_surveying: Bool = false,
   is_reading_help: Bool = false,
+  is_confirming_quit: Bool = false,
   // Why the last order couldn't be carried out.
   notice: Text = "",
 }
@@ -21,6 +22,8 @@ pub fn App.new(seed: u32) -> App {
   day = Day.new(seed)
   App { seed, day, cursor: day.troop.ground.burrows[0].at }
 }
+
+pub fn App.is_mid_day(self) -> Bool { @day.turns_played > 0 and not @day.is_over() }
 
 // The cursor stops at the edge of the map.
 pub fn App.move_cursor(edit self, dx: Int, dy: Int) {

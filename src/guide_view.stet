@@ -3,7 +3,7 @@ import extra/term_ui as ui
 import extra/tui { Run, Style }
 import ./cell { Cell }
 import ./meerkat { fed_belly }
-import ./shading { Shade, shade_at, shaded }
+import ./shading { Paint, Shade, shade_at, shaded }
 import ./sight { call_range, sight_range }
 import ./species { Species }
 import ./troop { Troop, pace }
@@ -40,17 +40,24 @@ fn topic(title: Str, text: Str) {
   })
 }
 
-pub fn legend() {
-  ui.styled_text([swatch(:guarded), Run { text: " watched and in earshot" }], wraps: false)
+pub fn legend(paint: Paint) {
+  ui.styled_text([swatch(:guarded, paint), Run { text: " watched and in earshot" }], wraps: false)
   ui.styled_text(
-    [swatch(:watched), Run { text: " watched  " }, swatch(:earshot), Run { text: " in earshot" }],
+    [
+      swatch(:watched, paint),
+      Run { text: " watched  " },
+      swatch(:earshot, paint),
+      Run { text: " in earshot" },
+    ],
     wraps: false,
   )
   ui.label("▟▙ mound ♣♣ scrub :. grubs", style: Style { dim: true })
   ui.label("Ω2 burrow with room for 2", style: Style { dim: true })
 }
 
-fn swatch(shade: Shade) -> Run { Run { text: "  ", style: shaded(Style {}, shade) } }
+fn swatch(shade: Shade, paint: Paint) -> Run {
+  Run { text: "  ", style: shaded(Style {}, shade, paint) }
+}
 
 pub fn describe(troop: Troop, cell: Cell) -> Text {
   cover = match shade_at(troop.ground, troop.posts(), cell) {

@@ -7,6 +7,7 @@ import screen_io { ScreenIo }
 import terminal
 import extra/term_ui as ui
 import ./app { App }
+import ./shading { Paint }
 import ./view
 
 // Who Stands Sentry: feed six meerkats for a day, and keep them from jackals and hawks.
@@ -25,9 +26,14 @@ const time_to_stop = 5s
 // Takes over the terminal, runs the view until it ends, and then puts the terminal back.
 fn run_on_screen(edit app: App) -> ui.Ending {
   (ending, received) = terminal.full_screen(time_to_stop, screen => with ScreenIo = screen.io() {
-    ui.run(edit app, (edit draft, edit provider) => with ui.View = edit provider {
-      view.show(edit draft)
-    })
+    paint: Paint = if ScreenIo.palette() is :ansi256 | :true_color { :colors } else { :styles }
+
+    // The game doesn't use the mouse, so it's left to the terminal.
+    ui.run(
+      edit app,
+      ui.Options { uses_mouse: false },
+      (edit draft, edit provider) => with ui.View = edit provider { view.show(edit draft, paint) },
+    )
   })
 
   // If a signal stopped the program, it exits by that signal once main has returned.

@@ -5,7 +5,7 @@ import ./cell { Cell, all_cells, map_width }
 import ./day { Day }
 import ./ground { Grubs }
 import ./roster_view { badge, badge_style }
-import ./shading { Shade, shade_at, shaded }
+import ./shading { Paint, shade_at, shaded }
 import ./troop { Member, Troop }
 
 pub const map_columns = 2 * map_width
@@ -14,14 +14,20 @@ data Tile { glyph: Text, style: Style = Style {} }
 
 const danger = Style { color: :numbered(210), bold: true }
 
-pub fn draw_map(edit frame: Frame, app: App) {
+pub fn draw_map(edit frame: Frame, app: App, paint: Paint) {
   day = app.shown_day()
   posts = app.shaded_posts()
   for cell in all_cells {
     var floor = mark_tile(day, app.selected, cell) else ground_tile(day.troop, cell)
-    floor.style = shaded(floor.style, shade_at(day.troop.ground, posts, cell))
+    floor.style = shaded(floor.style, shade_at(day.troop.ground, posts, cell), paint)
     var tile = animal_tile(day, app.selected, cell) else floor
-    if cell == app.cursor and app.scene is none { tile = under_cursor(tile) }
+    if cell == app.cursor and app.scene is none {
+      match paint {
+        :colors => tile = under_cursor(tile)
+        :styles => frame.cursor = (2 * cell.x, cell.y)
+      }
+    }
+
     frame.put(2 * cell.x, cell.y, tile.glyph, tile.style)
   }
 }

@@ -23,6 +23,15 @@ pub fn shade_at(ground: Ground, posts: [Cell], cell: Cell) -> Shade {
   }
 }
 
-pub fn shaded(style: Style, shade: Shade) -> Style {
-  Style { ..style, background: :numbered(shade.background) }
+// A terminal with fewer than 256 colors can't tell the four backgrounds apart.
+pub type Paint = colors | styles
+
+pub fn shaded(style: Style, shade: Shade, paint: Paint) -> Style {
+  match paint {
+    :colors => Style { ..style, background: :numbered(shade.background) }
+    :styles => Style {
+      reverse: shade is :watched | :guarded,
+      underline: shade is :earshot | :guarded,
+    }
+  }
 }

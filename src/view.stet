@@ -8,20 +8,49 @@ import ./guide_view { describe, help_page, legend }
 import ./map_view { draw_map, map_columns }
 import ./news { News }
 import ./roster_view { roster }
+import ./shading { Paint }
 import ./tally_view { evening_tally }
 
+const min_columns = 80
+const min_rows = 24
+
 // This runs again after every key or timer, so it changes the state only inside a handler.
-pub fn show(edit app: App) {
+pub fn show(edit app: App, paint: Paint) {
+  ui.with_size((columns, rows) => {
+    if columns >= min_columns and rows >= min_rows {
+      page(edit app, paint)
+    } else {
+      ui.text(
+        "Who Stands Sentry needs a window of {min_columns} by {min_rows}. Enlarge this one, or press q to quit."
+      )
+    }
+  })
+
+  // q is next to w and 1, so a slip of the finger mustn't throw a day away.
+  if ui.is_pressed(:char('q')) {
+    if app.is_mid_day() { app.is_confirming_quit = true } else { ui.quit() }
+  }
+
+  if app.is_confirming_quit { quit_dialog(edit app) }
+}
+
+fn quit_dialog(edit app: App) {
+  ui.dialog("quit", "Give up this day?", width: :fixed(30), () => {
+    key_line([("y", "quit"), ("n", "keep playing")])
+    if ui.is_pressed(:char('y')) { ui.quit() }
+    if ui.is_pressed(:char('n')) or ui.is_pressed(:escape) { app.is_confirming_quit = false }
+  })
+}
+
+fn page(edit app: App, paint: Paint) {
   header(app)
   if app.is_reading_help {
     help(edit app)
   } else if app.day.is_over() and app.scene is none {
     evening(edit app)
   } else {
-    daytime(edit app)
+    daytime(edit app, paint)
   }
-
-  if ui.is_pressed(:char('q')) { ui.quit() }
 }
 
 fn help(edit app: App) {
@@ -39,12 +68,12 @@ fn evening(edit app: App) {
   if ui.is_pressed(:char('a')) { app = App.new(app.seed) }
 }
 
-fn daytime(edit app: App) {
+fn daytime(edit app: App, paint: Paint) {
   ui.row(height: :fixed(map_height), gap: 1, () => {
-    ui.canvas(width: :fixed(map_columns), (edit frame) => draw_map(edit frame, app))
+    ui.canvas(width: :fixed(map_columns), (edit frame) => draw_map(edit frame, app, paint))
     ui.column(width: :fill, () => {
       roster(app.shown_day().troop, app.selected)
-      legend()
+      legend(paint)
     })
   })
 

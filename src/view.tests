@@ -1,10 +1,11 @@
 // A Session runs the view with no terminal.
-import ./cell { Cell }
+import ./cell { Cell, all_cells }
 import ./day { Day }
 import ./pictures { at, troop_from }
 import ./predator { Predator }
 import ./raids { Raid }
-import ./shading { Shade }
+import ./sight
+import ./shading { Paint, Shade }
 
 fn app_on(picture: Str) -> App {
   troop = troop_from(picture)
@@ -12,10 +13,15 @@ fn app_on(picture: Str) -> App {
 }
 
 // Types the keys, and returns the screen that they leave.
-fn press(edit app: App, keys: Str, size: (Int, Int) = (80, 24)) -> tui.Frame {
+fn press(
+  edit app: App,
+  keys: Str,
+  size: (Int, Int) = (80, 24),
+  paint: Paint = :colors,
+) -> tui.Frame {
   var session = ui.Session.new(size)
   session.send_keys(keys)
-  session.render((edit provider) => with ui.View = edit provider { show(edit app) })
+  session.render((edit provider) => with ui.View = edit provider { show(edit app, paint) })
 }
 
 test "the map shows mounds, scrub and burrows, and the legend has one of each" {
@@ -30,17 +36,21 @@ test "the cursor moves by arrows or letters, and stops at the edge" {
   expect app.cursor == at(3, 2)
 }
 
-// Reads a cell's shade back from the screen.
-fn shade_on(screen: tui.Frame, cell: Cell) -> Shade {
+fn style_on(screen: tui.Frame, cell: Cell) -> Style {
   var column = 0
   for run in screen.runs()[cell.y + 1] {
     column += run.text.char_count()
-    if column <= 2 * cell.x { continue }
-    return Shade.all.first_where(shade => run.style.background == :numbered(shade.background))
-      else panic("the cell has no shade")
+    if column > 2 * cell.x { return run.style }
   }
 
-  panic("the cell isn't on the screen")
+  Style {}  // Plain blanks at the end of a row are left out.
+}
+
+// Reads a cell's shade back from the screen.
+fn shade_on(screen: tui.Frame, cell: Cell) -> Shade {
+  background = style_on(screen, cell).background
+  Shade.all.first_where(shade => background == :numbered(shade.background))
+    else panic("the cell has no shade")
 }
 
 test "v shades the view from the mound nearest the cursor" {
@@ -139,4 +149,48 @@ test "the status line describes the cursor's cell, and says when the shading is 
   expect press(edit app, "").text().contains("A burrow for 3, with room for 3. Not watched")
   expect press(edit app, "wl").text().contains("Sand with 4 grubs. Watched, and in earshot")
   expect press(edit app, "v").text().contains("Just a preview")
+}
+
+test "every cell is shaded by what the sentries can see, with colors or without" (seed: u32) {
+  var app = App.new(seed)
+  screen = press(edit app, "1w" + "h".repeat(7) + "2w ")
+  plain = press(edit app, "", paint: :styles)
+  troop = app.day.troop
+  sentries = troop.meerkats.filter(meerkat => meerkat.is_sentry())
+  for cell in all_cells {
+    if cell == app.cursor or troop.standing_at(cell) is not none { continue }
+    is_seen = sentries.any(sentry => sight.can_see(troop.ground, sentry.at, cell))
+    is_near = sentries.any(sentry => sentry.at.distance_squared(cell) <= 36)
+    expect (shade_on(screen, cell) is :watched | :guarded) == is_seen
+    expect (shade_on(screen, cell) is :earshot | :guarded) == is_near
+    expect style_on(plain, cell).reverse == is_seen and style_on(plain, cell).underline == is_near
+  }
+}
+
+test "q asks first once the day is under way" {
+  var app = App.new(1)
+  expect press(edit app, " q ").text().contains("Give up this day?") and app.day.turns_played == 1
+  expect not press(edit app, "n").text().contains("Give up this day?")
+}
+
+test "a window that's too small says so, and takes no orders" {
+  var app = App.new(1)
+  expect press(edit app, "d ", size: each((79, 24), (80, 23))).text().contains("needs a window")
+  expect app == App.new(1)
+}
+
+test "any keys can be pressed in a window of any size" (
+  seed: u32,
+  choices: List<u8>,
+  columns: u8,
+  rows: u8,
+) {
+  var app = App.new(seed), session = ui.Session.new((80, 24))
+  for choice in choices {
+    _ = session.render((edit provider) => with ui.View = edit provider { show(edit app, :colors) })
+    events = session.active_events()
+    session.send_event(events[choice % events.size])
+  }
+
+  _ = press(edit app, "", size: (Int(columns), Int(rows)))
 }

@@ -1,6 +1,6 @@
 // Types into the built program, PROGRAM, on a terminal of its own, and checks what it draws.
 //
-// Keep this to starting, a key or two and quitting. Test whole screens with a ui.Session.
+// It plays one day through. Whole screens are tested with a ui.Session, in src/view.tests.
 import exec
 import net
 import settings
@@ -28,8 +28,16 @@ fn main() {
   :started(child) = exec.start("{program} 1", options) else panic("it didn't start")
   terminal = Exec.stream(child, :input) else panic("it has no terminal")
   var screen = tui.Pane.new(80, 24, 0)
-  wait_for(terminal, edit screen, "Who Stands Sentry")
-  terminal.add("q".bytes)
+  wait_for(terminal, edit screen, "How to play")
+  terminal.add(" 1w2d".bytes)
+  wait_for(terminal, edit screen, "Asha  sentry")
+
+  // Space also moves on from each alarm, and does nothing once the day is over.
+  terminal.add(" ".repeat(60).bytes)
+  wait_for(terminal, edit screen, "Evening tally")
+  terminal.add("n q".bytes)
+  wait_for(terminal, edit screen, "Give up this day?")
+  terminal.add("y".bytes)
 
   // Read to the end, since it can't end while the terminal's buffer is full.
   while tasks.limit_waits(10s, () => terminal.next()) is not none {}
