@@ -110,3 +110,10 @@ test "a spotted predator that finds nobody gives up" {
   play(edit day, 1)
   expect day.news == [:gave_up(:jackal)] and day.predators.is_empty()
 }
+
+test "a full digger leaves its grubs for later" {
+  var day = Day { troop: troop_from("A:") }
+  day.troop.give_order(0, :dig, at(0, 0))
+  play(edit day, 5)
+  expect day.troop.meerkats[0].belly == 17 and day.troop.ground.grubs_at(at(1, 0)) == 1
+}

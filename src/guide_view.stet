@@ -51,8 +51,8 @@ pub fn legend(paint: Paint) {
     ],
     wraps: false,
   )
-  ui.label("▟▙ mound ♣♣ scrub :. grubs", style: Style { dim: true })
   ui.label("Ω2 burrow with room for 2", style: Style { dim: true })
+  ui.label("▟▙ mound ♣♣ scrub :. grubs", style: Style { dim: true })
 }
 
 fn swatch(shade: Shade, paint: Paint) -> Run {

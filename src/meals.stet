@@ -21,7 +21,7 @@ pub fn Troop.work(edit self) {
   for who in 0..troop_size {
     meerkat = @meerkats[who]
     if meerkat.state is :chased_away { continue }
-    has_grub = meerkat.is_digging() and @ground.grubs_at(meerkat.at) > 0
+    has_grub = meerkat.is_digging() and meerkat.has_appetite() and @ground.grubs_at(meerkat.at) > 0
     if has_grub { @ground.grubs[meerkat.at.index()] -= 1 }
     @meerkats[who].spend_turn(has_grub)
   }

@@ -14,10 +14,12 @@ pub const full_belly = 20
 pub type Belly = Int where 0 <= it <= full_belly
 
 // What a meerkat needs in its belly at dusk, to last the night.
-pub const fed_belly = 15
+pub const fed_belly = 14
 
 const dawn_belly = 10
 const grub_food = 4
+const usual_hunger = 1
+const sentry_hunger = 2
 
 pub type Job = wait | dig | watch
 
@@ -61,11 +63,16 @@ pub fn Meerkat.is_sentry(self) -> Bool { @is_at_work() and @order.job is :watch 
 
 pub fn Meerkat.is_fed(self) -> Bool { @belly >= fed_belly }
 
-// A belly can't be less than empty, and food that doesn't fit is wasted.
+// A digger leaves a grub in the ground until there's room for it.
+pub fn Meerkat.has_appetite(self) -> Bool { @belly + grub_food - usual_hunger <= full_belly }
+
+// A belly can't be less than empty.
 pub fn Meerkat.spend_turn(edit self, has_grub: Bool) {
-  hunger = if @is_sentry() { 2 } else { 1 }
+  require not has_grub or @has_appetite()
+
+  hunger = if @is_sentry() { sentry_hunger } else { usual_hunger }
   food = if has_grub { grub_food } else { 0 }
-  @belly = (@belly + food - hunger).clamp(0, full_belly)
+  @belly = max(@belly + food - hunger, 0)
   if has_grub { @grubs_eaten += 1 }
   if @is_sentry() { @turns_watched += 1 }
 }

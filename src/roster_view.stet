@@ -2,10 +2,15 @@
 import extra/term_ui as ui
 import extra/tui { Run, Style }
 import ./meerkat { Meerkat, fed_belly, full_belly }
+import ./shading { shade_at }
 import ./troop { Member, Troop }
 
 pub fn roster(troop: Troop, selected: Member) {
+  posts = troop.posts()
   for who, meerkat in troop.meerkats {
+    // A meerkat covers the shading of its own cell, so the list says when that's not the best.
+    is_unguarded =
+      meerkat.state is :out and shade_at(troop.ground, posts, meerkat.at) is not :guarded
     is_selected = who == selected
     ui.styled_text(
       [
@@ -15,6 +20,10 @@ pub fn roster(troop: Troop, selected: Member) {
         Run {
           text: activity(meerkat).title,
           style: Style { color: :numbered(activity(meerkat).color) },
+        },
+        Run {
+          text: if is_unguarded { " unguarded" } else { "" },
+          style: Style { color: :numbered(203) },
         },
       ],
       wraps: false,

@@ -38,7 +38,9 @@ fn check_positions(troop: Troop) {
 fn check_meal(before: Meerkat, after: Meerkat) {
   if before.is_sentry() { expect after.belly < before.belly }
   if after.belly > before.belly { expect after.grubs_eaten == before.grubs_eaten + 1 }
-  if before.is_digging() { expect after.grubs_eaten == before.grubs_eaten + 1 }
+  if before.is_digging() {
+    expect after.belly == before.belly + if before.belly <= 17 { 3 } else { -1 }
+  }
 }
 
 // `scene` is the moment of the fright, and `after` is when the player next gives orders.

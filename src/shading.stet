@@ -7,7 +7,7 @@ import ./sight
 pub table Shade | background: u8 {
   dark          | 234
   earshot       | 17
-  watched       | 58
+  watched       | 239
   guarded       | 94  // both watched and in earshot
 }
 

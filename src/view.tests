@@ -83,7 +83,7 @@ test "an order that's refused says why, until the next key" {
 test "ending a turn moves the clock on, and a sentry's belly bar shrinks" {
   var app = app_on("3.A^")
   screen = press(edit app, "w ").text()
-  expect screen.contains("06:30  23 turns left") and screen.contains(" 8 ■■■■■■■■·······┃·····")
+  expect screen.contains("06:30  23 turns left") and screen.contains(" 8 ■■■■■■■■······┃······")
 }
 
 test "a burrow shows how many places are left" {
@@ -193,4 +193,11 @@ test "any keys can be pressed in a window of any size" (
   }
 
   _ = press(edit app, "", size: (Int(columns), Int(rows)))
+}
+
+test "the list warns of a meerkat who is unwatched or out of earshot" {
+  var app = app_on("3A^.B#C\n.........D")
+  screen = press(edit app, "w").text()
+  expect not screen.contains("sentry unguarded") and not screen.contains("Bongo idle unguarded")
+  expect screen.contains("Cleo  idle unguarded") and screen.contains("Dune  idle unguarded")
 }
