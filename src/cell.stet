@@ -1,4 +1,4 @@
-// Places on the map. Every distance in the game is measured in a straight line.
+// Places on the map. Ranges and walks are measured in a straight line.
 
 pub const map_width = 26
 pub const map_height = 16

@@ -1,5 +1,6 @@
 // A day from dawn to dusk, a turn at a time.
 import random
+import ./cell { Cell }
 import ./landscape
 import ./news { News }
 import ./predator { Predator }
@@ -7,7 +8,6 @@ import ./raids { Raid }
 import ./shading { shade_at }
 import ./sight
 import ./troop { Troop, troop_size }
-import ./cell { Cell }
 
 // A turn is half an hour, from six in the morning to six at night.
 pub const turns_in_day = 24
@@ -79,6 +79,12 @@ fn Day.sound_alarm(edit self) -> List<Cell> {
   callers = @troop.posts().filter(post => {
     @predators.any(predator => sight.can_see(@troop.ground, post, predator.at))
   })
+
+  // Being in earshot of a caller is the same as being warned.
+  prove every who in 0..troop_size {
+    here = @troop.meerkats[who].at
+    sight.is_in_earshot(callers, here) == @is_warned(here)
+  }
 
   @announce_sightings()
   @troop.scatter(callers)

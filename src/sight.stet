@@ -7,6 +7,8 @@ pub const call_range = 6
 
 // Scrub hides what's in it, and both scrub and mounds hide what's behind them.
 pub fn can_see(ground: Ground, post: Cell, target: Cell) -> Bool {
+  claim result == has_clear_view(ground, post, target)
+
   post.is_within(sight_range, target)
     and ground.terrain_at(target) is not :scrub
     and is_line_clear(ground, post, target)
@@ -51,6 +53,15 @@ fn is_on_line(from: Cell, to: Cell, cell: Cell) -> Bool {
   dy = to.y - from.y
   cross = dx * (cell.y - from.y) - dy * (cell.x - from.x)
   2 * cross.abs() < dx.abs() + dy.abs()
+}
+
+spec fn has_clear_view(ground: Ground, post: Cell, target: Cell) -> Bool {
+  (target.x - post.x) * (target.x - post.x) + (target.y - post.y) * (target.y - post.y)
+      <= sight_range * sight_range
+    and ground.terrain_at(target) is not :scrub
+    and every cell: Cell {
+      if lies_between(post, target, cell) { ground.terrain_at(cell) is :sand }
+    }
 }
 
 // A cell is in the way if it's between the two ends, and has a corner on each side of the line that
