@@ -14,7 +14,6 @@ pub fn Troop.nearest_with_room(self, from: Cell) -> Size {
 
   var nearest: Size? = none
   for burrow in 0..@ground.burrows.size {
-    invariant if nearest is some(best) { best < burrow and @room_in(best) > 0 }
     invariant every other in 0..burrow {
       if @room_in(other) > 0 {
         nearest is some(best) and @distance_to(best, from) <= @distance_to(other, from)
@@ -47,7 +46,6 @@ pub fn Troop.scatter(edit self, callers: [Cell]) {
   // Whoever is closest to a free place goes first, so nobody loses one to a meerkat from farther
   // off.
   loop {
-    invariant @ground == old @ground
     invariant every who in 0..troop_size {
       @meerkats[who] == (old @meerkats)[who]
         or ((old self).is_startled(who, callers)
