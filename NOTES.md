@@ -14,3 +14,26 @@
 5. No burrow ever holds more than its capacity.
 6. Standing sentry always costs food, and only digging brings any in.
 7. Nobody is chased out of a burrow, and the evening tally accounts for all six.
+
+## Other rules
+- A turn goes: eating and hunger, predators move, the alarm, those who heard it run, and then everyone takes the next turn's walk.
+- Bellies start at 10 and hold 20. A digger gains 3, a sentry loses 2, anyone else loses 1, and 14 at dusk counts as fed.
+- A digger above 17 leaves its grub in the ground, and loses 1 like anyone else.
+- A meerkat with an empty belly can't stand sentry. It stays in the game, and a sentry who runs out goes to dig.
+- Meerkats walk 4 cells a turn, see 8 from a mound and call 6, all in a straight line. Nothing blocks a walk or a call.
+- A line of sight that only grazes the corner of scrub or a mound is clear.
+- An order takes effect at once, and another in the same turn walks again from where the turn began.
+- No two meerkats stop on one cell, and only a sentry stops on a mound.
+- A digger whose cell is empty moves to grubs within 2 cells, or else goes idle.
+- A sentry stays up until its relief arrives, and then goes to the nearest grubs.
+- Only a sentry who sees a predator calls. Other sentries don't pass the call on, and the caller flees too.
+- Those who hear an alarm get one extra run of 4 cells. After that the player may give them any order.
+- A burrow's place is taken when a meerkat sets off for it, and is kept until it gets another order or is chased away.
+- Meerkats stay in a burrow until they're ordered out.
+- Two jackals and two hawks come each day, from the edge of the map. Where each came in is marked for two turns.
+- A predator goes for the nearest meerkat in the open, in steps that may be diagonal. Pouncing from the next cell takes a step.
+- A jackal takes 3 steps a turn for up to 8 turns, and avoids watched ground where it can. A hawk takes 5 for up to 5 turns.
+- An unseen predator stops on the first watched cell that it reaches. It's shown only when the turn ends, even if a sentry was just posted over it.
+- Once it's seen, a jackal hunts for 2 more turns at 2 steps, and a hawk for 1 at 3. It raises the alarm again in any turn that a sentry sees it.
+- A predator chases away one meerkat and leaves. That meerkat is out for the day, and doesn't count as fed.
+- Nothing is saved, and nothing carries over from one day to the next.
