@@ -1,10 +1,9 @@
 // The six meerkats, and the ground that they're on.
 part orders, meals, refuge
 
-import arrays
 import ./cell { Cell, all_cells }
 import ./ground { Ground }
-import ./meerkat { Job, Meerkat, Name, Order }
+import ./meerkat { Job, Meerkat, Order }
 import ./news { News }
 import ./sight
 
@@ -21,8 +20,19 @@ pub type Troop { pub readonly ground: Ground, pub readonly meerkats: [Meerkat; t
     @meerkats.count(meerkat => meerkat.refuge() == some(burrow)) <= @ground.burrows[burrow].capacity
   }
 
-pub fn Troop.new(ground: Ground, places: [Cell; troop_size]) -> Troop {
-  Troop { ground, meerkats: arrays.filled_by(who => Meerkat.new(Name.all[who], places[who])) }
+// The meerkats take the first six of `places`.
+pub fn Troop.new(ground: Ground, places: [Cell]) -> Troop {
+  require places.size >= troop_size
+
+  meerkats = [
+    Meerkat.new(:asha, places[0]),
+    Meerkat.new(:bongo, places[1]),
+    Meerkat.new(:cleo, places[2]),
+    Meerkat.new(:dune, places[3]),
+    Meerkat.new(:ebo, places[4]),
+    Meerkat.new(:fig, places[5]),
+  ]
+  Troop { ground, meerkats }
 }
 
 // The troop as it wakes, around the first burrow.
@@ -30,7 +40,7 @@ pub fn Troop.at_dawn(ground: Ground) -> Troop {
   home = ground.burrows[0].at
   around =
     all_cells.filter(cell => ground.is_open(cell)).sorted_by(cell => cell.distance_squared(home))
-  Troop.new(ground, arrays.filled_by(who => around[who]))
+  Troop.new(ground, around)
 }
 
 // Where the sentries stand.
