@@ -23,7 +23,8 @@ pub fn News.text(self) -> Text {
     :alarm(name, species) => "{name.title} sees a {species.name} and calls the alarm!"
     :lingers(species, turns) =>
       "The {species.name} will hunt for {turns.with_noun("more turn", "more turns")}."
-    :gave_up(species) => "The {species.name} gives up and leaves."
+    :gave_up(species) =>
+      "The {species.name} gives up and leaves. Press r to send everyone back to work."
     :chased(name, species) => "A {species.name} chases {name.title} away!"
   }
 }

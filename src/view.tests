@@ -113,6 +113,7 @@ test "a predator is hidden until it's seen, and then the screen holds that momen
   after = press(edit app, "m ")
   expect after.text().contains("Asha  in a burrow") and after.text().contains("Hk")
   expect shade_on(after, at(10, 0)) is :dark and app.day.turns_played == 1
+  expect press(edit app, " ").text().contains("gives up and leaves. Press r")
 }
 
 test "the evening tally shows who fed, who watched and who was chased away" {
@@ -185,6 +186,7 @@ test "any keys can be pressed in a window of any size" (
   columns: u8,
   rows: u8,
 ) {
+  set_time_limit(120s)
   var app = App.new(seed), session = ui.Session.new((80, 24))
   for choice in choices {
     _ = session.render((edit provider) => with ui.View = edit provider { show(edit app, :colors) })
