@@ -203,3 +203,54 @@ test "the list warns of a meerkat who is unwatched or out of earshot" {
   expect not screen.contains("sentry unguarded") and not screen.contains("Bongo idle unguarded")
   expect screen.contains("Cleo  idle unguarded") and screen.contains("Dune  idle unguarded")
 }
+
+// Three of day 3's burrows. Home holds 3, and the others hold 1 each.
+const home = Cell { x: 14, y: 8 }
+const west = Cell { x: 7, y: 6 }
+const east = Cell { x: 21, y: 10 }
+const aim_west = "hhhhhhhhhh"
+
+fn glyph_on(screen: tui.Frame, cell: Cell) -> Text {
+  row = screen.text().lines()[cell.y + 1].char_list()
+  "{row[2 * cell.x]}{row[2 * cell.x + 1]}"
+}
+
+test "a bolt after another order takes the burrow nearest to where the turn began" {
+  var app = App.new(3)
+  screen = press(edit app, "{aim_west}2mb")
+  expect app.day.troop.meerkats[1].start == at(13, 8)
+  expect screen.text().contains("Bongo in a burrow")
+  expect glyph_on(screen, home) == "Ω2" and glyph_on(screen, west) == "Ω1"
+}
+
+test "a bolt takes back this turn's part of an earlier turn's walk" {
+  var app = App.new(3)
+  screen = press(edit app, "{aim_west}3m b")
+  expect app.day.troop.meerkats[2].start == at(11, 8)
+  expect screen.text().contains("Cleo  in a burrow")
+  expect glyph_on(screen, home) == "Ω2" and glyph_on(screen, west) == "Ω1"
+}
+
+test "a meerkat who was just ordered out of a burrow bolts back into it" {
+  var app = App.new(3)
+  screen = press(edit app, "1b {aim_west}mb")
+  expect app.day.troop.meerkats[0].start == home
+  expect screen.text().contains("Asha  in a burrow")
+  expect glyph_on(screen, home) == "Ω2" and glyph_on(screen, west) == "Ω1"
+}
+
+test "with home full, a bolt takes the next nearest burrow to where the turn began" {
+  var app = App.new(3)
+  screen = press(edit app, "1b3b4b{aim_west}6mb")
+  expect app.day.troop.meerkats[5].start == at(15, 7)
+  expect screen.text().contains("Fig   fleeing")
+  expect glyph_on(screen, east) == "Ω0" and glyph_on(screen, west) == "Ω1"
+}
+
+test "a bolt doesn't take back the walk of a turn that's over" {
+  var app = App.new(3)
+  screen = press(edit app, "{aim_west}2m b")
+  expect app.day.troop.meerkats[1].start == at(9, 8)
+  expect screen.text().contains("Bongo in a burrow")
+  expect glyph_on(screen, west) == "Ω0" and glyph_on(screen, home) == "Ω3"
+}
