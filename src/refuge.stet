@@ -107,9 +107,47 @@ pub fn Troop.dash(edit self, callers: [Cell]) {
 
 // Sends a meerkat to shelter without waiting for an alarm.
 pub fn Troop.take_cover(edit self, who: Member) {
+  spec before = (old @meerkats)[who]
+
+  // It takes a burrow that had room for it, and none that had is nearer to where its turn began.
+  claim if before.state is :out {
+    @meerkats[who].refuge() is some(chosen) and (old self).is_nearest_for(who, chosen, before.start)
+  }
+
+  // It's never left in the open with shelter in reach.
+  claim every burrow in 0..@ground.burrows.size {
+    if before.state is :out
+        and (old self).has_place_for(who, burrow)
+        and before.start.is_within(pace, @ground.burrows[burrow].at) {
+      @meerkats[who].state is :hiding(chosen) and @meerkats[who].at == @ground.burrows[chosen].at
+    }
+  }
+
+  // The run takes the place of this turn's walk.
+  claim @meerkats[who].start == before.start
+  claim if before.state is :out { before.start.is_within(pace, @meerkats[who].at) }
+
+  // Nobody else is disturbed, and nor is one who is in a burrow or was chased away.
+  claim every other in 0..troop_size {
+    (other == who and before.is_in_the_open()) or @meerkats[other] == (old @meerkats)[other]
+  }
+
   if @meerkats[who].state is not :out { return }
   @flee(who)
   @walk(who)
+}
+
+spec fn Troop.is_nearest_for(self, who: Member, chosen: Size, from: Cell) -> Bool {
+  chosen < @ground.burrows.size
+    and @has_place_for(who, chosen)
+    and every other in 0..@ground.burrows.size {
+      if @has_place_for(who, other) { @distance_to(chosen, from) <= @distance_to(other, from) }
+    }
+}
+
+// A meerkat's own place counts as free.
+spec fn Troop.has_place_for(self, who: Member, burrow: Size) -> Bool {
+  not @is_full(burrow) or @meerkats[who].refuge() == some(burrow)
 }
 
 // Sends everyone who has taken cover back to the job that they left.

@@ -19,6 +19,29 @@ fn give_random_order(edit troop: Troop, edit rng: Rng) {
   }
 }
 
+// Tries a bolt on a copy of the troop, whatever the meerkat is in the middle of.
+fn check_bolt(before: Troop, who: Member) {
+  var after = copy before
+  after.take_cover(who)
+  check_positions(after)
+  was = before.meerkats[who]
+  now = after.meerkats[who]
+  if was.state is not :out {
+    expect after == before
+    return
+  }
+
+  chosen = now.refuge() else panic("the meerkat has no burrow to run for")
+  gap = distance_squared(was.start, before.ground.burrows[chosen].at)
+  expect distance_squared(now.at, before.ground.burrows[chosen].at) < gap or now.state is :hiding(_)
+  for index, burrow in before.ground.burrows {
+    taken = before.meerkats.count(other => other.name != was.name and other.refuge() == some(index))
+    if taken == burrow.capacity { continue }
+    expect gap <= distance_squared(was.start, burrow.at)
+    if distance_squared(was.start, burrow.at) <= 16 { expect now.state is :hiding(_) }
+  }
+}
+
 // This goes by where the meerkats are, and not by the places that they're said to have.
 fn check_positions(troop: Troop) {
   present = troop.meerkats.filter(meerkat => meerkat.state is not :chased_away)
@@ -74,6 +97,7 @@ fn play_at_random(seed: u32) -> Int {
     for _ in 0..rng.below(8) {
       give_random_order(edit day.troop, edit rng)
       check_positions(day.troop)
+      for who in members { check_bolt(day.troop, who) }
     }
 
     before = day
