@@ -70,7 +70,7 @@ fn Day.sound_alarm(edit self) -> List<Cell> {
   claim every who in 0..troop_size {
     before = (old @troop.meerkats)[who]
     if before.state is :out and (old self).is_warned(before.at) {
-      @troop.meerkats[who].at == before.at and @troop.flees_to_nearest(who)
+      @troop.meerkats[who].at == before.at and @troop.flees_to_nearest(who, before.at)
     } else {
       @troop.meerkats[who] == before
     }

@@ -95,6 +95,13 @@ test "the last place goes to whoever is nearest to it, and the rest run on" {
     == [:fleeing(1), :fleeing(1), :fleeing(0)]
 }
 
+test "an alarm chooses and runs from where a hearer stands, and not from where its turn began" {
+  var day = watched_day("3B.......3\n....A^", :hawk, at(5, 8))
+  day.troop.give_order(1, :wait, at(5, 0))
+  play(edit day, 1)
+  expect day.troop.meerkats[1].state == :hiding(1) and day.troop.meerkats[1].start == at(9, 0)
+}
+
 test "a spotted predator hunts on for a while, and can catch a straggler" {
   var day = watched_day("6.A^......B", :hawk, at(11, 0))
   play(edit day, 1)

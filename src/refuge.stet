@@ -37,7 +37,7 @@ pub fn Troop.scatter(edit self, callers: [Cell]) {
   claim @ground == old @ground
   claim every who in 0..troop_size {
     if (old self).is_startled(who, callers) {
-      @meerkats[who].at == (old @meerkats)[who].at and @flees_to_nearest(who)
+      @meerkats[who].at == (old @meerkats)[who].at and @flees_to_nearest(who, @meerkats[who].at)
     } else {
       @meerkats[who] == (old @meerkats)[who]
     }
@@ -50,12 +50,12 @@ pub fn Troop.scatter(edit self, callers: [Cell]) {
       @meerkats[who] == (old @meerkats)[who]
         or ((old self).is_startled(who, callers)
           and @meerkats[who].at == (old @meerkats)[who].at
-          and @flees_to_nearest(who))
+          and @flees_to_nearest(who, @meerkats[who].at))
     }
 
     waiting = members.filter(who => @is_startled(who, callers))
     first = waiting.min_by(who => @distance_to_shelter(@meerkats[who].at)) else break
-    @flee(first)
+    @flee(first, @meerkats[first].at)
   }
 }
 
@@ -64,13 +64,12 @@ pub fn Troop.is_startled(self, who: Member, callers: [Cell]) -> Bool {
   @meerkats[who].state is :out and sight.is_in_earshot(callers, @meerkats[who].at)
 }
 
-// The meerkat is running for a burrow, and every nearer one is full.
-pub spec fn Troop.flees_to_nearest(self, who: Member) -> Bool {
-  here = @meerkats[who].at
+// The meerkat is running for a burrow, and every one that's nearer to `from` is full.
+pub spec fn Troop.flees_to_nearest(self, who: Member, from: Cell) -> Bool {
   @meerkats[who].state is :fleeing(chosen)
     and chosen < @ground.burrows.size
     and every other in 0..@ground.burrows.size {
-      if @distance_to(other, here) < @distance_to(chosen, here) { @is_full(other) }
+      if @distance_to(other, from) < @distance_to(chosen, from) { @is_full(other) }
     }
 }
 
@@ -82,17 +81,18 @@ fn Troop.distance_to_shelter(self, from: Cell) -> Int {
   @distance_to(@nearest_with_room(from), from)
 }
 
-fn Troop.flee(edit self, who: Member) {
+// Picks a burrow for a run that will start at `from`.
+fn Troop.flee(edit self, who: Member, from: Cell) {
   proved require @meerkats[who].state is :out
 
   claim @ground == old @ground and @meerkats[who].at == (old @meerkats)[who].at
-  claim @flees_to_nearest(who)
+  claim @flees_to_nearest(who, from)
   claim every other in 0..troop_size { other == who or @meerkats[other] == (old @meerkats)[other] }
   claim every burrow in 0..@ground.burrows.size {
     if (old self).is_full(burrow) { @is_full(burrow) }
   }
 
-  @meerkats[who].state = :fleeing(@nearest_with_room(@meerkats[who].at))
+  @meerkats[who].state = :fleeing(@nearest_with_room(from))
 }
 
 // Fright gives those who heard the call an extra run, before their next turn's.
@@ -105,7 +105,8 @@ pub fn Troop.dash(edit self, callers: [Cell]) {
   }
 }
 
-// Sends a meerkat to shelter without waiting for an alarm.
+// Sends a meerkat to shelter without waiting for an alarm. Like any other order, this runs from
+// where its turn began.
 pub fn Troop.take_cover(edit self, who: Member) {
   spec before = (old @meerkats)[who]
 
@@ -133,7 +134,7 @@ pub fn Troop.take_cover(edit self, who: Member) {
   }
 
   if @meerkats[who].state is not :out { return }
-  @flee(who)
+  @flee(who, @meerkats[who].start)
   @walk(who)
 }
 
