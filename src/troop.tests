@@ -60,6 +60,45 @@ test "a new order gives up a meerkat's place" {
   expect troop.meerkats[1].state == :hiding(0)
 }
 
+test "a runner who bolts again keeps its burrow on a tie" {
+  var troop = troop_from("1B....A.....1")
+  troop.take_cover(1)
+  troop.take_cover(0)
+  troop.give_order(1, :wait, at(1, 0))
+  troop.take_cover(0)
+  expect troop.room_in(0) == 1 and troop.meerkats[0].state == :fleeing(1)
+}
+
+test "a runner keeps its burrow into the next turn, and chooses again from where that turn began" {
+  var troop = troop_from("1BA..............6")
+  troop.take_cover(1)
+  troop.take_cover(0)
+  troop.give_order(1, :wait, at(1, 0))
+  _ = troop.begin_turn()
+  expect troop.meerkats[0].state == :fleeing(1) and troop.meerkats[0].at == at(10, 0)
+  troop.take_cover(0)
+  expect troop.meerkats[0].state == :fleeing(0) and troop.meerkats[0].at == at(2, 0)
+}
+
+test "a runner can bolt again when every place is taken" {
+  var troop = troop_from("1.....A")
+  troop.take_cover(0)
+  before = troop
+  troop.take_cover(0)
+  expect troop == before
+}
+
+test "a bolt does nothing for one who is in a burrow or was chased away" {
+  var troop = troop_from("1BA...1\nC")
+  troop.take_cover(1)
+  troop.take_cover(0)
+  troop.give_order(1, :wait, at(1, 0))
+  troop.chase_away(2)
+  before = troop
+  troop.take_cover(each(0, 2))
+  expect troop == before and troop.meerkats[0].state == :hiding(1)
+}
+
 test "those who took cover go back to the jobs that they left" {
   var troop = troop_from("6A^\nB:")
   troop.give_order(0, :watch, at(0, 0))

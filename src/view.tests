@@ -254,3 +254,21 @@ test "a bolt doesn't take back the walk of a turn that's over" {
   expect screen.text().contains("Bongo in a burrow")
   expect glyph_on(screen, west) == "Ω0" and glyph_on(screen, home) == "Ω3"
 }
+
+test "a runner keeps its burrow when a nearer place is freed, until it's told to bolt again" {
+  var app = App.new(3)
+  expect glyph_on(press(edit app, "1b3b4b2b"), west) == "Ω0"
+  freed = press(edit app, "1d")
+  expect freed.text().contains("Bongo fleeing")
+  expect glyph_on(freed, home) == "Ω1" and glyph_on(freed, west) == "Ω0"
+  screen = press(edit app, "2b")
+  expect screen.text().contains("Bongo in a burrow")
+  expect glyph_on(screen, home) == "Ω0" and glyph_on(screen, west) == "Ω1"
+}
+
+test "a second bolt counts the runner's own place as free, and takes it no farther" {
+  var app = App.new(3)
+  screen = press(edit app, "1b3b4b2bb")
+  expect screen.text().contains("Bongo fleeing") and app.day.troop.meerkats[1].at == at(9, 8)
+  expect glyph_on(screen, west) == "Ω0" and glyph_on(screen, east) == "Ω1"
+}
