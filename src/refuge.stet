@@ -110,14 +110,21 @@ pub fn Troop.dash(edit self, callers: [Cell]) {
 pub fn Troop.take_cover(edit self, who: Member) {
   spec before = (old @meerkats)[who]
 
+  claim @ground == old @ground
+
   // It takes a burrow that had room for it, and none that had is nearer to where its turn began.
-  claim if before.state is :out {
+  claim if before.is_in_the_open() {
     @meerkats[who].refuge() is some(chosen) and (old self).is_nearest_for(who, chosen, before.start)
+  }
+
+  // A runner only gives up its burrow for a nearer one.
+  claim if before.state is :fleeing(held) and @meerkats[who].refuge() is some(chosen) {
+    chosen == held or @distance_to(chosen, before.start) < @distance_to(held, before.start)
   }
 
   // It's never left in the open with shelter in reach.
   claim every burrow in 0..@ground.burrows.size {
-    if before.state is :out
+    if before.is_in_the_open()
         and (old self).has_place_for(who, burrow)
         and before.start.is_within(pace, @ground.burrows[burrow].at) {
       @meerkats[who].state is :hiding(chosen) and @meerkats[who].at == @ground.burrows[chosen].at
@@ -126,7 +133,7 @@ pub fn Troop.take_cover(edit self, who: Member) {
 
   // The run takes the place of this turn's walk.
   claim @meerkats[who].start == before.start
-  claim if before.state is :out { before.start.is_within(pace, @meerkats[who].at) }
+  claim if before.is_in_the_open() { before.start.is_within(pace, @meerkats[who].at) }
 
   // Nobody else is disturbed, and nor is one who is in a burrow or was chased away.
   claim every other in 0..troop_size {

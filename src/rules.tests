@@ -26,7 +26,7 @@ fn check_bolt(before: Troop, who: Member) {
   check_positions(after)
   was = before.meerkats[who]
   now = after.meerkats[who]
-  if was.state is not :out {
+  if was.state is :hiding(_) | :chased_away {
     expect after == before
     return
   }
@@ -37,8 +37,10 @@ fn check_bolt(before: Troop, who: Member) {
   for index, burrow in before.ground.burrows {
     taken = before.meerkats.count(other => other.name != was.name and other.refuge() == some(index))
     if taken == burrow.capacity { continue }
-    expect gap <= distance_squared(was.start, burrow.at)
-    if distance_squared(was.start, burrow.at) <= 16 { expect now.state is :hiding(_) }
+    other_gap = distance_squared(was.start, burrow.at)
+    expect gap <= other_gap
+    if other_gap <= 16 { expect now.state is :hiding(_) }
+    if other_gap == gap and was.state == :fleeing(index) { expect chosen == index }
   }
 }
 

@@ -19,6 +19,10 @@ pub type Troop { pub readonly ground: Ground, pub readonly meerkats: [Meerkat; t
   claim every burrow in 0..@ground.burrows.size {
     @meerkats.count(meerkat => meerkat.refuge() == some(burrow)) <= @ground.burrows[burrow].capacity
   }
+  // Nobody has a place in a burrow that isn't on the map.
+  claim every meerkat in @meerkats {
+    if meerkat.refuge() is some(burrow) { burrow < @ground.burrows.size }
+  }
 
 // The meerkats take the first six of `places`.
 pub fn Troop.new(ground: Ground, places: [Cell]) -> Troop {
