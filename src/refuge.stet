@@ -140,8 +140,18 @@ pub fn Troop.take_cover(edit self, who: Member) {
     (other == who and before.is_in_the_open()) or @meerkats[other] == (old @meerkats)[other]
   }
 
-  if @meerkats[who].state is not :out { return }
-  @flee(who, @meerkats[who].start)
+  meerkat = @meerkats[who]
+  if not meerkat.is_in_the_open() { return }
+
+  // A runner frees its place while it chooses, and takes it back on a tie.
+  @meerkats[who].state = :out
+  if meerkat.state is :fleeing(held)
+      and @distance_to(held, meerkat.start) == @distance_to_shelter(meerkat.start) {
+    @meerkats[who].state = :fleeing(held)
+  } else {
+    @flee(who, meerkat.start)
+  }
+
   @walk(who)
 }
 
