@@ -1,19 +1,17 @@
 # Notes
 
 ## Open questions about the spec
-- Does a hawk fly above the cover? The spec has one sight test for predators and shading, so hawks
-  come in low here, and scrub and mounds hide them as they hide jackals.
-- Can the player see a predator that no sentry has seen? Not here, or sentries would have little to do.
-- Two meerkats may want a burrow's last place. The one who is nearer to it gets it.
+None.
 
 ## Rules that must always hold
 1. No alarm sounds unless a sentry has a clear line of sight to a predator.
 2. The shading never lies: ground is shaded as watched exactly where a predator would raise an alarm.
 3. An alarm sends everyone who hears it toward a burrow, and disturbs nobody else.
-4. A fleeing meerkat never passes over a nearer burrow that has room.
+4. Whenever a meerkat chooses a burrow, by an alarm or by `b`, no burrow with room is nearer to where its run starts.
 5. No burrow ever holds more than its capacity.
 6. Standing sentry always costs food, and only digging brings any in.
 7. Nobody is chased out of a burrow, and the evening tally accounts for all six.
+8. If a burrow with room is within its walk this turn, `b` puts a meerkat who is in the open in a burrow at once.
 
 ## Other rules
 - A turn goes: eating and hunger, predators move, the alarm, those who heard it run, and then everyone takes the next turn's walk.
@@ -22,18 +20,23 @@
 - A meerkat with an empty belly can't stand sentry. It stays in the game, and a sentry who runs out goes to dig.
 - Meerkats walk 4 cells a turn, see 8 from a mound and call 6, all in a straight line. Nothing blocks a walk or a call.
 - A line of sight that only grazes the corner of scrub or a mound is clear.
+- Scrub and mounds hide hawks as they hide jackals.
 - An order takes effect at once, and another in the same turn walks again from where the turn began.
 - No two meerkats stop on one cell, and only a sentry stops on a mound.
 - A digger whose cell is empty moves to grubs within 2 cells, or else goes idle.
 - A sentry stays up until its relief arrives, and then goes to the nearest grubs.
 - Only a sentry who sees a predator calls. Other sentries don't pass the call on, and the caller flees too.
-- Those who hear an alarm get one extra run of 4 cells. After that the player may give them any order.
+- Those who hear an alarm choose a burrow from where they stand, and get one extra run of 4 cells. After that the player may give them any order.
+- In an alarm, the nearer meerkat gets a burrow's last place.
+- A bolt with `b` chooses and runs from where the turn began. It does nothing for one who is in a burrow or was chased away.
+- `b` makes a runner choose again, counting its own place as free and keeping its burrow on a tie.
+- A runner who is left alone keeps its burrow, even if a nearer place is freed or it hears another alarm.
 - A burrow's place is taken when a meerkat sets off for it, and is kept until it gets another order or is chased away.
 - Meerkats stay in a burrow until they're ordered out.
 - Two jackals and two hawks come each day, from the edge of the map. Where each came in is marked for two turns.
 - A predator goes for the nearest meerkat in the open, in steps that may be diagonal. Pouncing from the next cell takes a step.
 - A jackal takes 3 steps a turn for up to 8 turns, and avoids watched ground where it can. A hawk takes 5 for up to 5 turns.
-- An unseen predator stops on the first watched cell that it reaches. It's shown only when the turn ends, even if a sentry was just posted over it.
+- An unseen predator isn't drawn, and stops on the first watched cell that it reaches. It's shown only when the turn ends, even if a sentry was just posted over it.
 - Once it's seen, a jackal hunts for 2 more turns at 2 steps, and a hawk for 1 at 3. It raises the alarm again in any turn that a sentry sees it.
 - A predator chases away one meerkat and leaves. That meerkat is out for the day, and doesn't count as fed.
 - Nothing is saved, and nothing carries over from one day to the next.
