@@ -64,6 +64,8 @@ fn Troop.walk(edit self, who: Member) {
 }
 
 fn Troop.step_to_work(edit self, who: Member) {
+  proved require @meerkats[who].is_in_the_open()
+
   meerkat = @meerkats[who]
   @meerkats[who].at = @stop_on_way(who, meerkat.start, meerkat.order.at)
 }

@@ -23,6 +23,16 @@ pub type Troop { pub readonly ground: Ground, pub readonly meerkats: [Meerkat; t
   claim every meerkat in @meerkats {
     if meerkat.refuge() is some(burrow) { burrow < @ground.burrows.size }
   }
+  // Whoever is said to be in a burrow really is there.
+  claim every meerkat in @meerkats {
+    if meerkat.state is :hiding(burrow) { meerkat.at == @ground.burrows[burrow].at }
+  }
+  // Only a mound is ever watched from, since a sentry stands where it was sent.
+  claim every meerkat in @meerkats {
+    if meerkat.order.job is :watch { @ground.terrain_at(meerkat.order.at) is :mound }
+  }
+  // Each of the six is here once, so a name is enough to tell them apart.
+  claim every who in 0..troop_size { Int(@meerkats[who].name) == who }
 
 // The meerkats take the first six of `places`.
 pub fn Troop.new(ground: Ground, places: [Cell]) -> Troop {
@@ -49,6 +59,8 @@ pub fn Troop.at_dawn(ground: Ground) -> Troop {
 
 // Where the sentries stand.
 pub fn Troop.posts(self) -> List<Cell> {
+  claim every post in result { @ground.terrain_at(post) is :mound }
+
   @meerkats.filter(meerkat => meerkat.is_sentry()).map(meerkat => meerkat.at)
 }
 
