@@ -25,6 +25,9 @@ pub fn Ground.burrow_at(self, cell: Cell) -> Size? {
   @burrows.find_where(burrow => burrow.at == cell)
 }
 
+// How many meerkats the burrows hold between them.
+pub spec fn Ground.shelter(self) -> Int { @burrows.sum(burrow => burrow.capacity) }
+
 // Whether any meerkat may stop here. Mounds are kept for sentries, and burrows for shelter.
 pub fn Ground.is_open(self, cell: Cell) -> Bool {
   @terrain_at(cell) is not :mound and @burrow_at(cell) is none

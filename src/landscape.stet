@@ -11,6 +11,8 @@ const bed_count = 12
 const home_range = 6
 
 pub fn generate(edit rng: Rng) -> Ground {
+  claim result.shelter() == capacities.sum()
+
   var ground = Ground {}
   home = Cell { x: map_width / 2 + rng.between(-3, 2), y: map_height / 2 + rng.between(-2, 1) }
   ground.burrows.push(Burrow { at: home, capacity: capacities[0] })

@@ -1,7 +1,7 @@
 // Builds ground and meerkats for a test from a picture of the map's top left corner.
 import ./cell { Cell }
 import ./ground { Burrow, Capacity, Ground }
-import ./troop { Troop }
+import ./troop { Troop, troop_size }
 
 pub fn at(x: Int, y: Int) -> Cell { Cell { x, y } }
 
@@ -27,6 +27,7 @@ pub fn ground_from(picture: Str) -> Ground {
 }
 
 // `A` to `F` are the meerkats. Any that the picture leaves out are far off, in the opposite corner.
+// So is a spare burrow, if the picture's own can't take all six.
 pub fn troop_from(picture: Str) -> Troop {
   var places = [at(20, 15), at(21, 15), at(22, 15), at(23, 15), at(24, 15), at(25, 15)]
   for y, line in picture.lines() {
@@ -35,5 +36,10 @@ pub fn troop_from(picture: Str) -> Troop {
     }
   }
 
-  Troop.new(ground_from(picture), places)
+  var ground = ground_from(picture)
+  if ground.burrows.sum(burrow => burrow.capacity) < troop_size {
+    ground.burrows.push(Burrow { at: at(25, 13), capacity: 6 })
+  }
+
+  Troop.new(ground, places)
 }

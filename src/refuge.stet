@@ -6,7 +6,11 @@ pub fn Troop.room_in(self, burrow: Size) -> Int {
   @ground.burrows[burrow].capacity - @meerkats.count(meerkat => meerkat.refuge() == some(burrow))
 }
 
-pub fn Troop.nearest_with_room(self, from: Cell) -> Size {
+// While anyone is without a place, some burrow has room.
+fn Troop.nearest_with_room(self, from: Cell) -> Size {
+  proved require any meerkat in @meerkats { meerkat.refuge() is none }
+
+  claim never panics
   claim result < @ground.burrows.size and @room_in(result) > 0
   claim every other in 0..@ground.burrows.size {
     if @room_in(other) > 0 { @distance_to(result, from) <= @distance_to(other, from) }
@@ -25,7 +29,8 @@ pub fn Troop.nearest_with_room(self, from: Cell) -> Size {
     nearest = burrow
   }
 
-  nearest else panic("every map has shelter for the whole troop")
+  proof some_burrow_has_room(self)
+  nearest else never
 }
 
 fn Troop.distance_to(self, burrow: Size, from: Cell) -> Int {
@@ -78,6 +83,8 @@ pub spec fn Troop.is_full(self, burrow: Size) -> Bool {
 }
 
 fn Troop.distance_to_shelter(self, from: Cell) -> Int {
+  proved require any meerkat in @meerkats { meerkat.refuge() is none }
+
   @distance_to(@nearest_with_room(from), from)
 }
 

@@ -1,5 +1,5 @@
 // The six meerkats, and the ground that they're on.
-part orders, meals, refuge
+part orders, meals, refuge, proofs/shelter
 
 import ./cell { Cell, all_cells }
 import ./ground { Ground }
@@ -19,6 +19,8 @@ pub type Troop { pub readonly ground: Ground, pub readonly meerkats: [Meerkat; t
   claim every burrow in 0..@ground.burrows.size {
     @meerkats.count(meerkat => meerkat.refuge() == some(burrow)) <= @ground.burrows[burrow].capacity
   }
+  // The burrows can take the whole troop at once.
+  claim @ground.shelter() >= troop_size
   // Nobody has a place in a burrow that isn't on the map.
   claim every meerkat in @meerkats {
     if meerkat.refuge() is some(burrow) { burrow < @ground.burrows.size }
@@ -37,6 +39,7 @@ pub type Troop { pub readonly ground: Ground, pub readonly meerkats: [Meerkat; t
 // The meerkats take the first six of `places`.
 pub fn Troop.new(ground: Ground, places: [Cell]) -> Troop {
   require places.size >= troop_size
+  proved require ground.shelter() >= troop_size
 
   meerkats = [
     Meerkat.new(:asha, places[0]),
@@ -51,6 +54,8 @@ pub fn Troop.new(ground: Ground, places: [Cell]) -> Troop {
 
 // The troop as it wakes, around the first burrow.
 pub fn Troop.at_dawn(ground: Ground) -> Troop {
+  proved require ground.shelter() >= troop_size
+
   home = ground.burrows[0].at
   around =
     all_cells.filter(cell => ground.is_open(cell)).sorted_by(cell => cell.distance_squared(home))

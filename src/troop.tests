@@ -1,7 +1,7 @@
 import ./pictures { at, ground_from, troop_from }
 
 test "the troop wakes on six cells around the first burrow" {
-  troop = Troop.at_dawn(ground_from("\n.^3.....2"))
+  troop = Troop.at_dawn(ground_from("\n.^3.....3"))
   expect troop.meerkats.all(
     meerkat => meerkat.at.touches(at(2, 1)) and troop.ground.is_open(meerkat.at)
   )
@@ -81,11 +81,18 @@ test "a runner keeps its burrow into the next turn, and chooses again from where
 }
 
 test "a runner can bolt again when every place is taken" {
-  var troop = troop_from("1.....A")
-  troop.take_cover(0)
+  var troop = troop_from("1.....A..........5")
+  for who in members { troop.take_cover(who) }
+  expect troop.room_in(0) == 0 and troop.room_in(1) == 0 and troop.meerkats[0].state == :fleeing(0)
   before = troop
   troop.take_cover(0)
   expect troop == before
+}
+
+test "an alarm finds a place for all six when there's none to spare" {
+  var troop = troop_from("ABCDEF.1.1.1.1.1.1")
+  troop.scatter([at(0, 0)])
+  expect troop.meerkats.map(meerkat => meerkat.refuge()) == [5, 4, 3, 2, 1, 0]
 }
 
 test "a bolt does nothing for one who is in a burrow or was chased away" {
