@@ -23,6 +23,8 @@ pub data Day {
 }
 
 pub fn Day.new(seed: u32) -> Day {
+  claim result.troop.charges_for_watching()
+
   var rng = random.new(seed)
   ground = landscape.generate(edit rng)
   Day { troop: Troop.at_dawn(ground), raids: raids.plan(edit rng) }
@@ -34,6 +36,18 @@ pub fn Day.is_over(self) -> Bool { @turns_played == turns_in_day }
 // ran.
 pub fn Day.end_turn(edit self) -> Day? {
   require not @is_over()
+
+  // A turn brings one meal's worth of food and hunger, whatever else happens in it.
+  claim every who in 0..troop_size { @troop.is_one_meal_after(old @troop, who) }
+
+  // Nobody ever stands a watch for free.
+  claim @is_over() or @troop.charges_for_watching()
+  claim every who in 0..troop_size {
+    before = (old @troop.meerkats)[who]
+    if (old @troop).charges_for_watching() and before.is_sentry() {
+      @troop.meerkats[who].belly < before.belly
+    }
+  }
 
   @news.clear()
   @troop.work()

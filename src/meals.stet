@@ -18,7 +18,23 @@ pub fn Troop.work(edit self) {
     before.is_digging() or @meerkats[who].belly <= before.belly
   }
 
+  claim every who in 0..troop_size { @is_one_meal_after(old self, who) }
+
+  // Nobody moves or changes its job, and only the grubs change on the ground.
+  claim every who in 0..troop_size { @meerkats[who].is_placed_as((old @meerkats)[who]) }
+  claim @ground.terrain == old @ground.terrain and @ground.burrows == old @ground.burrows
+
   for who in 0..troop_size {
+    // The prover can do without these, but takes several times as long.
+    invariant every done in 0..who { @is_one_meal_after(old self, done) }
+    invariant every next in who..troop_size { @meerkats[next] == (old @meerkats)[next] }
+    invariant every next in who..troop_size {
+      cell = @meerkats[next].at
+      @ground.grubs_at(cell) <= (old @ground).grubs_at(cell)
+        and (@ground.grubs_at(cell) == (old @ground).grubs_at(cell)
+          or not (old self).is_alone(next))
+    }
+
     meerkat = @meerkats[who]
     if meerkat.state is :chased_away { continue }
     has_grub = meerkat.is_digging() and meerkat.has_appetite() and @ground.grubs_at(meerkat.at) > 0
@@ -27,8 +43,43 @@ pub fn Troop.work(edit self) {
   }
 }
 
+// The meerkat's belly and its record are what one turn should make of those in `before`.
+pub spec fn Troop.is_one_meal_after(self, before: Troop, who: Member) -> Bool {
+  was = before.meerkats[who]
+  now = @meerkats[who]
+  if was.state is :chased_away { return now.has_fared_as(was) }
+
+  is_at_work = was.state is :out and was.at == was.order.at
+  has_watched = is_at_work and was.order.job is :watch
+  could_eat =
+    is_at_work and was.order.job is :dig and was.belly <= 17 and before.ground.grubs_at(was.at) > 0
+  has_eaten = now.grubs_eaten != was.grubs_eaten
+
+  now.turns_watched == was.turns_watched + Int(has_watched)
+    and if has_eaten {
+      could_eat and now.belly == was.belly + 3 and now.grubs_eaten == was.grubs_eaten + 1
+    } else {
+      not (could_eat and before.is_alone(who))
+        and now.belly == max(was.belly - 1 - Int(has_watched), 0)
+    }
+}
+
+// Nobody else is out on the same cell, to take its grubs first.
+spec fn Troop.is_alone(self, who: Member) -> Bool {
+  every other in 0..troop_size {
+    other == who or @meerkats[other].state is not :out or @meerkats[other].at != @meerkats[who].at
+  }
+}
+
+// Anyone who is on watch, or has been told to be, has some food to lose by it.
+pub spec fn Troop.charges_for_watching(self) -> Bool {
+  every who in 0..troop_size { not @meerkats[who].would_watch_for_free() }
+}
+
 // Replaces an order that can't be carried on with.
 fn Troop.reconsider(edit self, who: Member) -> News? {
+  claim not @meerkats[who].would_watch_for_free()
+
   meerkat = @meerkats[who]
   if meerkat.state is :chased_away { return none }
   if meerkat.order.job is :watch and meerkat.belly == 0 {

@@ -63,6 +63,23 @@ pub fn Meerkat.is_sentry(self) -> Bool { @is_at_work() and @order.job is :watch 
 
 pub fn Meerkat.is_fed(self) -> Bool { @belly >= fed_belly }
 
+// It has the same belly as `other`, and the same record for the evening tally.
+pub spec fn Meerkat.has_fared_as(self, other: Meerkat) -> Bool {
+  @belly == other.belly
+    and @grubs_eaten == other.grubs_eaten
+    and @turns_watched == other.turns_watched
+}
+
+// It's in the same place as `other`, and doing the same thing.
+pub spec fn Meerkat.is_placed_as(self, other: Meerkat) -> Bool {
+  @at == other.at and @start == other.start and @order == other.order and @state == other.state
+}
+
+// An empty belly has nothing to lose, so a watch would cost it nothing.
+pub spec fn Meerkat.would_watch_for_free(self) -> Bool {
+  @state is not :chased_away and @order.job is :watch and @belly == 0
+}
+
 // A digger leaves a grub in the ground until there's room for it.
 pub fn Meerkat.has_appetite(self) -> Bool { @belly + grub_food - usual_hunger <= full_belly }
 

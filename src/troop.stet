@@ -35,11 +35,24 @@ pub type Troop { pub readonly ground: Ground, pub readonly meerkats: [Meerkat; t
   }
   // Each of the six is here once, so a name is enough to tell them apart.
   claim every who in 0..troop_size { Int(@meerkats[who].name) == who }
+  // Orders, walks and alarms neither feed anyone nor make them hungry, and leave the ground alone.
+  claim every method except [work] {
+    @ground == old @ground
+      and every who in 0..troop_size { @meerkats[who].has_fared_as((old @meerkats)[who]) }
+  }
+  // Nor do they put up a sentry who has no food left to lose.
+  claim every method except [work] {
+    every who in 0..troop_size {
+      if @meerkats[who].would_watch_for_free() { (old @meerkats)[who].would_watch_for_free() }
+    }
+  }
 
 // The meerkats take the first six of `places`.
 pub fn Troop.new(ground: Ground, places: [Cell]) -> Troop {
   require places.size >= troop_size
   proved require ground.shelter() >= troop_size
+
+  claim result.charges_for_watching()
 
   meerkats = [
     Meerkat.new(:asha, places[0]),
@@ -75,13 +88,22 @@ pub fn Troop.standing_at(self, cell: Cell) -> Size? {
 
 // Everyone sets off from where the last turn left them.
 pub fn Troop.begin_turn(edit self) -> List<News> {
+  claim @charges_for_watching()
+
   for who in 0..troop_size { @meerkats[who].start = @meerkats[who].at }
   var news = List<News>()
   for who in 0..troop_size {
+    invariant every done in 0..who { not @meerkats[done].would_watch_for_free() }
+
     if @reconsider(who) is some(item) { news.push(item) }
   }
 
-  for who in 0..troop_size { @walk(who) }
+  for who in 0..troop_size {
+    invariant @charges_for_watching()
+
+    @walk(who)
+  }
+
   news
 }
 
