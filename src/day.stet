@@ -49,6 +49,13 @@ pub fn Day.end_turn(edit self) -> Day? {
     }
   }
 
+  // Whoever is in a burrow stays there, and a runner keeps its burrow unless it's caught.
+  claim every who in 0..troop_size {
+    before = (old @troop.meerkats)[who]
+    after = @troop.meerkats[who]
+    after.keeps_cover_of(before) or (before.state is :fleeing(_) and after.state is :chased_away)
+  }
+
   @news.clear()
   @troop.work()
   @move_predators()
@@ -67,7 +74,11 @@ pub fn Day.end_turn(edit self) -> Day? {
 }
 
 fn Day.move_predators(edit self) {
+  claim @troop.is_what_remains_of(old @troop)
+
   for edit predator in @predators {
+    invariant @troop.is_what_remains_of(old @troop)
+
     if predator.hunt(edit @troop) is some(item) { @news.push(item) }
   }
 }

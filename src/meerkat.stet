@@ -75,6 +75,15 @@ pub spec fn Meerkat.is_placed_as(self, other: Meerkat) -> Bool {
   @at == other.at and @start == other.start and @order == other.order and @state == other.state
 }
 
+// If `earlier` had a place in a burrow it's still there, and if it had gone in it hasn't come out.
+pub spec fn Meerkat.keeps_cover_of(self, earlier: Meerkat) -> Bool {
+  match earlier.state {
+    :fleeing(burrow) => @refuge() == some(burrow)
+    :hiding(_) => @state == earlier.state
+    :out | :chased_away => true
+  }
+}
+
 // An empty belly has nothing to lose, so a watch would cost it nothing.
 pub spec fn Meerkat.would_watch_for_free(self) -> Bool {
   @state is not :chased_away and @order.job is :watch and @belly == 0

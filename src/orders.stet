@@ -9,6 +9,13 @@ pub table Refusal | reason: Str {
 
 // Sends a meerkat to the nearest place to `near` that suits the job, so the player needn't aim.
 pub fn Troop.give_order(edit self, who: Member, job: Job, near: Cell) {
+  claim if fails { self == old self }
+
+  // Nobody else loses a place in a burrow, or is sent to one.
+  claim every other in 0..troop_size {
+    other == who or @meerkats[other].state == (old @meerkats)[other].state
+  }
+
   if @meerkats[who].state is :chased_away { fail Refusal.chased_away }
   if job is :watch and @meerkats[who].belly == 0 { fail Refusal.too_hungry }
   at = @place_for(who, job, near) else fail Refusal.no_place

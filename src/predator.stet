@@ -27,6 +27,8 @@ pub fn Predator.new(species: Species, at: Cell) -> Predator {
 // Takes one turn. A predator hunts until it has chased one meerkat away, or has run out of
 // patience.
 pub fn Predator.hunt(edit self, edit troop: Troop) -> News? {
+  claim troop.is_what_remains_of(old troop)
+
   @patience -= 1
   for _ in 0..@speed() {
     // A stalker freezes on watched ground, so it can't slip across within one turn.

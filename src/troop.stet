@@ -46,6 +46,16 @@ pub type Troop { pub readonly ground: Ground, pub readonly meerkats: [Meerkat; t
       if @meerkats[who].would_watch_for_free() { (old @meerkats)[who].would_watch_for_free() }
     }
   }
+  // Only the player or a predator can take a meerkat's burrow from it.
+  claim every method except [give_order, take_cover, resume_work, chase_away] {
+    every who in 0..troop_size { @meerkats[who].keeps_cover_of((old @meerkats)[who]) }
+  }
+  // Only a predator chases anyone away, and that's for the rest of the day.
+  claim every method except [chase_away] {
+    every who in 0..troop_size {
+      (@meerkats[who].state is :chased_away) == ((old @meerkats)[who].state is :chased_away)
+    }
+  }
 
 // The meerkats take the first six of `places`.
 pub fn Troop.new(ground: Ground, places: [Cell]) -> Troop {
@@ -107,10 +117,23 @@ pub fn Troop.begin_turn(edit self) -> List<News> {
   news
 }
 
+// Nothing has changed since `before`, except that some who were in the open may be chased away.
+pub spec fn Troop.is_what_remains_of(self, before: Troop) -> Bool {
+  @ground == before.ground and every who in 0..troop_size {
+    was = before.meerkats[who]
+    @meerkats[who] == was
+      or (was.state is :out | :fleeing(_)
+        and @meerkats[who] == Meerkat { ..was, state: :chased_away })
+  }
+}
+
 // The meerkat is out of the game until dusk, and any place that it had in a burrow is free again.
 pub fn Troop.chase_away(edit self, who: Member) {
   // Nobody is chased out of a burrow.
   proved require @meerkats[who].is_in_the_open()
+
+  claim @meerkats[who] == Meerkat { ..(old @meerkats)[who], state: :chased_away }
+  claim every other in 0..troop_size { other == who or @meerkats[other] == (old @meerkats)[other] }
 
   @meerkats[who].state = :chased_away
 }
