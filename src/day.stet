@@ -56,6 +56,18 @@ pub fn Day.end_turn(edit self) -> Day? {
     after.keeps_cover_of(before) or (before.state is :fleeing(_) and after.state is :chased_away)
   }
 
+  // It runs on into the next turn, too.
+  claim every who in 0..troop_size {
+    before = (old @troop.meerkats)[who]
+    if before.state is :fleeing(_) and not @is_over() {
+      @troop.meerkats[who].state is :chased_away or @troop.has_gained_on(who, before.at)
+    }
+  }
+
+  // So what leaves room to run at dawn does so all day.
+  claim @troop.ground.terrain == old @troop.ground.terrain
+  claim @troop.ground.burrows == old @troop.ground.burrows
+
   @news.clear()
   @troop.work()
   @move_predators()

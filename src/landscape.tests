@@ -1,4 +1,5 @@
 import random
+import ./troop { count_ways_forward, pace }
 
 fn ground_for(seed: u32) -> Ground {
   var rng = random.new(seed)
@@ -15,6 +16,16 @@ test "every map has mounds, scrub, food and shelter for six" (seed: u32) {
   expect ground.terrain.count(terrain => terrain is :scrub) >= thicket_count
   expect ground.grubs.sum() >= 70
   expect ground.burrows.sum(burrow => burrow.capacity) >= 6
+}
+
+// The proof that a runner gets nearer to its burrow supposes this, as `leaves_room_to_run`.
+test "every map leaves a runner more than ten ways forward" (seed: u32) {
+  ground = ground_for(seed)
+  for from in all_cells {
+    for burrow in ground.burrows {
+      expect from.is_within(pace, burrow.at) or count_ways_forward(ground, from, burrow.at) > 10
+    }
+  }
 }
 
 test "only bare sand touches a mound or a burrow" (seed: u32) {

@@ -56,6 +56,17 @@ fn Troop.is_blocked(self, cell: Cell, who: Member) -> Bool {
 }
 
 fn Troop.walk(edit self, who: Member) {
+  spec before = (old @meerkats)[who]
+
+  claim if before.state is :fleeing(_) {
+    @has_run_from(who, before.start)
+  } else {
+    @meerkats[who].state == before.state
+  }
+
+  claim @meerkats[who].start == before.start
+  claim every other in 0..troop_size { other == who or @is_at_most_relieved(old self, other) }
+
   meerkat = @meerkats[who]
   match meerkat.state {
     :out => {
@@ -70,8 +81,15 @@ fn Troop.walk(edit self, who: Member) {
   }
 }
 
+// Nothing has happened to the meerkat since `before`, unless it was out and had to make way.
+spec fn Troop.is_at_most_relieved(self, before: Troop, who: Member) -> Bool {
+  was = before.meerkats[who]
+  now = @meerkats[who]
+  now == was or (was.state is :out and now.state is :out and now.start == was.start)
+}
+
 fn Troop.step_to_work(edit self, who: Member) {
-  proved require @meerkats[who].is_in_the_open()
+  proved require @meerkats[who].state is :out
 
   meerkat = @meerkats[who]
   @meerkats[who].at = @stop_on_way(who, meerkat.start, meerkat.order.at)
@@ -79,8 +97,10 @@ fn Troop.step_to_work(edit self, who: Member) {
 
 // The old sentry stays up until the new one can take over, and then goes to eat.
 fn Troop.relieve(edit self, newcomer: Member) {
+  claim every who in 0..troop_size { @is_at_most_relieved(old self, who) }
+
   sentry = @standing_at(@meerkats[newcomer].order.at) else return
-  if sentry == newcomer { return }
+  if sentry == newcomer or @meerkats[sentry].state is not :out { return }
   @send_foraging(sentry)
   @step_to_work(sentry)
 }
@@ -88,6 +108,16 @@ fn Troop.relieve(edit self, newcomer: Member) {
 // Returns the free cell within a turn's walk of `from` that's nearest to `goal`. Meerkats slip past
 // each other and through scrub, but only stop on a mound if it's their goal.
 fn Troop.stop_on_way(self, who: Member, from: Cell, goal: Cell) -> Cell {
+  claim from.is_within(pace, result)
+  claim every cell in all_cells {
+    if from.is_within(pace, cell)
+        and @ground.is_open(cell)
+        and not @is_blocked(cell, who)
+        and not @is_promised(cell, who) {
+      result.distance_squared(goal) <= cell.distance_squared(goal)
+    }
+  }
+
   stops = all_cells.filter(cell => {
     from.is_within(pace, cell)
       and (@ground.is_open(cell) or cell == goal)

@@ -104,7 +104,25 @@ fn Troop.flee(edit self, who: Member, from: Cell) {
 
 // Fright gives those who heard the call an extra run, before their next turn's.
 pub fn Troop.dash(edit self, callers: [Cell]) {
+  claim every who in 0..troop_size {
+    before = (old @meerkats)[who]
+    if before.state is :fleeing(_) and sight.is_in_earshot(callers, before.at) {
+      @has_run_from(who, before.at)
+    } else {
+      @meerkats[who] == before
+    }
+  }
+
   for who in 0..troop_size {
+    invariant every any_one in 0..troop_size {
+      before = (old @meerkats)[any_one]
+      if any_one < who and before.state is :fleeing(_) and sight.is_in_earshot(callers, before.at) {
+        @has_run_from(any_one, before.at)
+      } else {
+        @meerkats[any_one] == before
+      }
+    }
+
     meerkat = @meerkats[who]
     if meerkat.state is :fleeing(burrow) and sight.is_in_earshot(callers, meerkat.at) {
       @run_for(who, burrow, meerkat.at)
@@ -141,6 +159,7 @@ pub fn Troop.take_cover(edit self, who: Member) {
   // The run takes the place of this turn's walk.
   claim @meerkats[who].start == before.start
   claim if before.is_in_the_open() { before.start.is_within(pace, @meerkats[who].at) }
+  claim if before.is_in_the_open() { @has_run_from(who, before.start) }
 
   // Nobody else is disturbed, and nor is one who is in a burrow or was chased away.
   claim every other in 0..troop_size {
@@ -187,10 +206,62 @@ pub fn Troop.resume_work(edit self) {
 fn Troop.run_for(edit self, who: Member, burrow: Size, from: Cell) {
   require @meerkats[who].state == :fleeing(burrow)
 
+  claim @has_run_from(who, from) and @meerkats[who].start == (old @meerkats)[who].start
+  claim every other in 0..troop_size { other == who or @meerkats[other] == (old @meerkats)[other] }
+
   mouth = @ground.burrows[burrow].at
   if from.is_within(pace, mouth) {
     @meerkats[who] = Meerkat { ..@meerkats[who], at: mouth, state: :hiding(burrow) }
   } else {
+    proof some_step_is_free(self, who, from, mouth)
     @meerkats[who].at = @stop_on_way(who, from, mouth)
   }
+}
+
+// The meerkat has made one run from `from`. It's in its burrow if that was in reach, and otherwise
+// it's nearer to it.
+pub spec fn Troop.has_run_from(self, who: Member, from: Cell) -> Bool {
+  runner = @meerkats[who]
+  burrow = runner.refuge() else return false
+  mouth = @ground.burrows[burrow].at
+  if from.is_within(pace, mouth) { return runner.state is :hiding(_) }
+
+  runner.state is :fleeing(_)
+    and from.is_within(pace, runner.at)
+    and if leaves_room_to_run(@ground) {
+      runner.at.distance_squared(mouth) < from.distance_squared(mouth)
+    }
+}
+
+// The same, after any number of runs.
+pub spec fn Troop.has_gained_on(self, who: Member, from: Cell) -> Bool {
+  runner = @meerkats[who]
+  burrow = runner.refuge() else return false
+  mouth = @ground.burrows[burrow].at
+  if from.is_within(pace, mouth) { return runner.state is :hiding(_) }
+
+  if leaves_room_to_run(@ground) {
+    runner.at.distance_squared(mouth) < from.distance_squared(mouth)
+  }
+}
+
+// A runner won't stop where one of the other five stands or has been sent, so it needs more than
+// ten ways forward to be sure of one. The game never asks this. Claims suppose it, and
+// landscape.tests tries it on generated maps.
+pub spec fn leaves_room_to_run(ground: Ground) -> Bool {
+  every from: Cell {
+    every burrow in ground.burrows {
+      from.is_within(pace, burrow.at) or count_ways_forward(ground, from, burrow.at) > 10
+    }
+  }
+}
+
+pub fn count_ways_forward(ground: Ground, from: Cell, goal: Cell) -> Int {
+  all_cells.count(cell => is_way_forward(ground, from, goal, cell))
+}
+
+fn is_way_forward(ground: Ground, from: Cell, goal: Cell, cell: Cell) -> Bool {
+  from.is_within(pace, cell)
+    and cell.distance_squared(goal) < from.distance_squared(goal)
+    and ground.is_open(cell)
 }

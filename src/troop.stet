@@ -1,5 +1,5 @@
 // The six meerkats, and the ground that they're on.
-part orders, meals, refuge, proofs/shelter
+part orders, meals, refuge, proofs/shelter, proofs/running
 
 import ./cell { Cell, all_cells }
 import ./ground { Ground }
@@ -100,16 +100,38 @@ pub fn Troop.standing_at(self, cell: Cell) -> Size? {
 pub fn Troop.begin_turn(edit self) -> List<News> {
   claim @charges_for_watching()
 
+  // Runners run on, and nobody else takes fright.
+  claim every who in 0..troop_size {
+    before = (old @meerkats)[who]
+    if before.state is :fleeing(_) {
+      @has_run_from(who, before.at)
+    } else {
+      @meerkats[who].state == before.state
+    }
+  }
+
   for who in 0..troop_size { @meerkats[who].start = @meerkats[who].at }
   var news = List<News>()
   for who in 0..troop_size {
     invariant every done in 0..who { not @meerkats[done].would_watch_for_free() }
+    invariant every any_one in 0..troop_size {
+      before = (old @meerkats)[any_one]
+      @meerkats[any_one].state == before.state and @meerkats[any_one].start == before.at
+    }
 
     if @reconsider(who) is some(item) { news.push(item) }
   }
 
   for who in 0..troop_size {
     invariant @charges_for_watching()
+    invariant every any_one in 0..troop_size {
+      before = (old @meerkats)[any_one]
+      if any_one < who and before.state is :fleeing(_) {
+        @has_run_from(any_one, before.at)
+      } else {
+        @meerkats[any_one].state == before.state and @meerkats[any_one].start == before.at
+      }
+    }
 
     @walk(who)
   }
