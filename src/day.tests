@@ -88,6 +88,17 @@ test "only a sentry can raise the alarm" {
   expect day.sound_alarm().is_empty()
 }
 
+test "the news names each sentry who sees a predator, and only those call" {
+  var day = watched_day("6.A^.#....^B..C", :jackal, at(0, 3))
+  day.troop.give_order(1, :watch, at(10, 0))
+  day.predators.push(Predator.new(:hawk, at(7, 0)))
+  day.predators.push(Predator.new(:hawk, at(5, 0)))
+  day.news.clear()
+  expect day.sound_alarm() == [at(3, 0), at(10, 0)]
+  expect day.news == [:alarm(:asha, :jackal), :alarm(:bongo, :hawk)]
+  expect day.predators.map(predator => predator.mood) == [:spotted, :spotted, :stalking]
+}
+
 test "the last place goes to whoever is nearest to it, and the rest run on" {
   var day = watched_day("1.CB.^.....6\n.....A", :jackal, at(5, 7))
   _ = day.sound_alarm()
