@@ -1,4 +1,6 @@
 // A day from dawn to dusk, a turn at a time.
+part alarm
+
 import random
 import ./cell { Cell }
 import ./landscape
@@ -94,160 +96,6 @@ fn Day.move_predators(edit self) {
     invariant @troop.is_what_remains_of(old @troop)
 
     if predator.hunt(edit @troop) is some(item) { @news.push(item) }
-  }
-}
-
-// Returns the posts that called.
-fn Day.sound_alarm(edit self) -> List<Cell> {
-  // There's an alarm exactly when a predator stands on ground that's shaded as watched.
-  claim result.is_empty() == every predator in old @predators {
-    shade_at(old @troop.ground, (old @troop).posts(), predator.at) is :dark | :earshot
-  }
-
-  // Whoever is out, and near a sentry who sees a predator, makes for the nearest burrow with room.
-  // Nobody else is disturbed.
-  claim every who in 0..troop_size {
-    before = (old @troop.meerkats)[who]
-    if before.state is :out and (old self).is_warned(before.at) {
-      @troop.meerkats[who].at == before.at and @troop.flees_to_nearest(who, before.at)
-    } else {
-      @troop.meerkats[who] == before
-    }
-  }
-
-  // The player is told of just those sightings, and shown just those predators.
-  claim @announces_sightings_of(old self) and @shows_sightings_of(old self)
-
-  // The alarm that the meerkats hear is the one that the player is told of.
-  sightings = @sightings()
-  @announce(sightings)
-  callers = sightings.map(sighting => sighting.post)
-
-  prove every predator in @predators {
-    sight.is_watched(@troop.ground, @troop.posts(), predator.at)
-      == any sentry in @troop.meerkats { @sees(sentry, predator) }
-  }
-
-  prove sightings.is_empty() == every predator in @predators {
-    not sight.is_watched(@troop.ground, @troop.posts(), predator.at)
-  } by {
-    cases sightings.is_empty()
-    prove sightings.is_empty() or sightings.has(sightings[0])
-  }
-
-  // Being in earshot of a caller is the same as being warned.
-  prove every who in 0..troop_size {
-    here = @troop.meerkats[who].at
-    sight.is_in_earshot(callers, here) == (old self).is_warned(here)
-  }
-
-  prove @announces_sightings_of(old self)
-
-  @spot_predators()
-  @troop.scatter(callers)
-  callers
-}
-
-data Sighting { sentry: Name, post: Cell, species: Species }
-
-fn Day.sightings(self) -> List<Sighting> {
-  claim every predator in @predators {
-    every sentry in @troop.meerkats {
-      if @sees(sentry, predator) {
-        result.has(Sighting { sentry: sentry.name, post: sentry.at, species: predator.species })
-      }
-    }
-  }
-
-  claim every sighting in result {
-    any predator in @predators {
-      any sentry in @troop.meerkats {
-        @sees(sentry, predator)
-          and sighting
-            == Sighting { sentry: sentry.name, post: sentry.at, species: predator.species }
-      }
-    }
-  }
-
-  claim every name: Name {
-    every species: Species {
-      @is_alarm_due(name, species)
-        == any sighting in result { sighting.sentry == name and sighting.species == species }
-    }
-  }
-
-  @predators.flat_map(predator => {
-    sentries = @troop.meerkats.filter(
-      meerkat => meerkat.is_sentry() and sight.can_see(@troop.ground, meerkat.at, predator.at)
-    )
-    sentries.map(sentry => Sighting {
-      sentry: sentry.name,
-      post: sentry.at,
-      species: predator.species,
-    })
-  })
-}
-
-fn Day.announce(edit self, sightings: [Sighting]) {
-  claim every name: Name {
-    every species: Species {
-      @news.has(:alarm(name, species))
-        == ((old @news).has(:alarm(name, species))
-          or any sighting in sightings { sighting.sentry == name and sighting.species == species })
-    }
-  }
-
-  for sighting in sightings { @news.push(:alarm(sighting.sentry, sighting.species)) }
-}
-
-fn Day.spot_predators(edit self) {
-  claim @shows_sightings_of(old self)
-
-  posts = @troop.posts()
-  for edit predator in @predators {
-    if sight.is_watched(@troop.ground, posts, predator.at) { predator.be_spotted() }
-  }
-}
-
-spec fn Day.is_warned(self, listener: Cell) -> Bool {
-  any sentry in @troop.meerkats {
-    sentry.is_sentry()
-      and sight.can_hear(sentry.at, listener)
-      and any predator in @predators { sight.can_see(@troop.ground, sentry.at, predator.at) }
-  }
-}
-
-spec fn Day.sees(self, sentry: Meerkat, predator: Predator) -> Bool {
-  sentry.is_sentry() and sight.can_see(@troop.ground, sentry.at, predator.at)
-}
-
-// The sentry of that name sees a predator of that kind.
-spec fn Day.is_alarm_due(self, name: Name, species: Species) -> Bool {
-  any predator in @predators {
-    predator.species == species
-      and any sentry in @troop.meerkats { sentry.name == name and @sees(sentry, predator) }
-  }
-}
-
-// The news has gained the alarms that were due in `before`, and no others.
-spec fn Day.announces_sightings_of(self, before: Day) -> Bool {
-  every name: Name {
-    every species: Species {
-      @news.has(:alarm(name, species))
-        == (before.news.has(:alarm(name, species)) or before.is_alarm_due(name, species))
-    }
-  }
-}
-
-// Each stalker who could be seen in `before` is now on the map, and the rest are as they were.
-spec fn Day.shows_sightings_of(self, before: Day) -> Bool {
-  @predators.size == before.predators.size and every index, was in before.predators {
-    now = @predators[index]
-    if was.mood is :stalking and any sentry in before.troop.meerkats { before.sees(sentry, was) } {
-      now.mood is :spotted and now.at == was.at and now.species == was.species
-    } else {
-      now == was
-    }
   }
 }
 
