@@ -22,6 +22,14 @@ fn Day.sound_alarm(edit self) -> List<Cell> {
   // The player is told of just those sightings, and shown just those predators.
   claim @announces_sightings_of(old self) and @shows_sightings_of(old self)
 
+  claim @has_alarm() == ((old self).has_alarm() or not result.is_empty())
+
+  // Being in earshot of a caller is the same as being warned.
+  claim every who in 0..troop_size {
+    here = (old @troop.meerkats)[who].at
+    sight.is_in_earshot(result, here) == (old self).is_warned(here)
+  }
+
   // The alarm that the meerkats hear is the one that the player is told of.
   sightings = @sightings()
   @announce(sightings)
@@ -39,7 +47,6 @@ fn Day.sound_alarm(edit self) -> List<Cell> {
     prove sightings.is_empty() or sightings.has(sightings[0])
   }
 
-  // Being in earshot of a caller is the same as being warned.
   prove every who in 0..troop_size {
     here = @troop.meerkats[who].at
     sight.is_in_earshot(callers, here) == (old self).is_warned(here)
@@ -101,6 +108,8 @@ fn Day.announce(edit self, sightings: [Sighting]) {
     }
   }
 
+  claim @has_alarm() == ((old self).has_alarm() or not sightings.is_empty())
+
   for sighting in sightings { @news.push(:alarm(sighting.sentry, sighting.species)) }
 }
 
@@ -130,6 +139,18 @@ spec fn Day.is_alarm_due(self, name: Name, species: Species) -> Bool {
   any predator in @predators {
     predator.species == species
       and any sentry in @troop.meerkats { sentry.name == name and @sees(sentry, predator) }
+  }
+}
+
+spec fn Day.has_alarm(self) -> Bool {
+  any item in @news { item is :alarm(_, _) }
+}
+
+spec fn Day.has_alarms_of(self, other: Day) -> Bool {
+  every name: Name {
+    every species: Species {
+      @news.has(:alarm(name, species)) == other.news.has(:alarm(name, species))
+    }
   }
 }
 

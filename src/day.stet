@@ -72,12 +72,77 @@ pub fn Day.end_turn(edit self) -> Day? {
   claim @troop.ground.terrain == old @troop.ground.terrain
   claim @troop.ground.burrows == old @troop.ground.burrows
 
-  @news.clear()
-  @troop.work()
-  @move_predators()
+  spec moment = (old self).at_alarm()
+
+  // When the alarm is decided, everyone is as the player left them, unless they've just been
+  // caught.
+  claim moment.troop.is_as_left_in(old @troop) and not moment.has_alarm()
+
+  // The player is told of an alarm exactly when a predator then stands on watched ground, and by
+  // which sentries.
+  claim @has_alarm() == any predator in moment.predators {
+    shade_at(moment.troop.ground, moment.troop.posts(), predator.at) is :watched | :guarded
+  }
+
+  claim @announces_sightings_of(moment)
+
+  // The screen stops at that moment, and shows the predators that were seen.
+  claim if @has_alarm() { result is not none }
+  claim if result is some(scene) {
+    scene.troop == moment.troop
+      and scene.announces_sightings_of(moment)
+      and scene.shows_sightings_of(moment)
+  }
+
+  // Whoever is out and hears it runs for a burrow, and every nearer one is full. The rest stay out.
+  claim every who in 0..troop_size {
+    before = moment.troop.meerkats[who]
+    if before.state is :out {
+      if moment.is_warned(before.at) {
+        @troop.has_nearest_place(who, before.at) and @troop.has_gained_on(who, before.at)
+      } else {
+        @troop.meerkats[who].state is :out
+      }
+    }
+  }
+
+  @play_to_alarm()
   unalarmed = @troop
   callers = @sound_alarm()
   scene = if @news.is_empty() { none } else { some(Day { ..self, troop: unalarmed }) }
+  @play_from_alarm(callers)
+  scene
+}
+
+// Those who heard the callers run, and then the next turn begins.
+fn Day.play_from_alarm(edit self, callers: [Cell]) {
+  require not @is_over()
+
+  claim @has_alarms_of(old self) and @has_alarm() == (old self).has_alarm()
+  claim @troop.ground == old @troop.ground
+  claim @is_over() or @troop.charges_for_watching()
+  claim every burrow in 0..@troop.ground.burrows.size {
+    @troop.is_full(burrow) == (old @troop).is_full(burrow)
+  }
+
+  claim every who in 0..troop_size {
+    before = (old @troop.meerkats)[who]
+    after = @troop.meerkats[who]
+    after.has_fared_as(before)
+      and if before.state is :fleeing(_) {
+        after.refuge() == before.refuge()
+      } else {
+        after.state == before.state
+      }
+  }
+
+  claim every who in 0..troop_size {
+    before = (old @troop.meerkats)[who]
+    if before.state is :fleeing(_) and (not @is_over() or sight.is_in_earshot(callers, before.at)) {
+      @troop.has_gained_on(who, before.at)
+    }
+  }
+
   @troop.dash(callers)
   @let_predators_go()
   @turns_played += 1
@@ -85,15 +150,32 @@ pub fn Day.end_turn(edit self) -> Day? {
     @let_predators_in()
     @news += @troop.begin_turn()
   }
+}
 
-  scene
+// Eating and hunger come first, and then the predators move.
+fn Day.play_to_alarm(edit self) {
+  claim not @has_alarm() and @troop.is_as_left_in(old @troop)
+  claim every who in 0..troop_size { @troop.is_one_meal_after(old @troop, who) }
+
+  @news.clear()
+  @troop.work()
+  @move_predators()
+}
+
+// The day as it will stand when this turn's alarm is decided. Only claims use this.
+fn Day.at_alarm(self) -> Day {
+  var day = copy self
+  day.play_to_alarm()
+  day
 }
 
 fn Day.move_predators(edit self) {
   claim @troop.is_what_remains_of(old @troop)
+  claim @has_alarm() == (old self).has_alarm()
 
   for edit predator in @predators {
     invariant @troop.is_what_remains_of(old @troop)
+    invariant @news.any(item => item is :alarm(_, _)) == (old self).has_alarm()
 
     if predator.hunt(edit @troop) is some(item) { @news.push(item) }
   }
@@ -101,6 +183,8 @@ fn Day.move_predators(edit self) {
 
 // The player only hears what becomes of those that have been seen.
 fn Day.let_predators_go(edit self) {
+  claim @has_alarms_of(old self)
+
   for predator in @predators {
     if predator.mood is not :spotted { continue }
     @news.push(
@@ -116,6 +200,8 @@ fn Day.let_predators_go(edit self) {
 }
 
 fn Day.let_predators_in(edit self) {
+  claim @has_alarms_of(old self)
+
   for raid in @raids {
     if raid.turn != @turns_played { continue }
     @predators.push(Predator.new(raid.species, raid.at))

@@ -28,6 +28,7 @@ pub fn Predator.new(species: Species, at: Cell) -> Predator {
 // patience.
 pub fn Predator.hunt(edit self, edit troop: Troop) -> News? {
   claim troop.is_what_remains_of(old troop)
+  claim result is none | some(:chased(_, _))
 
   @patience -= 1
   for _ in 0..@speed() {

@@ -71,7 +71,12 @@ pub fn Troop.is_startled(self, who: Member, callers: [Cell]) -> Bool {
 
 // The meerkat is running for a burrow, and every one that's nearer to `from` is full.
 pub spec fn Troop.flees_to_nearest(self, who: Member, from: Cell) -> Bool {
-  @meerkats[who].state is :fleeing(chosen)
+  @meerkats[who].state is :fleeing(_) and @has_nearest_place(who, from)
+}
+
+// The same, whether or not it has got there.
+pub spec fn Troop.has_nearest_place(self, who: Member, from: Cell) -> Bool {
+  @meerkats[who].refuge() is some(chosen)
     and chosen < @ground.burrows.size
     and every other in 0..@ground.burrows.size {
       if @distance_to(other, from) < @distance_to(chosen, from) { @is_full(other) }

@@ -100,6 +100,8 @@ pub fn Troop.standing_at(self, cell: Cell) -> Size? {
 pub fn Troop.begin_turn(edit self) -> List<News> {
   claim @charges_for_watching()
 
+  claim every item in result { item is not :alarm(_, _) }
+
   // Runners run on, and nobody else takes fright.
   claim every who in 0..troop_size {
     before = (old @meerkats)[who]
@@ -147,6 +149,17 @@ pub spec fn Troop.is_what_remains_of(self, before: Troop) -> Bool {
       or (was.state is :out | :fleeing(_)
         and @meerkats[who] == Meerkat { ..was, state: :chased_away })
   }
+}
+
+// The same, but for the grubs that have been eaten and the bellies.
+pub spec fn Troop.is_as_left_in(self, before: Troop) -> Bool {
+  @ground.terrain == before.ground.terrain
+    and @ground.burrows == before.ground.burrows
+    and every who in 0..troop_size {
+      was = before.meerkats[who]
+      @meerkats[who].is_placed_as(was)
+        or (was.state is :out | :fleeing(_) and @meerkats[who].state is :chased_away)
+    }
 }
 
 // The meerkat is out of the game until dusk, and any place that it had in a burrow is free again.
