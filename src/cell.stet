@@ -33,6 +33,8 @@ pub fn Cell.shifted(self, dx: Int, dy: Int) -> Cell? {
 }
 
 pub fn Cell.neighbors(self) -> List<Cell> {
+  claim every next in result { @touches(next) }
+
   var found = List<Cell>()
   for dy in -1..=1 {
     for dx in -1..=1 {

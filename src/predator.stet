@@ -3,7 +3,7 @@ import ./cell { Cell }
 import ./news { News }
 import ./sight
 import ./species { Species }
-import ./troop { Member, Troop, members }
+import ./troop { Member, Troop, members, troop_size }
 
 const rumor_turns = 2
 
@@ -30,8 +30,37 @@ pub fn Predator.hunt(edit self, edit troop: Troop) -> News? {
   claim troop.is_what_remains_of(old troop)
   claim result is none | some(:chased(_, _))
 
+  // The news names whoever was chased away, who was next to the predator.
+  claim every who in 0..troop_size {
+    before = (old troop).meerkats[who]
+    is_caught = troop.meerkats[who] != before
+    is_caught == (result == some(:chased(before.name, @species)))
+      and (not is_caught or @at.touches(before.at))
+  }
+
+  // Watched ground is safe from surprise: a stalker neither moves on from it nor pounces from it.
+  claim if old @mood is :stalking {
+    (old @trail).is_prefix_of(@trail) and every step in (old @trail).size..@trail.size {
+      not is_watched_by(old troop, @trail[step])
+    }
+  }
+
+  claim if old @mood is :stalking and result is not none { not is_watched_by(old troop, @at) }
+
+  // It moves a cell at a time, so its trail is all the ground that it has crossed.
+  claim @trail.size <= (old @trail).size + (old self).speed()
+  claim is_walk(old @at, @trail[(old @trail).size..], @at)
+
   @patience -= 1
-  for _ in 0..@speed() {
+  for step in 0..@speed() {
+    invariant troop == old troop and @mood == old @mood and @species == old @species
+    invariant (old @trail).is_prefix_of(@trail) and @trail.size == (old @trail).size + step
+    invariant if @mood is :stalking {
+      every left in (old @trail).size..@trail.size { not is_watched_by(old troop, @trail[left]) }
+    }
+
+    invariant is_walk(old @at, @trail[(old @trail).size..], @at)
+
     // A stalker freezes on watched ground, so it can't slip across within one turn.
     if @mood is :stalking and sight.is_watched(troop.ground, troop.posts(), @at) { break }
     prey = nearest_prey(troop, @at) else break
@@ -48,6 +77,18 @@ pub fn Predator.hunt(edit self, edit troop: Troop) -> News? {
   }
 
   none
+}
+
+spec fn is_watched_by(troop: Troop, cell: Cell) -> Bool {
+  sight.is_watched(troop.ground, troop.posts(), cell)
+}
+
+// Each of the cells that were `left` touches the next, all the way from `from` to `to`.
+spec fn is_walk(from: Cell, left: [Cell], to: Cell) -> Bool {
+  last = left.last() else return from == to
+  left[0] == from
+    and last.touches(to)
+    and every step in 1..left.size { left[step - 1].touches(left[step]) }
 }
 
 // Where it cried out as it came in, while that's recent. The player knows no more of a stalker.
@@ -73,6 +114,8 @@ fn nearest_prey(troop: Troop, from: Cell) -> Member? {
 
 // Every step brings it nearer. One that sneaks will keep off watched ground while it can.
 fn Predator.next_step(self, troop: Troop, goal: Cell) -> Cell {
+  claim @at.touches(result)
+
   posts = troop.posts()
   nearer = @at.neighbors().filter(cell => cell.distance_squared(goal) < @at.distance_squared(goal))
   nearer.min_by(cell => {
