@@ -107,6 +107,7 @@ test "a predator is hidden until it's seen, and then the screen holds that momen
   expect not press(edit app, "w").text().contains("Hk")
   scene = press(edit app, " ")
   expect scene.text().contains("Hk~~~~") and scene.text().contains("Asha sees a hawk")
+  expect not scene.text().contains("will hunt")
   expect scene.text().contains("Asha  sentry") and shade_on(scene, at(10, 0)) is :watched
 
   // Orders wait until the player has seen what came of it.
@@ -166,6 +167,89 @@ test "every cell is shaded by what the sentries can see, with colors or without"
     expect (shade_on(screen, cell) is :earshot | :guarded) == is_near
     expect style_on(plain, cell).reverse == is_seen and style_on(plain, cell).underline == is_near
   }
+}
+
+// Every cell that nothing stands on is shaded by the sentries who are on the screen.
+fn check_shading(screen: tui.Frame, app: App) {
+  day = app.scene else app.day
+  sentries = day.troop.meerkats.filter(meerkat => meerkat.is_sentry())
+  for cell in all_cells {
+    if cell == app.cursor or day.troop.standing_at(cell) is not none { continue }
+    if day.predators.any(predator => predator.at == cell and predator.mood is not :stalking) {
+      continue
+    }
+
+    expect (shade_on(screen, cell) is :watched | :guarded)
+      == sentries.any(sentry => sight.can_see(day.troop.ground, sentry.at, cell))
+  }
+}
+
+test "the shading stays true through a day of alarms" {
+  var app = App.new(each(1, 2, 3)), alarms = 0
+  _ = press(edit app, "1d2d3d4d5d6d")
+  while not app.day.is_over() {
+    check_shading(press(edit app, "r{app.day.turns_played % 6 + 1}w"), app)
+    screen = press(edit app, " ")
+    if app.scene is none { continue }
+    check_shading(screen, app)
+    alarms += screen.text().count("calls the alarm")
+    _ = press(edit app, " ")
+  }
+
+  expect alarms > 0
+}
+
+test "a hawk raises the alarm on just the cells that the screen shades as watched" {
+  var app = app_on("\n...#\n.6.A^.^\n..#..#")
+  screen = press(edit app, "1w")
+  for cell in all_cells {
+    if cell == app.cursor or cell.touches(at(4, 2)) or not cell.is_within(10, at(4, 2)) { continue }
+    var day = copy app.day
+
+    // A stalker stays where it is if that's watched, and otherwise moves on.
+    day.predators = [Predator.new(:hawk, cell)]
+    scene = day.end_turn()
+    is_seen_there = scene is some(moment)
+      and moment.predators[0].at == cell
+      and moment.news == [:alarm(:asha, :hawk)]
+    expect is_seen_there == (shade_on(screen, cell) is :watched | :guarded)
+  }
+}
+
+test "an order or the end of the turn puts the real shading back after a preview" {
+  var app = app_on("3.A:\n....^")
+  expect shade_on(press(edit app, "v"), at(4, 4)) is :guarded
+  screen = press(edit app, each("d", "m", "b", "r", " "))
+  expect shade_on(screen, at(4, 4)) is :dark and not screen.text().contains("preview")
+}
+
+test "the status line and the legend give each shade its own meaning" {
+  var app = app_on("3A^.#")
+  expect press(edit app, "wllll").text().contains("Scrub. In earshot of a sentry, but not watched.")
+  screen = press(edit app, "jjjjjj")
+  expect screen.text().contains("Watched, but too far to hear a call.")
+
+  var meanings = List<(Color, Text)>()
+  for row in screen.runs()[13..15] {
+    for index in 1..row.size {
+      if row[index].text.starts_with(" watched") or row[index].text.starts_with(" in earshot") {
+        meanings.push((row[index - 1].style.background, row[index].text.trim()))
+      }
+    }
+  }
+
+  expect meanings == [
+    (:numbered(Shade.guarded.background), "watched and in earshot"),
+    (:numbered(Shade.watched.background), "watched"),
+    (:numbered(Shade.earshot.background), "in earshot"),
+  ]
+}
+
+test "a stalker leaves no tracks on the screen" {
+  var app = app_on("6A")
+  app.day.predators = [Predator.new(:jackal, at(12, 0))]
+  screen = press(edit app, "  ").text()
+  expect app.day.predators[0].trail.size == 6 and not screen.contains("~~")
 }
 
 test "q asks first once the day is under way" {
