@@ -129,6 +129,27 @@ test "the evening tally shows who fed, who watched and who was chased away" {
     and screen.contains("longest watch: Bongo.")
 }
 
+test "the tally has a row for all six, and one who is caught with a full belly isn't fed" {
+  var app = app_on("6A:.B^.......C:\n\nD^")
+  app.day.turns_played = 22
+  _ = press(edit app, "1dlllll2w" + "l".repeat(9) + "3d " + "h".repeat(14) + "jj4w")
+  app.day.predators = [Predator.new(:jackal, at(16, 0))]
+  screen = press(edit app, "  ").text()
+  for row in [
+    "Asha    fed              16      2   0",
+    "Bongo   hungry            6      0   2 ▴▴",
+    "Cleo    chased away      16      2   0",
+    "Dune    hungry            7      0   1 ▴",
+    "Ebo     hungry            8      0   0",
+    "Fig     hungry            8      0   0",
+  ] {
+    expect screen.contains(row)
+  }
+
+  expect screen.contains("1 fed, 4 hungry, 1 chased away") and screen.contains("A hard day.")
+  expect screen.contains("longest watch: Bongo.")
+}
+
 test "after the tally, the same day or the next can be played" {
   var app = App.new(7)
   expect press(edit app, " ".repeat(60)).text().contains("Evening tally")
