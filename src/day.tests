@@ -129,6 +129,44 @@ test "a spotted predator that finds nobody gives up" {
   expect day.news == [:gave_up(:jackal)] and day.predators.is_empty()
 }
 
+test "a predator that's seen again raises the alarm again, but stays no longer for it" {
+  var day = watched_day("6.A^", :jackal, at(11, 0))
+  for told in [News.lingers(:jackal, 2), :lingers(:jackal, 1), :gave_up(:jackal)] {
+    day.troop.resume_work()
+    play(edit day, 1)
+    expect day.news == [:alarm(:asha, :jackal), told]
+  }
+}
+
+test "a sentry who is caught from the scrub raises no alarm in that turn" {
+  var day = watched_day("6.A^#", :hawk, at(3, 6))
+  day.predators.push(Predator.new(:jackal, at(4, 0)))
+  play(edit day, 1)
+  expect day.news == [:chased(:asha, :jackal)] and day.predators[0].mood is :stalking
+}
+
+test "an alarm in the last turn still sends its hearers running" {
+  var day = watched_day("6.A^.....B", :hawk, at(3, 8))
+  day.turns_played = 23
+  expect day.end_turn() is not none and day.is_over()
+  expect day.troop.meerkats[0].state == :hiding(0) and day.troop.meerkats[1].at == at(5, 0)
+}
+
+test "two jackals and two hawks come in from the edge, in time to hunt" (seed: u32) {
+  planned = Day.new(seed).raids
+  expect planned.size == 4 and planned.count(raid => raid.species is :jackal) == 2
+  for raid in planned {
+    expect (raid.at.x is 0 | 25 or raid.at.y is 0 | 15) and 1 <= raid.turn < turns_in_day
+  }
+}
+
+test "a digger looks two cells for more grubs, and no farther" {
+  var day = Day { troop: troop_from("A,..,") }
+  day.troop.give_order(0, :dig, at(0, 0))
+  play(edit day, 1)
+  expect day.news == [:out_of_grubs(:asha)]
+}
+
 test "a full digger leaves its grubs for later" {
   var day = Day { troop: troop_from("A:") }
   day.troop.give_order(0, :dig, at(0, 0))

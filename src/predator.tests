@@ -7,6 +7,20 @@ test "a jackal closes three cells a turn on the nearest meerkat, and a hawk five
   expect hawk.hunt(edit troop) is none and hawk.at == at(5, 0)
 }
 
+test "once it's seen, a jackal slows to two cells a turn, and a hawk to three" {
+  var troop = troop_from("..........A")
+  var jackal = Predator.new(:jackal, at(0, 0)), hawk = Predator.new(:hawk, at(0, 0))
+  jackal.be_spotted()
+  hawk.be_spotted()
+  expect jackal.hunt(edit troop) is none and jackal.at == at(2, 0)
+  expect hawk.hunt(edit troop) is none and hawk.at == at(3, 0)
+}
+
+test "an unseen jackal hunts for eight turns, and a hawk for five" {
+  expect Predator.new(:jackal, at(0, 0)).patience == 8
+  expect Predator.new(:hawk, at(0, 0)).patience == 5
+}
+
 test "a predator chases away one meerkat, and that ends its hunt" {
   var troop = troop_from("...AB"), hawk = Predator.new(:hawk, at(0, 0))
   expect hawk.hunt(edit troop) == :chased(:asha, :hawk) and hawk.patience == 0

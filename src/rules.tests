@@ -92,6 +92,15 @@ fn check_fright(scene: Day, after: Day) {
   }
 }
 
+// The claims suppose that the ground leaves room to run, and this supposes nothing.
+fn check_runner(before: Meerkat, after: Meerkat, troop: Troop) {
+  :fleeing(burrow) = before.state else return
+  if after.state is :chased_away { return }
+  mouth = troop.ground.burrows[burrow].at
+  expect after.refuge() == some(burrow)
+  expect distance_squared(after.at, mouth) < distance_squared(before.at, mouth)
+}
+
 // Returns how many alarms there were.
 fn play_at_random(seed: u32) -> Int {
   var day = Day.new(seed), rng = random.stream(seed, 1), alarms = 0
@@ -119,6 +128,10 @@ fn play_at_random(seed: u32) -> Int {
     if not day.is_over() { check_positions(day.troop) }
     for who in members {
       check_meal(before.troop.meerkats[who], day.troop.meerkats[who])
+      if not day.is_over() {
+        check_runner(before.troop.meerkats[who], day.troop.meerkats[who], day.troop)
+      }
+
       if before.troop.meerkats[who].state is :hiding(_) {
         expect day.troop.meerkats[who].state is :hiding(_)
       }

@@ -41,6 +41,21 @@ test "a walker doesn't stop on a mound, a burrow or another meerkat" {
   expect troop.meerkats[0].at == at(3, 0)
 }
 
+test "a walker doesn't stop where another has been sent" {
+  var troop = troop_from("A.........B")
+  troop.give_order(1, :wait, at(4, 0))
+  troop.give_order(0, :wait, at(20, 0))
+  expect troop.meerkats[0].at == at(3, 0)
+}
+
+test "one who was chased away leaves its cell and its grubs to the others" {
+  var troop = troop_from("A:B")
+  troop.give_order(0, :dig, at(0, 0))
+  troop.chase_away(0)
+  troop.give_order(1, :dig, at(0, 0))
+  expect troop.meerkats[1].is_digging() and troop.meerkats[1].at == at(1, 0)
+}
+
 test "a meerkat takes the nearest burrow that has room, even if another has only set off for it" {
   var troop = troop_from("1....AB.........6")
   troop.take_cover(0)
@@ -116,6 +131,15 @@ test "those who took cover go back to the jobs that they left" {
   expect troop.posts().is_empty() and troop.room_in(0) == 4
   troop.resume_work()
   expect troop.posts() == [at(2, 0)] and troop.meerkats[1].is_digging() and troop.room_in(0) == 6
+}
+
+test "a runner goes back to work too" {
+  var troop = troop_from("6......A:")
+  troop.give_order(0, :dig, at(0, 0))
+  troop.take_cover(0)
+  expect troop.meerkats[0].state == :fleeing(0)
+  troop.resume_work()
+  expect troop.meerkats[0].is_digging() and troop.room_in(0) == 6
 }
 
 test "a sentry stays up until its relief arrives, and then goes to dig" {
