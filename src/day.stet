@@ -174,9 +174,6 @@ fn Day.move_predators(edit self) {
   claim @has_alarm() == (old self).has_alarm()
 
   for edit predator in @predators {
-    invariant @troop.is_what_remains_of(old @troop)
-    invariant @news.any(item => item is :alarm(_, _)) == (old self).has_alarm()
-
     if predator.hunt(edit @troop) is some(item) { @news.push(item) }
   }
 }

@@ -27,7 +27,6 @@ pub fn Troop.work(edit self) {
   for who in 0..troop_size {
     // The prover can do without these, but takes several times as long.
     invariant every done in 0..who { @is_one_meal_after(old self, done) }
-    invariant every next in who..troop_size { @meerkats[next] == (old @meerkats)[next] }
     invariant every next in who..troop_size {
       cell = @meerkats[next].at
       @ground.grubs_at(cell) <= (old @ground).grubs_at(cell)

@@ -52,15 +52,7 @@ pub fn Predator.hunt(edit self, edit troop: Troop) -> News? {
   claim is_walk(old @at, @trail[(old @trail).size..], @at)
 
   @patience -= 1
-  for step in 0..@speed() {
-    invariant troop == old troop and @mood == old @mood and @species == old @species
-    invariant (old @trail).is_prefix_of(@trail) and @trail.size == (old @trail).size + step
-    invariant if @mood is :stalking {
-      every left in (old @trail).size..@trail.size { not is_watched_by(old troop, @trail[left]) }
-    }
-
-    invariant is_walk(old @at, @trail[(old @trail).size..], @at)
-
+  for _ in 0..@speed() {
     // A stalker freezes on watched ground, so it can't slip across within one turn.
     if @mood is :stalking and sight.is_watched(troop.ground, troop.posts(), @at) { break }
     prey = nearest_prey(troop, @at) else break

@@ -116,10 +116,6 @@ pub fn Troop.begin_turn(edit self) -> List<News> {
   var news = List<News>()
   for who in 0..troop_size {
     invariant every done in 0..who { not @meerkats[done].would_watch_for_free() }
-    invariant every any_one in 0..troop_size {
-      before = (old @meerkats)[any_one]
-      @meerkats[any_one].state == before.state and @meerkats[any_one].start == before.at
-    }
 
     if @reconsider(who) is some(item) { news.push(item) }
   }
