@@ -26,9 +26,11 @@ None.
 - A digger whose cell is empty moves to grubs within 2 cells, or else goes idle.
 - A sentry stays up until its relief arrives, and then goes to the nearest grubs.
 - Only a sentry who sees a predator calls. Other sentries don't pass the call on, and the caller flees too.
+- A sentry who is chased away raises no alarm in that turn, even for another predator on ground that it was watching.
 - Those who hear an alarm choose a burrow from where they stand, and get one extra run of 4 cells. After that the player may give them any order.
 - In an alarm, the nearer meerkat gets a burrow's last place.
 - A bolt with `b` chooses and runs from where the turn began. It does nothing for one who is in a burrow or was chased away.
+- Every run takes a meerkat nearer to its burrow, and every map has shelter for all six.
 - `b` makes a runner choose again, counting its own place as free and keeping its burrow on a tie.
 - A runner who is left alone keeps its burrow, even if a nearer place is freed or it hears another alarm.
 - A burrow's place is taken when a meerkat sets off for it, and is kept until it gets another order or is chased away.
