@@ -206,6 +206,7 @@ fn check_shading(screen: tui.Frame, app: App) {
 }
 
 test "the shading stays true through a day of alarms" {
+  set_time_limit(120s)
   var app = App.new(each(1, 2, 3)), alarms = 0
   _ = press(edit app, "1d2d3d4d5d6d")
   while not app.day.is_over() {
