@@ -158,3 +158,25 @@ test "two who are sent to one mound at once leave one sentry on it" {
   _ = troop.begin_turn()
   expect troop.posts().size == 1 and troop.meerkats[0].is_sentry()
 }
+
+test "a sentry who comes out of a burrow leaves the mound to one who was posted since" {
+  var troop = troop_from("6A^B\n:")
+  (first, second) = each((0, 1), (1, 0))
+  troop.give_order(first, :watch, at(0, 0))
+  troop.take_cover(first)
+  troop.give_order(second, :watch, at(0, 0))
+  troop.resume_work()
+  expect troop.meerkats[second].is_sentry() and troop.meerkats[first].is_digging()
+}
+
+test "a relief who had to take cover on the way still takes over" {
+  var troop = troop_from(each("A^.6...B\n..:", "B^.6...A\n..:"))
+  (sentry, relief) = if troop.meerkats[0].at == at(0, 0) { (0, 1) } else { (1, 0) }
+  troop.give_order(sentry, :watch, at(0, 0))
+  troop.give_order(relief, :watch, at(0, 0))
+  troop.take_cover(sentry)
+  troop.take_cover(relief)
+  _ = troop.begin_turn()
+  troop.resume_work()
+  expect troop.meerkats[relief].is_sentry() and troop.meerkats[sentry].is_digging()
+}

@@ -378,3 +378,10 @@ test "a second bolt counts the runner's own place as free, and takes it no farth
   expect screen.text().contains("Bongo fleeing") and app.day.troop.meerkats[1].at == at(9, 8)
   expect glyph_on(screen, west) == "Ω0" and glyph_on(screen, east) == "Ω1"
 }
+
+test "r leaves a sentry who was posted after the alarm on its mound" {
+  var app = App.new(2092)
+  expect press(edit app, "1w2d3d4d5d6d   r2d  5w").text().contains("Ebo   sentry")
+  screen = press(edit app, "r").text()
+  expect screen.contains("Ebo   sentry") and screen.contains("Asha  digging")
+}
