@@ -24,7 +24,12 @@ const sentry_hunger = 2
 pub type Job = wait | dig | watch
 
 // An order stands until it's replaced. The meerkat walks to the place, and then does the job there.
-pub data Order { job: Job, at: Cell }
+pub data Order {
+  job: Job,
+  at: Cell,
+  // The player's orders count up from 1. One that a meerkat thinks of for itself has 0.
+  number: Size = 0,
+}
 
 // A burrow is named by its position in the ground's list.
 pub type State = out | fleeing(Size) | hiding(Size) | chased_away

@@ -16,12 +16,37 @@ pub fn Troop.give_order(edit self, who: Member, job: Job, near: Cell) {
     other == who or @meerkats[other].state == (old @meerkats)[other].state
   }
 
+  // A watch order stands, and only displaces those who were sent to the same mound.
+  claim if succeeds and job is :watch { @is_last_sent_to_mound(who) }
+  claim every other in 0..troop_size {
+    other == who
+      or @keeps_watch_of(old self, other)
+      or (old @meerkats)[other].order.at == @meerkats[who].order.at
+  }
+
   if @meerkats[who].state is :chased_away { fail Refusal.chased_away }
   if job is :watch and @meerkats[who].belly == 0 { fail Refusal.too_hungry }
   at = @place_for(who, job, near) else fail Refusal.no_place
-  @meerkats[who].order = Order { job, at }
+  @orders_given += 1
+  @meerkats[who].order = Order { job, at, number: @orders_given }
   @meerkats[who].state = :out
   @walk(who)
+}
+
+// The meerkat has been told to watch, and anyone else who was sent to that mound was sent before
+// it.
+spec fn Troop.is_last_sent_to_mound(self, who: Member) -> Bool {
+  order = @meerkats[who].order
+  order.job is :watch and every other in 0..troop_size {
+    rival = @meerkats[other].order
+    other == who or rival.job is not :watch or rival.at != order.at or rival.number < order.number
+  }
+}
+
+// If the meerkat was the last one sent to a mound in `before`, only hunger has changed its order.
+spec fn Troop.keeps_watch_of(self, before: Troop, who: Member) -> Bool {
+  was = before.meerkats[who]
+  if before.is_last_sent_to_mound(who) and was.belly > 0 { @meerkats[who].order == was.order }
 }
 
 // A mound can be promised twice, since the second to arrive relieves the first.

@@ -8,14 +8,41 @@ import ./troop { Member, Troop, members }
 
 fn distance_squared(a: Cell, b: Cell) -> Int { (a.x - b.x).pow(2) + (a.y - b.y).pow(2) }
 
-fn give_random_order(edit troop: Troop, edit rng: Rng) {
+// `sent` lists the meerkats who have been given orders, with the latest last.
+fn give_random_order(edit troop: Troop, edit sent: List<Member>, edit rng: Rng) {
   who = Member(rng.below(6))
   near = if rng.chance(0.8) { troop.meerkats[who].at } else { all_cells[rng.below(all_cells.size)] }
   before = troop
   match rng.below(8) {
     0 => troop.take_cover(who)
     1..=2 => troop.resume_work()
-    else => troop.give_order(who, Job.all[rng.below(3)], near) catch _ { expect troop == before }
+    else => {
+      job = Job.all[rng.below(3)]
+      troop.give_order(who, job, near) catch _ {
+        expect troop == before
+        return
+      }
+
+      expect troop.meerkats[who].order.job == job
+      sent.push(who)
+    }
+  }
+
+  check_watches(before, troop, sent)
+}
+
+// Only hunger, its own next order, or one who was sent to the mound after it ends a meerkat's
+// watch.
+fn check_watches(before: Troop, after: Troop, sent: [Member]) {
+  for who in members {
+    was = before.meerkats[who].order
+    now = after.meerkats[who]
+    if was.job is not :watch or now.order == was or now.belly == 0 { continue }
+    if now.order.number > was.number { continue }
+    last = sent.find_last_where(other => other == who) else panic("only the player posts a sentry")
+    expect sent[last + 1..].any(other => {
+      after.meerkats[other].is_sentry() and after.meerkats[other].at == was.at
+    })
   }
 }
 
@@ -103,10 +130,10 @@ fn check_runner(before: Meerkat, after: Meerkat, troop: Troop) {
 
 // Returns how many alarms there were.
 fn play_at_random(seed: u32) -> Int {
-  var day = Day.new(seed), rng = random.stream(seed, 1), alarms = 0
+  var day = Day.new(seed), rng = random.stream(seed, 1), alarms = 0, sent = List<Member>()
   while not day.is_over() {
     for _ in 0..rng.below(8) {
-      give_random_order(edit day.troop, edit rng)
+      give_random_order(edit day.troop, edit sent, edit rng)
       check_positions(day.troop)
       for who in members { check_bolt(day.troop, who) }
     }
@@ -126,6 +153,7 @@ fn play_at_random(seed: u32) -> Int {
     }
 
     if not day.is_over() { check_positions(day.troop) }
+    check_watches(before.troop, day.troop, sent)
     for who in members {
       check_meal(before.troop.meerkats[who], day.troop.meerkats[who])
       if not day.is_over() {

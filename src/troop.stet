@@ -14,7 +14,11 @@ pub const members: List<Member> = [0, 1, 2, 3, 4, 5]
 // How far a meerkat walks in a turn.
 pub const pace = 4
 
-pub type Troop { pub readonly ground: Ground, pub readonly meerkats: [Meerkat; troop_size] }
+pub type Troop {
+  pub readonly ground: Ground,
+  pub readonly meerkats: [Meerkat; troop_size],
+  orders_given: Size = 0,
+}
   // No burrow exceeds its capacity, counting those inside and those on their way.
   claim every burrow in 0..@ground.burrows.size {
     @meerkats.count(meerkat => meerkat.refuge() == some(burrow)) <= @ground.burrows[burrow].capacity
@@ -49,6 +53,12 @@ pub type Troop { pub readonly ground: Ground, pub readonly meerkats: [Meerkat; t
   // Only the player or a predator can take a meerkat's burrow from it.
   claim every method except [give_order, take_cover, resume_work, chase_away] {
     every who in 0..troop_size { @meerkats[who].keeps_cover_of((old @meerkats)[who]) }
+  }
+  // An order is never numbered ahead of the next one.
+  claim every meerkat in @meerkats { meerkat.order.number <= @orders_given }
+  // An older order never takes a watch from the last one sent to a mound.
+  claim every pub method except [give_order] {
+    every who in 0..troop_size { @keeps_watch_of(old self, who) }
   }
   // Only a predator chases anyone away, and that's for the rest of the day.
   claim every method except [chase_away] {
