@@ -25,6 +25,7 @@ None.
 - No two meerkats stop on one cell, and only a sentry stops on a mound.
 - A digger whose cell is empty moves to grubs within 2 cells, or else goes idle.
 - A sentry stays up until its relief arrives, and then goes to the nearest grubs.
+- A mound goes to the last one who was sent to it. One who was sent earlier, and sets off or comes out of a burrow to find that one on it, goes to the nearest grubs.
 - Only a sentry who sees a predator calls. Other sentries don't pass the call on, and the caller flees too.
 - A sentry who is chased away raises no alarm in that turn, even for another predator on ground that it was watching.
 - Those who hear an alarm choose a burrow from where they stand, and get one extra run of 4 cells. After that the player may give them any order.

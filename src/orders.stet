@@ -49,7 +49,7 @@ spec fn Troop.keeps_watch_of(self, before: Troop, who: Member) -> Bool {
   if before.is_last_sent_to_mound(who) and was.belly > 0 { @meerkats[who].order == was.order }
 }
 
-// A mound can be promised twice, since the second to arrive relieves the first.
+// A mound can be promised twice, since the one who was sent later relieves the other.
 fn Troop.place_for(self, who: Member, job: Job, near: Cell) -> Cell? {
   free = all_cells.filter(
     cell => suits(@ground, job, cell) and (job is :watch or not @is_promised(cell, who))
@@ -95,10 +95,7 @@ fn Troop.walk(edit self, who: Member) {
   meerkat = @meerkats[who]
   match meerkat.state {
     :out => {
-      if meerkat.order.job is :watch and meerkat.start.is_within(pace, meerkat.order.at) {
-        @relieve(who)
-      }
-
+      if meerkat.order.job is :watch { @change_guard(who) }
       @step_to_work(who)
     }
     :fleeing(burrow) => @run_for(who, burrow, meerkat.start)
@@ -120,14 +117,23 @@ fn Troop.step_to_work(edit self, who: Member) {
   @meerkats[who].at = @stop_on_way(who, meerkat.start, meerkat.order.at)
 }
 
-// The old sentry stays up until the new one can take over, and then goes to eat.
-fn Troop.relieve(edit self, newcomer: Member) {
+// Of two who want one mound, the one who was sent first goes to eat. If it's the one on the mound,
+// it stays up until the other can take over.
+fn Troop.change_guard(edit self, newcomer: Member) {
+  proved require @meerkats[newcomer].state is :out and @meerkats[newcomer].order.job is :watch
+
   claim every who in 0..troop_size { @is_at_most_relieved(old self, who) }
 
-  sentry = @standing_at(@meerkats[newcomer].order.at) else return
+  meerkat = @meerkats[newcomer]
+  sentry = @standing_at(meerkat.order.at) else return
   if sentry == newcomer or @meerkats[sentry].state is not :out { return }
-  @send_foraging(sentry)
-  @step_to_work(sentry)
+  if @meerkats[sentry].is_sentry() and @meerkats[sentry].order.number > meerkat.order.number {
+    @send_foraging(newcomer)
+  } else if meerkat.start.is_within(pace, meerkat.order.at) {
+    // One who is too hungry to stay up has its next order already.
+    if @meerkats[sentry].is_sentry() { @send_foraging(sentry) }
+    @step_to_work(sentry)
+  }
 }
 
 // Returns the free cell within a turn's walk of `from` that's nearest to `goal`. Meerkats slip past

@@ -57,8 +57,15 @@ pub type Troop {
   // An order is never numbered ahead of the next one.
   claim every meerkat in @meerkats { meerkat.order.number <= @orders_given }
   // An older order never takes a watch from the last one sent to a mound.
-  claim every pub method except [give_order] {
+  claim every method except [give_order, send_foraging] {
     every who in 0..troop_size { @keeps_watch_of(old self, who) }
+  }
+  // Only the player posts a sentry.
+  claim every method except [give_order] {
+    every who in 0..troop_size {
+      order = @meerkats[who].order
+      order.job is not :watch or order == (old @meerkats)[who].order
+    }
   }
   // Only a predator chases anyone away, and that's for the rest of the day.
   claim every method except [chase_away] {

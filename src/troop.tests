@@ -180,3 +180,11 @@ test "a relief who had to take cover on the way still takes over" {
   troop.resume_work()
   expect troop.meerkats[relief].is_sentry() and troop.meerkats[sentry].is_digging()
 }
+
+test "one who is still on its way leaves the mound to one who was sent after it" {
+  var troop = troop_from("B^.......A:")
+  troop.give_order(0, :watch, at(0, 0))
+  troop.give_order(1, :watch, at(0, 0))
+  _ = troop.begin_turn()
+  expect troop.meerkats[1].is_sentry() and troop.meerkats[0].order.job is :dig
+}
