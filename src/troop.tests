@@ -188,3 +188,27 @@ test "one who is still on its way leaves the mound to one who was sent after it"
   _ = troop.begin_turn()
   expect troop.meerkats[1].is_sentry() and troop.meerkats[0].order.job is :dig
 }
+
+test "one who was kept off its grubs by a passer-by steps in when that has gone" {
+  var troop = troop_from("B...:A\n6")
+  troop.give_order(1, :wait, at(20, 0))
+  troop.give_order(0, :dig, at(0, 0))
+  expect troop.meerkats[1].at == at(4, 0) and not troop.meerkats[0].is_digging()
+  match each("next turn", "new order", "bolt") {
+    "next turn" => _ = troop.begin_turn()
+    "new order" => troop.give_order(1, :wait, at(0, 5))
+    else => troop.take_cover(1)
+  }
+
+  expect troop.meerkats[0].is_digging()
+}
+
+test "one who is sent back to work takes its grubs from under a runner who is sent back too" {
+  var troop = troop_from("6...:...B\n.A")
+  troop.take_cover(1)
+  troop.give_order(0, :dig, at(0, 0))
+  troop.take_cover(0)
+  expect troop.meerkats[1].at == at(4, 0)
+  troop.resume_work()
+  expect troop.meerkats[0].is_digging()
+}

@@ -385,3 +385,8 @@ test "r leaves a sentry who was posted after the alarm on its mound" {
   screen = press(edit app, "r").text()
   expect screen.contains("Ebo   sentry") and screen.contains("Asha  digging")
 }
+
+test "a digger doesn't spend a turn beside the free grubs that it's making for" {
+  var app = App.new(489)
+  expect press(edit app, "1w2d3d4d5d6d ").text().contains("Bongo digging")
+}
