@@ -27,7 +27,7 @@ pub data Day {
 }
 
 pub fn Day.new(seed: u32) -> Day {
-  claim result.troop.charges_for_watching()
+  claim result.troop.charges_for_watching() and result.troop.keeps_nobody_waiting()
 
   var rng = random.new(seed)
   ground = landscape.generate(edit rng)
@@ -52,6 +52,9 @@ pub fn Day.end_turn(edit self) -> Day? {
       @troop.meerkats[who].belly < before.belly
     }
   }
+
+  // The next turn's walk takes everyone who can get there to its place.
+  claim @is_over() or @troop.keeps_nobody_waiting()
 
   // Whoever is in a burrow stays there, and a runner keeps its burrow unless it's caught.
   claim every who in 0..troop_size {
@@ -121,6 +124,7 @@ fn Day.play_from_alarm(edit self, callers: [Cell]) {
   claim @has_alarms_of(old self) and @has_alarm() == (old self).has_alarm()
   claim @troop.ground == old @troop.ground
   claim @is_over() or @troop.charges_for_watching()
+  claim @is_over() or @troop.keeps_nobody_waiting()
   claim every burrow in 0..@troop.ground.burrows.size {
     @troop.is_full(burrow) == (old @troop).is_full(burrow)
   }

@@ -110,6 +110,18 @@ spec fn Troop.is_at_most_relieved(self, before: Troop, who: Member) -> Bool {
   now == was or (was.state is :out and now.state is :out and now.start == was.start)
 }
 
+// Wherever a meerkat who is out has been sent, if that's in reach, it or another is standing there.
+pub spec fn Troop.keeps_nobody_waiting(self) -> Bool {
+  every who in 0..troop_size {
+    meerkat = @meerkats[who]
+    if meerkat.state is :out and meerkat.start.is_within(pace, meerkat.order.at) {
+      any other in @meerkats {
+        other.state is :out | :fleeing(_) and other.at == meerkat.order.at
+      }
+    }
+  }
+}
+
 fn Troop.step_to_work(edit self, who: Member) {
   proved require @meerkats[who].state is :out
 

@@ -84,6 +84,9 @@ fn check_positions(troop: Troop) {
 
     expect distance_squared(meerkat.start, meerkat.at) <= 16
     if meerkat.is_sentry() { expect troop.ground.terrain_at(meerkat.at) is :mound }
+    if meerkat.state is :out and distance_squared(meerkat.start, meerkat.order.at) <= 16 {
+      expect present.any(other => other.at == meerkat.order.at)
+    }
   }
 }
 

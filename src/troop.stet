@@ -67,6 +67,10 @@ pub type Troop {
       order.job is not :watch or order == (old @meerkats)[who].order
     }
   }
+  // Nobody is left beside a free place that it could be on, except while a turn is being played.
+  claim every pub method except [scatter, dash, chase_away] {
+    if (old self).keeps_nobody_waiting() { @keeps_nobody_waiting() }
+  }
   // Only a predator chases anyone away, and that's for the rest of the day.
   claim every method except [chase_away] {
     every who in 0..troop_size {
@@ -79,7 +83,7 @@ pub fn Troop.new(ground: Ground, places: [Cell]) -> Troop {
   require places.size >= troop_size
   proved require ground.shelter() >= troop_size
 
-  claim result.charges_for_watching()
+  claim result.charges_for_watching() and result.keeps_nobody_waiting()
 
   meerkats = [
     Meerkat.new(:asha, places[0]),
@@ -116,6 +120,7 @@ pub fn Troop.standing_at(self, cell: Cell) -> Size? {
 // Everyone sets off from where the last turn left them.
 pub fn Troop.begin_turn(edit self) -> List<News> {
   claim @charges_for_watching()
+  claim @keeps_nobody_waiting()
 
   claim every item in result { item is not :alarm(_, _) }
 
