@@ -22,7 +22,7 @@ None.
 - A line of sight that only grazes the corner of scrub or a mound is clear.
 - Scrub and mounds hide hawks as they hide jackals.
 - An order takes effect at once, and another in the same turn walks again from where the turn began.
-- No two meerkats stop on one cell, and only a sentry stops on a mound.
+- No two meerkats stop on one cell, and only a sentry stops on a mound. One whose place is taken by a passer-by stops beside it, and steps in as soon as it's free.
 - A digger whose cell is empty moves to grubs within 2 cells, or else goes idle.
 - A sentry stays up until its relief arrives, and then goes to the nearest grubs.
 - A mound goes to the last one who was sent to it. One who was sent earlier, and sets off or comes out of a burrow to find that one on it, goes to the nearest grubs.

@@ -31,6 +31,7 @@ pub fn Troop.give_order(edit self, who: Member, job: Job, near: Cell) {
   @meerkats[who].order = Order { job, at, number: @orders_given }
   @meerkats[who].state = :out
   @walk(who)
+  @close_up()
 }
 
 // The meerkat has been told to watch, and anyone else who was sent to that mound was sent before
@@ -108,6 +109,34 @@ spec fn Troop.is_at_most_relieved(self, before: Troop, who: Member) -> Bool {
   was = before.meerkats[who]
   now = @meerkats[who]
   now == was or (was.state is :out and now.state is :out and now.start == was.start)
+}
+
+// Whoever stopped short because its place was taken steps in, if that's now free. The cell that it
+// leaves may be another's place in turn.
+fn Troop.close_up(edit self) {
+  claim @keeps_nobody_waiting()
+  claim every who in 0..troop_size { @has_at_most_stepped_in(old self, who) }
+
+  loop {
+    who = members.first_where(any_one => @can_step_in(any_one)) else break
+    @meerkats[who].at = @meerkats[who].order.at
+  }
+}
+
+fn Troop.can_step_in(self, who: Member) -> Bool {
+  meerkat = @meerkats[who]
+  meerkat.state is :out
+    and meerkat.start.is_within(pace, meerkat.order.at)
+    and @standing_at(meerkat.order.at) is none
+}
+
+// Nothing has happened to the meerkat since `before`, unless it was out and has reached its place.
+spec fn Troop.has_at_most_stepped_in(self, before: Troop, who: Member) -> Bool {
+  was = before.meerkats[who]
+  @meerkats[who] == was
+    or (was.state is :out
+      and was.start.is_within(pace, was.order.at)
+      and @meerkats[who] == Meerkat { ..was, at: was.order.at })
 }
 
 // Wherever a meerkat who is out has been sent, if that's in reach, it or another is standing there.

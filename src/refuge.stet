@@ -166,10 +166,11 @@ pub fn Troop.take_cover(edit self, who: Member) {
   claim if before.is_in_the_open() { before.start.is_within(pace, @meerkats[who].at) }
   claim if before.is_in_the_open() { @has_run_from(who, before.start) }
 
-  // Nobody else is disturbed, and nor is one who is in a burrow or was chased away.
-  claim every other in 0..troop_size {
-    (other == who and before.is_in_the_open()) or @meerkats[other] == (old @meerkats)[other]
-  }
+  // It does nothing for one who is in a burrow or was chased away.
+  claim before.is_in_the_open() or self == old self
+
+  // Nobody else is disturbed, though one who was waiting for a cell may get it.
+  claim every other in 0..troop_size { other == who or @has_at_most_stepped_in(old self, other) }
 
   meerkat = @meerkats[who]
   if not meerkat.is_in_the_open() { return }
@@ -184,6 +185,7 @@ pub fn Troop.take_cover(edit self, who: Member) {
   }
 
   @walk(who)
+  @close_up()
 }
 
 spec fn Troop.is_nearest_for(self, who: Member, chosen: Size, from: Cell) -> Bool {
@@ -214,6 +216,8 @@ pub fn Troop.resume_work(edit self) {
     @meerkats[who].state = :out
     @walk(who)
   }
+
+  @close_up()
 }
 
 fn Troop.run_for(edit self, who: Member, burrow: Size, from: Cell) {

@@ -156,6 +156,7 @@ pub fn Troop.begin_turn(edit self) -> List<News> {
     @walk(who)
   }
 
+  @close_up()
   news
 }
 

@@ -212,3 +212,24 @@ test "one who is sent back to work takes its grubs from under a runner who is se
   troop.resume_work()
   expect troop.meerkats[0].is_digging()
 }
+
+test "one who steps in makes room for the next" {
+  var troop = troop_from("C...:B\n\n\n.....A")
+  troop.give_order(2, :wait, at(20, 0))
+  troop.give_order(1, :dig, at(0, 0))
+  troop.give_order(0, :wait, troop.meerkats[1].at)
+  expect not troop.meerkats[0].is_at_work() and not troop.meerkats[1].is_at_work()
+  troop.give_order(2, :wait, at(0, 0))
+  expect troop.meerkats[0].is_at_work() and troop.meerkats[1].is_digging()
+}
+
+test "the later of two reliefs takes over from a sentry who has just run out of food" {
+  var troop = troop_from(":C^.....A\n:......B")
+  (first, second) = each((0, 1), (1, 0))
+  troop.give_order(2, :watch, at(0, 0))
+  for _ in 0..5 { troop.work() }
+  troop.give_order(first, :watch, at(0, 0))
+  troop.give_order(second, :watch, at(0, 0))
+  expect troop.begin_turn() == [:too_hungry(:cleo)]
+  expect troop.meerkats[second].is_sentry() and troop.meerkats[first].order.job is :dig
+}
