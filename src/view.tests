@@ -390,3 +390,10 @@ test "a digger doesn't spend a turn beside the free grubs that it's making for" 
   var app = App.new(489)
   expect press(edit app, "1w2d3d4d5d6d ").text().contains("Bongo digging")
 }
+
+test "the news doesn't send everyone back to work while a second jackal is hunting" {
+  var app = App.new(2173)
+  screen = press(edit app, "1w2d3d4d5d6d r1w rlll  r  r6d r5w r   r5w  ").text()
+  expect screen.contains("gives up and leaves") and app.day.seen_predators().size == 1
+  expect not screen.contains("Press r")
+}
