@@ -173,3 +173,21 @@ test "a full digger leaves its grubs for later" {
   play(edit day, 5)
   expect day.troop.meerkats[0].belly == 17 and day.troop.ground.grubs_at(at(1, 0)) == 1
 }
+
+test "the player is told to go back to work just when the last seen predator gives up" {
+  var day = Day { troop: troop_from("6") }
+  for who in 0..6 { day.troop.take_cover(who) }
+  for _ in 0..3 {
+    day.predators.push(Predator {
+      species: :jackal,
+      at: at(0, 0),
+      mood: each(:stalking, :spotted),
+      patience: each(1, 2),
+    })
+  }
+
+  seen = day.predators.filter(predator => predator.mood is :spotted)
+  play(edit day, 1)
+  is_clear = not seen.is_empty() and seen.all(predator => predator.patience == 1)
+  expect day.news.count(item => item.text().contains("Press r")) == Int(is_clear)
+}
