@@ -198,6 +198,9 @@ fn Day.let_predators_go(edit self) {
   }
 
   @predators.retain(predator => predator.patience > 0)
+  if @news.any(item => item is :gave_up(_)) and @seen_predators().is_empty() {
+    @news.push(:all_clear)
+  }
 }
 
 fn Day.let_predators_in(edit self) {

@@ -126,16 +126,19 @@ test "a spotted predator that finds nobody gives up" {
   play(edit day, 2)
   expect day.news == [:lingers(:jackal, 1)]
   play(edit day, 1)
-  expect day.news == [:gave_up(:jackal)] and day.predators.is_empty()
+  expect day.news == [:gave_up(:jackal), :all_clear] and day.predators.is_empty()
 }
 
 test "a predator that's seen again raises the alarm again, but stays no longer for it" {
   var day = watched_day("6.A^", :jackal, at(11, 0))
-  for told in [News.lingers(:jackal, 2), :lingers(:jackal, 1), :gave_up(:jackal)] {
-    day.troop.resume_work()
+  for turns_left in [2, 1] {
     play(edit day, 1)
-    expect day.news == [:alarm(:asha, :jackal), told]
+    expect day.news == [:alarm(:asha, :jackal), :lingers(:jackal, turns_left)]
+    day.troop.resume_work()
   }
+
+  play(edit day, 1)
+  expect day.news == [:alarm(:asha, :jackal), :gave_up(:jackal), :all_clear]
 }
 
 test "a sentry who is caught from the scrub raises no alarm in that turn" {

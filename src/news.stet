@@ -11,6 +11,7 @@ pub type News =
   | alarm(Name, Species)
   | lingers(Species, Int)
   | gave_up(Species)
+  | all_clear
   | chased(Name, Species)
 
 pub fn News.text(self) -> Text {
@@ -23,8 +24,8 @@ pub fn News.text(self) -> Text {
     :alarm(name, species) => "{name.title} sees a {species.name} and calls the alarm!"
     :lingers(species, turns) =>
       "The {species.name} will hunt for {turns.with_noun("more turn", "more turns")}."
-    :gave_up(species) =>
-      "The {species.name} gives up and leaves. Press r to send everyone back to work."
+    :gave_up(species) => "The {species.name} gives up and leaves."
+    :all_clear => "Press r to send everyone back to work."
     :chased(name, species) => "A {species.name} chases {name.title} away!"
   }
 }

@@ -147,7 +147,7 @@ fn news_report(news: [News]) {
 table news_color(item: News) -> Color {
   :chased(_, _) or :alarm(_, _)               => :numbered(203)
   :arrived(_, _) or :lingers(_, _)            => :numbered(215)
-  :gave_up(_)                                 => :numbered(114)
+  :gave_up(_) or :all_clear                   => :numbered(114)
   :dawn or :too_hungry(_) or :out_of_grubs(_) => :usual
 }
 
