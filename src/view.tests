@@ -397,3 +397,11 @@ test "the news doesn't send everyone back to work while a second jackal is hunti
   expect screen.contains("gives up and leaves") and app.day.seen_predators().size == 1
   expect not screen.contains("Press r")
 }
+
+test "a runner who stops on a predator's cell is still on the map" {
+  var app = app_on("6.........A")
+  app.day.predators = [Predator.new(:jackal, at(6, 0))]
+  app.day.predators[0].be_spotted()
+  screen = press(edit app, "b")
+  expect app.day.troop.meerkats[0].at == at(6, 0) and glyph_on(screen, at(6, 0)) == "1J"
+}
