@@ -405,3 +405,17 @@ test "a runner who stops on a predator's cell is still on the map" {
   screen = press(edit app, "b")
   expect app.day.troop.meerkats[0].at == at(6, 0) and glyph_on(screen, at(6, 0)) == "1J"
 }
+
+test "the map shows every meerkat in the open and a seen predator, wherever that stands" {
+  var app = app_on("6A^B:C#\nD.E......F")
+  _ = press(edit app, "1w2d5b6b")
+  var predator = Predator.new(each(:jackal, :hawk), at(each(0..10), each(0, 1)))
+  predator.be_spotted()
+  app.day.predators = [predator]
+  screen = press(edit app, "", paint: each(Paint.all))
+  expect glyph_on(screen, predator.at).contains(if predator.species is :jackal { "J" } else { "H" })
+  for who, meerkat in app.day.troop.meerkats {
+    if meerkat.state is :hiding(_) { continue }
+    expect glyph_on(screen, meerkat.at).starts_with("{who + 1}")
+  }
+}
