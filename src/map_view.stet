@@ -34,8 +34,10 @@ pub fn draw_map(edit frame: Frame, app: App, paint: Paint) {
 
 fn animal_tile(day: Day, selected: Member, cell: Cell) -> Tile? {
   if day.seen_predators().first_where(predator => predator.at == cell) is some(predator) {
+    // On a shared cell, the meerkat's number and the predator's letter get a column each.
+    glyph = predator.species.glyph()
     return Tile {
-      glyph: predator.species.glyph(),
+      glyph: if day.troop.standing_at(cell) is some(who) { "{who + 1}{glyph[..1]}" } else { glyph },
       style: Style { color: :numbered(231), background: :numbered(160), bold: true },
     }
   }
