@@ -419,3 +419,11 @@ test "the map shows every meerkat in the open and a seen predator, wherever that
     expect glyph_on(screen, meerkat.at).starts_with("{who + 1}")
   }
 }
+
+test "q asks first while the last turn's fright is on the screen" {
+  var app = app_on("6.A^")
+  app.day.turns_played = 23
+  app.day.predators = [Predator.new(:hawk, at(9, 0))]
+  expect press(edit app, "w ").text().contains("DANGER!")
+  expect press(edit app, "q").text().contains("Give up this day?")
+}
