@@ -427,3 +427,23 @@ test "q asks first while the last turn's fright is on the screen" {
   expect press(edit app, "w ").text().contains("DANGER!")
   expect press(edit app, "q").text().contains("Give up this day?")
 }
+
+// Tries q on a copy of the app, to see whether it quits without asking.
+fn quits_at_once(app: App) -> Bool {
+  var draft = copy app, session = ui.Session.new((80, 24))
+  session.send_keys("q")
+  _ = session.render((edit provider) => with ui.View = edit provider { show(edit draft, :colors) })
+  session.has_quit()
+}
+
+test "q only quits without asking at dawn, or once the tally is on the screen" {
+  var app = app_on("6.A^")
+  app.day.turns_played = each(0..turns_in_day)
+  app.day.predators = [Predator.new(:hawk, at(each(9, 25), 0))]
+  for keys in ["w", " ", " ", "?"] {
+    screen = press(edit app, keys).text()
+    expect quits_at_once(app)
+      == (screen.contains("Evening tally")
+        or (screen.contains("06:00") and not screen.contains("DANGER!")))
+  }
+}
