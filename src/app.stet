@@ -23,7 +23,10 @@ pub fn App.new(seed: u32) -> App {
   App { seed, day, cursor: day.troop.ground.burrows[0].at }
 }
 
-pub fn App.is_mid_day(self) -> Bool { @day.turns_played > 0 and not @day.is_over() }
+// The tally waits until the player has seen the last turn's fright.
+pub fn App.is_evening(self) -> Bool { @day.is_over() and @scene is none }
+
+pub fn App.is_mid_day(self) -> Bool { @day.turns_played > 0 and not @is_evening() }
 
 // The cursor stops at the edge of the map.
 pub fn App.move_cursor(edit self, dx: Int, dy: Int) {

@@ -46,7 +46,7 @@ fn page(edit app: App, paint: Paint) {
   header(app)
   if app.is_reading_help {
     help(edit app)
-  } else if app.day.is_over() and app.scene is none {
+  } else if app.is_evening() {
     evening(edit app)
   } else {
     daytime(edit app, paint)
