@@ -447,3 +447,12 @@ test "q only quits without asking at dawn, or once the tally is on the screen" {
         or (screen.contains("06:00") and not screen.contains("DANGER!")))
   }
 }
+
+test "a starving sentry who has taken cover isn't said to go looking for food" {
+  var app = app_on("6A^\n:")
+  _ = press(edit app, "w    ")
+  app.day.predators = [Predator.new(:jackal, at(9, 0))]
+  screen = press(edit app, "  ").text()
+  expect screen.contains("Asha  in a burrow") and screen.contains("Asha is too hungry")
+  expect not screen.contains("goes to look for food")
+}
