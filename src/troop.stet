@@ -124,6 +124,11 @@ pub fn Troop.begin_turn(edit self) -> List<News> {
 
   claim every item in result { item is not :alarm(_, _) }
 
+  // Whoever is said to go looking for food is out.
+  claim every item in result {
+    if item is :too_hungry(name) { @meerkats[Int(name)].state is :out }
+  }
+
   // Runners run on, and nobody else takes fright.
   claim every who in 0..troop_size {
     before = (old @meerkats)[who]
