@@ -17,7 +17,7 @@ None.
 - A turn goes: eating and hunger, predators move, the alarm, those who heard it run, and then everyone takes the next turn's walk.
 - Bellies start at 10 and hold 20. A digger gains 3, a sentry loses 2, anyone else loses 1, and 14 at dusk counts as fed.
 - A digger above 17 leaves its grub in the ground, and loses 1 like anyone else.
-- A meerkat with an empty belly can't stand sentry. It stays in the game, and a sentry who runs out goes to dig.
+- A meerkat with an empty belly can't stand sentry. It stays in the game, and a sentry who runs out goes to dig. If it has taken cover, it stays there until it's sent back to work.
 - Meerkats walk 4 cells a turn, see 8 from a mound and call 6, all in a straight line. Nothing blocks a walk or a call.
 - A line of sight that only grazes the corner of scrub or a mound is clear.
 - Scrub and mounds hide hawks as they hide jackals.

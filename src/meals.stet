@@ -83,7 +83,11 @@ fn Troop.reconsider(edit self, who: Member) -> News? {
   if meerkat.state is :chased_away { return none }
   if meerkat.order.job is :watch and meerkat.belly == 0 {
     @send_foraging(who)
-    return :too_hungry(meerkat.name)
+    return if meerkat.state is :out {
+      :too_hungry(meerkat.name)
+    } else {
+      :too_hungry_in_cover(meerkat.name)
+    }
   }
 
   if meerkat.order.job is :dig and @ground.grubs_at(meerkat.order.at) == 0 {

@@ -6,6 +6,7 @@ import ./species { Species }
 pub type News =
   | dawn
   | too_hungry(Name)
+  | too_hungry_in_cover(Name)
   | out_of_grubs(Name)
   | arrived(Species, Cell)
   | alarm(Name, Species)
@@ -18,6 +19,7 @@ pub fn News.text(self) -> Text {
   match self {
     :dawn => "Dawn. Post a sentry with w, set the others digging with d, then press Space."
     :too_hungry(name) => "{name.title} is too hungry to stand sentry, and goes to look for food."
+    :too_hungry_in_cover(name) => "{name.title} is too hungry to go back on watch."
     :out_of_grubs(name) => "{name.title} has run out of grubs, and needs a new order."
     :arrived(species, at) =>
       "A {species.name} {species.cry()} to the {compass(at)}, at the ?? on the map."

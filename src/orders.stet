@@ -50,6 +50,17 @@ spec fn Troop.keeps_watch_of(self, before: Troop, who: Member) -> Bool {
   if before.is_last_sent_to_mound(who) and was.belly > 0 { @meerkats[who].order == was.order }
 }
 
+// The same for everyone, with what it takes to stay true through one walk after another.
+spec fn Troop.keeps_watches_of(self, before: Troop) -> Bool {
+  every who in 0..troop_size {
+    was = before.meerkats[who]
+    now = @meerkats[who]
+    @keeps_watch_of(before, who)
+      and now.belly == was.belly
+      and (now.order.job is not :watch or now.order == was.order)
+  }
+}
+
 // A mound can be promised twice, since the one who was sent later relieves the other.
 fn Troop.place_for(self, who: Member, job: Job, near: Cell) -> Cell? {
   free = all_cells.filter(

@@ -204,13 +204,7 @@ spec fn Troop.has_place_for(self, who: Member, burrow: Size) -> Bool {
 // Sends everyone who has taken cover back to the job that they left.
 pub fn Troop.resume_work(edit self) {
   for who in 0..troop_size {
-    invariant every any_one in 0..troop_size {
-      was = (old @meerkats)[any_one]
-      now = @meerkats[any_one]
-      @keeps_watch_of(old self, any_one)
-        and now.belly == was.belly
-        and (now.order.job is not :watch or now.order == was.order)
-    }
+    invariant @keeps_watches_of(old self)
 
     if @meerkats[who].refuge() is none { continue }
     @meerkats[who].state = :out

@@ -143,12 +143,17 @@ pub fn Troop.begin_turn(edit self) -> List<News> {
   var news = List<News>()
   for who in 0..troop_size {
     invariant every done in 0..who { not @meerkats[done].would_watch_for_free() }
+    invariant @keeps_watches_of(old self)
+    invariant every item in news {
+      if item is :too_hungry(name) { (old @meerkats)[Int(name)].state is :out }
+    }
 
     if @reconsider(who) is some(item) { news.push(item) }
   }
 
   for who in 0..troop_size {
     invariant @charges_for_watching()
+    invariant @keeps_watches_of(old self)
     invariant every any_one in 0..troop_size {
       before = (old @meerkats)[any_one]
       if any_one < who and before.state is :fleeing(_) {
