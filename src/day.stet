@@ -6,7 +6,7 @@ import ./cell { Cell }
 import ./landscape
 import ./meerkat { Meerkat, Name }
 import ./news { News }
-import ./predator { Predator }
+import ./predator { Predator, a_chase_adds_no_watch }
 import ./raids { Raid }
 import ./shading { shade_at }
 import ./sight
@@ -80,6 +80,9 @@ pub fn Day.end_turn(edit self) -> Day? {
   // When the alarm is decided, everyone is as the player left them, unless they've just been
   // caught.
   claim moment.troop.is_as_left_in(old @troop) and not moment.has_alarm()
+
+  // No unseen predator has got past the sentries who are left.
+  claim moment.has_crept_from(old self)
 
   // The player is told of an alarm exactly when a predator then stands on watched ground, and by
   // which sentries.
@@ -159,6 +162,7 @@ fn Day.play_from_alarm(edit self, callers: [Cell]) {
 // Eating and hunger come first, and then the predators move.
 fn Day.play_to_alarm(edit self) {
   claim not @has_alarm() and @troop.is_as_left_in(old @troop)
+  claim @has_crept_from(old self)
   claim every who in 0..troop_size { @troop.is_one_meal_after(old @troop, who) }
 
   @news.clear()
@@ -176,10 +180,25 @@ fn Day.at_alarm(self) -> Day {
 fn Day.move_predators(edit self) {
   claim @troop.is_what_remains_of(old @troop)
   claim @has_alarm() == (old self).has_alarm()
+  claim @has_crept_from(old self)
 
-  for edit predator in @predators {
-    if predator.hunt(edit @troop) is some(item) { @news.push(item) }
+  for index in 0..@predators.size {
+    invariant @troop.is_what_remains_of(old @troop) and @predators.size == (old @predators).size
+    invariant every done in 0..index {
+      @predators[done].has_crept_from((old @predators)[done], @troop)
+    }
+
+    invariant every next in index..@predators.size { @predators[next] == (old @predators)[next] }
+
+    spec before = @troop
+    if @predators[index].hunt(edit @troop) is some(item) { @news.push(item) }
+    proof a_chase_adds_no_watch(before, @troop)
   }
+}
+
+spec fn Day.has_crept_from(self, before: Day) -> Bool {
+  @predators.size == before.predators.size
+    and every index, was in before.predators { @predators[index].has_crept_from(was, @troop) }
 }
 
 // The player only hears what becomes of those that have been seen.

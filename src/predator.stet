@@ -51,6 +51,8 @@ pub fn Predator.hunt(edit self, edit troop: Troop) -> News? {
   claim @trail.size <= (old @trail).size + (old self).speed()
   claim is_walk(old @at, @trail[(old @trail).size..], @at)
 
+  claim @has_crept_from(old self, old troop)
+
   @patience -= 1
   for _ in 0..@speed() {
     // A stalker freezes on watched ground, so it can't slip across within one turn.
@@ -69,6 +71,25 @@ pub fn Predator.hunt(edit self, edit troop: Troop) -> News? {
   }
 
   none
+}
+
+// If `was` was unseen, it has gone a cell at a time for one turn, and has neither moved on from
+// ground that `troop` watches nor pounced from it.
+pub spec fn Predator.has_crept_from(self, was: Predator, troop: Troop) -> Bool {
+  if was.mood is :stalking {
+    was.trail.size <= @trail.size <= was.trail.size + was.speed()
+      and is_walk(was.at, @trail[was.trail.size..], @at)
+      and (every step in was.trail.size..@trail.size { not is_watched_by(troop, @trail[step]) })
+      and (@mood is :stalking or not is_watched_by(troop, @at))
+  }
+}
+
+pub proof fn a_chase_adds_no_watch(before: Troop, after: Troop) {
+  require after.is_what_remains_of(before)
+
+  claim every cell: Cell {
+    if is_watched_by(after, cell) { is_watched_by(before, cell) }
+  }
 }
 
 spec fn is_watched_by(troop: Troop, cell: Cell) -> Bool {
