@@ -182,16 +182,9 @@ fn Day.move_predators(edit self) {
   claim @has_alarm() == (old self).has_alarm()
   claim @has_crept_from(old self)
 
-  for index in 0..@predators.size {
-    invariant @troop.is_what_remains_of(old @troop) and @predators.size == (old @predators).size
-    invariant every done in 0..index {
-      @predators[done].has_crept_from((old @predators)[done], @troop)
-    }
-
-    invariant every next in index..@predators.size { @predators[next] == (old @predators)[next] }
-
+  for edit predator in @predators {
     spec before = @troop
-    if @predators[index].hunt(edit @troop) is some(item) { @news.push(item) }
+    if predator.hunt(edit @troop) is some(item) { @news.push(item) }
     proof a_chase_adds_no_watch(before, @troop)
   }
 }
