@@ -1,7 +1,8 @@
 # Notes
 
 ## Open questions about the spec
-None.
+1. Should a sentry who is caught still call? Today it doesn't, so rule 2 below fails for that turn: a second predator can cross ground that was shaded as watched, and pounce from it, with no alarm. On day 18210, type `1w2d3d4d5d6d___r6w__3w_r1d_r5w_rhhh4w___rhhh_` after the opening page, with Space for each `_`. One jackal catches Dune on the mound, and another then catches Asha, who was listed as guarded. The alternative is that everyone who is on watch when the turn is ended keeps watching until the alarm.
+2. Should taking back a relief put the old sentry back up? Today it doesn't: on day 3, `1w2w2d` leaves the mound empty and Asha digging, though Bongo's walk to the mound is undone. The alternative is that a relief only becomes final when the turn ends.
 
 ## Rules that must always hold
 1. No alarm sounds unless a sentry has a clear line of sight to a predator.
@@ -25,7 +26,7 @@ None.
 - No two meerkats stop on one cell, and only a sentry stops on a mound. One whose place is taken by a passer-by stops beside it, and steps in as soon as it's free.
 - A digger whose cell is empty moves to grubs within 2 cells, or else goes idle.
 - A sentry stays up until its relief arrives, and then goes to the nearest grubs.
-- A mound goes to the last one who was sent to it. One who was sent earlier, and sets off or comes out of a burrow to find that one on it, goes to the nearest grubs.
+- A mound goes to the last one who was sent to it. Once that one is up, any who were sent earlier go to the nearest grubs, at their next walk or when they come out of cover.
 - Only a sentry who sees a predator calls. Other sentries don't pass the call on, and the caller flees too.
 - A sentry who is chased away raises no alarm in that turn, even for another predator on ground that it was watching.
 - Those who hear an alarm choose a burrow from where they stand, and get one extra run of 4 cells. After that the player may give them any order.
