@@ -456,3 +456,61 @@ test "a starving sentry who has taken cover isn't said to go looking for food" {
   expect screen.contains("Asha  in a burrow") and screen.contains("Asha is too hungry")
   expect not screen.contains("goes to look for food")
 }
+
+// On day 18210, these end a turn in which one jackal catches Dune on watch, and a second is
+// creeping up on Asha.
+const until_dune_is_caught = "1w2d3d4d5d6d   r6w  3w r1d r5w rhhh4w   rhhh "
+
+test "ground that a caught sentry was watching still stops a second jackal" {
+  var app = App.new(18210)
+  scene = press(edit app, until_dune_is_caught)
+  expect scene.text().contains("DANGER!") and scene.text().contains("Dune  chased away")
+  expect app.shown_day().troop.meerkats[3].at == at(15, 5) and glyph_on(scene, at(15, 5)) == "▟▙"
+  expect scene.text().contains("Dune sees a jackal and calls the alarm!")
+  expect glyph_on(scene, at(14, 6)) == "Jk" and glyph_on(scene, at(19, 10)) == "Jk"
+  expect glyph_on(scene, at(19, 9)) == "1▾"
+
+  after = press(edit app, " ")
+  expect after.text().count("in a burrow") == 5
+  expect [at(15, 8), at(10, 2), at(20, 2)].map(cell => glyph_on(after, cell)) == ["Ω0", "Ω0", "Ω1"]
+  expect glyph_on(after, at(19, 10)) == "Jk"
+  expect all_cells.all(
+    cell => cell == app.cursor or cell == at(19, 10) or shade_on(after, cell) is :dark
+  )
+  expect app.day.news.has(:lingers(:jackal, 2)) and not app.day.news.has(:all_clear)
+}
+
+test "a sentry calls the alarm for the hawk that catches it" {
+  var app = App.new(114)
+  scene = press(edit app, "1w2d3d4d5d6d     r ")
+  expect glyph_on(scene, at(12, 10)) == "Hk" and app.shown_day().troop.meerkats[0].at == at(12, 9)
+  expect scene.text().contains("A hawk chases Asha away! Asha sees a hawk and calls the alarm!")
+  after = press(edit app, " ").text()
+  expect after.count("in a burrow") == 5 and not after.contains("Hk")
+}
+
+test "a caught sentry's call carries from its mound, and no farther than any other" {
+  var app = App.new(2088)
+  expect press(edit app, "1w2d3d4d5d6d     r ").text().contains("Asha  chased away")
+  expect [0, 3, 4].map(who => app.shown_day().troop.meerkats[who].at)
+    == [at(12, 5), at(13, 11), at(14, 11)]
+  screen = press(edit app, " ").text()
+  expect app.day.news.any(item => item is :alarm(:asha, _))
+  for name in ["Bongo", "Cleo ", "Fig  "] { expect screen.contains("{name} in a burrow") }
+  expect app.day.troop.meerkats[3..5].all(meerkat => meerkat.state is :out)
+}
+
+test "a sentry who left its mound before the turn was ended doesn't call" {
+  var app = App.new(114)
+  _ = press(edit app, "1w2d3d4d5d6d     r1b ")
+  expect app.day.news.has(:gave_up(:hawk)) and not app.day.news.any(item => item is :alarm(_, _))
+  expect app.day.troop.meerkats[1..].all(meerkat => meerkat.state is :out)
+}
+
+test "a sentry who is caught from the scrub, and sees no predator, doesn't call" {
+  var app = app_on(":BA^#\n6")
+  app.day.predators = [Predator.new(:jackal, at(4, 0))]
+  screen = press(edit app, "1w2d  ").text()
+  expect app.day.news == [:chased(:asha, :jackal)] and screen.contains("Bongo digging")
+  expect app.day.troop.meerkats[1].at == at(0, 0)
+}
