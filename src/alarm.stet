@@ -1,4 +1,7 @@
 // Who sees a predator, who hears of it, and what the player is told.
+//
+// `planned` is the troop as the player left it. Its sentries are the ones who count, even if
+// they've been caught since.
 part of day
 
 // Returns the posts that called.
@@ -12,7 +15,7 @@ fn Day.sound_alarm(edit self) -> List<Cell> {
   // Nobody else is disturbed.
   claim every who in 0..troop_size {
     before = (old @troop.meerkats)[who]
-    if before.state is :out and (old self).is_warned(before.at) {
+    if before.state is :out and (old self).is_warned(before.at, old @troop) {
       @troop.meerkats[who].at == before.at and @troop.flees_to_nearest(who, before.at)
     } else {
       @troop.meerkats[who] == before
@@ -20,14 +23,14 @@ fn Day.sound_alarm(edit self) -> List<Cell> {
   }
 
   // The player is told of just those sightings, and shown just those predators.
-  claim @announces_sightings_of(old self) and @shows_sightings_of(old self)
+  claim @announces_sightings_of(old self, old @troop) and @shows_sightings_of(old self, old @troop)
 
   claim @has_alarm() == ((old self).has_alarm() or not result.is_empty())
 
   // Being in earshot of a caller is the same as being warned.
   claim every who in 0..troop_size {
     here = (old @troop.meerkats)[who].at
-    sight.is_in_earshot(result, here) == (old self).is_warned(here)
+    sight.is_in_earshot(result, here) == (old self).is_warned(here, old @troop)
   }
 
   // The alarm that the meerkats hear is the one that the player is told of.
@@ -37,7 +40,7 @@ fn Day.sound_alarm(edit self) -> List<Cell> {
 
   prove every predator in @predators {
     sight.is_watched(@troop.ground, @troop.posts(), predator.at)
-      == any sentry in @troop.meerkats { @sees(sentry, predator) }
+      == any sentry in @troop.meerkats { sees(@troop.ground, sentry, predator) }
   }
 
   prove sightings.is_empty() == every predator in @predators {
@@ -49,10 +52,10 @@ fn Day.sound_alarm(edit self) -> List<Cell> {
 
   prove every who in 0..troop_size {
     here = @troop.meerkats[who].at
-    sight.is_in_earshot(callers, here) == (old self).is_warned(here)
+    sight.is_in_earshot(callers, here) == (old self).is_warned(here, old @troop)
   }
 
-  prove @announces_sightings_of(old self)
+  prove @announces_sightings_of(old self, old @troop)
 
   @spot_predators()
   @troop.scatter(callers)
@@ -64,7 +67,7 @@ data Sighting { sentry: Name, post: Cell, species: Species }
 fn Day.sightings(self) -> List<Sighting> {
   claim every predator in @predators {
     every sentry in @troop.meerkats {
-      if @sees(sentry, predator) {
+      if sees(@troop.ground, sentry, predator) {
         result.has(Sighting { sentry: sentry.name, post: sentry.at, species: predator.species })
       }
     }
@@ -73,7 +76,7 @@ fn Day.sightings(self) -> List<Sighting> {
   claim every sighting in result {
     any predator in @predators {
       any sentry in @troop.meerkats {
-        @sees(sentry, predator)
+        sees(@troop.ground, sentry, predator)
           and sighting
             == Sighting { sentry: sentry.name, post: sentry.at, species: predator.species }
       }
@@ -82,7 +85,7 @@ fn Day.sightings(self) -> List<Sighting> {
 
   claim every name: Name {
     every species: Species {
-      @is_alarm_due(name, species)
+      @is_alarm_due(name, species, @troop)
         == any sighting in result { sighting.sentry == name and sighting.species == species }
     }
   }
@@ -114,7 +117,7 @@ fn Day.announce(edit self, sightings: [Sighting]) {
 }
 
 fn Day.spot_predators(edit self) {
-  claim @shows_sightings_of(old self)
+  claim @shows_sightings_of(old self, old @troop)
 
   posts = @troop.posts()
   for edit predator in @predators {
@@ -122,23 +125,24 @@ fn Day.spot_predators(edit self) {
   }
 }
 
-spec fn Day.is_warned(self, listener: Cell) -> Bool {
-  any sentry in @troop.meerkats {
+spec fn Day.is_warned(self, listener: Cell, planned: Troop) -> Bool {
+  any sentry in planned.meerkats {
     sentry.is_sentry()
       and sight.can_hear(sentry.at, listener)
-      and any predator in @predators { sight.can_see(@troop.ground, sentry.at, predator.at) }
+      and any predator in @predators { sight.can_see(planned.ground, sentry.at, predator.at) }
   }
 }
 
-spec fn Day.sees(self, sentry: Meerkat, predator: Predator) -> Bool {
-  sentry.is_sentry() and sight.can_see(@troop.ground, sentry.at, predator.at)
+spec fn sees(ground: Ground, sentry: Meerkat, predator: Predator) -> Bool {
+  sentry.is_sentry() and sight.can_see(ground, sentry.at, predator.at)
 }
 
 // The sentry of that name sees a predator of that kind.
-spec fn Day.is_alarm_due(self, name: Name, species: Species) -> Bool {
+spec fn Day.is_alarm_due(self, name: Name, species: Species, planned: Troop) -> Bool {
   any predator in @predators {
-    predator.species == species
-      and any sentry in @troop.meerkats { sentry.name == name and @sees(sentry, predator) }
+    predator.species == species and any sentry in planned.meerkats {
+      sentry.name == name and sees(planned.ground, sentry, predator)
+    }
   }
 }
 
@@ -155,20 +159,21 @@ spec fn Day.has_alarms_of(self, other: Day) -> Bool {
 }
 
 // The news has gained the alarms that were due in `before`, and no others.
-spec fn Day.announces_sightings_of(self, before: Day) -> Bool {
+spec fn Day.announces_sightings_of(self, before: Day, planned: Troop) -> Bool {
   every name: Name {
     every species: Species {
       @news.has(:alarm(name, species))
-        == (before.news.has(:alarm(name, species)) or before.is_alarm_due(name, species))
+        == (before.news.has(:alarm(name, species)) or before.is_alarm_due(name, species, planned))
     }
   }
 }
 
 // Each stalker who could be seen in `before` is now on the map, and the rest are as they were.
-spec fn Day.shows_sightings_of(self, before: Day) -> Bool {
+spec fn Day.shows_sightings_of(self, before: Day, planned: Troop) -> Bool {
   @predators.size == before.predators.size and every index, was in before.predators {
     now = @predators[index]
-    if was.mood is :stalking and any sentry in before.troop.meerkats { before.sees(sentry, was) } {
+    if was.mood is :stalking
+        and any sentry in planned.meerkats { sees(planned.ground, sentry, was) } {
       now.mood is :spotted and now.at == was.at and now.species == was.species
     } else {
       now == was

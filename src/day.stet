@@ -3,10 +3,11 @@ part alarm
 
 import random
 import ./cell { Cell }
+import ./ground { Ground }
 import ./landscape
 import ./meerkat { Meerkat, Name }
 import ./news { News }
-import ./predator { Predator, a_chase_adds_no_watch }
+import ./predator { Predator }
 import ./raids { Raid }
 import ./shading { shade_at }
 import ./sight
@@ -81,30 +82,30 @@ pub fn Day.end_turn(edit self) -> Day? {
   // caught.
   claim moment.troop.is_as_left_in(old @troop) and not moment.has_alarm()
 
-  // No unseen predator has got past the sentries who are left.
-  claim moment.has_crept_from(old self)
+  // No unseen predator has got past the sentries that the player left, even if they were caught.
+  claim moment.has_crept_from(old self, (old @troop).posts())
 
-  // The player is told of an alarm exactly when a predator then stands on watched ground, and by
-  // which sentries.
+  // The player is told of an alarm exactly when a predator then stands on ground that was shaded as
+  // watched when the turn was ended, and by which sentries.
   claim @has_alarm() == any predator in moment.predators {
-    shade_at(moment.troop.ground, moment.troop.posts(), predator.at) is :watched | :guarded
+    shade_at(old @troop.ground, (old @troop).posts(), predator.at) is :watched | :guarded
   }
 
-  claim @announces_sightings_of(moment)
+  claim @announces_sightings_of(moment, old @troop)
 
   // The screen stops at that moment, and shows the predators that were seen.
   claim if @has_alarm() { result is not none }
   claim if result is some(scene) {
     scene.troop == moment.troop
-      and scene.announces_sightings_of(moment)
-      and scene.shows_sightings_of(moment)
+      and scene.announces_sightings_of(moment, old @troop)
+      and scene.shows_sightings_of(moment, old @troop)
   }
 
   // Whoever is out and hears it runs for a burrow, and every nearer one is full. The rest stay out.
   claim every who in 0..troop_size {
     before = moment.troop.meerkats[who]
     if before.state is :out {
-      if moment.is_warned(before.at) {
+      if moment.is_warned(before.at, old @troop) {
         @troop.has_nearest_place(who, before.at) and @troop.has_gained_on(who, before.at)
       } else {
         @troop.meerkats[who].state is :out
@@ -162,7 +163,7 @@ fn Day.play_from_alarm(edit self, callers: [Cell]) {
 // Eating and hunger come first, and then the predators move.
 fn Day.play_to_alarm(edit self) {
   claim not @has_alarm() and @troop.is_as_left_in(old @troop)
-  claim @has_crept_from(old self)
+  claim @has_crept_from(old self, (old @troop).posts())
   claim every who in 0..troop_size { @troop.is_one_meal_after(old @troop, who) }
 
   @news.clear()
@@ -180,18 +181,17 @@ fn Day.at_alarm(self) -> Day {
 fn Day.move_predators(edit self) {
   claim @troop.is_what_remains_of(old @troop)
   claim @has_alarm() == (old self).has_alarm()
-  claim @has_crept_from(old self)
+  claim @has_crept_from(old self, (old @troop).posts())
 
   for edit predator in @predators {
-    spec before = @troop
     if predator.hunt(edit @troop) is some(item) { @news.push(item) }
-    proof a_chase_adds_no_watch(before, @troop)
   }
 }
 
-spec fn Day.has_crept_from(self, before: Day) -> Bool {
-  @predators.size == before.predators.size
-    and every index, was in before.predators { @predators[index].has_crept_from(was, @troop) }
+spec fn Day.has_crept_from(self, before: Day, posts: [Cell]) -> Bool {
+  @predators.size == before.predators.size and every index, was in before.predators {
+    @predators[index].has_crept_from(was, before.troop.ground, posts)
+  }
 }
 
 // The player only hears what becomes of those that have been seen.

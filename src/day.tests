@@ -194,3 +194,13 @@ test "the player is told to go back to work just when the last seen predator giv
   is_clear = not seen.is_empty() and seen.all(predator => predator.patience == 1)
   expect day.news.count(item => item.text().contains("Press r")) == Int(is_clear)
 }
+
+test "wherever a stalker starts, it goes the same way whether or not the sentry is caught first" {
+  from = at(each(8..15), each(0..8))
+  var alone = watched_day("6A^\n..#\n\n......#\n.......B\n.........#", each(Species.all), from)
+  var second = copy alone
+  second.predators.insert(0, Predator.new(:jackal, at(2, 1)))
+  alone.play_to_alarm()
+  second.play_to_alarm()
+  expect second.news[0] == :chased(:asha, :jackal) and second.predators[1] == alone.predators[0]
+}

@@ -1,5 +1,6 @@
 // How jackals and hawks hunt.
 import ./cell { Cell }
+import ./ground { Ground }
 import ./news { News }
 import ./sight
 import ./species { Species }
@@ -51,7 +52,7 @@ pub fn Predator.hunt(edit self, edit troop: Troop) -> News? {
   claim @trail.size <= (old @trail).size + (old self).speed()
   claim is_walk(old @at, @trail[(old @trail).size..], @at)
 
-  claim @has_crept_from(old self, old troop)
+  claim @has_crept_from(old self, troop.ground, (old troop).posts())
 
   @patience -= 1
   for _ in 0..@speed() {
@@ -74,21 +75,15 @@ pub fn Predator.hunt(edit self, edit troop: Troop) -> News? {
 }
 
 // If `was` was unseen, it has gone a cell at a time for one turn, and has neither moved on from
-// ground that `troop` watches nor pounced from it.
-pub spec fn Predator.has_crept_from(self, was: Predator, troop: Troop) -> Bool {
+// ground that's watched from `posts` nor pounced from it.
+pub spec fn Predator.has_crept_from(self, was: Predator, ground: Ground, posts: [Cell]) -> Bool {
   if was.mood is :stalking {
     was.trail.size <= @trail.size <= was.trail.size + was.speed()
       and is_walk(was.at, @trail[was.trail.size..], @at)
-      and (every step in was.trail.size..@trail.size { not is_watched_by(troop, @trail[step]) })
-      and (@mood is :stalking or not is_watched_by(troop, @at))
-  }
-}
-
-pub proof fn a_chase_adds_no_watch(before: Troop, after: Troop) {
-  require after.is_what_remains_of(before)
-
-  claim every cell: Cell {
-    if is_watched_by(after, cell) { is_watched_by(before, cell) }
+      and (every step in was.trail.size..@trail.size {
+        not sight.is_watched(ground, posts, @trail[step])
+      })
+      and (@mood is :stalking or not sight.is_watched(ground, posts, @at))
   }
 }
 

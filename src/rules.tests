@@ -98,10 +98,19 @@ fn check_meal(before: Meerkat, after: Meerkat) {
   }
 }
 
-// `scene` is the moment of the fright, and `after` is when the player next gives orders.
-fn check_fright(scene: Day, after: Day) {
-  ground = scene.troop.ground
-  posts = scene.troop.posts()
+// `before` is when the turn was ended, `scene` is the moment of the fright, and `after` is when the
+// player next gives orders.
+fn check_fright(before: Day, scene: Day, after: Day) {
+  ground = before.troop.ground
+  posts = before.troop.posts()
+  for index, was in before.predators {
+    if was.mood is not :stalking { continue }
+    now = scene.predators[index]
+    var crossed = copy now.trail[was.trail.size..]
+    if now.mood is :pounced { crossed.push(now.at) }
+    expect crossed.all(cell => shade_at(ground, posts, cell) is :dark | :earshot)
+  }
+
   callers = posts.filter(post => {
     scene.predators.any(predator => shade_at(ground, [post], predator.at) is :watched | :guarded)
   })
@@ -143,7 +152,7 @@ fn play_at_random(seed: u32) -> Int {
 
     before = day
     if day.end_turn() is some(scene) {
-      check_fright(scene, day)
+      check_fright(before, scene, day)
       alarms += scene.news.count(item => item is :alarm(_, _))
     } else {
       // No predator stands on the ground that the player was shown as watched.
