@@ -1,13 +1,12 @@
 # Notes
 
 ## Open questions about the spec
-1. Should a sentry who is caught still call? Today it doesn't, so rule 2 below fails for that turn: a second predator can cross ground that was shaded as watched, and pounce from it, with no alarm. On day 18210, type `1w2d3d4d5d6d___r6w__3w_r1d_r5w_rhhh4w___rhhh_` after the opening page, with Space for each `_`. One jackal catches Dune on the mound, and another then catches Asha, who was listed as guarded. The alternative is that everyone who is on watch when the turn is ended keeps watching until the alarm.
-2. Should taking back a relief put the old sentry back up? Today it doesn't: on day 3, `1w2w2d` leaves the mound empty and Asha digging, though Bongo's walk to the mound is undone. The alternative is that a relief only becomes final when the turn ends.
+1. Should taking back a relief put the old sentry back up? Today it doesn't: on day 3, `1w2w2d` leaves the mound empty and Asha digging, though Bongo's walk to the mound is undone. The alternative is that a relief only becomes final when the turn ends.
 
 ## Rules that must always hold
-1. No alarm sounds unless a sentry has a clear line of sight to a predator.
-2. The shading never lies: ground is shaded as watched exactly where a predator would raise an alarm.
-3. An alarm sends everyone who hears it toward a burrow, and disturbs nobody else.
+1. No alarm sounds unless a meerkat who was on watch when the turn was ended has a clear line of sight from its mound to a predator.
+2. The shading never lies: a turn raises an alarm exactly if, once the predators have moved, one stands on ground that was shaded as watched when the turn was ended. An unseen predator never moves on from that ground or pounces from it, whoever is caught in that turn.
+3. Everyone who is still out and in calling range of a caller runs for a burrow, and nobody else is disturbed.
 4. Whenever a meerkat chooses a burrow, by an alarm or by `b`, no burrow with room is nearer to where its run starts.
 5. No burrow ever holds more than its capacity.
 6. Standing sentry always costs food, and only digging brings any in.
@@ -27,8 +26,8 @@
 - A digger whose cell is empty moves to grubs within 2 cells, or else goes idle.
 - A sentry stays up until its relief arrives, and then goes to the nearest grubs.
 - A mound goes to the last one who was sent to it. Once that one is up, any who were sent earlier go to the nearest grubs, at their next walk or when they come out of cover.
-- Only a sentry who sees a predator calls. Other sentries don't pass the call on, and the caller flees too.
-- A sentry who is chased away raises no alarm in that turn, even for another predator on ground that it was watching.
+- Only a sentry who sees a predator calls. Other sentries don't pass the call on, and the caller flees too, unless it was caught.
+- A sentry who is caught keeps watching until that turn's alarm is decided. It calls from its mound for any predator that it sees once all have moved, even the one that caught it. It doesn't run, and takes no place in a burrow.
 - Those who hear an alarm choose a burrow from where they stand, and get one extra run of 4 cells. After that the player may give them any order.
 - In an alarm, the nearer meerkat gets a burrow's last place.
 - A bolt with `b` chooses and runs from where the turn began. It does nothing for one who is in a burrow or was chased away.

@@ -5,17 +5,17 @@
 part of day
 
 // Returns the posts that called.
-fn Day.sound_alarm(edit self) -> List<Cell> {
+fn Day.sound_alarm(edit self, planned: Troop) -> List<Cell> {
   // There's an alarm exactly when a predator stands on ground that's shaded as watched.
   claim result.is_empty() == every predator in old @predators {
-    shade_at(old @troop.ground, (old @troop).posts(), predator.at) is :dark | :earshot
+    shade_at(planned.ground, planned.posts(), predator.at) is :dark | :earshot
   }
 
   // Whoever is out, and near a sentry who sees a predator, makes for the nearest burrow with room.
   // Nobody else is disturbed.
   claim every who in 0..troop_size {
     before = (old @troop.meerkats)[who]
-    if before.state is :out and (old self).is_warned(before.at, old @troop) {
+    if before.state is :out and (old self).is_warned(before.at, planned) {
       @troop.meerkats[who].at == before.at and @troop.flees_to_nearest(who, before.at)
     } else {
       @troop.meerkats[who] == before
@@ -23,28 +23,28 @@ fn Day.sound_alarm(edit self) -> List<Cell> {
   }
 
   // The player is told of just those sightings, and shown just those predators.
-  claim @announces_sightings_of(old self, old @troop) and @shows_sightings_of(old self, old @troop)
+  claim @announces_sightings_of(old self, planned) and @shows_sightings_of(old self, planned)
 
   claim @has_alarm() == ((old self).has_alarm() or not result.is_empty())
 
   // Being in earshot of a caller is the same as being warned.
   claim every who in 0..troop_size {
     here = (old @troop.meerkats)[who].at
-    sight.is_in_earshot(result, here) == (old self).is_warned(here, old @troop)
+    sight.is_in_earshot(result, here) == (old self).is_warned(here, planned)
   }
 
   // The alarm that the meerkats hear is the one that the player is told of.
-  sightings = @sightings()
+  sightings = @sightings(planned)
   @announce(sightings)
   callers = sightings.map(sighting => sighting.post)
 
   prove every predator in @predators {
-    sight.is_watched(@troop.ground, @troop.posts(), predator.at)
-      == any sentry in @troop.meerkats { sees(@troop.ground, sentry, predator) }
+    sight.is_watched(planned.ground, planned.posts(), predator.at)
+      == any sentry in planned.meerkats { sees(planned.ground, sentry, predator) }
   }
 
   prove sightings.is_empty() == every predator in @predators {
-    not sight.is_watched(@troop.ground, @troop.posts(), predator.at)
+    not sight.is_watched(planned.ground, planned.posts(), predator.at)
   } by {
     cases sightings.is_empty()
     prove sightings.is_empty() or sightings.has(sightings[0])
@@ -52,22 +52,22 @@ fn Day.sound_alarm(edit self) -> List<Cell> {
 
   prove every who in 0..troop_size {
     here = @troop.meerkats[who].at
-    sight.is_in_earshot(callers, here) == (old self).is_warned(here, old @troop)
+    sight.is_in_earshot(callers, here) == (old self).is_warned(here, planned)
   }
 
-  prove @announces_sightings_of(old self, old @troop)
+  prove @announces_sightings_of(old self, planned)
 
-  @spot_predators()
+  @spot_predators(planned)
   @troop.scatter(callers)
   callers
 }
 
 data Sighting { sentry: Name, post: Cell, species: Species }
 
-fn Day.sightings(self) -> List<Sighting> {
+fn Day.sightings(self, planned: Troop) -> List<Sighting> {
   claim every predator in @predators {
-    every sentry in @troop.meerkats {
-      if sees(@troop.ground, sentry, predator) {
+    every sentry in planned.meerkats {
+      if sees(planned.ground, sentry, predator) {
         result.has(Sighting { sentry: sentry.name, post: sentry.at, species: predator.species })
       }
     }
@@ -75,8 +75,8 @@ fn Day.sightings(self) -> List<Sighting> {
 
   claim every sighting in result {
     any predator in @predators {
-      any sentry in @troop.meerkats {
-        sees(@troop.ground, sentry, predator)
+      any sentry in planned.meerkats {
+        sees(planned.ground, sentry, predator)
           and sighting
             == Sighting { sentry: sentry.name, post: sentry.at, species: predator.species }
       }
@@ -85,14 +85,14 @@ fn Day.sightings(self) -> List<Sighting> {
 
   claim every name: Name {
     every species: Species {
-      @is_alarm_due(name, species, @troop)
+      @is_alarm_due(name, species, planned)
         == any sighting in result { sighting.sentry == name and sighting.species == species }
     }
   }
 
   @predators.flat_map(predator => {
-    sentries = @troop.meerkats.filter(
-      meerkat => meerkat.is_sentry() and sight.can_see(@troop.ground, meerkat.at, predator.at)
+    sentries = planned.meerkats.filter(
+      meerkat => meerkat.is_sentry() and sight.can_see(planned.ground, meerkat.at, predator.at)
     )
     sentries.map(sentry => Sighting {
       sentry: sentry.name,
@@ -116,12 +116,12 @@ fn Day.announce(edit self, sightings: [Sighting]) {
   for sighting in sightings { @news.push(:alarm(sighting.sentry, sighting.species)) }
 }
 
-fn Day.spot_predators(edit self) {
-  claim @shows_sightings_of(old self, old @troop)
+fn Day.spot_predators(edit self, planned: Troop) {
+  claim @shows_sightings_of(old self, planned)
 
-  posts = @troop.posts()
+  posts = planned.posts()
   for edit predator in @predators {
-    if sight.is_watched(@troop.ground, posts, predator.at) { predator.be_spotted() }
+    if sight.is_watched(planned.ground, posts, predator.at) { predator.be_spotted() }
   }
 }
 

@@ -113,9 +113,10 @@ pub fn Day.end_turn(edit self) -> Day? {
     }
   }
 
+  planned = @troop
   @play_to_alarm()
   unalarmed = @troop
-  callers = @sound_alarm()
+  callers = @sound_alarm(planned)
   scene = if @news.is_empty() { none } else { some(Day { ..self, troop: unalarmed }) }
   @play_from_alarm(callers)
   scene
@@ -166,9 +167,11 @@ fn Day.play_to_alarm(edit self) {
   claim @has_crept_from(old self, (old @troop).posts())
   claim every who in 0..troop_size { @troop.is_one_meal_after(old @troop, who) }
 
+  posts = @troop.posts()
   @news.clear()
   @troop.work()
-  @move_predators()
+  proof sight.grubs_hide_nothing(old @troop.ground, @troop.ground, posts)
+  @move_predators(posts)
 }
 
 // The day as it will stand when this turn's alarm is decided. Only claims use this.
@@ -178,13 +181,14 @@ fn Day.at_alarm(self) -> Day {
   day
 }
 
-fn Day.move_predators(edit self) {
+// `posts` stays the same throughout, so a sentry who is caught still watches for the next predator.
+fn Day.move_predators(edit self, posts: [Cell]) {
   claim @troop.is_what_remains_of(old @troop)
   claim @has_alarm() == (old self).has_alarm()
-  claim @has_crept_from(old self, (old @troop).posts())
+  claim @has_crept_from(old self, posts)
 
   for edit predator in @predators {
-    if predator.hunt(edit @troop) is some(item) { @news.push(item) }
+    if predator.hunt(edit @troop, posts) is some(item) { @news.push(item) }
   }
 }
 

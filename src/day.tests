@@ -74,7 +74,7 @@ test "a hawk is stopped at the edge of watched ground, and only those in earshot
 
 test "a predator behind scrub or a mound raises no alarm" {
   var day = watched_day(each("6.A^..#", "6.A^..^"), :jackal, at(7, 0))
-  expect day.sound_alarm().is_empty() and day.troop.posts() == [at(3, 0)]
+  expect day.sound_alarm(day.troop).is_empty() and day.troop.posts() == [at(3, 0)]
 }
 
 test "a digger on the unwatched side of the scrub is taken by surprise" {
@@ -85,7 +85,7 @@ test "a digger on the unwatched side of the scrub is taken by surprise" {
 
 test "only a sentry can raise the alarm" {
   var day = Day { troop: troop_from("6.A^"), predators: [Predator.new(:jackal, at(8, 0))] }
-  expect day.sound_alarm().is_empty()
+  expect day.sound_alarm(day.troop).is_empty()
 }
 
 test "the news names each sentry who sees a predator, and only those call" {
@@ -94,14 +94,14 @@ test "the news names each sentry who sees a predator, and only those call" {
   day.predators.push(Predator.new(:hawk, at(7, 0)))
   day.predators.push(Predator.new(:hawk, at(5, 0)))
   day.news.clear()
-  expect day.sound_alarm() == [at(3, 0), at(10, 0)]
+  expect day.sound_alarm(day.troop) == [at(3, 0), at(10, 0)]
   expect day.news == [:alarm(:asha, :jackal), :alarm(:bongo, :hawk)]
   expect day.predators.map(predator => predator.mood) == [:spotted, :spotted, :stalking]
 }
 
 test "the last place goes to whoever is nearest to it, and the rest run on" {
   var day = watched_day("1.CB.^.....6\n.....A", :jackal, at(5, 7))
-  _ = day.sound_alarm()
+  _ = day.sound_alarm(day.troop)
   expect day.troop.meerkats[..3].map(meerkat => meerkat.state)
     == [:fleeing(1), :fleeing(1), :fleeing(0)]
 }
@@ -141,11 +141,22 @@ test "a predator that's seen again raises the alarm again, but stays no longer f
   expect day.news == [:alarm(:asha, :jackal), :gave_up(:jackal), :all_clear]
 }
 
-test "a sentry who is caught from the scrub raises no alarm in that turn" {
+test "a sentry who is caught from the scrub calls for another predator, whichever moves first" {
   var day = watched_day("6.A^#", :hawk, at(3, 6))
-  day.predators.push(Predator.new(:jackal, at(4, 0)))
+  day.predators.insert(each(0, 1), Predator.new(:jackal, at(4, 0)))
   play(edit day, 1)
-  expect day.news == [:chased(:asha, :jackal)] and day.predators[0].mood is :stalking
+  expect day.news == [:chased(:asha, :jackal), :alarm(:asha, :hawk), :lingers(:hawk, 1)]
+  expect day.predators[0].mood is :spotted and day.predators[0].at == at(3, 6)
+}
+
+test "a caught sentry who calls has stood its watch, and neither runs nor takes a burrow's place" {
+  var day = watched_day("1.A^...B", :hawk, at(3, 2))
+  day.predators[0].be_spotted()
+  play(edit day, 1)
+  asha = day.troop.meerkats[0]
+  expect day.news.has(:alarm(:asha, :hawk)) and day.troop.meerkats[1].state == :hiding(0)
+  expect asha.state is :chased_away and asha.at == at(3, 0) and day.troop.posts().is_empty()
+  expect asha.belly == 8 and asha.turns_watched == 1
 }
 
 test "an alarm in the last turn still sends its hearers running" {

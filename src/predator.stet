@@ -26,8 +26,8 @@ pub fn Predator.new(species: Species, at: Cell) -> Predator {
 }
 
 // Takes one turn. A predator hunts until it has chased one meerkat away, or has run out of
-// patience.
-pub fn Predator.hunt(edit self, edit troop: Troop) -> News? {
+// patience. `posts` are the mounds that are watched from in this turn.
+pub fn Predator.hunt(edit self, edit troop: Troop, posts: [Cell]) -> News? {
   claim troop.is_what_remains_of(old troop)
   claim result is none | some(:chased(_, _))
 
@@ -42,22 +42,24 @@ pub fn Predator.hunt(edit self, edit troop: Troop) -> News? {
   // Watched ground is safe from surprise: a stalker neither moves on from it nor pounces from it.
   claim if old @mood is :stalking {
     (old @trail).is_prefix_of(@trail) and every step in (old @trail).size..@trail.size {
-      not is_watched_by(old troop, @trail[step])
+      not sight.is_watched(troop.ground, posts, @trail[step])
     }
   }
 
-  claim if old @mood is :stalking and result is not none { not is_watched_by(old troop, @at) }
+  claim if old @mood is :stalking and result is not none {
+    not sight.is_watched(troop.ground, posts, @at)
+  }
 
   // It moves a cell at a time, so its trail is all the ground that it has crossed.
   claim @trail.size <= (old @trail).size + (old self).speed()
   claim is_walk(old @at, @trail[(old @trail).size..], @at)
 
-  claim @has_crept_from(old self, troop.ground, (old troop).posts())
+  claim @has_crept_from(old self, troop.ground, posts)
 
   @patience -= 1
   for _ in 0..@speed() {
     // A stalker freezes on watched ground, so it can't slip across within one turn.
-    if @mood is :stalking and sight.is_watched(troop.ground, troop.posts(), @at) { break }
+    if @mood is :stalking and sight.is_watched(troop.ground, posts, @at) { break }
     prey = nearest_prey(troop, @at) else break
     target = troop.meerkats[prey]
     if @at.touches(target.at) {
@@ -68,7 +70,7 @@ pub fn Predator.hunt(edit self, edit troop: Troop) -> News? {
     }
 
     @trail.push(@at)
-    @at = @next_step(troop, target.at)
+    @at = @next_step(troop.ground, posts, target.at)
   }
 
   none
@@ -85,10 +87,6 @@ pub spec fn Predator.has_crept_from(self, was: Predator, ground: Ground, posts: 
       })
       and (@mood is :stalking or not sight.is_watched(ground, posts, @at))
   }
-}
-
-spec fn is_watched_by(troop: Troop, cell: Cell) -> Bool {
-  sight.is_watched(troop.ground, troop.posts(), cell)
 }
 
 // Each of the cells that were `left` touches the next, all the way from `from` to `to`.
@@ -121,12 +119,11 @@ fn nearest_prey(troop: Troop, from: Cell) -> Member? {
 }
 
 // Every step brings it nearer. One that sneaks will keep off watched ground while it can.
-fn Predator.next_step(self, troop: Troop, goal: Cell) -> Cell {
+fn Predator.next_step(self, ground: Ground, posts: [Cell], goal: Cell) -> Cell {
   claim @at.touches(result)
 
-  posts = troop.posts()
   nearer = @at.neighbors().filter(cell => cell.distance_squared(goal) < @at.distance_squared(goal))
   nearer.min_by(cell => {
-    (@species.sneaks() and sight.is_watched(troop.ground, posts, cell), cell.distance_squared(goal))
+    (@species.sneaks() and sight.is_watched(ground, posts, cell), cell.distance_squared(goal))
   }) else panic("some step leads toward any other cell")
 }
