@@ -28,6 +28,7 @@
 - A mound goes to the last one who was sent to it. Once that one is up, any who were sent earlier go to the nearest grubs, at their next walk or when they come out of cover.
 - Only a sentry who sees a predator calls. Other sentries don't pass the call on, and the caller flees too, unless it was caught.
 - A sentry who is caught keeps watching until that turn's alarm is decided. It calls from its mound for any predator that it sees once all have moved, even the one that caught it. It doesn't run, and takes no place in a burrow.
+- The DANGER screen lists a caught sentry as chased away, but keeps the shading that the alarm was decided by, and "unguarded" follows that shading. From the next turn its mound shades nothing.
 - Those who hear an alarm choose a burrow from where they stand, and get one extra run of 4 cells. After that the player may give them any order.
 - In an alarm, the nearer meerkat gets a burrow's last place.
 - A bolt with `b` chooses and runs from where the turn began. It does nothing for one who is in a burrow or was chased away.

@@ -1,6 +1,6 @@
 // The state of the interface, and what the player can do to it.
 import ./cell { Cell, all_cells }
-import ./day { Day }
+import ./day { Day, Scene }
 import ./meerkat { Job }
 import ./troop { Member, troop_size }
 
@@ -8,7 +8,7 @@ pub data App {
   seed: u32,
   day: Day,
   // A fright that stays on the screen until the player has had a look at it.
-  scene: Day? = none,
+  scene: Scene? = none,
   cursor: Cell,
   selected: Member = 0,
   is_surveying: Bool = false,
@@ -61,13 +61,18 @@ pub fn App.end_turn(edit self) {
 }
 
 pub fn App.shown_day(self) -> read Day {
-  if @scene is some(scene) { scene } else { @day }
+  if @scene is some(scene) { scene.day } else { @day }
+}
+
+// The mounds that are watched from, at the moment that's on the screen.
+pub fn App.shown_posts(self) -> List<Cell> {
+  if @scene is some(scene) { scene.posts } else { @day.troop.posts() }
 }
 
 // The mounds that the map is shaded from. A survey shows what a sentry would cover from the mound
 // nearest the cursor, before anyone is sent there.
 pub fn App.shaded_posts(self) -> List<Cell> {
-  if not @is_surveying { return @shown_day().troop.posts() }
+  if not @is_surveying { return @shown_posts() }
   mounds = all_cells.filter(cell => @day.troop.ground.terrain_at(cell) is :mound)
   [mounds.min_by(cell => cell.distance_squared(@cursor)) else panic("every map has mounds")]
 }

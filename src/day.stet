@@ -37,9 +37,15 @@ pub fn Day.new(seed: u32) -> Day {
 
 pub fn Day.is_over(self) -> Bool { @turns_played == turns_in_day }
 
-// If there's an alarm or a chase, this returns the day as it stood at that moment, before anyone
-// ran.
-pub fn Day.end_turn(edit self) -> Day? {
+// The moment of an alarm or a chase, before anyone ran.
+pub data Scene {
+  day: Day,
+  // The mounds that the alarm was decided from, even if a sentry has just been caught on one.
+  posts: List<Cell>,
+}
+
+// Returns none if there was no alarm and no chase.
+pub fn Day.end_turn(edit self) -> Scene? {
   require not @is_over()
 
   // A turn brings one meal's worth of food and hunger, whatever else happens in it.
@@ -93,12 +99,13 @@ pub fn Day.end_turn(edit self) -> Day? {
 
   claim @announces_sightings_of(moment, old @troop)
 
-  // The screen stops at that moment, and shows the predators that were seen.
+  // The screen stops at that moment, keeps its shading, and shows the predators that were seen.
   claim if @has_alarm() { result is not none }
   claim if result is some(scene) {
-    scene.troop == moment.troop
-      and scene.announces_sightings_of(moment, old @troop)
-      and scene.shows_sightings_of(moment, old @troop)
+    scene.day.troop == moment.troop
+      and scene.posts == (old @troop).posts()
+      and scene.day.announces_sightings_of(moment, old @troop)
+      and scene.day.shows_sightings_of(moment, old @troop)
   }
 
   // Whoever is out and hears it runs for a burrow, and every nearer one is full. The rest stay out.
@@ -117,7 +124,12 @@ pub fn Day.end_turn(edit self) -> Day? {
   @play_to_alarm()
   unalarmed = @troop
   callers = @sound_alarm(planned)
-  scene = if @news.is_empty() { none } else { some(Day { ..self, troop: unalarmed }) }
+  scene = if @news.is_empty() {
+    none
+  } else {
+    some(Scene { day: Day { ..self, troop: unalarmed }, posts: planned.posts() })
+  }
+
   @play_from_alarm(callers)
   scene
 }

@@ -1,12 +1,12 @@
 // The list of meerkats beside the map.
 import extra/term_ui as ui
 import extra/tui { Run, Style }
+import ./cell { Cell }
 import ./meerkat { Meerkat, fed_belly, full_belly }
 import ./shading { shade_at }
 import ./troop { Member, Troop }
 
-pub fn roster(troop: Troop, selected: Member) {
-  posts = troop.posts()
+pub fn roster(troop: Troop, posts: [Cell], selected: Member) {
   for who, meerkat in troop.meerkats {
     // A meerkat covers the shading of its own cell, so the list says when that's not the best.
     is_unguarded =

@@ -152,8 +152,8 @@ fn play_at_random(seed: u32) -> Int {
 
     before = day
     if day.end_turn() is some(scene) {
-      check_fright(before, scene, day)
-      alarms += scene.news.count(item => item is :alarm(_, _))
+      check_fright(before, scene.day, day)
+      alarms += scene.day.news.count(item => item is :alarm(_, _))
     } else {
       // No predator stands on the ground that the player was shown as watched.
       posts = before.troop.posts()

@@ -72,7 +72,7 @@ fn daytime(edit app: App, paint: Paint) {
   ui.row(height: :fixed(map_height), gap: 1, () => {
     ui.canvas(width: :fixed(map_columns), (edit frame) => draw_map(edit frame, app, paint))
     ui.column(width: :fill, () => {
-      roster(app.shown_day().troop, app.selected)
+      roster(app.shown_day().troop, app.shown_posts(), app.selected)
       legend(paint)
     })
   })

@@ -6,6 +6,7 @@ import ./predator { Predator }
 import ./raids { Raid }
 import ./sight
 import ./shading { Paint, Shade }
+import ./troop { Troop }
 
 fn app_on(picture: Str) -> App {
   troop = troop_from(picture)
@@ -190,10 +191,10 @@ test "every cell is shaded by what the sentries can see, with colors or without"
   }
 }
 
-// Every cell that nothing stands on is shaded by the sentries who are on the screen.
-fn check_shading(screen: tui.Frame, app: App) {
-  day = app.scene else app.day
-  sentries = day.troop.meerkats.filter(meerkat => meerkat.is_sentry())
+// Every cell that nothing stands on is shaded by the sentries that the player left in `planned`.
+fn check_shading(screen: tui.Frame, app: App, planned: Troop) {
+  day = app.shown_day()
+  sentries = planned.meerkats.filter(meerkat => meerkat.is_sentry())
   for cell in all_cells {
     if cell == app.cursor or day.troop.standing_at(cell) is not none { continue }
     if day.predators.any(predator => predator.at == cell and predator.mood is not :stalking) {
@@ -210,10 +211,12 @@ test "the shading stays true through a day of alarms" {
   var app = App.new(each(1, 2, 3)), alarms = 0
   _ = press(edit app, "1d2d3d4d5d6d")
   while not app.day.is_over() {
-    check_shading(press(edit app, "r{app.day.turns_played % 6 + 1}w"), app)
+    planning = press(edit app, "r{app.day.turns_played % 6 + 1}w")
+    planned = app.day.troop
+    check_shading(planning, app, planned)
     screen = press(edit app, " ")
     if app.scene is none { continue }
-    check_shading(screen, app)
+    check_shading(screen, app, planned)
     alarms += screen.text().count("calls the alarm")
     _ = press(edit app, " ")
   }
@@ -232,8 +235,8 @@ test "a hawk raises the alarm on just the cells that the screen shades as watche
     day.predators = [Predator.new(:hawk, cell)]
     scene = day.end_turn()
     is_seen_there = scene is some(moment)
-      and moment.predators[0].at == cell
-      and moment.news == [:alarm(:asha, :hawk)]
+      and moment.day.predators[0].at == cell
+      and moment.day.news == [:alarm(:asha, :hawk)]
     expect is_seen_there == (shade_on(screen, cell) is :watched | :guarded)
   }
 }
@@ -468,7 +471,7 @@ test "ground that a caught sentry was watching still stops a second jackal" {
   expect app.shown_day().troop.meerkats[3].at == at(15, 5) and glyph_on(scene, at(15, 5)) == "▟▙"
   expect scene.text().contains("Dune sees a jackal and calls the alarm!")
   expect glyph_on(scene, at(14, 6)) == "Jk" and glyph_on(scene, at(19, 10)) == "Jk"
-  expect glyph_on(scene, at(19, 9)) == "1▾"
+  expect glyph_on(scene, at(19, 9)) == "1▾" and scene.text().contains("Asha  digging\n")
 
   after = press(edit app, " ")
   expect after.text().count("in a burrow") == 5
@@ -513,4 +516,22 @@ test "a sentry who is caught from the scrub, and sees no predator, doesn't call"
   screen = press(edit app, "1w2d  ").text()
   expect app.day.news == [:chased(:asha, :jackal)] and screen.contains("Bongo digging")
   expect app.day.troop.meerkats[1].at == at(0, 0)
+}
+
+test "the DANGER screen keeps the shading and the warnings, whoever is caught" {
+  var app = app_on("6A^..C#D\n\n\n\n\n\n\n\n..E......B^.F")
+  planning = press(edit app, "1w{"l".repeat(10)}{"j".repeat(8)}2w").text()
+  planned = app.day.troop
+  caught = planned.meerkats[each(0..6)]
+  app.day.predators = [Predator.new(:hawk, caught.at)]
+  app.day.predators[0].be_spotted()
+  scene = press(edit app, " ")
+  expect planned.posts().size == 2 and scene.text().count("chased away") == 1
+  check_shading(scene, app, planned)
+  for meerkat in planned.meerkats {
+    if meerkat == caught { continue }
+    row = 1 + 2 * Int(meerkat.name)
+    expect scene.text().lines()[row].ends_with("unguarded")
+      == planning.lines()[row].ends_with("unguarded")
+  }
 }
