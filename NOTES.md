@@ -42,6 +42,6 @@
 - A jackal takes 3 steps a turn for up to 8 turns, and avoids watched ground where it can. A hawk takes 5 for up to 5 turns.
 - An unseen predator isn't drawn, and stops on the first watched cell that it reaches. It's shown only when the turn ends, even if a sentry was just posted over it.
 - Once it's seen, a jackal hunts for 2 more turns at 2 steps, and a hawk for 1 at 3. It raises the alarm again in any turn that a sentry sees it.
-- The news advises `r` when a seen predator gives up and no other is on the map.
+- The news advises `r` when a seen predator gives up, or when any predator leaves after a catch while someone is fleeing or in a burrow. It does so only if no other seen predator is left, and at most once in a turn.
 - A predator chases away one meerkat and leaves. That meerkat is out for the day, and doesn't count as fed.
 - Nothing is saved, and nothing carries over from one day to the next.

@@ -226,7 +226,10 @@ fn Day.let_predators_go(edit self) {
   }
 
   @predators.retain(predator => predator.patience > 0)
-  if @news.any(item => item is :gave_up(_)) and @seen_predators().is_empty() {
+  has_given_up = @news.any(item => item is :gave_up(_))
+  has_caught = @news.any(item => item is :chased(_, _))
+  is_anyone_in_cover = @troop.meerkats.any(meerkat => meerkat.refuge() is not none)
+  if (has_given_up or (has_caught and is_anyone_in_cover)) and @seen_predators().is_empty() {
     @news.push(:all_clear)
   }
 }

@@ -118,7 +118,7 @@ test "a spotted predator hunts on for a while, and can catch a straggler" {
   play(edit day, 1)
   expect day.troop.meerkats[1].state is :out
   play(edit day, 1)
-  expect day.news == [:chased(:bongo, :hawk)]
+  expect day.news == [:chased(:bongo, :hawk), :all_clear]
 }
 
 test "a spotted predator that finds nobody gives up" {
@@ -214,4 +214,40 @@ test "wherever a stalker starts, it goes the same way whether or not the sentry 
   alone.play_to_alarm()
   second.play_to_alarm()
   expect second.news[0] == :chased(:asha, :jackal) and second.predators[1] == alone.predators[0]
+}
+
+test "after a catch, r is advised once if anyone has taken cover and no seen predator is left" {
+  var day = Day { troop: troop_from("6C..........D\n\n\n\n\n\n\n\nA...B") }
+
+  // Cleo would be in the burrow, and Dune still running for it.
+  bolter: Int? = each(none, 2, 3)
+  if bolter is some(who) { day.troop.take_cover(who) }
+  for prey in 0..each(1, 2) {
+    day.predators.push(Predator {
+      species: :jackal,
+      at: day.troop.meerkats[prey].at,
+      mood: each(:stalking, :spotted),
+      patience: 2,
+    })
+  }
+
+  other = Predator {
+    species: :jackal,
+    at: at(25, 0),
+    mood: each(:stalking, :spotted),
+    patience: each(1, 2),
+  }
+
+  day.predators.push(other)
+  play(edit day, 1)
+  is_clear = if other.mood is :spotted { other.patience == 1 } else { bolter is not none }
+  expect day.news.has(:chased(:asha, :jackal))
+  expect day.news.count(item => item is :all_clear) == Int(is_clear)
+}
+
+test "r isn't advised when the only one who took cover is caught on the way" {
+  var day = Day { troop: troop_from("6.........A"), predators: [Predator.new(:jackal, at(7, 0))] }
+  day.troop.take_cover(0)
+  play(edit day, 1)
+  expect day.news == [:chased(:asha, :jackal)]
 }

@@ -489,7 +489,7 @@ test "a sentry calls the alarm for the hawk that catches it" {
   expect glyph_on(scene, at(12, 10)) == "Hk" and app.shown_day().troop.meerkats[0].at == at(12, 9)
   expect scene.text().contains("A hawk chases Asha away! Asha sees a hawk and calls the alarm!")
   after = press(edit app, " ").text()
-  expect after.count("in a burrow") == 5 and not after.contains("Hk")
+  expect after.count("in a burrow") == 5 and not after.contains("Hk") and after.contains("Press r")
 }
 
 test "a caught sentry's call carries from its mound, and no farther than any other" {
