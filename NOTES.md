@@ -1,7 +1,7 @@
 # Notes
 
 ## Open questions about the spec
-1. Should taking back a relief put the old sentry back up? Today it doesn't: on day 3, `1w2w2d` leaves the mound empty and Asha digging, though Bongo's walk to the mound is undone. The alternative is that a relief only becomes final when the turn ends.
+None.
 
 ## Rules that must always hold
 1. No alarm sounds unless a meerkat who was on watch when the turn was ended has a clear line of sight from its mound to a predator.
@@ -24,7 +24,7 @@
 - An order takes effect at once, and another in the same turn walks again from where the turn began.
 - No two meerkats stop on one cell, and only a sentry stops on a mound. One whose place is taken by a passer-by stops beside it, and steps in as soon as it's free.
 - A digger whose cell is empty moves to grubs within 2 cells, or else goes idle.
-- A sentry stays up until its relief arrives, and then goes to the nearest grubs.
+- A sentry stays up until its relief arrives, and then goes to the nearest grubs. That's final once the newcomer is up, and a later order for the newcomer doesn't put the old sentry back.
 - A mound goes to the last one who was sent to it. Once that one is up, any who were sent earlier go to the nearest grubs, at their next walk or when they come out of cover.
 - Only a sentry who sees a predator calls. Other sentries don't pass the call on, and the caller flees too, unless it was caught.
 - A sentry who is caught keeps watching until that turn's alarm is decided. It calls from its mound for any predator that it sees once all have moved, even the one that caught it. It doesn't run, and takes no place in a burrow.

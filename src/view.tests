@@ -535,3 +535,10 @@ test "the DANGER screen keeps the shading and the warnings, whoever is caught" {
       == planning.lines()[row].ends_with("unguarded")
   }
 }
+
+test "a later order for a relief doesn't put the old sentry back up" {
+  var app = App.new(3)
+  screen = press(edit app, "1w2w2d")
+  expect glyph_on(screen, at(16, 7)) == "▟▙" and screen.text().contains("Asha  digging")
+  expect glyph_on(press(edit app, "1w"), at(16, 7)) == "1▴"
+}
