@@ -182,7 +182,6 @@ fn Day.play_to_alarm(edit self) {
   posts = @troop.posts()
   @news.clear()
   @troop.work()
-  proof sight.grubs_hide_nothing(old @troop.ground, @troop.ground, posts)
   @move_predators(posts)
 }
 

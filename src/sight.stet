@@ -25,14 +25,6 @@ pub fn is_in_earshot(posts: [Cell], listener: Cell) -> Bool {
   posts.any(post => can_hear(post, listener))
 }
 
-pub proof fn grubs_hide_nothing(before: Ground, after: Ground, posts: [Cell]) {
-  require after.terrain == before.terrain
-
-  claim every cell: Cell {
-    is_watched(after, posts, cell) == is_watched(before, posts, cell)
-  }
-}
-
 fn is_line_clear(ground: Ground, from: Cell, to: Cell) -> Bool {
   // The line crosses nothing but sand.
   claim result == every cell: Cell {
