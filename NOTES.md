@@ -12,10 +12,13 @@ None.
 6. Standing sentry always costs food, and only digging brings any in.
 7. Nobody is chased out of a burrow, and the evening tally accounts for all six.
 8. If a burrow with room is within its walk this turn, `b` puts a meerkat who is in the open in a burrow at once.
+9. After every night all six wake in burrows, none is over its capacity, and nobody who chose one passed a nearer burrow with room.
+10. A night never adds to a belly, and no cell ever has more grubs than at the season's first dawn.
+11. The season's tally counts each meerkat once for each day, by that day's last attempt alone.
 
 ## Other rules
 - A turn goes: eating and hunger, predators move, the alarm, those who heard it run, and then everyone takes the next turn's walk.
-- Bellies start at 10 and hold 20. A digger gains 3, a sentry loses 2, anyone else loses 1, and 14 at dusk counts as fed.
+- Bellies start the season at 10 and hold 20. A digger gains 3, a sentry loses 2, anyone else loses 1, and 14 at dusk counts as fed.
 - A digger above 17 leaves its grub in the ground, and loses 1 like anyone else.
 - A meerkat with an empty belly can't stand sentry. It stays in the game, and a sentry who runs out goes to dig. If it has taken cover, it stays there until it's sent back to work.
 - Meerkats walk 4 cells a turn, see 8 from a mound and call 6, all in a straight line. Nothing blocks a walk or a call.
@@ -38,10 +41,24 @@ None.
 - A burrow's place is taken when a meerkat sets off for it, and is kept until it gets another order or is chased away.
 - Meerkats stay in a burrow until they're ordered out.
 - Two jackals and two hawks come each day, from the edge of the map. Where each came in is marked for two turns.
+- On days 2 to 5, each comes in when 2 to 20 turns have been played, at least 3 turns after the one before, and the times vary across that whole span. Times, kinds and places depend only on the season's number and the day.
+- Over many seasons, taking turns on watch feeds more than ignoring predators or hiding from them.
 - A predator goes for the nearest meerkat in the open, in steps that may be diagonal. Pouncing from the next cell takes a step.
 - A jackal takes 3 steps a turn for up to 8 turns, and avoids watched ground where it can. A hawk takes 5 for up to 5 turns.
 - An unseen predator isn't drawn, and stops on the first watched cell that it reaches. It's shown only when the turn ends, even if a sentry was just posted over it.
 - Once it's seen, a jackal hunts for 2 more turns at 2 steps, and a hawk for 1 at 3. It raises the alarm again in any turn that a sentry sees it.
 - The news advises `r` when a seen predator gives up, or when any predator leaves after a catch while someone is fleeing or in a burrow. It does so only if no other seen predator is left, and at most once in a turn.
 - A predator chases away one meerkat and leaves. That meerkat is out for the day, and doesn't count as fed.
-- Nothing is saved, and nothing carries over from one day to the next.
+- At night, whoever is in a burrow or running for one keeps that place. Then those who are out choose from where they stand, as in an alarm, however far it is. Last, those who were chased away choose in the same way from where they were caught.
+- The night takes 6 from each belly, down to empty. One who was chased away comes back empty.
+- Each night a cell grows back 2 grubs, up to what it had at the season's first dawn.
+- Each wakes where it slept, stays there until it's ordered out, and starts its first walk from that burrow.
+- At dawn no order, predator, cry or track is left, the counts of grubs and watches are 0, and the cursor and the pick are as on day 1. The news names anyone who is too hungry to stand sentry.
+- On days 2 to 5, `r` brings out one who has had no order that day, to stand idle on a free cell next to its burrow. If others stand on or have been sent to all eight, it takes the nearest free cell beyond. That counts as its order, so a later `r` sends it back to the same cell.
+- The line under the map names whoever is inside the burrow at the cursor, and not those who are still running for it.
+- `a` on an evening tally starts that day again from its own dawn, and the attempt is forgotten.
+- The score is one point for each meerkat fed at each dusk, out of 30. An evening tally's score so far includes that evening.
+- On the season's tally, `n` starts the season with the next number, and `a` starts this one again from day 1.
+- `q` asks first from the end of the season's first turn until the season's tally is on the screen. Starting day 1 again forgets that turn too.
+- The top line cuts the title to "Sentry" if the season's number has more than five digits.
+- Nothing is saved, and nothing carries over from one season to the next.
