@@ -6,6 +6,9 @@ pub type Terrain = sand | scrub | mound
 pub const max_grubs = 4
 pub type Grubs = Int where 0 <= it <= max_grubs
 
+// How many grubs a cell grows back in a night.
+pub const regrowth = 2
+
 pub type Capacity = Int where 1 <= it <= 6
 pub data Burrow { at: Cell, capacity: Capacity }
 
@@ -31,4 +34,14 @@ pub spec fn Ground.shelter(self) -> Int { @burrows.sum(burrow => burrow.capacity
 // Whether any meerkat may stop here. Mounds are kept for sentries, and burrows for shelter.
 pub fn Ground.is_open(self, cell: Cell) -> Bool {
   @terrain_at(cell) is not :mound and @burrow_at(cell) is none
+}
+
+// The ground after a night. No cell grows more grubs than it has in `first`.
+pub fn Ground.regrown(self, first: Ground) -> Ground {
+  var grubs = @grubs
+  for index in 0..cell_count {
+    grubs[index] = min(@grubs[index] + regrowth, first.grubs[index])
+  }
+
+  Ground { ..self, grubs }
 }

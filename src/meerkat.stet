@@ -20,6 +20,7 @@ const dawn_belly = 10
 const grub_food = 4
 const usual_hunger = 1
 const sentry_hunger = 2
+pub const night_hunger = 6
 
 pub type Job = wait | dig | watch
 
@@ -48,6 +49,12 @@ pub data Meerkat {
 
 pub fn Meerkat.new(name: Name, at: Cell) -> Meerkat {
   Meerkat { name, at, start: at, order: Order { job: :wait, at } }
+}
+
+// The meerkat after a night in `burrow`, which opens at `mouth`. Only its hunger carries over.
+pub fn Meerkat.waking_in(self, burrow: Size, mouth: Cell) -> Meerkat {
+  belly = if @state is :chased_away { 0 } else { max(@belly - night_hunger, 0) }
+  Meerkat { ..Meerkat.new(@name, mouth), state: :hiding(burrow), belly }
 }
 
 // The burrow in which it has a place, whether or not it has got there.

@@ -1,5 +1,5 @@
 // The six meerkats, and the ground that they're on.
-part orders, meals, refuge, proofs/shelter, proofs/running
+part orders, meals, refuge, night, proofs/shelter, proofs/running
 
 import ./cell { Cell, all_cells }
 import ./ground { Ground }

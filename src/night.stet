@@ -1,0 +1,66 @@
+// From one day's dusk to the next day's dawn.
+part of troop
+
+// The troop as it wakes. `first` is the ground as it was at the season's first dawn.
+pub fn Troop.after_night(self, first: Ground) -> Troop {
+  // All six wake in burrows, with yesterday's orders and counts forgotten.
+  claim every who in 0..troop_size { result.has_just_woken(who) }
+
+  // Whoever had a place keeps it, and nobody else passed a nearer burrow with room.
+  claim every who in 0..troop_size {
+    before = @meerkats[who]
+    if before.refuge() is none {
+      result.has_nearest_place(who, before.at)
+    } else {
+      result.meerkats[who].refuge() == before.refuge()
+    }
+  }
+
+  // The night takes 6 from each belly, and all from one who was chased away. It never adds any.
+  claim every who in 0..troop_size {
+    before = @meerkats[who]
+    belly = result.meerkats[who].belly
+    belly <= before.belly
+      and belly == if before.state is :chased_away { 0 } else { max(before.belly - 6, 0) }
+  }
+
+  // Only the grubs change on the ground.
+  claim result.ground.terrain == @ground.terrain and result.ground.burrows == @ground.burrows
+  claim every cell: Cell {
+    result.ground.grubs_at(cell) == min(@ground.grubs_at(cell) + 2, first.grubs_at(cell))
+  }
+
+  asleep = @at_bedtime()
+  var meerkats = @meerkats
+  for who in 0..troop_size {
+    burrow = asleep.meerkats[who].refuge() else never
+    meerkats[who] = @meerkats[who].waking_in(burrow, @ground.burrows[burrow].at)
+  }
+
+  Troop { ground: @ground.regrown(first), meerkats }
+}
+
+// The troop once everyone has a place. Those who were chased away come back last.
+fn Troop.at_bedtime(self) -> Troop {
+  var troop = copy self
+  troop.turn_in()
+  for who in 0..troop_size {
+    if troop.meerkats[who].state is :chased_away { troop.meerkats[who].state = :out }
+  }
+
+  troop.turn_in()
+  troop
+}
+
+// Everyone who is out chooses a burrow, as if an alarm were called from where each one stands.
+fn Troop.turn_in(edit self) { @scatter(@meerkats.map(meerkat => meerkat.at)) }
+
+// It's in a burrow, where its first walk will start, and has neither an order nor a record.
+pub spec fn Troop.has_just_woken(self, who: Member) -> Bool {
+  meerkat = @meerkats[who]
+  meerkat.state is :hiding(_)
+    and meerkat.start == meerkat.at
+    and meerkat.order == Order { job: :wait, at: meerkat.at }
+    and meerkat.grubs_eaten == 0
+    and meerkat.turns_watched == 0
+}
