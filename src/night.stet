@@ -55,6 +55,21 @@ fn Troop.at_bedtime(self) -> Troop {
 // Everyone who is out chooses a burrow, as if an alarm were called from where each one stands.
 fn Troop.turn_in(edit self) { @scatter(@meerkats.map(meerkat => meerkat.at)) }
 
+// A meerkat wakes with an order to wait in its burrow, which the player can't give.
+fn Troop.awaits_first_order(self, who: Member) -> Bool {
+  order = @meerkats[who].order
+  order.job is :wait and @ground.burrow_at(order.at) is not none
+}
+
+// The nearest open cell that nobody else stands on or has been sent to.
+fn Troop.place_to_idle(self, who: Member) -> Cell {
+  free = all_cells.filter(
+    cell => @ground.is_open(cell) and not @is_blocked(cell, who) and not @is_promised(cell, who)
+  )
+  free.min_by(cell => cell.distance_squared(@meerkats[who].at))
+    else panic("every map has open ground")
+}
+
 // It's in a burrow, where its first walk will start, and has neither an order nor a record.
 pub spec fn Troop.has_just_woken(self, who: Member) -> Bool {
   meerkat = @meerkats[who]

@@ -201,12 +201,17 @@ spec fn Troop.has_place_for(self, who: Member, burrow: Size) -> Bool {
   not @is_full(burrow) or @meerkats[who].refuge() == some(burrow)
 }
 
-// Sends everyone who has taken cover back to the job that they left.
+// Sends everyone who has taken cover back to the job that they left. One who has had no order since
+// it woke stands idle beside its burrow.
 pub fn Troop.resume_work(edit self) {
   for who in 0..troop_size {
     invariant @keeps_watches_of(old self)
 
     if @meerkats[who].refuge() is none { continue }
+    if @awaits_first_order(who) {
+      @meerkats[who].order = Order { job: :wait, at: @place_to_idle(who) }
+    }
+
     @meerkats[who].state = :out
     @walk(who)
   }

@@ -307,3 +307,59 @@ test "a meerkat stays where it slept until it's ordered out, and then walks from
   troop.give_order(0, :dig, at(0, 0))
   expect troop.meerkats[0].at == at(4, 0) and troop.room_in(0) == 1
 }
+
+test "those who have had no order since they woke come out to stand beside their burrow" {
+  var troop = troop_from("\n.6..A:B^")
+  troop.give_order(0, :dig, at(0, 0))
+  troop.give_order(1, :watch, at(0, 0))
+  troop = troop.after_night(troop.ground)
+  for _ in 0..each(0, 2) { _ = troop.begin_turn() }
+  troop.resume_work()
+  expect troop.meerkats.all(
+    meerkat => meerkat.is_at_work() and meerkat.order.job is :wait and meerkat.at.touches(at(1, 1))
+  )
+  expect Set.of(troop.meerkats.map(meerkat => meerkat.at)).size == 6 and troop.room_in(0) == 6
+}
+
+test "one who has had an order since it woke goes back to that" {
+  var troop = troop_from("\n.6..:")
+  troop = troop.after_night(troop.ground)
+  troop.give_order(0, :dig, at(0, 0))
+  troop.take_cover(0)
+  troop.resume_work()
+  expect troop.meerkats[0].is_digging()
+
+  // Being brought out is an order too.
+  first = troop
+  for who in members { troop.take_cover(who) }
+  troop.resume_work()
+  expect troop == first
+}
+
+test "a sleeper doesn't come out onto a cell that another stands on or has been sent to" {
+  var troop = troop_from("\n.1A.......5")
+  troop = troop.after_night(troop.ground)
+  troop.give_order(1, :wait, at(1, 0))
+  troop.take_cover(1)
+  troop.give_order(2, :wait, at(1, 2))
+  troop.resume_work()
+  expect troop.meerkats[0].at == at(0, 1) and troop.meerkats[0].is_at_work()
+
+  troop = troop_from("\n.1A...5")
+  troop = troop.after_night(troop.ground)
+  for (who, place) in [(1, at(1, 0)), (2, at(1, 2)), (3, at(0, 1))] {
+    troop.give_order(who, :wait, place)
+  }
+
+  expect troop.standing_at(at(2, 1)) is not none
+  troop.resume_work()
+  expect troop.meerkats[0].at == at(0, 0) and troop.meerkats[0].is_at_work()
+}
+
+test "with no free cell next to its burrow, a sleeper takes the nearest beyond" {
+  var troop = troop_from("6")
+  troop = troop.after_night(troop.ground)
+  troop.resume_work()
+  expect troop.meerkats.map(meerkat => meerkat.at)
+    == [at(1, 0), at(0, 1), at(1, 1), at(2, 0), at(0, 2), at(2, 1)]
+}
