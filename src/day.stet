@@ -32,7 +32,7 @@ pub fn Day.new(seed: u32) -> Day {
 
   var rng = random.new(seed)
   ground = landscape.generate(edit rng)
-  Day { troop: Troop.at_dawn(ground), raids: raids.plan(edit rng) }
+  Day { troop: Troop.at_dawn(ground), raids: raids.plan_first_day(edit rng) }
 }
 
 pub fn Day.is_over(self) -> Bool { @turns_played == turns_in_day }
