@@ -2,10 +2,12 @@
 import ./cell { Cell, all_cells }
 import ./day { Day, Scene }
 import ./meerkat { Job }
+import ./season { Season }
 import ./troop { Member, troop_size }
 
 pub data App {
-  seed: u32,
+  season: Season,
+  // This attempt at the season's latest day.
   day: Day,
   // A fright that stays on the screen until the player has had a look at it.
   scene: Scene? = none,
@@ -18,9 +20,25 @@ pub data App {
   notice: Text = "",
 }
 
-pub fn App.new(seed: u32) -> App {
-  day = Day.new(seed)
-  App { seed, day, cursor: day.troop.ground.burrows[0].at }
+pub fn App.new(number: u32) -> App { App.at_dawn(Season.new(number)) }
+
+// Nothing but the season carries over from an earlier day, or an earlier attempt.
+pub fn App.at_dawn(take season: Season) -> App {
+  App { season, day: season.dawn, cursor: season.first_ground.burrows[0].at }
+}
+
+pub fn App.keep_day(edit self) {
+  require @day.is_over() and not @season.is_over()
+
+  @season.keep(@day)
+  self = if @season.is_over() { App.new(@season.number +% 1) } else { App.at_dawn(@season) }
+}
+
+pub fn App.retry_day(edit self) {
+  // The attempt leaves no trace.
+  claim @season == old @season and @day == @season.dawn
+
+  self = App.at_dawn(@season)
 }
 
 // The tally waits until the player has seen the last turn's fright.

@@ -35,6 +35,13 @@ pub fn Day.new(seed: u32) -> Day {
   Day { troop: Troop.at_dawn(ground), raids: raids.plan_first_day(edit rng) }
 }
 
+// The dawn after this day. `first` is the ground as it was at the season's first dawn.
+pub fn Day.next(self, first: Ground, take planned: List<Raid>) -> Day {
+  claim result.troop.charges_for_watching() and result.troop.keeps_nobody_waiting()
+
+  Day { troop: @troop.after_night(first), raids: planned }
+}
+
 pub fn Day.is_over(self) -> Bool { @turns_played == turns_in_day }
 
 // The moment of an alarm or a chase, before anyone ran.

@@ -1,4 +1,4 @@
-// Makes up the ground for a day.
+// Makes up the ground for a season.
 import random { Rng }
 import ./cell { Cell, all_cells, map_height, map_width }
 import ./ground { Burrow, Capacity, Ground, Grubs }

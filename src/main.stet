@@ -10,14 +10,14 @@ import ./app { App }
 import ./shading { Paint }
 import ./view
 
-// Who Stands Sentry: feed six meerkats for a day, and keep them from jackals and hawks.
+// Who Stands Sentry: feed six meerkats for five days, and keep them from jackals and hawks.
 data Options {
-  seed: u32?,  // the number of the day to play, or leave it out for a surprise
+  seed: u32?,  // the number of the season to play, or leave it out for a surprise
 }
 
-Options is cli.Cli { seed as "DAY" }
+Options is cli.Cli { seed as "SEASON" }
 
-// A day that's picked at random has a number that's short enough to pass on to a friend.
+// A season that's picked at random has a number that's short enough to pass on to a friend.
 const random_seeds = 100_000
 
 // How long the program has to finish after a signal such as SIGTERM.

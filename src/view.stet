@@ -8,6 +8,7 @@ import ./guide_view { describe, help_page, legend }
 import ./map_view { draw_map, map_columns }
 import ./news { News }
 import ./roster_view { roster }
+import ./season { days_in_season }
 import ./shading { Paint }
 import ./tally_view { evening_tally }
 
@@ -63,9 +64,10 @@ fn help(edit app: App) {
 
 fn evening(edit app: App) {
   evening_tally(app.day.troop)
-  key_line([("n", "next day"), ("a", "this day again"), ("q", "quit")])
-  if ui.is_pressed(:char('n')) { app = App.new(app.seed +% 1) }
-  if ui.is_pressed(:char('a')) { app = App.new(app.seed) }
+  next = if app.season.today() < days_in_season { "pass the night" } else { "next season" }
+  key_line([("n", next), ("a", "this day again"), ("q", "quit")])
+  if ui.is_pressed(:char('n')) { app.keep_day() }
+  if ui.is_pressed(:char('a')) { app.retry_day() }
 }
 
 fn daytime(edit app: App, paint: Paint) {
@@ -156,13 +158,18 @@ table news_color(item: News) -> Color {
 fn header(app: App) {
   played = app.shown_day().turns_played
   left = turns_in_day - played
+  number = app.season.number.text()
+
+  // The whole title only leaves room for five digits.
+  title = if number.size <= 5 { "Who Stands Sentry" } else { "Sentry" }
   ui.styled_text(
     [
-      Run { text: "Who Stands Sentry  ", style: Style { bold: true } },
+      Run { text: "{title}  ", style: Style { bold: true } },
       Run { text: "━".repeat(played) + "☼", style: Style { color: :numbered(214), bold: true } },
       Run { text: "─".repeat(left), style: Style { dim: true } },
       Run { text: "  {time_of(played)}  {left.with_noun("turn", "turns")} left" },
-      Run { text: "  #{app.seed}", style: Style { dim: true } },
+      Run { text: "  #{number}", style: Style { dim: true } },
+      Run { text: " day {app.season.today()}" },
     ],
     wraps: false,
   )

@@ -4,13 +4,13 @@ import ./day { Day }
 import ./pictures { at, troop_from }
 import ./predator { Predator }
 import ./raids { Raid }
+import ./season { Season }
 import ./sight
 import ./shading { Paint, Shade }
 import ./troop { Troop }
 
 fn app_on(picture: Str) -> App {
-  troop = troop_from(picture)
-  App { seed: 0, day: Day { troop }, cursor: troop.ground.burrows[0].at }
+  App.at_dawn(Season.starting_with(0, Day { troop: troop_from(picture) }))
 }
 
 // Types the keys, and returns the screen that they leave.
@@ -156,8 +156,7 @@ test "after the tally, the same day or the next can be played" {
   expect press(edit app, " ".repeat(60)).text().contains("Evening tally")
   _ = press(edit app, "a")
   expect app == App.new(7)
-  _ = press(edit app, " ".repeat(60) + "n")
-  expect app == App.new(8)
+  expect press(edit app, " ".repeat(60) + "n").text().contains("06:00  24 turns left  #7 day 2")
 }
 
 test "the help fits on the screen, and takes no orders" {
@@ -541,4 +540,128 @@ test "a later order for a relief doesn't put the old sentry back up" {
   screen = press(edit app, "1w2w2d")
   expect glyph_on(screen, at(16, 7)) == "▟▙" and screen.text().contains("Asha  digging")
   expect glyph_on(press(edit app, "1w"), at(16, 7)) == "1▴"
+}
+
+fn places(app: App) -> List<Cell> { app.day.troop.meerkats.map(meerkat => meerkat.at) }
+
+fn bellies(app: App) -> List<Int> { app.day.troop.meerkats.map(meerkat => Int(meerkat.belly)) }
+
+// Season 1, after a morning in the burrows and an evening of digging with no sentry.
+fn first_evening() -> App {
+  var app = App.new(1)
+  _ = press(edit app, "1b2b3b4b5b6b{" ".repeat(18)}1d2d3d4d5d6d{" ".repeat(8)}")
+  app
+}
+
+fn second_dawn() -> App {
+  var app = first_evening()
+  _ = press(edit app, "n")
+  app
+}
+
+test "n passes the night, and the troop wakes in burrows with what's left in its bellies" {
+  var app = first_evening()
+  tally = press(edit app, "").text()
+  for row in [
+    "Asha    fed              14",
+    "Bongo   chased away      15",
+    "Cleo    fed              18",
+    "Dune    chased away       6",
+    "Ebo     hungry            9",
+    "Fig     hungry            7",
+  ] {
+    expect tally.contains(row)
+  }
+
+  // Dune was caught nearer to the burrow that Cleo gets.
+  expect places(app)[3].distance_squared(at(13, 3)) < places(app)[2].distance_squared(at(13, 3))
+  screen = press(edit app, "n").text()
+  expect screen.contains("06:00  24 turns left  #1 day 2") and screen.count("in a burrow\n") == 6
+  expect places(app) == [at(14, 8), at(3, 2), at(13, 3), at(7, 13), at(14, 8), at(14, 8)]
+  expect bellies(app) == [8, 0, 12, 0, 3, 1]
+  expect app.cursor == App.new(1).cursor and app.selected == 0
+}
+
+test "by dawn the grubs have grown back, up to what the season began with" {
+  first = App.new(1).day.troop.ground
+  dusk = first_evening().day.troop.ground
+  dawn = second_dawn().day.troop.ground
+  for (cell, grubs) in [(at(16, 7), [3, 0, 2]), (at(12, 5), [1, 0, 1]), (at(11, 5), [3, 2, 3])] {
+    expect [first.grubs_at(cell), dusk.grubs_at(cell), dawn.grubs_at(cell)] == grubs
+  }
+
+  for cell in all_cells {
+    if dusk.grubs_at(cell) != first.grubs_at(cell) { continue }
+    expect dawn.grubs_at(cell) == first.grubs_at(cell)
+  }
+}
+
+test "at dawn an order brings out just the one who can obey it" {
+  var app = second_dawn()
+  refused = press(edit app, "2w").text()
+  expect refused.contains("Bongo is too hungry to stand sentry.")
+  expect refused.contains("Bongo in a burrow") and app.day == second_dawn().day
+  screen = press(edit app, "1w")
+  expect glyph_on(screen, at(12, 8)) == "1▴" and glyph_on(screen, at(14, 8)) == "Ω1"
+  expect press(edit app, " ").text().count("in a burrow\n") == 5
+  expect bellies(app) == [6, 0, 11, 0, 2, 0] and places(app)[1..] == places(second_dawn())[1..]
+}
+
+test "at dawn r brings all six out, to stand idle next to where they slept" {
+  var app = second_dawn()
+  burrows = places(app)
+  screen = press(edit app, "r")
+  expect screen.text().count(" idle") == 6 and Set.of(places(app)).size == 6
+  for who, place in places(app) { expect place.touches(burrows[who]) and place != burrows[who] }
+  for burrow in app.day.troop.ground.burrows {
+    expect glyph_on(screen, burrow.at) == "Ω{burrow.capacity}"
+  }
+}
+
+// Plays to the evening tally, typing `orders` in every turn. Returns the predators that came in.
+fn play_out(edit app: App, orders: Str) -> List<(Int, News)> {
+  var arrivals = List<(Int, News)>()
+  while not app.is_evening() {
+    _ = press(edit app, orders + " ")
+    if app.scene is not none { _ = press(edit app, " ") }
+    for item in app.day.news {
+      if item is :arrived(_, _) { arrivals.push((app.day.turns_played, item)) }
+    }
+  }
+
+  arrivals
+}
+
+test "a starts a later day again from its own dawn, and the same predators come" {
+  var app = second_dawn()
+  dawn = press(edit app, "")
+  arrivals = play_out(edit app, "l1w2d3d4d")
+  expect app.day.troop.ground != second_dawn().day.troop.ground and arrivals.size == 4
+  expect press(edit app, "a").runs() == dawn.runs() and app == second_dawn()
+  expect play_out(edit app, each("", "r", "3w5d")) == arrivals
+}
+
+test "a day's predators don't depend on how the day before was played" {
+  var app = App.new(1)
+  _ = press(edit app, " ".repeat(60) + "n")
+  expect app.day.raids == second_dawn().day.raids and app.day.raids != App.new(1).day.raids
+}
+
+test "no predator, cry or track is left at dawn" {
+  var app = app_on("6.A^")
+  app.day.turns_played = 23
+  app.day.predators = [Predator.new(:jackal, at(13, 0)), Predator.new(:jackal, at(0, 15))]
+  dusk = press(edit app, "w ").text()
+  expect dusk.contains("Jk") and dusk.contains("~~") and dusk.contains("??")
+  dawn = press(edit app, " n").text()
+  expect dawn.contains("day 2") and app.day.predators.is_empty()
+  expect not dawn.contains("Jk") and not dawn.contains("~~") and not dawn.contains("??")
+}
+
+test "the top line has room for the day and any season's number" {
+  number: u32 = each(0, 99_999, 100_000, 4_294_967_295)
+  var app = App.new(number)
+  top = press(edit app, "").text().lines()[0]
+  expect top.ends_with("06:00  24 turns left  #{number} day 1")
+  expect top.starts_with(if number < 100_000 { "Who Stands Sentry  ☼" } else { "Sentry  ☼" })
 }
