@@ -30,8 +30,11 @@ pub fn App.at_dawn(take season: Season) -> App {
 pub fn App.keep_day(edit self) {
   require @day.is_over() and not @season.is_over()
 
+  claim @season.dusks == old @season.dusks + [old @day.troop]
+  claim @season.is_over() or @day == @season.dawn
+
   @season.keep(@day)
-  self = if @season.is_over() { App.new(@season.number +% 1) } else { App.at_dawn(@season) }
+  if not @season.is_over() { self = App.at_dawn(@season) }
 }
 
 pub fn App.retry_day(edit self) {

@@ -4,9 +4,11 @@ import ./cell { Cell }
 import ./day { Day }
 import ./ground { Ground }
 import ./raids
-import ./troop { Troop }
+import ./tally { Outcome, Tally, outcome }
+import ./troop { Member, Troop, troop_size }
 
 pub const days_in_season = 5
+pub const best_score = days_in_season * troop_size
 
 pub type Season {
   pub readonly number: u32,
@@ -54,4 +56,47 @@ pub fn Season.keep(edit self, played: Day) {
   }
 
   @dusks.push(played.troop)
+}
+
+// How one meerkat fared on the days that have been kept.
+pub data Record { outcomes: List<Outcome>, grubs_eaten: Int, turns_watched: Int }
+
+pub fn Season.record_of(self, who: Member) -> Record {
+  // It's counted once for each day, as it was at that day's dusk.
+  claim result.outcomes.size == @dusks.size
+  claim every index, dusk in @dusks {
+    meerkat = dusk.meerkats[who]
+    (result.outcomes[index] is :chased_away) == (meerkat.state is :chased_away)
+      and (result.outcomes[index] is :fed)
+        == (meerkat.state is not :chased_away and meerkat.belly >= 14)
+  }
+
+  claim result.grubs_eaten == @dusks.sum(dusk => dusk.meerkats[who].grubs_eaten)
+  claim result.turns_watched == @dusks.sum(dusk => dusk.meerkats[who].turns_watched)
+
+  Record {
+    outcomes: @dusks.map(dusk => outcome(dusk.meerkats[who])),
+    grubs_eaten: @dusks.sum(dusk => dusk.meerkats[who].grubs_eaten),
+    turns_watched: @dusks.sum(dusk => dusk.meerkats[who].turns_watched),
+  }
+}
+
+// A point for each meerkat fed at each dusk that has been kept.
+pub fn Season.score(self) -> Int {
+  claim result == @dusks.sum(dusk => count_fed(dusk))
+  claim 0 <= result <= 30
+
+  @dusks.sum(dusk => Tally.of(dusk).fed)
+}
+
+spec fn count_fed(dusk: Troop) -> Int {
+  dusk.meerkats.count(meerkat => meerkat.state is not :chased_away and meerkat.belly >= 14)
+}
+
+pub table verdict(score: Int) -> Str {
+  30      => "A perfect season. Nobody ever went to bed hungry."
+  24..=29 => "A fat season. The troop is sleek and strong."
+  15..=23 => "A fair season, with some hungry nights."
+  1..=14  => "A lean season. The troop is all ribs."
+  else    => "A dreadful season. Not one full belly."
 }

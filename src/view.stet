@@ -10,7 +10,7 @@ import ./news { News }
 import ./roster_view { roster }
 import ./season { days_in_season }
 import ./shading { Paint }
-import ./tally_view { evening_tally }
+import ./tally_view { evening_tally, season_tally }
 
 const min_columns = 80
 const min_rows = 24
@@ -47,6 +47,8 @@ fn page(edit app: App, paint: Paint) {
   header(app)
   if app.is_reading_help {
     help(edit app)
+  } else if app.season.is_over() {
+    season_end(edit app)
   } else if app.is_evening() {
     evening(edit app)
   } else {
@@ -63,11 +65,18 @@ fn help(edit app: App) {
 }
 
 fn evening(edit app: App) {
-  evening_tally(app.day.troop)
-  next = if app.season.today() < days_in_season { "pass the night" } else { "next season" }
+  evening_tally(app.day.troop, app.season)
+  next = if app.season.today() < days_in_season { "pass the night" } else { "the season's tally" }
   key_line([("n", next), ("a", "this day again"), ("q", "quit")])
   if ui.is_pressed(:char('n')) { app.keep_day() }
   if ui.is_pressed(:char('a')) { app.retry_day() }
+}
+
+fn season_end(edit app: App) {
+  season_tally(app.season)
+  key_line([("n", "next season"), ("a", "this season again"), ("q", "quit")])
+  if ui.is_pressed(:char('n')) { app = App.new(app.season.number +% 1) }
+  if ui.is_pressed(:char('a')) { app = App.new(app.season.number) }
 }
 
 fn daytime(edit app: App, paint: Paint) {

@@ -573,6 +573,8 @@ test "n passes the night, and the troop wakes in burrows with what's left in its
     expect tally.contains(row)
   }
 
+  expect tally.contains("Score so far: 2 out of 30.")
+
   // Dune was caught nearer to the burrow that Cleo gets.
   expect places(app)[3].distance_squared(at(13, 3)) < places(app)[2].distance_squared(at(13, 3))
   screen = press(edit app, "n").text()
@@ -664,4 +666,82 @@ test "the top line has room for the day and any season's number" {
   top = press(edit app, "").text().lines()[0]
   expect top.ends_with("06:00  24 turns left  #{number} day 1")
   expect top.starts_with(if number < 100_000 { "Who Stands Sentry  ☼" } else { "Sentry  ☼" })
+}
+
+// Reads a meerkat's row from a tally, with single spaces between its words.
+fn row_of(screen: Str, name: Str) -> Text {
+  row = screen.lines().first_where(line => line.contains("{name} ")) else panic("it has no row")
+  row.replace("│", "").words().list().join(" ")
+}
+
+const names: List<Text> = ["Asha", "Bongo", "Cleo", "Dune", "Ebo", "Fig"]
+
+test "a season in the burrows scores nothing, and then it or the next can be played" {
+  var app = App.new(3)
+  _ = press(edit app, "1b2b3b4b5b6b")
+  for day in 1..=5 {
+    if day > 1 {
+      expect places(app) == [home, home, home, east, west, at(22, 2)]
+      expect bellies(app) == [0, 0, 0, 0, 0, 0]
+    }
+
+    evening = press(edit app, " ".repeat(24)).text()
+    expect evening.contains("#3 day {day}") and evening.contains("Score so far: 0 out of 30.")
+    _ = press(edit app, "n")
+  }
+
+  screen = press(edit app, "").text()
+  expect screen.contains("The season's tally") and screen.contains("#3 day 5")
+  expect screen.contains("Score: 0 out of 30") and screen.contains("A dreadful season.")
+  for name in names {
+    expect row_of(screen, name) == "{name} {"hungry ".repeat(5)}0 0"
+  }
+
+  (key, number) = each(("n", u32(4)), ("a", u32(3)))
+  _ = press(edit app, key)
+  expect app == App.new(number)
+}
+
+test "the season's tally adds up the evening tallies of the attempts that were kept" {
+  var app = App.new(each(1, 2)), score = 0
+  var days = List.filled(6, Text()), grubs = [0; 6], watches = [0; 6]
+  for _ in 1..=5 {
+    _ = press(edit app, "1d2d3d4d5d6w{" ".repeat(60)}a")
+    _ = press(edit app, " ".repeat(15) + "1d2d3d4d5d6d  r1w   r2w" + " ".repeat(30))
+    evening = press(edit app, "").text()
+    for who, name in names {
+      row = row_of(evening, name).replace("chased away", "chased_away")
+      words = row.words().list()
+      days[who].add(words[1].replace("_", " ") + " ")
+      grubs[who] += words[3].to_int() else panic("it has no grubs")
+      watches[who] += words[4].to_int() else panic("it has no watches")
+      score += Int(words[1] == "fed")
+    }
+
+    expect evening.contains("Score so far: {score} out of 30.")
+    _ = press(edit app, "n")
+  }
+
+  screen = press(edit app, "").text()
+  for who, name in names {
+    expect row_of(screen, name) == "{name} {days[who]}{grubs[who]} {watches[who]}"
+  }
+
+  expect screen.contains("Score: {score} out of 30") and not screen.contains("…")
+  expect score > 0 and watches.sum() > 0 and screen.contains("chased away")
+}
+
+test "the longest row of the season's tally fits" {
+  var played = Day { troop: troop_from("6A^\n" + ":".repeat(26)), turns_played: 24 }
+  for turn in 0..24 {
+    played.troop.give_order(0, if turn % 2 == 0 { :dig } else { :watch }, at(0, 0)) catch _ {}
+    played.troop.work()
+  }
+
+  played.troop.chase_away(0)
+  var app = app_on("6")
+  for _ in 1..=5 { app.season.keep(played) }
+  asha = played.troop.meerkats[0]
+  expect row_of(press(edit app, "").text(), "Asha")
+    == "Asha {"chased away ".repeat(5)}{5 * asha.grubs_eaten} {5 * asha.turns_watched}"
 }
