@@ -47,7 +47,9 @@ pub fn App.retry_day(edit self) {
 // The tally waits until the player has seen the last turn's fright.
 pub fn App.is_evening(self) -> Bool { @day.is_over() and @scene is none }
 
-pub fn App.is_mid_day(self) -> Bool { @day.turns_played > 0 and not @is_evening() }
+pub fn App.is_mid_season(self) -> Bool {
+  (@season.today() > 1 or @day.turns_played > 0) and not @season.is_over()
+}
 
 // The cursor stops at the edge of the map.
 pub fn App.move_cursor(edit self, dx: Int, dy: Int) {

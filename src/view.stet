@@ -27,16 +27,16 @@ pub fn show(edit app: App, paint: Paint) {
     }
   })
 
-  // q is next to w and 1, so a slip of the finger mustn't throw a day away.
+  // q is next to w and 1, so a slip of the finger mustn't throw a season away.
   if ui.is_pressed(:char('q')) {
-    if app.is_mid_day() { app.is_confirming_quit = true } else { ui.quit() }
+    if app.is_mid_season() { app.is_confirming_quit = true } else { ui.quit() }
   }
 
   if app.is_confirming_quit { quit_dialog(edit app) }
 }
 
 fn quit_dialog(edit app: App) {
-  ui.dialog("quit", "Give up this day?", width: :fixed(30), () => {
+  ui.dialog("quit", "Give up this season?", width: :fixed(30), () => {
     key_line([("y", "quit"), ("n", "keep playing")])
     if ui.is_pressed(:char('y')) { ui.quit() }
     if ui.is_pressed(:char('n')) or ui.is_pressed(:escape) { app.is_confirming_quit = false }

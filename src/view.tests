@@ -278,8 +278,9 @@ test "a stalker leaves no tracks on the screen" {
 
 test "q asks first once the day is under way" {
   var app = App.new(1)
-  expect press(edit app, " q ").text().contains("Give up this day?") and app.day.turns_played == 1
-  expect not press(edit app, "n").text().contains("Give up this day?")
+  expect press(edit app, " q ").text().contains("Give up this season?")
+    and app.day.turns_played == 1
+  expect not press(edit app, "n").text().contains("Give up this season?")
 }
 
 test "a window that's too small says so, and takes no orders" {
@@ -427,7 +428,7 @@ test "q asks first while the last turn's fright is on the screen" {
   app.day.turns_played = 23
   app.day.predators = [Predator.new(:hawk, at(9, 0))]
   expect press(edit app, "w ").text().contains("DANGER!")
-  expect press(edit app, "q").text().contains("Give up this day?")
+  expect press(edit app, "q").text().contains("Give up this season?")
 }
 
 // Tries q on a copy of the app, to see whether it quits without asking.
@@ -438,15 +439,13 @@ fn quits_at_once(app: App) -> Bool {
   session.has_quit()
 }
 
-test "q only quits without asking at dawn, or once the tally is on the screen" {
+test "on the first day, q only quits without asking at dawn" {
   var app = app_on("6.A^")
   app.day.turns_played = each(0..turns_in_day)
   app.day.predators = [Predator.new(:hawk, at(each(9, 25), 0))]
   for keys in ["w", " ", " ", "?"] {
     screen = press(edit app, keys).text()
-    expect quits_at_once(app)
-      == (screen.contains("Evening tally")
-        or (screen.contains("06:00") and not screen.contains("DANGER!")))
+    expect quits_at_once(app) == (screen.contains("06:00") and not screen.contains("DANGER!"))
   }
 }
 
@@ -744,4 +743,34 @@ test "the longest row of the season's tally fits" {
   asha = played.troop.meerkats[0]
   expect row_of(press(edit app, "").text(), "Asha")
     == "Asha {"chased away ".repeat(5)}{5 * asha.grubs_eaten} {5 * asha.turns_watched}"
+}
+
+// q asks first, and answering n changes nothing.
+fn check_q_asks(app: App) {
+  var draft = copy app
+  before = press(edit draft, "")
+  expect not quits_at_once(app) and press(edit draft, "q").text().contains("Give up this season?")
+  expect press(edit draft, "n").runs() == before.runs() and draft == app
+
+  // The same goes for keys that arrive together.
+  expect press(edit draft, "qn").runs() == before.runs() and draft == app
+}
+
+test "q asks first from the end of the first turn until the season's tally is on the screen" {
+  var app = App.new(3)
+  _ = press(edit app, "1b2b3b4b5b6b")
+  expect quits_at_once(app)
+  for day in 1..=5 {
+    if day > 1 { check_q_asks(app) }
+    _ = press(edit app, " ")
+    check_q_asks(app)
+    expect press(edit app, " ".repeat(23)).text().contains("Evening tally")
+    check_q_asks(app)
+    var again = copy app
+    _ = press(edit again, "a")
+    expect quits_at_once(again) == (day == 1)
+    _ = press(edit app, "n")
+  }
+
+  expect quits_at_once(app)
 }

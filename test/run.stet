@@ -1,6 +1,6 @@
 // Types into the built program, PROGRAM, on a terminal of its own, and checks what it draws.
 //
-// It plays one day through. Whole screens are tested with a ui.Session, in src/view.tests.
+// It plays one season through. Whole screens are tested with a ui.Session, in src/view.tests.
 import exec
 import net
 import settings
@@ -35,8 +35,17 @@ fn main() {
   // Space also moves on from each alarm, and does nothing once the day is over.
   terminal.add(" ".repeat(60).bytes)
   wait_for(terminal, edit screen, "Evening tally")
+  for day in 2..=5 {
+    terminal.add("n".bytes)
+    wait_for(terminal, edit screen, "06:00  24 turns left  #1 day {day}")
+    terminal.add(("r1w2d" + " ".repeat(60)).bytes)
+    wait_for(terminal, edit screen, "Evening tally")
+  }
+
+  terminal.add("n".bytes)
+  wait_for(terminal, edit screen, "this season again")
   terminal.add("n q".bytes)
-  wait_for(terminal, edit screen, "Give up this day?")
+  wait_for(terminal, edit screen, "Give up this season?")
   terminal.add("y".bytes)
 
   // Read to the end, since it can't end while the terminal's buffer is full.
