@@ -39,7 +39,10 @@ pub fn Day.new(seed: u32) -> Day {
 pub fn Day.next(self, first: Ground, take planned: List<Raid>) -> Day {
   claim result.troop.charges_for_watching() and result.troop.keeps_nobody_waiting()
 
-  Day { troop: @troop.after_night(first), raids: planned }
+  var day = Day { troop: @troop.after_night(first), raids: planned }
+  starving = day.troop.meerkats.filter(meerkat => meerkat.belly == 0).map(meerkat => meerkat.name)
+  if not starving.is_empty() { day.news.push(:woke_hungry(starving)) }
+  day
 }
 
 pub fn Day.is_over(self) -> Bool { @turns_played == turns_in_day }

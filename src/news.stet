@@ -5,6 +5,7 @@ import ./species { Species }
 
 pub type News =
   | dawn
+  | woke_hungry(List<Name>)
   | too_hungry(Name)
   | too_hungry_in_cover(Name)
   | out_of_grubs(Name)
@@ -18,6 +19,8 @@ pub type News =
 pub fn News.text(self) -> Text {
   match self {
     :dawn => "Dawn. Post a sentry with w, set the others digging with d, then press Space."
+    :woke_hungry(names) =>
+      "{listed(names)} {if names.size == 1 { "is" } else { "are" }} too hungry to stand sentry."
     :too_hungry(name) => "{name.title} is too hungry to stand sentry, and goes to look for food."
     :too_hungry_in_cover(name) => "{name.title} is too hungry to go back on watch."
     :out_of_grubs(name) => "{name.title} has run out of grubs, and needs a new order."
@@ -31,6 +34,14 @@ pub fn News.text(self) -> Text {
     :chased(name, species) => "A {species.name} chases {name.title} away!"
   }
 }
+
+fn listed(names: [Name]) -> Text {
+  titles = names.map(name => name.title).join(", ")
+  (most, some(last)) = titles.cut_last(',') else return titles
+  "{most} and{last}"
+}
+
+expect listed([:fig]) == "Fig" and listed([:asha, :cleo, :fig]) == "Asha, Cleo and Fig"
 
 // Predators come in at the edge, so this is never asked about the middle of the map.
 fn compass(edge: Cell) -> Text {

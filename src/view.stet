@@ -156,11 +156,11 @@ fn news_report(news: [News]) {
 }
 
 table news_color(item: News) -> Color {
-  :chased(_, _) or :alarm(_, _)             => :numbered(203)
-  :arrived(_, _) or :lingers(_, _)          => :numbered(215)
-  :gave_up(_) or :all_clear                 => :numbered(114)
-  :dawn or :out_of_grubs(_)                 => :usual
-  :too_hungry(_) or :too_hungry_in_cover(_) => :usual
+  :chased(_, _) or :alarm(_, _)                => :numbered(203)
+  :arrived(_, _) or :lingers(_, _)             => :numbered(215)
+  :gave_up(_) or :all_clear                    => :numbered(114)
+  :dawn or :woke_hungry(_) or :out_of_grubs(_) => :usual
+  :too_hungry(_) or :too_hungry_in_cover(_)    => :usual
 }
 
 // The sun crosses the top of the screen as the turns go by.

@@ -774,3 +774,20 @@ test "q asks first from the end of the first turn until the season's tally is on
 
   expect quits_at_once(app)
 }
+
+test "the dawn news names just those who are too hungry to stand sentry" {
+  var app = second_dawn()
+  expect press(edit app, "").text().contains("Bongo and Dune are too hungry to stand sentry.")
+
+  (turns, news) = each(
+    (3, "Asha is too hungry to stand sentry."),
+    (4, "Asha, Bongo, Cleo, Dune, Ebo and Fig are too hungry to stand sentry."),
+  )
+  app = app_on("6A^")
+  app.day.turns_played = 24 - turns
+  expect press(edit app, "w{" ".repeat(turns)}n").text().contains(news)
+
+  app = app_on("6A^")
+  app.day.turns_played = 21
+  expect not press(edit app, "   n").text().contains("too hungry") and bellies(app) == [1; 6]
+}
