@@ -59,15 +59,26 @@ fn swatch(shade: Shade, paint: Paint) -> Run {
   Run { text: "  ", style: shaded(Style {}, shade, paint) }
 }
 
+// This has to fit on one line, so it's terser when it has names to give.
 pub fn describe(troop: Troop, cell: Cell) -> Text {
-  cover = match shade_at(troop.ground, troop.posts(), cell) {
-    :guarded => "Watched, and in earshot of a sentry."
-    :watched => "Watched, but too far to hear a call."
-    :earshot => "In earshot of a sentry, but not watched."
-    :dark => "Not watched, and out of earshot."
+  (cover, terse_cover) = describe_cover(shade_at(troop.ground, troop.posts(), cell))
+  if troop.ground.burrow_at(cell) is some(burrow) {
+    inside = troop.meerkats.filter(meerkat => meerkat.state == :hiding(burrow))
+    if not inside.is_empty() {
+      names = inside.map(meerkat => meerkat.name.title).join(", ")
+      capacity = troop.ground.burrows[burrow].capacity
+      return "{names} in this burrow for {capacity}, room for {troop.room_in(burrow)}. {terse_cover}"
+    }
   }
 
   "{describe_ground(troop, cell)}. {cover}"
+}
+
+table describe_cover(shade: Shade) -> (Str, Str) {
+  :guarded => ("Watched, and in earshot of a sentry.", "Watched, and in earshot.")
+  :watched => ("Watched, but too far to hear a call.", "Watched, but out of earshot.")
+  :earshot => ("In earshot of a sentry, but not watched.", "In earshot, but not watched.")
+  :dark    => ("Not watched, and out of earshot.", "Not watched, out of earshot.")
 }
 
 fn describe_ground(troop: Troop, cell: Cell) -> Text {

@@ -791,3 +791,32 @@ test "the dawn news names just those who are too hungry to stand sentry" {
   app.day.turns_played = 21
   expect not press(edit app, "   n").text().contains("too hungry") and bellies(app) == [1; 6]
 }
+
+fn status_on(screen: tui.Frame) -> Text { screen.text().lines()[17] }
+
+test "the line under the map names whoever is inside the burrow at the cursor" {
+  var app = second_dawn()
+  expect status_on(press(edit app, ""))
+    == "Asha, Ebo, Fig in this burrow for 3, room for 0. Not watched, out of earshot."
+  expect status_on(press(edit app, "1w"))
+    == "Ebo, Fig in this burrow for 3, room for 1. Watched, and in earshot."
+  expect status_on(press(edit app, "hkkkkk")).starts_with("Cleo in this burrow for 1, room for 0.")
+}
+
+test "that line leaves out one who is still running for the burrow" {
+  var app = app_on("3A.......B")
+  expect status_on(press(edit app, "2b")).starts_with("A burrow for 3, with room for 2.")
+  expect status_on(press(edit app, "1b")).starts_with("Asha in this burrow for 3, room for 1.")
+}
+
+test "that line fits with the three longest names, however the burrow is shaded" {
+  (picture, cover) = each(
+    ("3ABC^D", "Watched, and in earshot."),
+    ("3ABC...^D", "Watched, but out of earshot."),
+    ("3A#B^D\nC", "In earshot, but not watched."),
+    ("3A#B...^D\nC", "Not watched, out of earshot."),
+  )
+  var app = app_on(picture)
+  expect status_on(press(edit app, "4w1b2b3b"))
+    == "Asha, Bongo, Cleo in this burrow for 3, room for 0. {cover}"
+}
