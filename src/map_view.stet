@@ -13,10 +13,15 @@ pub const map_columns = 2 * map_width
 data Tile { glyph: Text, style: Style = Style {} }
 
 const danger = Style { color: :numbered(210), bold: true }
+const marker = Style { color: :numbered(231), bold: true }
+
+// It takes all eight cells around a burrow, so that the other five meerkats can't cover it.
+const burrow_frame: [[Str; 3]; 3] = [[" ┌", "──", "┐ "], [" │", "  ", "│ "], [" └", "──", "┘ "]]
 
 pub fn draw_map(edit frame: Frame, app: App, paint: Paint) {
   day = app.shown_day()
   posts = app.shaded_posts()
+  picked = day.troop.meerkats[app.selected]
   for cell in all_cells {
     var floor = mark_tile(day, app.selected, cell) else ground_tile(day.troop, cell)
     floor.style = shaded(floor.style, shade_at(day.troop.ground, posts, cell), paint)
@@ -28,6 +33,7 @@ pub fn draw_map(edit frame: Frame, app: App, paint: Paint) {
       }
     }
 
+    if picked.state is :hiding(_) and picked.at == cell { tile.style = stressed(tile.style, paint) }
     frame.put(2 * cell.x, cell.y, tile.glyph, tile.style)
   }
 }
@@ -47,7 +53,7 @@ fn animal_tile(day: Day, selected: Member, cell: Cell) -> Tile? {
   Tile { glyph: badge(meerkat), style: badge_style(meerkat, who == selected) }
 }
 
-// A predator's cry or tracks, or where the selected meerkat is going.
+// A predator's cry or tracks, or where the selected meerkat is going or hiding.
 fn mark_tile(day: Day, selected: Member, cell: Cell) -> Tile? {
   meerkat = day.troop.meerkats[selected]
   if day.troop.ground.burrow_at(cell) is not none { return none }
@@ -57,8 +63,27 @@ fn mark_tile(day: Day, selected: Member, cell: Cell) -> Tile? {
     return Tile { glyph: "~~", style: danger }
   }
 
+  // The frame only goes on bare sand, so it hides nothing.
+  if meerkat.state is :hiding(_)
+      and cell.touches(meerkat.at)
+      and ground_tile(day.troop, cell).glyph.is_blank() {
+    return Tile {
+      glyph: burrow_frame[cell.y - meerkat.at.y + 1][cell.x - meerkat.at.x + 1],
+      style: marker,
+    }
+  }
+
   if meerkat.state is not :out or meerkat.order.at != cell { return none }
-  Tile { glyph: "×{selected + 1}", style: Style { color: :numbered(231), bold: true } }
+  Tile { glyph: "×{selected + 1}", style: marker }
+}
+
+// Picks out the framed burrow's own cell. It leaves alone whatever shows the shade, which is the
+// background with colors, and reverse video and underlining without.
+fn stressed(style: Style, paint: Paint) -> Style {
+  match paint {
+    :colors => Style { ..style, color: :numbered(231), underline: true }
+    :styles => Style { ..style, bold: true, italic: true }
+  }
 }
 
 fn under_cursor(tile: Tile) -> Tile {

@@ -820,3 +820,44 @@ test "that line fits with the three longest names, however the burrow is shaded"
   expect status_on(press(edit app, "4w1b2b3b"))
     == "Asha, Bongo, Cleo in this burrow for 3, room for 0. {cover}"
 }
+
+// The nine cells around `center`, a row at a time.
+fn glyphs_around(screen: tui.Frame, center: Cell) -> List<Text> {
+  [-1, 0, 1].map(
+    dy => [-1, 0, 1].map(dx => glyph_on(screen, at(center.x + dx, center.y + dy))).join("")
+  )
+}
+
+test "the burrow that the picked meerkat is in has a frame, with colors or without" {
+  var app = second_dawn()
+  paint = each(Paint.all)
+  for who, burrow in places(app) {
+    screen = press(edit app, "{who + 1}", paint: paint)
+    expect glyphs_around(screen, burrow) == [" ┌──┐ ", " │{glyph_on(screen, burrow)}│ ", " └──┘ "]
+    expect screen.text().count("┌") == 1
+  }
+
+  expect not press(edit app, "r", paint: paint).text().contains("┌")
+}
+
+test "the frame hides no meerkat, and isn't drawn for one who is still running" {
+  var app = App.new(3)
+  expect glyphs_around(press(edit app, "1b"), home) == ["5?──6?", "2?Ω23?", " └4?┘ "]
+  screen = press(edit app, "3b4b2b").text()
+  expect screen.contains("▸2! Bongo fleeing") and not screen.contains("┘")
+}
+
+test "that burrow's own cell stands out too, even under the cursor, and keeps its shade" {
+  var app = app_on(each("B3C.D^\n.A", "B3C.D\n.A"))
+  paint = each(Paint.all)
+  _ = press(edit app, "4w1b" + each("", "j"))
+  screen = press(edit app, "1", paint: paint)
+  expect [0, 1, 2].map(x => glyph_on(screen, at(x, 0))) == ["2?", "Ω2", "3?"]
+  picked = style_on(screen, at(1, 0))
+  other = style_on(press(edit app, "2", paint: paint), at(1, 0))
+  expect picked.background == other.background and picked.reverse == other.reverse
+  match paint {
+    :colors => expect picked.underline and not other.underline
+    :styles => expect picked.bold and not other.bold and picked.underline == other.underline
+  }
+}
