@@ -2,21 +2,23 @@
 import extra/term_ui as ui
 import extra/tui { Run, Style }
 import ./cell { Cell }
-import ./meerkat { fed_belly }
+import ./ground { regrowth }
+import ./meerkat { fed_belly, night_hunger }
+import ./season { days_in_season }
 import ./shading { Paint, Shade, shade_at, shaded }
 import ./sight { call_range, sight_range }
 import ./species { Species }
 import ./troop { Troop, pace }
 
 pub fn help_page() {
-  ui.panel("How to play", height: :fill, gap: 1, padding: (1, 0), () => {
+  ui.panel("How to play", height: :fill, padding: (1, 0), () => {
     topic(
       "Goal",
       "Bring all six meerkats to dusk with a belly of {fed_belly} or more. Each turn a digger gains 3, a sentry loses 2, and anyone else loses 1.",
     )
     topic(
       "Orders",
-      "Pick a meerkat with 1-6 or Tab, and aim with the arrows or hjkl. Then d digs at the grubs nearest the cursor, w stands sentry on the nearest mound, and m just moves. They walk {pace} cells a turn, and keep at a job until you change it. Send another to a sentry's mound to relieve it.",
+      "Pick a meerkat with 1-6 or Tab, and aim with the arrows or hjkl. Then d digs at the grubs nearest the cursor, w stands sentry on the nearest mound or relieves whoever is on it, and m just moves. They walk {pace} cells a turn, and keep at a job until you change it.",
     )
     topic(
       "Sentries",
@@ -24,11 +26,19 @@ pub fn help_page() {
     )
     topic(
       "Danger",
-      "You hear where a predator comes in (??), but it's hidden until it steps on watched ground. It pounces on a meerkat from the next cell and chases it away, so keep the ground around your diggers watched. Jackals sneak {Species.jackal.speed} steps a turn and hawks fly {Species.hawk.speed}, or {Species.jackal.spotted_speed} and {Species.hawk.spotted_speed} once they're seen.",
+      "You hear where a predator comes in (??), but it's hidden until it steps on watched ground. It pounces on a meerkat from the next cell and chases it away, so keep the ground around your diggers watched. Jackals sneak {Species.jackal.speed} steps a turn and hawks fly {Species.hawk.speed}, or {Species.jackal.spotted_speed} and {Species.hawk.spotted_speed} once seen.",
     )
     topic(
       "Alarm",
       "All who hear it run for the nearest burrow with room. Use b for anyone who didn't hear, and r to send everyone back to work.",
+    )
+    topic(
+      "Season",
+      "A season is {days_in_season} days on the same ground, and scores a point for each meerkat fed at each dusk. On an evening tally, n passes the night and a tries that day again.",
+    )
+    topic(
+      "Night",
+      "All sleep in burrows, and stay there until you order them out or press r. Bellies lose {night_hunger}, and one who was chased away comes back empty. Each cell grows back {regrowth} grubs, up to what it began with.",
     )
   })
 }

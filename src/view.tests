@@ -861,3 +861,10 @@ test "that burrow's own cell stands out too, even under the cursor, and keeps it
     :styles => expect picked.bold and not other.bold and picked.underline == other.underline
   }
 }
+
+test "the help explains the season and the night, to its last word" {
+  var app = second_dawn()
+  screen = press(edit app, "?").text()
+  expect screen.contains("A season is 5 days") and screen.contains("n passes the night")
+  expect screen.contains("Bellies lose 6") and screen.contains("2 grubs, up to what it began with.")
+}
