@@ -1,8 +1,9 @@
-// Plays whole days by fixed plans, to check that the game rewards keeping watch. A plan uses only
-// what the screen shows.
+// Plays whole days and seasons by fixed plans, to check that the game rewards keeping watch. A plan
+// uses only what the screen shows.
 import ./cell { Cell, all_cells }
 import ./day { Day }
 import ./meerkat { Job }
+import ./season { Season }
 import ./sight
 import ./tally { Tally }
 import ./troop { Member, Troop, members, pace }
@@ -74,8 +75,9 @@ fn watch_and_dig(edit troop: Troop) {
   }
 }
 
-fn play(plan: Plan, seed: u32) -> Tally {
-  var day = Day.new(seed), danger_turns = 0
+// Returns the day at dusk.
+fn play(plan: Plan, take dawn: Day) -> Day {
+  var day = dawn, danger_turns = 0
   while not day.is_over() {
     danger_turns -= 1
     for item in day.news {
@@ -99,10 +101,12 @@ fn play(plan: Plan, seed: u32) -> Tally {
     _ = day.end_turn()
   }
 
-  Tally.of(day.troop)
+  day
 }
 
-fn tallies(plan: Plan) -> List<Tally> { List.filled_by(40, seed => play(plan, u32(seed))) }
+fn tallies(plan: Plan) -> List<Tally> {
+  List.filled_by(40, seed => Tally.of(play(plan, Day.new(u32(seed))).troop))
+}
 
 test "a troop with no sentry loses most of its number" {
   expect tallies(:dig_regardless).all(tally => tally.chased_away >= 3)
@@ -116,4 +120,24 @@ test "taking turns on watch feeds most of the troop, but a perfect day takes mor
   days = tallies(:take_turns_watching)
   expect days.sum(tally => tally.fed) >= 4 * days.size
   expect 1 <= days.count(tally => tally.fed == 6) <= days.size / 2
+}
+
+// How many were fed on each of the five days, over forty seasons.
+fn fed_by_day(plan: Plan) -> [Int; 5] {
+  var fed = [0; 5]
+  for number in 0..40 {
+    var season = Season.new(u32(number))
+    while not season.is_over() { season.keep(play(plan, season.dawn)) }
+    for day, dusk in season.dusks { fed[day] += Tally.of(dusk).fed }
+  }
+
+  fed
+}
+
+test "on every day of a season, taking turns on watch feeds more than ignoring or hiding" {
+  set_time_limit(120s)
+  watching = fed_by_day(:take_turns_watching)
+  for other in [fed_by_day(:dig_regardless), fed_by_day(:hide_at_every_cry)] {
+    for day in 0..5 { expect watching[day] > other[day] }
+  }
 }
