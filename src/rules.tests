@@ -1,8 +1,10 @@
-// Plays days with random orders, and checks the rules in NOTES.md after each one.
+// Plays days and seasons with random orders, and checks the rules in NOTES.md after each one.
 import random { Rng }
 import ./cell { Cell, all_cells }
 import ./day { Day }
 import ./meerkat { Job, Meerkat }
+import ./ground { Ground }
+import ./season { Season }
 import ./shading { shade_at }
 import ./troop { Member, Troop, members }
 
@@ -15,7 +17,10 @@ fn give_random_order(edit troop: Troop, edit sent: List<Member>, edit rng: Rng) 
   before = troop
   match rng.below(8) {
     0 => troop.take_cover(who)
-    1..=2 => troop.resume_work()
+    1..=2 => {
+      troop.resume_work()
+      check_sleepers(before, troop)
+    }
     else => {
       job = Job.all[rng.below(3)]
       troop.give_order(who, job, near) catch _ {
@@ -29,6 +34,19 @@ fn give_random_order(edit troop: Troop, edit sent: List<Member>, edit rng: Rng) 
   }
 
   check_watches(before, troop, sent)
+}
+
+// Those who are still as they woke come out idle, next to their burrows.
+fn check_sleepers(before: Troop, after: Troop) {
+  for who, was in before.meerkats {
+    now = after.meerkats[who]
+    expect now.refuge() is none
+    if was.state is not :hiding(_) or was.order.at != was.at { continue }
+    expect now.is_at_work()
+      and now.order.job is :wait
+      and 1 <= distance_squared(was.at, now.at) <= 2
+    expect after.meerkats.count(other => other.state is :out and other.order.at == now.at) == 1
+  }
 }
 
 // Only hunger, its own next order, or one who was sent to the mound after it ends a meerkat's
@@ -142,7 +160,12 @@ fn check_runner(before: Meerkat, after: Meerkat, troop: Troop) {
 
 // Returns how many alarms there were.
 fn play_at_random(seed: u32) -> Int {
-  var day = Day.new(seed), rng = random.stream(seed, 1), alarms = 0, sent = List<Member>()
+  var day = Day.new(seed), rng = random.stream(seed, 1)
+  play_to_dusk(edit day, edit rng)
+}
+
+fn play_to_dusk(edit day: Day, edit rng: Rng) -> Int {
+  var alarms = 0, sent = List<Member>()
   while not day.is_over() {
     for _ in 0..rng.below(8) {
       give_random_order(edit day.troop, edit sent, edit rng)
@@ -188,4 +211,63 @@ test "the rules hold whatever orders are given" (seed: u32) { _ = play_at_random
 
 test "those days have enough alarms to be worth checking" {
   expect List.filled_by(300, seed => play_at_random(u32(seed))).sum() >= 300
+}
+
+// Where each meerkat sleeps, by a slow reading of the rule. Of those who have yet to choose, the
+// shortest way to a free place always goes next.
+fn beds(dusk: Troop) -> List<Size?> {
+  var chosen = dusk.meerkats.map(meerkat => meerkat.refuge())
+  for is_chased_away in [false, true] {
+    loop {
+      var ways = List<(Int, Size, Size)>()
+      for who, meerkat in dusk.meerkats {
+        if chosen[who] is not none or (meerkat.state is :chased_away) != is_chased_away { continue }
+        for index, burrow in dusk.ground.burrows {
+          if chosen.count(bed => bed == some(index)) == burrow.capacity { continue }
+          ways.push((distance_squared(meerkat.at, burrow.at), who, index))
+        }
+      }
+
+      (_, who, index) = ways.min() else break
+      chosen[who] = index
+    }
+  }
+
+  chosen
+}
+
+fn check_night(first: Ground, dusk: Troop, dawn: Day) {
+  check_positions(dawn.troop)
+  expect dawn.troop.meerkats.map(meerkat => meerkat.refuge()) == beds(dusk)
+  for who, was in dusk.meerkats {
+    now = dawn.troop.meerkats[who]
+    expect now.state is :hiding(_) and now.grubs_eaten == 0 and now.turns_watched == 0
+    expect now.belly == if was.state is :chased_away or was.belly < 6 { 0 } else { was.belly - 6 }
+  }
+
+  for cell in all_cells {
+    expect dusk.ground.grubs_at(cell) <= first.grubs_at(cell)
+    missing = first.grubs_at(cell) - dusk.ground.grubs_at(cell)
+    expect first.grubs_at(cell) - dawn.troop.ground.grubs_at(cell) == max(missing - 2, 0)
+  }
+}
+
+fn play_season_at_random(number: u32) {
+  first = Day.new(number)
+  var season = Season.new(number), rng = random.stream(number, 1)
+  expect season.dawn == first
+  while not season.is_over() {
+    var day = copy season.dawn
+    _ = play_to_dusk(edit day, edit rng)
+    season.keep(day)
+    if not season.is_over() { check_night(first.troop.ground, day.troop, season.dawn) }
+  }
+
+  expect season.score()
+    == members.sum(who => season.record_of(who).outcomes.count(day => day is :fed))
+}
+
+test "the rules hold through a season's days and nights" (number: u32) {
+  set_time_limit(120s)
+  play_season_at_random(number)
 }
