@@ -92,6 +92,9 @@ pub fn Day.end_turn(edit self) -> Scene? {
   claim @troop.ground.terrain == old @troop.ground.terrain
   claim @troop.ground.burrows == old @troop.ground.burrows
 
+  // Nothing grows by day.
+  claim @troop.ground.has_no_more_grubs_than(old @troop.ground)
+
   spec moment = (old self).at_alarm()
 
   // When the alarm is decided, everyone is as the player left them, unless they've just been
@@ -188,6 +191,7 @@ fn Day.play_to_alarm(edit self) {
   claim not @has_alarm() and @troop.is_as_left_in(old @troop)
   claim @has_crept_from(old self, (old @troop).posts())
   claim every who in 0..troop_size { @troop.is_one_meal_after(old @troop, who) }
+  claim @troop.ground.has_no_more_grubs_than(old @troop.ground)
 
   posts = @troop.posts()
   @news.clear()

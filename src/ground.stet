@@ -45,3 +45,7 @@ pub fn Ground.regrown(self, first: Ground) -> Ground {
 
   Ground { ..self, grubs }
 }
+
+pub spec fn Ground.has_no_more_grubs_than(self, other: Ground) -> Bool {
+  every index in 0..cell_count { @grubs[index] <= other.grubs[index] }
+}

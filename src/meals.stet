@@ -23,6 +23,7 @@ pub fn Troop.work(edit self) {
   // Nobody moves or changes its job, and only the grubs change on the ground.
   claim every who in 0..troop_size { @meerkats[who].is_placed_as((old @meerkats)[who]) }
   claim @ground.terrain == old @ground.terrain and @ground.burrows == old @ground.burrows
+  claim @ground.has_no_more_grubs_than(old @ground)
 
   for who in 0..troop_size {
     // The prover can do without these, but takes several times as long.

@@ -16,6 +16,12 @@ pub fn Troop.after_night(self, first: Ground) -> Troop {
     }
   }
 
+  // Nobody loses a nearer place to one who was chased away.
+  claim every who in 0..troop_size {
+    before = @meerkats[who]
+    if before.state is :out { result.has_place_ahead_of_the_chased(self, who) }
+  }
+
   // The night takes 6 from each belly, and all from one who was chased away. It never adds any.
   claim every who in 0..troop_size {
     before = @meerkats[who]
@@ -26,6 +32,7 @@ pub fn Troop.after_night(self, first: Ground) -> Troop {
 
   // Only the grubs change on the ground.
   claim result.ground.terrain == @ground.terrain and result.ground.burrows == @ground.burrows
+  claim result.ground.has_no_more_grubs_than(first)
   claim every cell: Cell {
     result.ground.grubs_at(cell) == min(@ground.grubs_at(cell) + 2, first.grubs_at(cell))
   }
@@ -42,6 +49,20 @@ pub fn Troop.after_night(self, first: Ground) -> Troop {
 
 // The troop once everyone has a place. Those who were chased away come back last.
 fn Troop.at_bedtime(self) -> Troop {
+  claim result.ground == @ground
+  claim every who in 0..troop_size {
+    before = @meerkats[who]
+    if before.refuge() is none {
+      result.has_nearest_place(who, before.at)
+    } else {
+      result.meerkats[who].refuge() == before.refuge()
+    }
+  }
+
+  claim every who in 0..troop_size {
+    if @meerkats[who].state is :out { result.has_place_ahead_of_the_chased(self, who) }
+  }
+
   var troop = copy self
   troop.turn_in()
   for who in 0..troop_size {
@@ -53,7 +74,33 @@ fn Troop.at_bedtime(self) -> Troop {
 }
 
 // Everyone who is out chooses a burrow, as if an alarm were called from where each one stands.
-fn Troop.turn_in(edit self) { @scatter(@meerkats.map(meerkat => meerkat.at)) }
+fn Troop.turn_in(edit self) {
+  claim every who in 0..troop_size {
+    before = (old @meerkats)[who]
+    if before.state is :out { @flees_to_nearest(who, before.at) } else { @meerkats[who] == before }
+  }
+
+  // Nobody gets into a burrow that was full.
+  claim every who in 0..troop_size {
+    if (old @meerkats)[who].state is :out and @meerkats[who].refuge() is some(chosen) {
+      not (old self).is_full(chosen)
+    }
+  }
+
+  @scatter(@meerkats.map(meerkat => meerkat.at))
+}
+
+// Nobody who was chased away has a place that was nearer to the meerkat at `dusk` than its own.
+spec fn Troop.has_place_ahead_of_the_chased(self, dusk: Troop, who: Member) -> Bool {
+  from = dusk.meerkats[who].at
+  every other in 0..troop_size {
+    if dusk.meerkats[other].state is :chased_away {
+      @meerkats[who].refuge() is some(own)
+        and @meerkats[other].refuge() is some(theirs)
+        and @distance_to(own, from) <= @distance_to(theirs, from)
+    }
+  }
+}
 
 // A meerkat wakes with an order to wait in its burrow, which the player can't give.
 fn Troop.awaits_first_order(self, who: Member) -> Bool {

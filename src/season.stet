@@ -1,6 +1,5 @@
 // Five days on the same ground. A day is played on a copy of its dawn, and the season only hears of
 // the attempt that the player keeps.
-import ./cell { Cell }
 import ./day { Day }
 import ./ground { Ground }
 import ./raids
@@ -21,9 +20,7 @@ pub type Season {
 }
   claim @dusks.size <= days_in_season
   // No dawn has more grubs on any cell than the first.
-  claim every cell: Cell {
-    @dawn.troop.ground.grubs_at(cell) <= @first_ground.grubs_at(cell)
-  }
+  claim @dawn.troop.ground.has_no_more_grubs_than(@first_ground)
   claim every method {
     @number == old @number and @first_ground == old @first_ground
   }
