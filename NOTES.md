@@ -1,7 +1,7 @@
 # Notes
 
 ## Open questions about the spec
-None.
+- Should `u` let a meerkat step in? One who was found waiting beside its place goes back to waiting, even if the passer-by has left since, because `u` must give it just the place that it was found in. That also lets the passer-by go back after it. It steps in after the next order for anyone, but if Space comes first it misses that turn's work.
 
 ## Rules that must always hold
 1. No alarm sounds unless a meerkat who was on watch when the turn was ended has a clear line of sight from its mound to a predator.
@@ -15,6 +15,9 @@ None.
 9. After every night all six wake in burrows, none is over its capacity, and nobody who chose one passed a nearer burrow with room.
 10. A night never adds to a belly, and no cell ever has more grubs than at the season's first dawn.
 11. The season's tally counts each meerkat once for each day, by that day's last attempt alone.
+12. A meerkat that `u` puts back has just the place and the job that the player found it with this turn.
+13. A `u` that's refused changes nothing for any of the six.
+14. `u` never changes a belly, a count, a grub, a predator or the clock.
 
 ## Other rules
 - A turn goes: eating and hunger, predators move, the alarm, those who heard it run, and then everyone takes the next turn's walk.
@@ -25,10 +28,15 @@ None.
 - A line of sight that only grazes the corner of scrub or a mound is clear.
 - Scrub and mounds hide hawks as they hide jackals.
 - An order takes effect at once, and another in the same turn walks again from where the turn began.
-- No two meerkats stop on one cell, and only a sentry stops on a mound. One whose place is taken by a passer-by stops beside it, and steps in as soon as it's free.
+- No two meerkats stop on one cell, and only a sentry stops on a mound. One whose place is taken by a passer-by stops beside it, and steps in as soon as it's free, though `u` never moves one who is as it was found.
 - A digger whose cell is empty moves to grubs within 2 cells, or else goes idle.
-- A sentry stays up until its relief arrives, and then goes to the nearest grubs. That's final once the newcomer is up, and a later order for the newcomer doesn't put the old sentry back.
+- A sentry stays up until its relief arrives, and then goes to the nearest grubs. Once the newcomer is up, a later order for it doesn't put the old sentry back. Only `u` does, in that turn.
 - A mound goes to the last one who was sent to it. Once that one is up, any who were sent earlier go to the nearest grubs, at their next walk or when they come out of cover.
+- `u` puts the picked meerkat back as it was before this turn's first order, whatever an order, a relief or stepping in has done to it. One who had had no order since it woke is like that again. It never reaches into an earlier turn, does nothing on the DANGER screen or a tally, and ends a `v` preview even if it's refused.
+- The other five keep their orders through a `u`, with one exception. If the picked meerkat is on a mound where it relieved the sentry who was found there this turn, by `w` or `r`, and that sentry has had no order since the relief, both go back or neither does. One who has left the mound again, or only relieved another newcomer, goes back alone.
+- `u` is refused if another stands on the meerkat's cell in the open, has been sent to its grubs or to where it was to wait, or has the last place in its burrow. The line under the map names it and says why.
+- Another who is only on the way to its mound doesn't stop a `u`. The old order keeps its old rank, so the one who was sent later still takes over.
+- One who was chased away has nothing to take back, and nor has one with the place and the job that it was found with, unless a repeated `w` has put it ahead of a relief.
 - Only a sentry who sees a predator calls. Other sentries don't pass the call on, and the caller flees too, unless it was caught.
 - A sentry who is caught keeps watching until that turn's alarm is decided. It calls from its mound for any predator that it sees once all have moved, even the one that caught it. It doesn't run, and takes no place in a burrow.
 - The DANGER screen lists a caught sentry as chased away, but keeps the shading that the alarm was decided by, and "unguarded" follows that shading. From the next turn its mound shades nothing.
@@ -38,8 +46,8 @@ None.
 - Every run takes a meerkat nearer to its burrow, and every map has shelter for all six.
 - `b` makes a runner choose again, counting its own place as free and keeping its burrow on a tie.
 - A runner who is left alone keeps its burrow, even if a nearer place is freed or it hears another alarm.
-- A burrow's place is taken when a meerkat sets off for it, and is kept until it gets another order or is chased away.
-- Meerkats stay in a burrow until they're ordered out.
+- A burrow's place is taken when a meerkat sets off for it, and is kept until it gets another order, `u` takes that back, or it's chased away.
+- Meerkats stay in a burrow until they're ordered out, or `u` takes back this turn's bolt.
 - Two jackals and two hawks come each day, from the edge of the map. Where each came in is marked for two turns.
 - On days 2 to 5, each comes in when 2 to 20 turns have been played, at least 3 turns after the one before, and the times vary across that whole span. Times, kinds and places depend only on the season's number and the day.
 - Over many seasons, taking turns on watch feeds more than ignoring predators or hiding from them.
