@@ -25,6 +25,7 @@ pub fn Troop.work(edit self) {
   claim @ground.terrain == old @ground.terrain and @ground.burrows == old @ground.burrows
   claim @ground.has_no_more_grubs_than(old @ground)
 
+  @found = [none; troop_size]
   for who in 0..troop_size {
     // The prover can do without these, but takes several times as long.
     invariant every done in 0..who { @is_one_meal_after(old self, done) }

@@ -123,13 +123,14 @@ spec fn Troop.is_at_most_relieved(self, before: Troop, who: Member) -> Bool {
 }
 
 // Whoever stopped short because its place was taken steps in, if that's now free. The cell that it
-// leaves may be another's place in turn.
-fn Troop.close_up(edit self) {
+// leaves may be another's place in turn. Those in `staying` are left where they are.
+fn Troop.close_up(edit self, staying: [Member] = []) {
   claim @keeps_nobody_waiting()
   claim every who in 0..troop_size { @has_at_most_stepped_in(old self, who) }
 
   loop {
-    who = members.first_where(any_one => @can_step_in(any_one)) else break
+    who = members.first_where(any_one => @can_step_in(any_one) and not staying.has(any_one))
+      else break
     @meerkats[who].at = @meerkats[who].order.at
   }
 }

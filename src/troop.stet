@@ -1,9 +1,10 @@
 // The six meerkats, and the ground that they're on.
-part orders, meals, refuge, night, proofs/shelter, proofs/running
+part orders, meals, refuge, recall, night, proofs/shelter, proofs/running
 
+import arrays
 import ./cell { Cell, all_cells }
 import ./ground { Ground }
-import ./meerkat { Job, Meerkat, Order }
+import ./meerkat { Job, Meerkat, Name, Order }
 import ./news { News }
 import ./sight
 
@@ -18,6 +19,9 @@ pub type Troop {
   pub readonly ground: Ground,
   pub readonly meerkats: [Meerkat; troop_size],
   orders_given: Size = 0,
+  // Each one as the player found it this turn. It's none for one who was chased away, and for all
+  // six once the turn is being played.
+  found: [Meerkat?; troop_size],
 }
   // No burrow exceeds its capacity, counting those inside and those on their way.
   claim every burrow in 0..@ground.burrows.size {
@@ -93,7 +97,7 @@ pub fn Troop.new(ground: Ground, places: [Cell]) -> Troop {
     Meerkat.new(:ebo, places[4]),
     Meerkat.new(:fig, places[5]),
   ]
-  Troop { ground, meerkats }
+  Troop { ground, meerkats, found: as_found(meerkats) }
 }
 
 // The troop as it wakes, around the first burrow.
@@ -167,6 +171,7 @@ pub fn Troop.begin_turn(edit self) -> List<News> {
   }
 
   @close_up()
+  @found = as_found(@meerkats)
   news
 }
 
@@ -199,5 +204,6 @@ pub fn Troop.chase_away(edit self, who: Member) {
   claim @meerkats[who] == Meerkat { ..(old @meerkats)[who], state: :chased_away }
   claim every other in 0..troop_size { other == who or @meerkats[other] == (old @meerkats)[other] }
 
+  @found[who] = none
   @meerkats[who].state = :chased_away
 }
