@@ -16,7 +16,7 @@ pub data App {
   is_surveying: Bool = false,
   is_reading_help: Bool = false,
   is_confirming_quit: Bool = false,
-  // Why the last order couldn't be carried out.
+  // Why the last order couldn't be carried out, or what came of taking one back.
   notice: Text = "",
 }
 
@@ -76,6 +76,17 @@ pub fn App.take_cover(edit self) {
 pub fn App.resume_work(edit self) {
   @is_surveying = false
   @day.troop.resume_work()
+}
+
+pub fn App.take_back(edit self) {
+  @is_surveying = false
+  name = @day.troop.meerkats[@selected].name.title
+  @day.troop.take_back(@selected) catch obstacle {
+    @notice = "{name} {obstacle.reason()}."
+    return
+  }
+
+  @notice = "{name} is back as the turn began."
 }
 
 pub fn App.end_turn(edit self) {

@@ -9,6 +9,16 @@ pub type Obstacle =
   | place_promised(Name)
   | burrow_full
 
+pub fn Obstacle.reason(self) -> Text {
+  match self {
+    :nothing_to_take_back => "has nothing to take back"
+    :cell_taken(other) => "can't go back, as {other.title} has taken that cell"
+    :grubs_promised(other) => "can't go back, as {other.title} has been sent to those grubs"
+    :place_promised(other) => "can't go back, as {other.title} has been sent to that place"
+    :burrow_full => "can't go back, as that burrow has no room left"
+  }
+}
+
 // What `take_back` would go back to, if the player were to find the meerkats like this.
 fn as_found(meerkats: [Meerkat; troop_size]) -> [Meerkat?; troop_size] {
   arrays.map(meerkats, meerkat => if meerkat.state is :chased_away { none } else { some(meerkat) })

@@ -125,6 +125,7 @@ fn planning_keys(edit app: App) {
     ("w", "watch"),
     ("m", "move"),
     ("b", "bolt for a burrow"),
+    ("u", "take back"),
   ])
   key_line([
     ("space", "end turn"),
@@ -206,6 +207,7 @@ fn order_keys(edit app: App) {
   if ui.is_pressed(:char('m')) { app.give_order(:wait) }
   if ui.is_pressed(:char('b')) { app.take_cover() }
   if ui.is_pressed(:char('r')) { app.resume_work() }
+  if ui.is_pressed(:char('u')) { app.take_back() }
   if ui.is_pressed(:char(' ')) { app.end_turn() }
 }
 

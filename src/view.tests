@@ -243,7 +243,7 @@ test "a hawk raises the alarm on just the cells that the screen shades as watche
 test "an order or the end of the turn puts the real shading back after a preview" {
   var app = app_on("3.A:\n....^")
   expect shade_on(press(edit app, "v"), at(4, 4)) is :guarded
-  screen = press(edit app, each("d", "m", "b", "r", " "))
+  screen = press(edit app, each("d", "m", "b", "r", "u", " "))
   expect shade_on(screen, at(4, 4)) is :dark and not screen.text().contains("preview")
 }
 
@@ -867,4 +867,132 @@ test "the help explains the season and the night, to its last word" {
   screen = press(edit app, "?").text()
   expect screen.contains("A season is 5 days") and screen.contains("n passes the night")
   expect screen.contains("Bellies lose 6") and screen.contains("2 grubs, up to what it began with.")
+}
+
+// Season 3, with Asha on watch, Bongo digging, and the cursor on the empty burrow at home.
+fn second_turn() -> App {
+  var app = App.new(3)
+  _ = press(edit app, "1w2d3d4d5d6d ")
+  app
+}
+
+// Both the map and the list show the meerkat at `cell`, doing `activity`.
+fn shows(screen: tui.Frame, who: Int, activity: Str, cell: Cell) -> Bool {
+  glyph_on(screen, cell).starts_with("{who + 1}")
+    and screen.text().contains("{names[who].pad_end(6)}{activity}")
+}
+
+// u says why it can't, and nothing else changes.
+fn check_u_refused(edit app: App, pick: Str, line: Str) {
+  before = app.day
+  expect status_on(press(edit app, "{pick}u")) == line and app.day == before
+}
+
+test "u takes back all of the picked meerkat's orders, and costs nothing" {
+  var app = second_turn()
+  expect shows(press(edit app, "2m2b3m"), 2, "idle", at(13, 8)) and places(app)[1] == home
+  screen = press(edit app, "2u")
+  expect shows(screen, 1, "digging", at(14, 6)) and shows(screen, 2, "idle", at(13, 8))
+  expect glyph_on(screen, home) == "Ω3" and status_on(screen) == "Bongo is back as the turn began."
+  check_u_refused(edit app, "", "Bongo has nothing to take back.")
+
+  var untouched = second_turn()
+  expect press(edit app, "3u ").runs() == press(edit untouched, "3 ").runs()
+  expect app.day.troop.meerkats == untouched.day.troop.meerkats
+  expect app.day.troop.ground == untouched.day.troop.ground
+  expect bellies(app) == [6, 16, 16, 16, 16, 16]
+}
+
+test "u is refused while another has the meerkat's cell" {
+  var app = second_turn()
+  expect shows(press(edit app, "2mkk3d"), 2, "digging", at(14, 6))
+  check_u_refused(edit app, "2", "Bongo can't go back, as Cleo has taken that cell.")
+  expect shows(press(edit app, ""), 1, "idle", at(14, 7))
+  _ = press(edit app, "3u2u")
+  expect app.day.troop.meerkats == second_turn().day.troop.meerkats
+}
+
+test "u is refused while another is on the way to the meerkat's grubs or its place" {
+  var app = second_turn()
+  expect shows(press(edit app, "2mkk6d"), 5, "walking", at(15, 6))
+  check_u_refused(edit app, "2", "Bongo can't go back, as Fig has been sent to those grubs.")
+
+  app = app_on("6.A......B")
+  _ = press(edit app, "1mll2m")
+  check_u_refused(edit app, "1", "Asha can't go back, as Bongo has been sent to that place.")
+}
+
+test "u is refused while the meerkat's burrow is full" {
+  var app = App.new(3)
+  _ = press(edit app, "1b2b3b 1d4b")
+  check_u_refused(edit app, "1", "Asha can't go back, as that burrow has no room left.")
+}
+
+test "u puts a walker back on its way, and never reaches into an earlier turn" {
+  var app = second_turn()
+  expect shows(press(edit app, "h".repeat(12) + "2m "), 1, "walking", at(6, 6))
+  check_u_refused(edit app, "", "Bongo has nothing to take back.")
+  expect press(edit app, "b").text().contains("Bongo in a burrow") and places(app)[1] == west
+  screen = press(edit app, "u")
+  expect shows(screen, 1, "walking", at(6, 6)) and glyph_on(screen, west) == "Ω1"
+  _ = press(edit app, " ")
+  expect places(app)[1] == at(3, 8)
+}
+
+// Neither the state nor the screen changes.
+fn check_u_ignored(edit app: App, title: Str) {
+  before = app
+  screen = press(edit app, "")
+  expect screen.text().contains(title)
+  expect press(edit app, "u").runs() == screen.runs() and app == before
+}
+
+test "u does nothing on the DANGER screen, and afterwards sends one runner back after r" {
+  var app = App.new(18)
+  _ = press(edit app, "1w2d3d4d5d6d    ")
+  check_u_ignored(edit app, "DANGER!")
+  found = press(edit app, " ")
+  expect shows(found, 5, "fleeing", at(22, 3)) and glyph_on(found, at(23, 3)) == "Ω1"
+  expect shows(press(edit app, "r"), 5, "digging", at(14, 3))
+  others = copy app.day.troop.meerkats[..5]
+  screen = press(edit app, "6u")
+  expect shows(screen, 5, "fleeing", at(22, 3)) and glyph_on(screen, at(23, 3)) == "Ω1"
+  expect app.day.troop.meerkats[..5] == others and others.all(meerkat => meerkat.state is :out)
+}
+
+test "u does nothing on a tally" {
+  var app = App.new(3)
+  _ = press(edit app, "1b2b3b4b5b6b{" ".repeat(23)}1d ")
+  check_u_ignored(edit app, "Evening tally")
+  _ = press(edit app, "n{" ".repeat(24)}".repeat(4) + "n")
+  check_u_ignored(edit app, "The season's tally")
+}
+
+test "u makes a sleeper one who has had no order again" {
+  var app = App.new(3)
+  _ = press(edit app, "1b2b3b4b5b6b{" ".repeat(24)}nr")
+  screen = press(edit app, "2u1u")
+  expect places(app)[..2] == [home, home] and glyph_on(screen, home) == "Ω1"
+  expect screen.text().count("in a burrow\n") == 2 and screen.text().count(" idle") == 4
+  after = press(edit app, "r")
+  for who in 0..2 {
+    expect shows(after, who, "idle", places(app)[who]) and places(app)[who].touches(home)
+  }
+}
+
+test "u has nothing to take back for one who was chased away" {
+  var app = App.new(114)
+  expect press(edit app, "1w2d3d4d5d6d     r  ").text().contains("Asha  chased away")
+  check_u_refused(edit app, "1", "Asha has nothing to take back.")
+}
+
+test "a new order can follow u, which ends a preview and says its line until the next key" {
+  var app = second_turn(), direct = second_turn()
+  expect status_on(press(edit app, "2mvu")) == "Bongo is back as the turn began."
+  expect press(edit app, "b").runs() == press(edit direct, "2b").runs()
+}
+
+test "the keys at the foot of the screen list u" {
+  var app = App.new(3)
+  expect press(edit app, "").text().lines()[22].trim().ends_with("b bolt for a burrow  u take back")
 }
