@@ -27,11 +27,14 @@ pub fn Troop.give_order(edit self, who: Member, job: Job, near: Cell) {
   if @meerkats[who].state is :chased_away { fail Refusal.chased_away }
   if job is :watch and @meerkats[who].belly == 0 { fail Refusal.too_hungry }
   at = @place_for(who, job, near) else fail Refusal.no_place
+  earlier = @meerkats
   @orders_given += 1
   @meerkats[who].order = Order { job, at, number: @orders_given }
   @meerkats[who].state = :out
   @walk(who)
   @close_up()
+  @note_reliefs(earlier)
+  @relieved_by[who] = none
 }
 
 // The meerkat has been told to watch, and anyone else who was sent to that mound was sent before

@@ -24,15 +24,50 @@ fn as_found(meerkats: [Meerkat; troop_size]) -> [Meerkat?; troop_size] {
   arrays.map(meerkats, meerkat => if meerkat.state is :chased_away { none } else { some(meerkat) })
 }
 
-// Puts a meerkat back as the player found it this turn.
+// Puts a meerkat back as the player found it this turn, along with any sentry that it has just
+// relieved.
 pub fn Troop.take_back(edit self, who: Member) {
   was = @found[who] else fail Obstacle.nothing_to_take_back
   if not @has_changed_from(who, was) { fail Obstacle.nothing_to_take_back }
-  if @obstacle_to(who, was) is some(obstacle) { fail obstacle }
-  @meerkats[who] = was
+
+  // Nothing can be in that sentry's way but the newcomer.
+  sentry = members.first_where(other => @has_taken_over(who, other))
+  if @obstacle_to(who, was, sentry) is some(obstacle) { fail obstacle }
+  if sentry is some(other) { @put_back(other) }
+  @put_back(who)
 
   // One who was found waiting for its place has to stay as it was found, even if that's now free.
   @close_up(members.filter(any_one => @found[any_one] == some(@meerkats[any_one])))
+}
+
+fn Troop.put_back(edit self, who: Member) {
+  proved require @found[who] is not none
+
+  @meerkats[who] = @found[who] else never
+  @relieved_by[who] = none
+}
+
+// This goes by how a whole order ends, since one `r` can change a mound's guard twice.
+fn Troop.note_reliefs(edit self, earlier: [Meerkat; troop_size]) {
+  for who in 0..troop_size {
+    mound = earlier[who].at
+    if @was_found_watching(who, mound)
+        and @standing_at(mound) is some(newcomer)
+        and newcomer != who {
+      @relieved_by[who] = newcomer
+    }
+  }
+}
+
+// The newcomer is still on the mound where it relieved the sentry who was found there.
+fn Troop.has_taken_over(self, newcomer: Member, sentry: Member) -> Bool {
+  @relieved_by[sentry] == some(newcomer)
+    and @meerkats[newcomer].is_sentry()
+    and @was_found_watching(sentry, @meerkats[newcomer].at)
+}
+
+fn Troop.was_found_watching(self, who: Member, mound: Cell) -> Bool {
+  @found[who] is some(was) and was.is_sentry() and was.at == mound
 }
 
 // Repeating an order only changes its number, and that only matters between two who want one mound.
@@ -53,8 +88,10 @@ fn is_overtaken(rival: Order, first: Order, repeated: Order) -> Bool {
   rival.job is :watch and rival.at == first.at and first.number < rival.number < repeated.number
 }
 
-fn Troop.obstacle_to(self, who: Member, was: Meerkat) -> Obstacle? {
-  others = @meerkats.filter(other => other.name != was.name and other.state is not :chased_away)
+// `sentry` is going back too, so it's in nobody's way.
+fn Troop.obstacle_to(self, who: Member, was: Meerkat, sentry: Member?) -> Obstacle? {
+  rest = members.filter(other => other != who and some(other) != sentry)
+  others = rest.map(other => @meerkats[other]).filter(other => other.state is not :chased_away)
   if others.first_where(other => other.is_in_the_open() and other.at == was.at) is some(other) {
     return :cell_taken(other.name)
   }

@@ -174,6 +174,7 @@ pub fn Troop.take_cover(edit self, who: Member) {
 
   meerkat = @meerkats[who]
   if not meerkat.is_in_the_open() { return }
+  @relieved_by[who] = none
 
   // A runner frees its place while it chooses, and takes it back on a tie.
   @meerkats[who].state = :out
@@ -204,6 +205,7 @@ spec fn Troop.has_place_for(self, who: Member, burrow: Size) -> Bool {
 // Sends everyone who has taken cover back to the job that they left. One who has had no order since
 // it woke stands idle beside its burrow.
 pub fn Troop.resume_work(edit self) {
+  earlier = @meerkats
   for who in 0..troop_size {
     invariant @keeps_watches_of(old self)
 
@@ -217,6 +219,7 @@ pub fn Troop.resume_work(edit self) {
   }
 
   @close_up()
+  @note_reliefs(earlier)
 }
 
 fn Troop.run_for(edit self, who: Member, burrow: Size, from: Cell) {

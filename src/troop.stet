@@ -22,6 +22,9 @@ pub type Troop {
   // Each one as the player found it this turn. It's none for one who was chased away, and for all
   // six once the turn is being played.
   found: [Meerkat?; troop_size],
+  // For a sentry who was relieved this turn on the mound where it was found, and has had no order
+  // since, the one who took over.
+  relieved_by: [Member?; troop_size] = [none; troop_size],
 }
   // No burrow exceeds its capacity, counting those inside and those on their way.
   claim every burrow in 0..@ground.burrows.size {
@@ -172,6 +175,7 @@ pub fn Troop.begin_turn(edit self) -> List<News> {
 
   @close_up()
   @found = as_found(@meerkats)
+  @relieved_by = [none; troop_size]
   news
 }
 

@@ -511,3 +511,39 @@ test "one who was found waiting goes back to waiting, so the passer-by can go ba
   troop.take_back(0)
   expect troop.meerkats == found
 }
+
+test "a relief that r brings about is taken back like one by w" {
+  var troop = found_at_work(":A^.6...B", :watch, :wait)
+  troop.give_order(1, :watch, at(0, 0))
+  troop.take_cover(1)
+  _ = troop.begin_turn()
+  found = troop.meerkats
+  troop.resume_work()
+  expect found[0].is_sentry() and troop.meerkats[1].is_sentry()
+  troop.take_back(1)
+  expect troop.meerkats == found
+}
+
+test "if r brings two reliefs to one mound, the old sentry goes back with the one who stays up" {
+  var troop = found_at_work(":A^.6...B\n:.......C", :watch, :wait)
+  (first, last) = each((1, 2), (2, 1))
+  for who in [first, last] {
+    troop.give_order(who, :watch, at(0, 0))
+    troop.take_cover(who)
+  }
+
+  _ = troop.begin_turn()
+  troop.resume_work()
+  expect troop.meerkats[last].is_sentry()
+  troop.take_back(last)
+  expect troop.meerkats[0].is_sentry() and troop.meerkats[first].state is :out
+}
+
+test "a sentry who was relieved on another mound doesn't go back with the newcomer" {
+  var troop = found_at_work(":A^B^", :watch, :wait)
+  troop.give_order(0, :watch, at(4, 0))
+  troop.give_order(1, :watch, at(4, 0))
+  troop.give_order(1, :watch, at(2, 0))
+  troop.take_back(1)
+  expect troop.meerkats[0].is_digging() and troop.meerkats[1].at == at(3, 0)
+}

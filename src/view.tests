@@ -996,3 +996,66 @@ test "the keys at the foot of the screen list u" {
   var app = App.new(3)
   expect press(edit app, "").text().lines()[22].trim().ends_with("b bolt for a burrow  u take back")
 }
+
+test "u after a relief puts the newcomer and the old sentry back together" {
+  var app = second_turn()
+  expect shows(press(edit app, "2w"), 1, "sentry", at(16, 7)) and places(app)[0] == at(16, 5)
+  check_u_refused(edit app, "1", "Asha can't go back, as Bongo has taken that cell.")
+  screen = press(edit app, "2u")
+  expect shows(screen, 1, "digging", at(14, 6)) and shows(screen, 0, "sentry", at(16, 7))
+  expect status_on(screen) == "Bongo is back as the turn began."
+}
+
+test "a sentry who has had an order since its relief only goes back by its own u" {
+  var app = second_turn()
+  screen = press(edit app, "2w1m2u")
+  expect shows(screen, 1, "digging", at(14, 6)) and shows(screen, 0, "idle", at(14, 7))
+  expect all_cells.all(
+    cell => cell == app.cursor or places(app).has(cell) or shade_on(screen, cell) is :dark
+  )
+  after = press(edit app, "1u")
+  expect shows(after, 0, "sentry", at(16, 7)) and shade_on(after, at(17, 7)) is :guarded
+}
+
+test "the two go back even if the old sentry has taken the newcomer's grubs" {
+  var app = App.new(4)
+  _ = press(edit app, "1w2d3d4d5d6d ")
+  relieved = press(edit app, "3w")
+  expect shows(relieved, 2, "sentry", at(12, 7)) and shows(relieved, 0, "digging", at(11, 5))
+  screen = press(edit app, "u")
+  expect shows(screen, 0, "sentry", at(12, 7)) and shows(screen, 2, "digging", at(11, 5))
+}
+
+test "if the newcomer can't go back, neither does the old sentry" {
+  var app = second_turn()
+  _ = press(edit app, "2wkk3d")
+  check_u_refused(edit app, "2", "Bongo can't go back, as Cleo has taken that cell.")
+  _ = press(edit app, "3u2u")
+  expect app.day.troop.meerkats == second_turn().day.troop.meerkats
+}
+
+test "the old sentry goes back with just the one who relieved it and is still up" {
+  (keys, goes_back) = each(
+    ("2w2w2u", true),
+    ("1w2w2u", true),
+    ("2wr2u", true),
+    ("2w1m1w2w2u", true),
+    ("2w2u2w2u", true),
+    ("1m2w2u", false),
+    ("2w1b2u", false),
+    ("2w1br2u", false),
+    ("2w2m2u", false),
+    ("2w3w2u", false),
+    ("2w3w3u", false),
+    ("2w 2u", false),
+  )
+  var app = second_turn()
+  _ = press(edit app, keys[..keys.size - 1])
+  before = app.day.troop.meerkats
+  found = second_turn().day.troop.meerkats
+  _ = press(edit app, "u")
+  for who, now in app.day.troop.meerkats {
+    is_back = if who == 0 { goes_back } else { who == app.selected and not keys.has(' ') }
+    expect now == if is_back { found[who] } else { before[who] }
+  }
+}
