@@ -18,7 +18,7 @@ pub fn help_page() {
     )
     topic(
       "Orders",
-      "Pick a meerkat with 1-6 or Tab, and aim with the arrows or hjkl. Then d digs at the grubs nearest the cursor, w stands sentry on the nearest mound or relieves whoever is on it, and m just moves. They walk {pace} cells a turn, and keep at a job until you change it.",
+      "Pick a meerkat with 1-6 or Tab, and aim with the arrows or hjkl. Then d digs at the grubs nearest the cursor, w stands sentry on the nearest mound or relieves whoever is on it, and m just moves. They walk {pace} cells a turn, and keep at a job until you change it. Pressing u takes back the picked meerkat's orders from this turn.",
     )
     topic(
       "Sentries",
@@ -34,7 +34,7 @@ pub fn help_page() {
     )
     topic(
       "Season",
-      "A season is {days_in_season} days on the same ground, and scores a point for each meerkat fed at each dusk. On an evening tally, n passes the night and a tries that day again.",
+      "A season is {days_in_season} days on one ground, with a point for each meerkat fed at each dusk. Then n passes the night, and a tries that day again.",
     )
     topic(
       "Night",

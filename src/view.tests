@@ -992,9 +992,12 @@ test "a new order can follow u, which ends a preview and says its line until the
   expect press(edit app, "b").runs() == press(edit direct, "2b").runs()
 }
 
-test "the keys at the foot of the screen list u" {
+test "the keys at the foot of the screen list u, and so does the help" {
   var app = App.new(3)
   expect press(edit app, "").text().lines()[22].trim().ends_with("b bolt for a burrow  u take back")
+  screen = press(edit app, "?").text()
+  expect screen.contains("Pressing u takes back the picked meerkat's orders from this turn.")
+  expect screen.contains("a tries that day again.") and screen.contains("it began with.")
 }
 
 test "u after a relief puts the newcomer and the old sentry back together" {

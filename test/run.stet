@@ -31,6 +31,9 @@ fn main() {
   wait_for(terminal, edit screen, "How to play")
   terminal.add(" 1w2d".bytes)
   wait_for(terminal, edit screen, "Asha  sentry")
+  terminal.add("u".bytes)
+  wait_for(terminal, edit screen, "Bongo is back as the turn began.")
+  terminal.add("d".bytes)
 
   // Space also moves on from each alarm, and does nothing once the day is over.
   terminal.add(" ".repeat(60).bytes)
