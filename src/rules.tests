@@ -2,7 +2,7 @@
 import random { Rng }
 import ./cell { Cell, all_cells }
 import ./day { Day }
-import ./meerkat { Job, Meerkat }
+import ./meerkat { Job, Meerkat, Order }
 import ./ground { Ground }
 import ./season { Season }
 import ./shading { shade_at }
@@ -11,12 +11,20 @@ import ./troop { Member, Troop, members }
 fn distance_squared(a: Cell, b: Cell) -> Int { (a.x - b.x).pow(2) + (a.y - b.y).pow(2) }
 
 // `sent` lists the meerkats who have been given orders, with the latest last.
-fn give_random_order(edit troop: Troop, edit sent: List<Member>, edit rng: Rng) {
+fn give_random_order(
+  edit troop: Troop,
+  edit sent: List<Member>,
+  edit turn: TurnSoFar,
+  edit rng: Rng,
+) {
   who = Member(rng.below(6))
   near = if rng.chance(0.8) { troop.meerkats[who].at } else { all_cells[rng.below(all_cells.size)] }
   before = troop
   match rng.below(8) {
-    0 => troop.take_cover(who)
+    0 => {
+      troop.take_cover(who)
+      turn.reliefs.retain(relief => relief.sentry != who)
+    }
     1..=2 => {
       troop.resume_work()
       check_sleepers(before, troop)
@@ -30,10 +38,89 @@ fn give_random_order(edit troop: Troop, edit sent: List<Member>, edit rng: Rng) 
 
       expect troop.meerkats[who].order.job == job
       sent.push(who)
+      turn.reliefs.retain(relief => relief.sentry != who)
     }
   }
 
+  turn.note_reliefs(before, troop)
   check_watches(before, troop, sent)
+}
+
+// What the player would have to remember, to do the work of u by hand.
+data TurnSoFar { found: Troop, earlier_orders: Size, reliefs: List<Relief> = [] }
+data Relief { sentry: Member, newcomer: Member }
+
+fn TurnSoFar.note_reliefs(edit self, before: Troop, after: Troop) {
+  for sentry in members {
+    was = @found.meerkats[sentry]
+    if not was.is_sentry() or before.meerkats[sentry].at != was.at { continue }
+    for newcomer in members {
+      if newcomer != sentry and after.meerkats[newcomer].at == was.at {
+        @reliefs.push(Relief { sentry, newcomer })
+      }
+    }
+  }
+}
+
+// Whether the six could be like this, with a cell, a job and any place in a burrow for each.
+fn has_room_for_all(ground: Ground, meerkats: [Meerkat]) -> Bool {
+  present = meerkats.filter(meerkat => meerkat.state is not :chased_away)
+  cells = present.filter(meerkat => meerkat.state is not :hiding(_)).map(meerkat => meerkat.at)
+  jobs = present.map(meerkat => meerkat.order.at).filter(cell => ground.is_open(cell))
+  for index, burrow in ground.burrows {
+    if present.count(meerkat => meerkat.refuge() == some(index)) > burrow.capacity { return false }
+  }
+
+  Set.of(cells).size == cells.size and Set.of(jobs).size == jobs.size
+}
+
+fn without_number(meerkat: Meerkat) -> Meerkat {
+  Meerkat { ..meerkat, order: Order { ..meerkat.order, number: 0 } }
+}
+
+// Checks a u against a slow reading of the rule, and returns those who went back.
+fn check_take_back(edit troop: Troop, turn: TurnSoFar, who: Member) -> List<Member> {
+  before = troop
+  found = turn.found.meerkats
+  var going: List<Member> = [who], wanted = copy before.meerkats
+  for relief in turn.reliefs {
+    if relief.newcomer == who and before.meerkats[who].at == found[relief.sentry].at {
+      going.push(relief.sentry)
+    }
+  }
+
+  for one in going { wanted[one] = found[one] }
+  looks_the_same = without_number(before.meerkats[who]) == without_number(found[who])
+  troop.take_back(who) catch obstacle {
+    expect troop == before and (obstacle is :nothing_to_take_back) == looks_the_same
+    expect looks_the_same or not has_room_for_all(troop.ground, wanted)
+    return []
+  }
+
+  if looks_the_same {
+    expect found[who].order.job is :watch and found[who] != before.meerkats[who]
+  }
+
+  expect has_room_for_all(troop.ground, troop.meerkats) and troop.ground == before.ground
+  for one in members {
+    now = troop.meerkats[one]
+    expect now == wanted[one]
+      or (wanted[one] != found[one] and now == Meerkat { ..wanted[one], at: now.order.at })
+  }
+
+  going
+}
+
+fn take_back_at_random(
+  edit troop: Troop,
+  edit sent: List<Member>,
+  edit turn: TurnSoFar,
+  edit rng: Rng,
+) {
+  gone_back = check_take_back(edit troop, turn, Member(rng.below(6)))
+  turn.reliefs.retain(relief => not gone_back.has(relief.sentry))
+  this_turn = sent.split_off(turn.earlier_orders)
+  sent += this_turn.filter(who => not gone_back.has(who))
 }
 
 // Those who are still as they woke come out idle, next to their burrows.
@@ -68,7 +155,6 @@ fn check_watches(before: Troop, after: Troop, sent: [Member]) {
 fn check_bolt(before: Troop, who: Member) {
   var after = copy before
   after.take_cover(who)
-  check_positions(after)
   was = before.meerkats[who]
   now = after.meerkats[who]
   if was.state is :hiding(_) | :chased_away {
@@ -76,6 +162,7 @@ fn check_bolt(before: Troop, who: Member) {
     return
   }
 
+  check_positions(after)
   chosen = now.refuge() else panic("the meerkat has no burrow to run for")
   gap = distance_squared(was.start, before.ground.burrows[chosen].at)
   expect distance_squared(now.at, before.ground.burrows[chosen].at) < gap or now.state is :hiding(_)
@@ -89,8 +176,9 @@ fn check_bolt(before: Troop, who: Member) {
   }
 }
 
-// This goes by where the meerkats are, and not by the places that they're said to have.
-fn check_positions(troop: Troop) {
+// This goes by where the meerkats are, and not by the places that they're said to have. Only those
+// in `left_waiting` may be beside a free place.
+fn check_positions(troop: Troop, left_waiting: [Meerkat] = []) {
   present = troop.meerkats.filter(meerkat => meerkat.state is not :chased_away)
   for meerkat in present {
     crowd = present.count(other => other.at == meerkat.at)
@@ -103,7 +191,7 @@ fn check_positions(troop: Troop) {
     expect distance_squared(meerkat.start, meerkat.at) <= 16
     if meerkat.is_sentry() { expect troop.ground.terrain_at(meerkat.at) is :mound }
     if meerkat.state is :out and distance_squared(meerkat.start, meerkat.order.at) <= 16 {
-      expect present.any(other => other.at == meerkat.order.at)
+      expect left_waiting.has(meerkat) or present.any(other => other.at == meerkat.order.at)
     }
   }
 }
@@ -167,10 +255,24 @@ fn play_at_random(seed: u32) -> Int {
 fn play_to_dusk(edit day: Day, edit rng: Rng) -> Int {
   var alarms = 0, sent = List<Member>()
   while not day.is_over() {
+    var turn = TurnSoFar { found: day.troop, earlier_orders: sent.size }
     for _ in 0..rng.below(8) {
-      give_random_order(edit day.troop, edit sent, edit rng)
-      check_positions(day.troop)
+      earlier = day.troop
+      give_random_order(edit day.troop, edit sent, edit turn, edit rng)
+
+      // An order that does nothing doesn't bring in one whom u has left waiting.
+      check_positions(day.troop, if day.troop == earlier { turn.found.meerkats[..] } else { [] })
       for who in members { check_bolt(day.troop, who) }
+      for who in members {
+        var trial = copy day.troop
+        _ = check_take_back(edit trial, turn, who)
+      }
+
+      while rng.chance(0.3) {
+        take_back_at_random(edit day.troop, edit sent, edit turn, edit rng)
+      }
+
+      check_positions(day.troop, turn.found.meerkats)
     }
 
     before = day
