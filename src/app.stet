@@ -79,6 +79,13 @@ pub fn App.resume_work(edit self) {
 }
 
 pub fn App.take_back(edit self) {
+  // It costs nothing, and only the meerkats' places and jobs can change.
+  claim @season == old @season and @day == Day { ..old @day, troop: @day.troop }
+  claim @day.troop.ground == old @day.troop.ground
+  claim every who in 0..troop_size {
+    @day.troop.meerkats[who].has_fared_as((old @day.troop.meerkats)[who])
+  }
+
   @is_surveying = false
   name = @day.troop.meerkats[@selected].name.title
   @day.troop.take_back(@selected) catch obstacle {

@@ -29,6 +29,7 @@ pub data Day {
 
 pub fn Day.new(seed: u32) -> Day {
   claim result.troop.charges_for_watching() and result.troop.keeps_nobody_waiting()
+  claim result.troop.has_nothing_to_take_back()
 
   var rng = random.new(seed)
   ground = landscape.generate(edit rng)
@@ -38,6 +39,7 @@ pub fn Day.new(seed: u32) -> Day {
 // The dawn after this day. `first` is the ground as it was at the season's first dawn.
 pub fn Day.next(self, first: Ground, take planned: List<Raid>) -> Day {
   claim result.troop.charges_for_watching() and result.troop.keeps_nobody_waiting()
+  claim result.troop.has_nothing_to_take_back()
 
   var day = Day { troop: @troop.after_night(first), raids: planned }
   starving = day.troop.meerkats.filter(meerkat => meerkat.belly == 0).map(meerkat => meerkat.name)
@@ -72,6 +74,9 @@ pub fn Day.end_turn(edit self) -> Scene? {
 
   // The next turn's walk takes everyone who can get there to its place.
   claim @is_over() or @troop.keeps_nobody_waiting()
+
+  // That's how the player finds them, so no u reaches back into this turn.
+  claim @is_over() or @troop.has_nothing_to_take_back()
 
   // Whoever is in a burrow stays there, and a runner keeps its burrow unless it's caught.
   claim every who in 0..troop_size {
@@ -155,6 +160,7 @@ fn Day.play_from_alarm(edit self, callers: [Cell]) {
   claim @troop.ground == old @troop.ground
   claim @is_over() or @troop.charges_for_watching()
   claim @is_over() or @troop.keeps_nobody_waiting()
+  claim @is_over() or @troop.has_nothing_to_take_back()
   claim every burrow in 0..@troop.ground.burrows.size {
     @troop.is_full(burrow) == (old @troop).is_full(burrow)
   }

@@ -128,7 +128,22 @@ spec fn Troop.is_at_most_relieved(self, before: Troop, who: Member) -> Bool {
 // Whoever stopped short because its place was taken steps in, if that's now free. The cell that it
 // leaves may be another's place in turn. Those in `staying` are left where they are.
 fn Troop.close_up(edit self, staying: [Member] = []) {
-  claim @keeps_nobody_waiting()
+  claim if staying.is_empty() { @keeps_nobody_waiting() }
+  claim every who in 0..troop_size {
+    if staying.has(who) { @meerkats[who] == (old @meerkats)[who] } else { not @can_step_in(who) }
+  }
+
+  // Nobody steps onto another.
+  claim every who in 0..troop_size {
+    every other in 0..troop_size {
+      if other != who
+          and @meerkats[other].is_in_the_open()
+          and @meerkats[other].at == @meerkats[who].at {
+        @meerkats[who] == (old @meerkats)[who]
+      }
+    }
+  }
+
   claim every who in 0..troop_size { @has_at_most_stepped_in(old self, who) }
 
   loop {

@@ -27,21 +27,94 @@ fn as_found(meerkats: [Meerkat; troop_size]) -> [Meerkat?; troop_size] {
 // Puts a meerkat back as the player found it this turn, along with any sentry that it has just
 // relieved.
 pub fn Troop.take_back(edit self, who: Member) {
+  claim if fails { self == old self }
+  claim if succeeds { (old @found)[who] == some(@meerkats[who]) }
+
+  // The sentry goes back too. The others keep their orders, though one may get a cell that's freed.
+  claim every other in 0..troop_size {
+    if succeeds and (old self).has_taken_over(who, other) {
+      (old @found)[other] == some(@meerkats[other])
+    } else {
+      other == who or @has_at_most_stepped_in(old self, other)
+    }
+  }
+
+  // Whoever is as it was found stays so, and nobody else is left beside a free place.
+  claim every any_one in 0..troop_size {
+    if (old self).is_as_found(any_one) { @is_as_found(any_one) }
+  }
+
+  claim if succeeds {
+    every any_one in 0..troop_size { @is_as_found(any_one) or not @can_step_in(any_one) }
+  }
+
+  // It isn't put on top of anyone, or set to dig another's grubs.
+  claim every other in 0..troop_size {
+    if succeeds and other != who and not (old self).has_taken_over(who, other) {
+      not is_in_the_way_of(@meerkats[other], @meerkats[who], @ground)
+    }
+  }
+
+  // It's never refused without a reason.
+  claim if fails and (old @found)[who] is some(was) {
+    now = (old @meerkats)[who]
+    (now.at == was.at
+        and now.state == was.state
+        and now.order.job == was.order.job
+        and now.order.at == was.order.at)
+      or (was.refuge() is some(burrow) and not (old self).has_place_for(who, burrow))
+      or any other in 0..troop_size {
+        other != who
+          and not (old self).has_taken_over(who, other)
+          and is_in_the_way_of((old @meerkats)[other], was, old @ground)
+      }
+  }
+
   was = @found[who] else fail Obstacle.nothing_to_take_back
   if not @has_changed_from(who, was) { fail Obstacle.nothing_to_take_back }
+  if @obstacle_to(who, was) is some(obstacle) { fail obstacle }
 
-  // Nothing can be in that sentry's way but the newcomer.
-  sentry = members.first_where(other => @has_taken_over(who, other))
-  if @obstacle_to(who, was, sentry) is some(obstacle) { fail obstacle }
-  if sentry is some(other) { @put_back(other) }
+  // Nothing can be in the old sentry's way but the newcomer.
+  for sentry in 0..troop_size {
+    invariant every other in 0..troop_size {
+      if other < sentry and (old self).has_taken_over(who, other) {
+        @is_as_found(other) and @meerkats[other].state is :out
+      } else {
+        @meerkats[other] == (old @meerkats)[other]
+          and @relieved_by[other] == (old @relieved_by)[other]
+      }
+    }
+
+    if @has_taken_over(who, sentry) { @put_back(sentry) }
+  }
+
   @put_back(who)
 
   // One who was found waiting for its place has to stay as it was found, even if that's now free.
-  @close_up(members.filter(any_one => @found[any_one] == some(@meerkats[any_one])))
+  @close_up(members.filter(any_one => @is_as_found(any_one)))
+}
+
+// `other` stands on the meerkat's cell in the open, or has been sent to its grubs or waiting place.
+spec fn is_in_the_way_of(other: Meerkat, meerkat: Meerkat, ground: Ground) -> Bool {
+  (other.is_in_the_open() and meerkat.is_in_the_open() and other.at == meerkat.at)
+    or (other.state is not :chased_away
+      and other.order.at == meerkat.order.at
+      and meerkat.order.job is not :watch
+      and every burrow in ground.burrows { burrow.at != meerkat.order.at })
+}
+
+fn Troop.is_as_found(self, who: Member) -> Bool { @found[who] == some(@meerkats[who]) }
+
+// A u would go back to just how things are now.
+pub spec fn Troop.has_nothing_to_take_back(self) -> Bool {
+  every who in 0..troop_size {
+    @relieved_by[who] is none and (@is_as_found(who) or @meerkats[who].state is :chased_away)
+  }
 }
 
 fn Troop.put_back(edit self, who: Member) {
-  proved require @found[who] is not none
+  proved require @found[who] is some(was)
+    and if was.refuge() is some(burrow) { @has_place_for(who, burrow) }
 
   @meerkats[who] = @found[who] else never
   @relieved_by[who] = none
@@ -62,6 +135,7 @@ fn Troop.note_reliefs(edit self, earlier: [Meerkat; troop_size]) {
 // The newcomer is still on the mound where it relieved the sentry who was found there.
 fn Troop.has_taken_over(self, newcomer: Member, sentry: Member) -> Bool {
   @relieved_by[sentry] == some(newcomer)
+    and newcomer != sentry
     and @meerkats[newcomer].is_sentry()
     and @was_found_watching(sentry, @meerkats[newcomer].at)
 }
@@ -88,11 +162,23 @@ fn is_overtaken(rival: Order, first: Order, repeated: Order) -> Bool {
   rival.job is :watch and rival.at == first.at and first.number < rival.number < repeated.number
 }
 
-// `sentry` is going back too, so it's in nobody's way.
-fn Troop.obstacle_to(self, who: Member, was: Meerkat, sentry: Member?) -> Obstacle? {
-  rest = members.filter(other => other != who and some(other) != sentry)
+// A sentry who is going back too isn't in the way.
+fn Troop.obstacle_to(self, who: Member, was: Meerkat) -> Obstacle? {
+  proved require @found[who] == some(was)
+
+  claim (result is not none)
+    == ((was.refuge() is some(burrow) and not @has_place_for(who, burrow))
+      or any other in 0..troop_size {
+        other != who
+          and not @has_taken_over(who, other)
+          and is_in_the_way_of(@meerkats[other], was, @ground)
+      })
+
+  rest = members.filter(other => other != who and not @has_taken_over(who, other))
   others = rest.map(other => @meerkats[other]).filter(other => other.state is not :chased_away)
-  if others.first_where(other => other.is_in_the_open() and other.at == was.at) is some(other) {
+  if was.is_in_the_open()
+      and others.first_where(other => other.is_in_the_open() and other.at == was.at)
+        is some(other) {
     return :cell_taken(other.name)
   }
 

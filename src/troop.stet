@@ -58,24 +58,25 @@ pub type Troop {
     }
   }
   // Only the player or a predator can take a meerkat's burrow from it.
-  claim every method except [give_order, take_cover, resume_work, chase_away] {
+  claim every method except [give_order, take_cover, resume_work, take_back, put_back, chase_away] {
     every who in 0..troop_size { @meerkats[who].keeps_cover_of((old @meerkats)[who]) }
   }
   // An order is never numbered ahead of the next one.
   claim every meerkat in @meerkats { meerkat.order.number <= @orders_given }
   // An older order never takes a watch from the last one sent to a mound.
-  claim every method except [give_order, send_foraging] {
+  claim every method except [give_order, send_foraging, take_back, put_back] {
     every who in 0..troop_size { @keeps_watch_of(old self, who) }
   }
   // Only the player posts a sentry.
-  claim every method except [give_order] {
+  claim every method except [give_order, take_back, put_back] {
     every who in 0..troop_size {
       order = @meerkats[who].order
       order.job is not :watch or order == (old @meerkats)[who].order
     }
   }
-  // Nobody is left beside a free place that it could be on, except while a turn is being played.
-  claim every pub method except [scatter, dash, chase_away] {
+  // Nobody is left beside a free place that it could be on, except while a turn is being played,
+  // or if it's been put back there.
+  claim every pub method except [scatter, dash, chase_away, take_back] {
     if (old self).keeps_nobody_waiting() { @keeps_nobody_waiting() }
   }
   // Only a predator chases anyone away, and that's for the rest of the day.
@@ -84,6 +85,23 @@ pub type Troop {
       (@meerkats[who].state is :chased_away) == ((old @meerkats)[who].state is :chased_away)
     }
   }
+  // Going back to how it was found would keep a meerkat within all of those rules.
+  claim every who in 0..troop_size {
+    if @found[who] is some(was) {
+      now = @meerkats[who]
+      was.name == now.name
+        and was.has_fared_as(now)
+        and was.state is not :chased_away
+        and now.state is not :chased_away
+        and not was.would_watch_for_free()
+        and was.order.number <= @orders_given
+        and (was.order.job is not :watch or @ground.terrain_at(was.order.at) is :mound)
+        and (if was.refuge() is some(burrow) { burrow < @ground.burrows.size })
+        and (if was.state is :hiding(burrow) { was.at == @ground.burrows[burrow].at })
+    }
+  }
+  // No order, and no taking one back, changes how they were found.
+  claim every method except [begin_turn, work, chase_away] { @found == old @found }
 
 // The meerkats take the first six of `places`.
 pub fn Troop.new(ground: Ground, places: [Cell]) -> Troop {
@@ -91,6 +109,7 @@ pub fn Troop.new(ground: Ground, places: [Cell]) -> Troop {
   proved require ground.shelter() >= troop_size
 
   claim result.charges_for_watching() and result.keeps_nobody_waiting()
+  claim result.has_nothing_to_take_back()
 
   meerkats = [
     Meerkat.new(:asha, places[0]),
@@ -128,6 +147,7 @@ pub fn Troop.standing_at(self, cell: Cell) -> Size? {
 pub fn Troop.begin_turn(edit self) -> List<News> {
   claim @charges_for_watching()
   claim @keeps_nobody_waiting()
+  claim @has_nothing_to_take_back()
 
   claim every item in result { item is not :alarm(_, _) }
 
