@@ -21,7 +21,12 @@ pub fn Obstacle.reason(self) -> Text {
 
 // What `take_back` would go back to, if the player were to find the meerkats like this.
 fn as_found(meerkats: [Meerkat; troop_size]) -> [Meerkat?; troop_size] {
-  arrays.map(meerkats, meerkat => if meerkat.state is :chased_away { none } else { some(meerkat) })
+  var found: [Meerkat?; troop_size] = [none; troop_size]
+  for who, meerkat in meerkats {
+    if meerkat.state is not :chased_away { found[who] = meerkat }
+  }
+
+  found
 }
 
 // Puts a meerkat back as the player found it this turn, along with any sentry that it has just

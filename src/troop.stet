@@ -1,7 +1,6 @@
 // The six meerkats, and the ground that they're on.
 part orders, meals, refuge, recall, night, proofs/shelter, proofs/running
 
-import arrays
 import ./cell { Cell, all_cells }
 import ./ground { Ground }
 import ./meerkat { Job, Meerkat, Name, Order }
