@@ -42,3 +42,53 @@ for the first two. Asha is waiting at (18, 9), since Dune has stopped on her gru
 3. Two who have swapped cells can't be taken back by `u` alone. In season 3, after
    `1w2d3d4d5d6d_2mkk3djjjj2d`, `2u` blames Cleo and `3u` blames Bongo. One has to be ordered
    elsewhere first, and nothing on the screen says so.
+
+## 2027-01-07, a second look, at 7cad550
+The code is the same as in the review above, so its bug and its three questions still stand. Keys are
+written as they are there.
+
+### What was tried
+- 1,200 seasons played by keys, with one, two or three sentries or with random orders. On 223,000
+  screens, the map was read back and compared with the meerkats, burrows, seen predators and cries.
+  After each turn, the news of hunger and grubs was compared with the jobs, and no walker was stuck.
+- 60,000 first days with one sentry, looking for a jackal and a hawk on one cell.
+- The built program: Ctrl-Z and `fg`, four signals, closing the terminal, a paste, windows from 1 by 1
+  to 200 by 60, the quit dialog over the help and in a tiny window, and other values of TERM and LANG.
+- Random keys typed one at a time, against the same keys in bursts with a full redraw. All 160 pairs
+  of screens matched, colors included.
+
+No panic, lost turn or broken rule of the alarm turned up. Two small bugs did, both in the map.
+
+### Bug: the news points to a `??` that isn't on the map
+- Input: season 300, `kk1w2d3d4d5d6d__5d_`.
+- Right: the map shows that a jackal has come in at (8, 0), where Bongo is digging. NOTES.md says
+  "Where each came in is marked for two turns", and the help says that you hear where.
+- Seen: the news says "A jackal yips to the northwest, at the ?? on the map.", and there's no `??`
+  anywhere. The cell shows only `2▾`. After Space, the jackal chases Bongo away. With `2b` instead,
+  he leaves the cell and the `??` appears.
+- So the mark is missing just when a meerkat is standing on the spot. That was 31 of the 24,000 cries.
+
+### Bug: a seen hawk isn't drawn while it shares a cell with a jackal
+- Input: season 38368, `1w2d3d4d5d6d_____4w_5w_____________4w___` for the DANGER screen, and one more
+  `_` for the next turn's orders.
+- Right: the map shows both at (11, 10). README.md says that an alarm reveals the predators that were
+  seen, and that those are `Jk` and `Hk`.
+- Seen: the news says that Dune sees a jackal and a hawk, and then "The hawk will hunt for 1 more
+  turn." Both screens have one `Jk` and no `Hk`. Only a second line of `~~` hints at where the hawk
+  is.
+- It's very rare: 7 of the 60,000 first days, and 1 of the 1,200 seasons.
+
+### For the owner to decide
+NOTES.md or the help allows both of these. In each, a meerkat on brown ground, whom the list doesn't
+call unguarded, gets no call.
+
+1. With two or more sentries, brown can mean watched by one and in earshot of another, and sentries
+   don't pass a call on. In season 798, after
+   `ljj1whhhkkkkkkk2whjjjjjjjjjj3w4d5d6d____5d6d_llllkkk4w`, Fig's cell (6, 7) and the one above it
+   are both "Watched, and in earshot of a sentry." After Space, Bongo sees a jackal on that upper
+   cell and calls, but Fig digs on. Two more Spaces, without `b`, and Fig is chased away. That
+   happened 25 times in about 11,000 alarms with two or three sentries.
+2. "Unguarded" goes by the meerkat's own cell, though a predator pounces from the next one. In season
+   320, after `hhj1w2d3d4d5d6d____`, nobody is listed as unguarded. After Space, a hawk takes Fig from
+   the scrub beside it, with no alarm. With one sentry, 607 of the 2,776 who were caught while out
+   were on brown ground, with no predator yet on the map.
