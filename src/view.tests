@@ -1062,3 +1062,41 @@ test "the old sentry goes back with just the one who relieved it and is still up
     expect now == if is_back { found[who] } else { before[who] }
   }
 }
+
+// A fresh season after these keys, in which `_` is Space.
+fn played(number: u32, keys: Str) -> App {
+  var app = App.new(number)
+  _ = press(edit app, keys.replace("_", " "))
+  app
+}
+
+// Reads each meerkat's warning back from the list. It's "" for one who has none.
+fn warnings_on(screen: tui.Frame) -> List<Text> {
+  rows = screen.text().lines()
+  List.filled_by(6, who => {
+    ["unguarded", "exposed"].first_where(word => rows[1 + 2 * who].ends_with(word)) else ""
+  })
+}
+
+test "the list calls a digger exposed if a predator could pounce from the cell beside it" {
+  var app = played(320, "hhj1w2d3d4d5d6d____")
+  expect warnings_on(press(edit app, "")) == ["", "", "exposed", "", "exposed", "exposed"]
+  scene = press(edit app, " ")
+  expect app.shown_day().news == [:chased(:fig, :hawk)] and glyph_on(scene, at(5, 13)) == "Hk"
+  expect app.day.troop.ground.terrain_at(at(5, 13)) is :scrub
+
+  app = played(3, "1w2d3d4d5d6d_")
+  expect warnings_on(press(edit app, "")) == ["", "", "", "exposed", "exposed", ""]
+}
+
+// In season 798, Bongo then sees Fig's cell, and only Cleo can call to it.
+const until_fig_is_between_sentries = "ljj1whhhkkkkkkk2whjjjjjjjjjj3w4d5d6d____5d6d_llllkkk4w"
+
+test "the list calls a digger unguarded if one sentry sees it and only another can call to it" {
+  var app = played(798, until_fig_is_between_sentries)
+  screen = press(edit app, "")
+  expect places(app)[4..] == [at(6, 8), at(6, 7)] and shade_on(screen, at(6, 6)) is :guarded
+  expect warnings_on(screen) == ["", "", "", "", "exposed", "unguarded"]
+  expect press(edit app, "  ").text().contains("Fig   digging")
+  expect app.day.news.any(item => item is :alarm(:bongo, _))
+}
