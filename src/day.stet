@@ -13,6 +13,7 @@ import ./shading { shade_at }
 import ./sight
 import ./species { Species }
 import ./troop { Troop, troop_size }
+import ./warning { warning_for }
 
 // A turn is half an hour, from six in the morning to six at night.
 pub const turns_in_day = 24
@@ -109,6 +110,16 @@ pub fn Day.end_turn(edit self) -> Scene? {
   // No unseen predator has got past the sentries that the player left, even if they were caught.
   claim moment.has_crept_from(old self, (old @troop).posts())
 
+  // One who is out, with no warning in the list, is only caught by a predator that had been seen.
+  claim every who in 0..troop_size {
+    before = (old @troop.meerkats)[who]
+    if before.state is :out
+        and warning_for(before, old @troop.ground, (old @troop).posts()) is none {
+      moment.has_only_seen_pounce_near(before.at, old self)
+        and (@troop.meerkats[who].state is not :chased_away or moment.has_pounce_near(before.at))
+    }
+  }
+
   // The player is told of an alarm exactly when a predator then stands on ground that was shaded as
   // watched when the turn was ended, and by which sentries.
   claim @has_alarm() == any predator in moment.predators {
@@ -196,6 +207,7 @@ fn Day.play_from_alarm(edit self, callers: [Cell]) {
 fn Day.play_to_alarm(edit self) {
   claim not @has_alarm() and @troop.is_as_left_in(old @troop)
   claim @has_crept_from(old self, (old @troop).posts())
+  claim @has_pounce_for_each_catch(old self)
   claim every who in 0..troop_size { @troop.is_one_meal_after(old @troop, who) }
   claim @troop.ground.has_no_more_grubs_than(old @troop.ground)
 
@@ -217,8 +229,15 @@ fn Day.move_predators(edit self, posts: [Cell]) {
   claim @troop.is_what_remains_of(old @troop)
   claim @has_alarm() == (old self).has_alarm()
   claim @has_crept_from(old self, posts)
+  claim @has_pounce_for_each_catch(old self)
 
-  for edit predator in @predators {
+  for index, edit predator in @predators {
+    invariant every who in 0..troop_size {
+      was = (old @troop.meerkats)[who]
+      @troop.meerkats[who].state == was.state
+        or any done in 0..index { @predators[done].has_pounced_near(was.at) }
+    }
+
     if predator.hunt(edit @troop, posts) is some(item) { @news.push(item) }
   }
 }
@@ -226,6 +245,25 @@ fn Day.move_predators(edit self, posts: [Cell]) {
 spec fn Day.has_crept_from(self, before: Day, posts: [Cell]) -> Bool {
   @predators.size == before.predators.size and every index, was in before.predators {
     @predators[index].has_crept_from(was, before.troop.ground, posts)
+  }
+}
+
+spec fn Day.has_pounce_near(self, cell: Cell) -> Bool {
+  any predator in @predators { predator.has_pounced_near(cell) }
+}
+
+// Whoever has been chased away since `before` was next to a predator that pounced.
+spec fn Day.has_pounce_for_each_catch(self, before: Day) -> Bool {
+  every who in 0..troop_size {
+    was = before.troop.meerkats[who]
+    @troop.meerkats[who].state == was.state or @has_pounce_near(was.at)
+  }
+}
+
+// No predator that was unseen in `before` has pounced from this cell or the eight around it.
+spec fn Day.has_only_seen_pounce_near(self, cell: Cell, before: Day) -> Bool {
+  @predators.size == before.predators.size and every index, was in before.predators {
+    was.mood is not :stalking or not @predators[index].has_pounced_near(cell)
   }
 }
 

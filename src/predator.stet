@@ -36,7 +36,7 @@ pub fn Predator.hunt(edit self, edit troop: Troop, posts: [Cell]) -> News? {
     before = (old troop).meerkats[who]
     is_caught = troop.meerkats[who] != before
     is_caught == (result == some(:chased(before.name, @species)))
-      and (not is_caught or @at.touches(before.at))
+      and (not is_caught or @has_pounced_near(before.at))
   }
 
   // Watched ground is safe from surprise: a stalker neither moves on from it nor pounces from it.
@@ -74,6 +74,10 @@ pub fn Predator.hunt(edit self, edit troop: Troop, posts: [Cell]) -> News? {
   }
 
   none
+}
+
+pub spec fn Predator.has_pounced_near(self, cell: Cell) -> Bool {
+  @mood is :pounced and @at.touches(cell)
 }
 
 // If `was` was unseen, it has gone a cell at a time for one turn, and has neither moved on from

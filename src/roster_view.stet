@@ -3,14 +3,11 @@ import extra/term_ui as ui
 import extra/tui { Run, Style }
 import ./cell { Cell }
 import ./meerkat { Meerkat, fed_belly, full_belly }
-import ./shading { shade_at }
 import ./troop { Member, Troop }
+import ./warning { Warning, warning_for }
 
 pub fn roster(troop: Troop, posts: [Cell], selected: Member) {
   for who, meerkat in troop.meerkats {
-    // A meerkat covers the shading of its own cell, so the list says when that's not the best.
-    is_unguarded =
-      meerkat.state is :out and shade_at(troop.ground, posts, meerkat.at) is not :guarded
     is_selected = who == selected
     ui.styled_text(
       [
@@ -21,15 +18,17 @@ pub fn roster(troop: Troop, posts: [Cell], selected: Member) {
           text: activity(meerkat).title,
           style: Style { color: :numbered(activity(meerkat).color) },
         },
-        Run {
-          text: if is_unguarded { " unguarded" } else { "" },
-          style: Style { color: :numbered(203) },
-        },
+        warning_run(warning_for(meerkat, troop.ground, posts)),
       ],
       wraps: false,
     )
     belly_bar(meerkat)
   }
+}
+
+table warning_run(warning: Warning?) -> Run {
+  none             => Run { text: "" }
+  some(:unguarded) => Run { text: " unguarded", style: Style { color: :numbered(203) } }
 }
 
 // The mark across the bar is what the meerkat needs by dusk.

@@ -1,4 +1,5 @@
 // A Session runs the view with no terminal.
+import random
 import ./cell { Cell, all_cells }
 import ./day { Day }
 import ./pictures { at, troop_from }
@@ -1099,4 +1100,33 @@ test "the list calls a digger unguarded if one sentry sees it and only another c
   expect warnings_on(screen) == ["", "", "", "", "exposed", "unguarded"]
   expect press(edit app, "  ").text().contains("Fig   digging")
   expect app.day.news.any(item => item is :alarm(:bongo, _))
+}
+
+// A quiet morning, with up to three sent to watch, and the rest to wait, all over the map.
+fn spread_out(seed: u32) -> App {
+  var app = App.new(seed), rng = random.stream(seed, 1)
+  app.day.raids.clear()
+  sentries = rng.between(1, 3)
+  for who in 0..6 {
+    near = at(rng.between(5, 20), rng.between(0, 15))
+    app.day.troop.give_order(who, if who < sentries { :watch } else { :wait }, near)
+  }
+
+  for _ in 0..3 { app.end_turn() }
+  app
+}
+
+test "no predator can creep up on one who has no warning, without a call that it hears" (
+  seed: u32,
+) {
+  var app = spread_out(seed)
+  for who, warning in warnings_on(press(edit app, "")) {
+    if not warning.is_empty() { continue }
+    for cell in all_cells.filter(near => near.touches(places(app)[who])) {
+      var day = copy app.day
+      day.predators = [Predator.new(:hawk, cell)]
+      _ = day.end_turn()
+      expect day.troop.meerkats[who].refuge() is not none
+    }
+  }
 }
