@@ -18,6 +18,7 @@
 12. A meerkat that `u` puts back has just the place and the job that the player found it with this turn.
 13. A `u` that's refused changes nothing for any of the six.
 14. `u` never changes a belly, a count, a grub, a predator or the clock.
+15. A meerkat who is out, and is listed as neither unguarded nor exposed when the turn is ended, isn't caught in that turn by a predator that hadn't been seen.
 
 ## Other rules
 - A turn goes: eating and hunger, predators move, the alarm, those who heard it run, and then everyone takes the next turn's walk.
@@ -39,7 +40,7 @@
 - One who was chased away has nothing to take back, and nor has one with the place and the job that it was found with, unless a repeated `w` has put it ahead of a relief.
 - Only a sentry who sees a predator calls. Other sentries don't pass the call on, and the caller flees too, unless it was caught.
 - A sentry who is caught keeps watching until that turn's alarm is decided. It calls from its mound for any predator that it sees once all have moved, even the one that caught it. It doesn't run, and takes no place in a burrow.
-- The DANGER screen lists a caught sentry as chased away, but keeps the shading that the alarm was decided by, and "unguarded" follows that shading. From the next turn its mound shades nothing.
+- The DANGER screen lists a caught sentry as chased away, but keeps the shading that the alarm was decided by, and "unguarded" and "exposed" go by those same sentries. From the next turn its mound shades nothing. A `v` preview changes neither word.
 - Those who hear an alarm choose a burrow from where they stand, and get one extra run of 4 cells. After that the player may give them any order.
 - In an alarm, the nearer meerkat gets a burrow's last place.
 - A bolt with `b` chooses and runs from where the turn began. It does nothing for one who is in a burrow or was chased away.

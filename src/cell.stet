@@ -34,10 +34,23 @@ pub fn Cell.shifted(self, dx: Int, dy: Int) -> Cell? {
 
 pub fn Cell.neighbors(self) -> List<Cell> {
   claim every next in result { @touches(next) }
+  claim every next: Cell {
+    if @touches(next) and next != self { result.has(next) }
+  }
 
   var found = List<Cell>()
-  for dy in -1..=1 {
-    for dx in -1..=1 {
+  for dy in -1..2 {
+    invariant every next: Cell {
+      if @touches(next) and next != self and next.y - @y < dy { found.has(next) }
+    }
+
+    for dx in -1..2 {
+      invariant every next: Cell {
+        if @touches(next) and next != self and (next.y - @y, next.x - @x) < (dy, dx) {
+          found.has(next)
+        }
+      }
+
       if @shifted(dx, dy) is some(next) and next != self { found.push(next) }
     }
   }

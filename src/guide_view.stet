@@ -18,7 +18,7 @@ pub fn help_page() {
     )
     topic(
       "Orders",
-      "Pick a meerkat with 1-6 or Tab, and aim with the arrows or hjkl. Then d digs at the grubs nearest the cursor, w stands sentry on the nearest mound or relieves whoever is on it, and m just moves. They walk {pace} cells a turn, and keep at a job until you change it. Pressing u takes back the picked meerkat's orders from this turn.",
+      "Pick a meerkat with 1-6 or Tab, and aim with the arrows or hjkl. Then d digs, w stands or relieves sentry, and m moves, as near the cursor as it can. They walk {pace} cells a turn, and keep at their jobs. Pressing u takes back the picked meerkat's orders from this turn.",
     )
     topic(
       "Sentries",
@@ -26,7 +26,11 @@ pub fn help_page() {
     )
     topic(
       "Danger",
-      "You hear where a predator comes in (??), but it's hidden until it steps on watched ground. It pounces on a meerkat from the next cell and chases it away, so keep the ground around your diggers watched. Jackals sneak {Species.jackal.speed} steps a turn and hawks fly {Species.hawk.speed}, or {Species.jackal.spotted_speed} and {Species.hawk.spotted_speed} once seen.",
+      "You hear where a predator comes in (??), but it's hidden until it steps on watched ground. It chases a meerkat away from the next cell. Jackals take {Species.jackal.speed} steps a turn, hawks {Species.hawk.speed}, or {Species.jackal.spotted_speed} and {Species.hawk.spotted_speed} once seen.",
+    )
+    topic(
+      "Warnings",
+      "A meerkat is \"unguarded\" if no sentry that it can hear sees its cell, or else \"exposed\" if that's true of a cell next to it.",
     )
     topic(
       "Alarm",

@@ -29,6 +29,7 @@ pub fn roster(troop: Troop, posts: [Cell], selected: Member) {
 table warning_run(warning: Warning?) -> Run {
   none             => Run { text: "" }
   some(:unguarded) => Run { text: " unguarded", style: Style { color: :numbered(203) } }
+  some(:exposed)   => Run { text: " exposed", style: Style { color: :numbered(179) } }
 }
 
 // The mark across the bar is what the meerkat needs by dusk.

@@ -25,6 +25,11 @@ pub fn is_in_earshot(posts: [Cell], listener: Cell) -> Bool {
   posts.any(post => can_hear(post, listener))
 }
 
+// One and the same sentry sees `target` and can call to `listener`. No sentry passes a call on.
+pub fn is_covered(ground: Ground, posts: [Cell], target: Cell, listener: Cell) -> Bool {
+  posts.any(post => can_hear(post, listener) and can_see(ground, post, target))
+}
+
 fn is_line_clear(ground: Ground, from: Cell, to: Cell) -> Bool {
   // The line crosses nothing but sand.
   claim result == every cell: Cell {

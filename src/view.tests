@@ -519,7 +519,7 @@ test "a sentry who is caught from the scrub, and sees no predator, doesn't call"
 
 test "the DANGER screen keeps the shading and the warnings, whoever is caught" {
   var app = app_on("6A^..C#D\n\n\n\n\n\n\n\n..E......B^.F")
-  planning = press(edit app, "1w{"l".repeat(10)}{"j".repeat(8)}2w").text()
+  planning = press(edit app, "1w{"l".repeat(10)}{"j".repeat(8)}2w")
   planned = app.day.troop
   caught = planned.meerkats[each(0..6)]
   app.day.predators = [Predator.new(:hawk, caught.at)]
@@ -527,11 +527,9 @@ test "the DANGER screen keeps the shading and the warnings, whoever is caught" {
   scene = press(edit app, " ")
   expect planned.posts().size == 2 and scene.text().count("chased away") == 1
   check_shading(scene, app, planned)
-  for meerkat in planned.meerkats {
-    if meerkat == caught { continue }
-    row = 1 + 2 * Int(meerkat.name)
-    expect scene.text().lines()[row].ends_with("unguarded")
-      == planning.lines()[row].ends_with("unguarded")
+  for who, meerkat in planned.meerkats {
+    expect warnings_on(scene)[who]
+      == if meerkat == caught { "" } else { warnings_on(planning)[who] }
   }
 }
 
@@ -1129,4 +1127,40 @@ test "no predator can creep up on one who has no warning, without a call that it
       expect day.troop.meerkats[who].refuge() is not none
     }
   }
+}
+
+test "each meerkat has just the warning that the real sentries call for" (seed: u32) {
+  var app = spread_out(seed)
+  troop = app.day.troop
+  for who, warning in warnings_on(press(edit app, each("", "v"))) {
+    here = troop.meerkats[who].at
+    heard =
+      troop.meerkats.filter(other => other.is_sentry() and other.at.distance_squared(here) <= 36)
+    around = all_cells.filter(cell => (cell.x - here.x).abs() <= 1 and (cell.y - here.y).abs() <= 1)
+    gaps =
+      around.filter(cell => not heard.any(sentry => sight.can_see(troop.ground, sentry.at, cell)))
+    expect warning
+      == if gaps.has(here) { "unguarded" } else if gaps.is_empty() { "" } else { "exposed" }
+  }
+}
+
+fn color_of(screen: tui.Frame, text: Str) -> Color {
+  runs = screen.runs().flat_map(row => row.filter(run => run.text.contains(text)))
+  runs[0].style.color
+}
+
+test "the edge of the map exposes nobody, and only those who are out get a warning" {
+  var app = app_on("A.^B.C#D\n....6\n\n\n\n\n\n\n\n......E.F")
+  screen = press(edit app, "2w5b")
+  expect warnings_on(screen) == ["", "", "exposed", "unguarded", "", "unguarded"]
+  expect color_of(screen, " exposed") == :numbered(179)
+    and color_of(screen, " unguarded") == :numbered(203)
+  expect warnings_on(press(edit app, "3b"))[2] == ""
+}
+
+test "the help explains both warnings" {
+  var app = App.new(1)
+  screen = press(edit app, "?").text()
+  expect screen.contains(`"unguarded" if no sentry that it can hear sees its`)
+  expect screen.contains(`"exposed" if that's true of a cell next to it.`)
 }
