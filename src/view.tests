@@ -1164,3 +1164,12 @@ test "the help explains both warnings" {
   expect screen.contains(`"unguarded" if no sentry that it can hear sees its`)
   expect screen.contains(`"exposed" if that's true of a cell next to it.`)
 }
+
+test "ground that one sentry sees, and only another can call to, is gray" {
+  var app = played(1, "hhhhhhhkk1wllllljj2w_llkkkk")
+  expect app.cursor == at(14, 4)
+  expect status_on(press(edit app, "")).ends_with("too far to hear whoever watches it.")
+  expect shade_on(press(edit app, "l"), at(14, 4)) is :watched
+  plain = style_on(press(edit app, "", paint: :styles), at(14, 4))
+  expect plain.reverse and not plain.underline
+}
