@@ -13,7 +13,13 @@ pub table Shade | background: u8 {
 
 pub fn shade_at(ground: Ground, posts: [Cell], cell: Cell) -> Shade {
   claim (result is :watched | :guarded) == sight.is_watched(ground, posts, cell)
-  claim (result is :earshot | :guarded) == sight.is_in_earshot(posts, cell)
+  claim (result is :earshot)
+    == (sight.is_in_earshot(posts, cell) and not sight.is_watched(ground, posts, cell))
+
+  // Whoever stands on guarded ground would hear the call for a predator there.
+  claim (result is :guarded) == any post in posts {
+    sight.can_see(ground, post, cell) and sight.can_hear(post, cell)
+  }
 
   match (sight.is_watched(ground, posts, cell), sight.is_in_earshot(posts, cell)) {
     (true, true) => :guarded

@@ -185,9 +185,16 @@ test "every cell is shaded by what the sentries can see, with colors or without"
     if cell == app.cursor or troop.standing_at(cell) is not none { continue }
     is_seen = sentries.any(sentry => sight.can_see(troop.ground, sentry.at, cell))
     is_near = sentries.any(sentry => sentry.at.distance_squared(cell) <= 36)
+    is_brown = sentries.any(
+      sentry => sight.can_see(troop.ground, sentry.at, cell)
+        and sentry.at.distance_squared(cell) <= 36
+    )
+    is_blue = is_near and not is_seen
     expect (shade_on(screen, cell) is :watched | :guarded) == is_seen
-    expect (shade_on(screen, cell) is :earshot | :guarded) == is_near
-    expect style_on(plain, cell).reverse == is_seen and style_on(plain, cell).underline == is_near
+    expect (shade_on(screen, cell) is :guarded) == is_brown
+    expect (shade_on(screen, cell) is :earshot) == is_blue
+    expect style_on(plain, cell).reverse == is_seen
+    expect style_on(plain, cell).underline == (is_brown or is_blue)
   }
 }
 
