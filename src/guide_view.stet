@@ -90,7 +90,7 @@ pub fn describe(troop: Troop, cell: Cell) -> Text {
 
 table describe_cover(shade: Shade) -> (Str, Str) {
   :guarded => ("Watched, and in earshot of a sentry.", "Watched, and in earshot.")
-  :watched => ("Watched, but too far to hear a call.", "Watched, but out of earshot.")
+  :watched => ("It's too far to hear whoever watches it.", "Too far to hear its watcher.")
   :earshot => ("In earshot of a sentry, but not watched.", "In earshot, but not watched.")
   :dark    => ("Not watched, and out of earshot.", "Not watched, out of earshot.")
 }

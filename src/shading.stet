@@ -8,7 +8,7 @@ pub table Shade | background: u8 {
   dark          | 234
   earshot       | 17
   watched       | 239
-  guarded       | 94  // both watched and in earshot
+  guarded       | 94  // watched by a sentry who is in earshot
 }
 
 pub fn shade_at(ground: Ground, posts: [Cell], cell: Cell) -> Shade {
@@ -21,12 +21,9 @@ pub fn shade_at(ground: Ground, posts: [Cell], cell: Cell) -> Shade {
     sight.can_see(ground, post, cell) and sight.can_hear(post, cell)
   }
 
-  match (sight.is_watched(ground, posts, cell), sight.is_in_earshot(posts, cell)) {
-    (true, true) => :guarded
-    (true, false) => :watched
-    (false, true) => :earshot
-    (false, false) => :dark
-  }
+  if sight.is_covered(ground, posts, cell, cell) { return :guarded }
+  if sight.is_watched(ground, posts, cell) { return :watched }
+  if sight.is_in_earshot(posts, cell) { :earshot } else { :dark }
 }
 
 // A terminal with fewer than 256 colors can't tell the four backgrounds apart.

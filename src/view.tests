@@ -259,7 +259,7 @@ test "the status line and the legend give each shade its own meaning" {
   var app = app_on("3A^.#")
   expect press(edit app, "wllll").text().contains("Scrub. In earshot of a sentry, but not watched.")
   screen = press(edit app, "jjjjjj")
-  expect screen.text().contains("Watched, but too far to hear a call.")
+  expect screen.text().contains("It's too far to hear whoever watches it.")
 
   var meanings = List<(Color, Text)>()
   for row in screen.runs()[13..15] {
@@ -818,13 +818,19 @@ test "that line leaves out one who is still running for the burrow" {
 test "that line fits with the three longest names, however the burrow is shaded" {
   (picture, cover) = each(
     ("3ABC^D", "Watched, and in earshot."),
-    ("3ABC...^D", "Watched, but out of earshot."),
+    ("3ABC...^D", "Too far to hear its watcher."),
     ("3A#B^D\nC", "In earshot, but not watched."),
     ("3A#B...^D\nC", "Not watched, out of earshot."),
   )
   var app = app_on(picture)
   expect status_on(press(edit app, "4w1b2b3b"))
     == "Asha, Bongo, Cleo in this burrow for 3, room for 0. {cover}"
+}
+
+test "that line fits for an empty burrow on gray ground" {
+  var app = app_on("3......^A")
+  expect status_on(press(edit app, "w"))
+    == "A burrow for 3, with room for 3. It's too far to hear whoever watches it."
 }
 
 // The nine cells around `center`, a row at a time.
