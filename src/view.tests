@@ -1186,3 +1186,23 @@ test "ground that one sentry sees, and only another can call to, is gray" {
   plain = style_on(press(edit app, "", paint: :styles), at(14, 4))
   expect plain.reverse and not plain.underline
 }
+
+// The rows between the line about the cursor and the keys, joined up again.
+fn news_on(screen: tui.Frame) -> Text {
+  rows = screen.text()
+    .lines()[18..]
+    .filter(
+      row => not ["1-6 pick", "space end turn", " DANGER!"].any(keys => row.starts_with(keys))
+    )
+  rows.join(" ").words().list().join(" ")
+}
+
+test "a cry on a meerkat's cell is marked, and the news gives the mark that's there now" {
+  var app = played(300, "kk1w2d3d4d5d6d__5d_")
+  for (keys, mark) in [("", "2*"), ("2b", "??"), ("2u", "2*")] {
+    screen = press(edit app, keys)
+    expect glyph_on(screen, at(8, 0)) == mark
+    expect news_on(screen).contains("A jackal yips to the northwest, at the {mark} on the map.")
+    expect screen.text().contains("Bongo digging unguarded") == (mark == "2*")
+  }
+}
