@@ -1206,3 +1206,10 @@ test "a cry on a meerkat's cell is marked, and the news gives the mark that's th
     expect screen.text().contains("Bongo digging unguarded") == (mark == "2*")
   }
 }
+
+test "a seen hawk and a seen jackal on one cell each get a letter" {
+  var app = played(38368, "1w2d3d4d5d6d_____4w_5w_____________4w___")
+  scene = press(edit app, "")
+  expect scene.text().contains("DANGER!") and glyph_on(scene, at(11, 10)) == "JH"
+  expect glyph_on(press(edit app, " "), at(11, 10)) == "JH"
+}
