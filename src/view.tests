@@ -1213,3 +1213,38 @@ test "a seen hawk and a seen jackal on one cell each get a letter" {
   expect scene.text().contains("DANGER!") and glyph_on(scene, at(11, 10)) == "JH"
   expect glyph_on(press(edit app, " "), at(11, 10)) == "JH"
 }
+
+test "nothing on a cell hides a fresh cry or a seen predator, and the news gives the cry's mark" {
+  // Asha is picked. The cell is hers, Bongo's, scrub, a burrow, a mound or grubs.
+  var app = app_on("AB#6^,")
+  cell = at(each(0..6), 0)
+  app.cursor = each(cell, at(9, 9))
+  hunters = each("", "J", "H", "JJ", "JH", "HJ", "HH", "HJH")
+  for letter in hunters.bytes {
+    var predator = Predator.new(if letter == 'J' { :jackal } else { :hawk }, cell)
+    predator.be_spotted()
+    app.day.predators.push(predator)
+  }
+
+  // This one came in long ago, and hasn't been seen.
+  app.day.predators.push(Predator { species: :hawk, at: cell, patience: 1 })
+  has_cry = each(false, true)
+  if has_cry {
+    app.day.predators.push(Predator.new(:jackal, cell))
+    app.day.news = [:arrived(:jackal, cell)]
+  }
+
+  number = if cell.x < 2 { "{cell.x + 1}" } else { "" }
+  signs = number + hunters.replace("HJ", "JH") + if has_cry { "*" } else { "" }
+  screen = press(edit app, "", paint: each(Paint.all))
+  mark = glyph_on(screen, cell)
+  match signs {
+    "" => expect mark == ["♣♣", "Ω6", "▟▙", ". "][cell.x - 2]
+    "1" | "2" => expect mark == "{signs}?"
+    "J" | "H" => expect mark == "{signs}k"
+    "*" => expect mark == "??"
+    else => expect mark == if signs.size == 2 { signs } else { "!!" }
+  }
+
+  expect news_on(screen).contains("at the {mark} on the map.") == has_cry
+}
