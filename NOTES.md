@@ -20,6 +20,7 @@
 14. `u` never changes a belly, a count, a grub, a predator or the clock.
 15. A meerkat who is out, and is listed as neither unguarded nor exposed when the turn is ended, isn't caught in that turn by a predator that hadn't been seen.
 16. A cell is brown exactly if some one sentry both sees it and can call to it.
+17. Every fresh cry and every seen predator has a mark on the map.
 
 ## Other rules
 - A turn goes: eating and hunger, predators move, the alarm, those who heard it run, and then everyone takes the next turn's walk.

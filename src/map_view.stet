@@ -4,6 +4,7 @@ import ./app { App }
 import ./cell { Cell, all_cells, map_width }
 import ./day { Day }
 import ./ground { Grubs }
+import ./marks { danger_mark }
 import ./roster_view { badge, badge_style }
 import ./shading { Paint, shade_at, shaded }
 import ./troop { Member, Troop }
@@ -39,25 +40,26 @@ pub fn draw_map(edit frame: Frame, app: App, paint: Paint) {
 }
 
 fn animal_tile(day: Day, selected: Member, cell: Cell) -> Tile? {
-  if day.seen_predators().first_where(predator => predator.at == cell) is some(predator) {
-    // On a shared cell, the meerkat's number and the predator's letter get a column each.
-    glyph = predator.species.glyph()
+  mark = danger_mark(day, cell)
+  if mark is some(glyph) and day.seen_predators().any(predator => predator.at == cell) {
     return Tile {
-      glyph: if day.troop.standing_at(cell) is some(who) { "{who + 1}{glyph[..1]}" } else { glyph },
+      glyph,
       style: Style { color: :numbered(231), background: :numbered(160), bold: true },
     }
   }
 
   who = try day.troop.standing_at(cell)
   meerkat = day.troop.meerkats[who]
-  Tile { glyph: badge(meerkat), style: badge_style(meerkat, who == selected) }
+  style = badge_style(meerkat, who == selected)
+  glyph = mark else return Tile { glyph: badge(meerkat), style }
+  Tile { glyph, style: Style { ..style, background: danger.color } }
 }
 
 // A predator's cry or tracks, or where the selected meerkat is going or hiding.
 fn mark_tile(day: Day, selected: Member, cell: Cell) -> Tile? {
   meerkat = day.troop.meerkats[selected]
+  if danger_mark(day, cell) is some(glyph) { return Tile { glyph, style: danger } }
   if day.troop.ground.burrow_at(cell) is not none { return none }
-  if day.is_rumored(cell) { return Tile { glyph: "??", style: danger } }
   if day.seen_predators().any(predator => predator.trail.has(cell))
       and day.troop.ground.is_open(cell) {
     return Tile { glyph: "~~", style: danger }

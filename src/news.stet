@@ -16,7 +16,8 @@ pub type News =
   | all_clear
   | chased(Name, Species)
 
-pub fn News.text(self) -> Text {
+// `mark_at` gives what the map shows now, where a predator has cried.
+pub fn News.text(self, mark_at: fn(Cell) -> Text) -> Text {
   match self {
     :dawn => "Dawn. Post a sentry with w, set the others digging with d, then press Space."
     :woke_hungry(names) =>
@@ -25,7 +26,7 @@ pub fn News.text(self) -> Text {
     :too_hungry_in_cover(name) => "{name.title} is too hungry to go back on watch."
     :out_of_grubs(name) => "{name.title} has run out of grubs, and needs a new order."
     :arrived(species, at) =>
-      "A {species.name} {species.cry()} to the {compass(at)}, at the ?? on the map."
+      "A {species.name} {species.cry()} to the {compass(at)}, at the {mark_at(at)} on the map."
     :alarm(name, species) => "{name.title} sees a {species.name} and calls the alarm!"
     :lingers(species, turns) =>
       "The {species.name} will hunt for {turns.with_noun("more turn", "more turns")}."

@@ -3,9 +3,10 @@ import extra/term_ui as ui
 import extra/tui { Color, Run, Style }
 import ./app { App }
 import ./cell { map_height }
-import ./day { time_of, turns_in_day }
+import ./day { Day, time_of, turns_in_day }
 import ./guide_view { describe, help_page, legend }
 import ./map_view { draw_map, map_columns }
+import ./marks { danger_mark }
 import ./news { News }
 import ./roster_view { roster }
 import ./season { days_in_season }
@@ -89,7 +90,7 @@ fn daytime(edit app: App, paint: Paint) {
   })
 
   status_line(app)
-  ui.column(height: :fill, () => news_report(app.shown_day().news))
+  ui.column(height: :fill, () => news_report(app.shown_day()))
 
   // A notice lasts until the next key.
   ui.intercept_keys(_ => {
@@ -149,9 +150,9 @@ fn scene_keys(edit app: App) {
   if ui.is_pressed(:char(' ')) { app.scene = none }
 }
 
-fn news_report(news: [News]) {
-  ui.styled_text(news.map(item => Run {
-    text: "{item.text()} ",
+fn news_report(day: Day) {
+  ui.styled_text(day.news.map(item => Run {
+    text: item.text(cell => danger_mark(day, cell) else panic("a fresh cry has a mark")) + " ",
     style: Style { color: news_color(item) },
   }))
 }

@@ -1,7 +1,6 @@
 // A Session runs the view with no terminal.
 import random
 import ./cell { Cell, all_cells }
-import ./day { Day }
 import ./pictures { at, troop_from }
 import ./predator { Predator }
 import ./raids { Raid }
@@ -1205,6 +1204,16 @@ test "a cry on a meerkat's cell is marked, and the news gives the mark that's th
     expect news_on(screen).contains("A jackal yips to the northwest, at the {mark} on the map.")
     expect screen.text().contains("Bongo digging unguarded") == (mark == "2*")
   }
+}
+
+test "a meerkat has a cry's mark for as long as the ?? would last" {
+  var app = app_on("3A")
+  app.day.raids = [Raid { turn: 1, species: :jackal, at: at(0, 3) }]
+
+  // Asha hides until the jackal has set off after the others, and then stands where it came in.
+  expect glyph_on(press(edit app, "b  jjjm"), at(0, 3)) == "1*"
+  app.day.predators[0].at = at(20, 10)
+  expect glyph_on(press(edit app, " "), at(0, 3)) == "1?"
 }
 
 test "a seen hawk and a seen jackal on one cell each get a letter" {
