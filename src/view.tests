@@ -474,7 +474,7 @@ test "ground that a caught sentry was watching still stops a second jackal" {
   scene = press(edit app, until_dune_is_caught)
   expect scene.text().contains("DANGER!") and scene.text().contains("Dune  chased away")
   expect app.shown_day().troop.meerkats[3].at == at(15, 5) and glyph_on(scene, at(15, 5)) == "▟▙"
-  expect scene.text().contains("Dune sees a jackal and calls the alarm!")
+  expect scene.text().contains("Dune sees two jackals and calls the alarm!")
   expect glyph_on(scene, at(14, 6)) == "Jk" and glyph_on(scene, at(19, 10)) == "Jk"
   expect glyph_on(scene, at(19, 9)) == "1▾" and scene.text().contains("Asha  digging\n")
 
@@ -1256,4 +1256,27 @@ test "nothing on a cell hides a fresh cry or a seen predator, and the news gives
   }
 
   expect news_on(screen).contains("at the {mark} on the map.") == has_cry
+}
+
+test "a busy turn's news fits, with like news in one sentence" {
+  var app = played(
+    78,
+    "lll1whhh2d3d4d5d6d_3d_4d______rlll2w____hhh3d4d____r_5d_lll1w____r____hhh4d___"
+      + "nrlll2whhh1d3d4d5d6d__4d___r3d6d____",
+  )
+  var news = news_on(press(edit app, ""))
+  expect news.contains("Asha, Cleo, Dune, Ebo and Fig have run out of grubs, and need new orders.")
+  expect news.starts_with("A jackal yips") and news.contains("Bongo is too hungry to stand sentry")
+  expect not news.contains("…")
+
+  app = played(799, "hhkk1wljjjjjjjj2wllllllllkkkkkk3whhjjjjjj4whhhhhkkkkkk5d6d_______")
+  news = news_on(press(edit app, ""))
+  expect news.contains("Bongo and Dune are") and news.contains("Ebo and Fig have")
+  expect not news.contains("…")
+}
+
+test "a sentry who sees two jackals says so once" {
+  var app = played(18210, until_dune_is_caught)
+  expect news_on(press(edit app, ""))
+    == "A jackal chases Dune away! Dune sees two jackals and calls the alarm!"
 }
