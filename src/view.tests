@@ -1,12 +1,15 @@
 // A Session runs the view with no terminal.
 import random
 import ./cell { Cell, all_cells }
+import ./day { Scene }
+import ./meerkat { Name }
 import ./pictures { at, troop_from }
 import ./predator { Predator }
 import ./raids { Raid }
 import ./season { Season }
 import ./sight
 import ./shading { Paint, Shade }
+import ./species { Species }
 import ./troop { Troop }
 
 fn app_on(picture: Str) -> App {
@@ -1279,4 +1282,99 @@ test "a sentry who sees two jackals says so once" {
   var app = played(18210, until_dune_is_caught)
   expect news_on(press(edit app, ""))
     == "A jackal chases Dune away! Dune sees two jackals and calls the alarm!"
+}
+
+// Up to all that one turn could bring, with anything from a quiet morning to four predators in
+// view.
+fn random_news(seed: u32) -> List<News> {
+  var rng = random.new(seed), news = List<News>()
+  odds = rng.float()
+  hunters = [Species.jackal, :hawk, :jackal, :hawk].filter(_ => rng.chance(odds))
+  var order = copy Name.all
+  rng.shuffle(edit order)
+  for index, species in hunters {
+    if rng.chance(0.3) { news.push(:chased(order[index], species)) }
+    for name in order {
+      if rng.chance(odds) { news.push(:alarm(name, species)) }
+    }
+
+    news.push([News.gave_up(species), :lingers(species, 1), :lingers(species, 2)][rng.below(3)])
+  }
+
+  for name in order {
+    choices: List<News> = [:too_hungry(name), :too_hungry_in_cover(name), :out_of_grubs(name)]
+    if rng.chance(odds) { news.push(choices[rng.below(3)]) }
+  }
+
+  if rng.chance(odds) { news.push(:all_clear) }
+  if rng.chance(odds) { news.push(:arrived(:hawk, at(0, 0))) }
+  news
+}
+
+// Words that the sentence which tells of `item` must have.
+fn words_for(item: News, news: [News]) -> List<Text> {
+  match item {
+    :too_hungry(name) => [name.title, "look for food"]
+    :too_hungry_in_cover(name) => [name.title, "back on watch"]
+    :out_of_grubs(name) => [name.title, "out of grubs"]
+    :chased(name, species) => [name.title, species.name, "away!"]
+    :alarm(name, species) => [
+      name.title,
+      if news.count(other => other == item) == 2 {
+        "two {species.name}s"
+      } else {
+        "a {species.name}"
+      },
+      "alarm!",
+    ]
+    :lingers(species, turns) => [species.name, "hunt for {turns} more"]
+    :gave_up(species) => [species.name, " up and leave"]
+    :all_clear => ["Press r"]
+    :arrived(species, _) => [species.name, "at the ?? on the map"]
+    :dawn | :woke_hungry(_) => panic("no turn brings this")
+  }
+}
+
+fn sentences_in(text: Str) -> List<Text> {
+  text.replace(". ", ".\n").replace("! ", "!\n").lines().map(line => copy line)
+}
+
+// All that a player can read of the news, by doing what the screen says.
+fn read_news(edit app: App) -> List<Text> {
+  shown = sentences_in(news_on(press(edit app, "")))
+  if shown.last() != some("Press Enter to read the rest.") { return shown }
+  page = press(edit app, "\r").text().lines()[2..22].join(" ").replace("│", " ")
+  all = sentences_in(page.words().list().join(" "))
+  expect shown.size <= all.size and all[..shown.size - 1] == shown[..shown.size - 1]
+  all
+}
+
+test "any turn's news can all be read, once, with predators first and names in order" (seed: u32) {
+  var app = app_on("6")
+  news = random_news(seed)
+  app.day.news = news
+  app.day.predators = [Predator.new(:hawk, at(0, 0))]
+  if each(false, true) { app.scene = Scene { day: app.day, posts: [] } }
+  told = read_news(edit app)
+  expect Set.of(told).size == told.size
+  for item in news {
+    expect told.count(sentence => words_for(item, news).all(word => sentence.contains(word))) == 1
+  }
+
+  for like in ["look for food", "back on watch", "out of grubs", " up and leave", "for 1 more"] {
+    expect told.count(sentence => sentence.contains(like)) <= 1
+  }
+
+  expect told.map(sentence => sentence.contains("hungry") or sentence.contains("grubs")).is_sorted()
+  for sentence in told {
+    expect names.filter_map(name => sentence.find_bytes(name)).is_sorted()
+
+    // It names nobody whom it isn't about.
+    for name in names.filter(one => sentence.contains(one)) {
+      expect news.any(item => {
+        words = words_for(item, news)
+        words.has(name) and words.all(word => sentence.contains(word))
+      })
+    }
+  }
 }
