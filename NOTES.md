@@ -58,6 +58,7 @@
 - A jackal takes 3 steps a turn for up to 8 turns, and avoids watched ground where it can. A hawk takes 5 for up to 5 turns.
 - An unseen predator isn't drawn, and stops on the first watched cell that it reaches. It's shown only when the turn ends, even if a sentry was just posted over it.
 - Once it's seen, a jackal hunts for 2 more turns at 2 steps, and a hawk for 1 at 3. It raises the alarm again in any turn that a sentry sees it.
+- Like news goes in one sentence, with names in the list's order, and what's about predators comes first. Sentries share a sentence if they see as many of each kind, and those who were chased away share one if the same kind chased them.
 - The news advises `r` when a seen predator gives up, or when any predator leaves after a catch while someone is fleeing or in a burrow. It does so only if no other seen predator is left, and at most once in a turn.
 - A predator chases away one meerkat and leaves. That meerkat is out for the day, and doesn't count as fed.
 - At night, whoever is in a burrow or running for one keeps that place. Then those who are out choose from where they stand, as in an alarm, however far it is. Last, those who were chased away choose in the same way from where they were caught.

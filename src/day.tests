@@ -1,3 +1,4 @@
+import ./news { sentences }
 import ./pictures { at, troop_from }
 import ./species { Species }
 
@@ -203,7 +204,9 @@ test "the player is told to go back to work just when the last seen predator giv
   seen = day.predators.filter(predator => predator.mood is :spotted)
   play(edit day, 1)
   is_clear = not seen.is_empty() and seen.all(predator => predator.patience == 1)
-  expect day.news.count(item => item.text(_ => "??").contains("Press r")) == Int(is_clear)
+  expect day.news.count(item => item is :all_clear) == Int(is_clear)
+  expect sentences(day.news, _ => "??").count(told => told.text.contains("Press r"))
+    == Int(is_clear)
 }
 
 test "wherever a stalker starts, it goes the same way whether or not the sentry is caught first" {

@@ -16,24 +16,105 @@ pub type News =
   | all_clear
   | chased(Name, Species)
 
-// `mark_at` gives what the map shows now, where a predator has cried.
-pub fn News.text(self, mark_at: fn(Cell) -> Text) -> Text {
+// `about` is the first of the items that it tells of.
+pub data Sentence { text: Text, about: News }
+
+// Like items share a sentence, and those about predators come first. `mark_at` gives what the map
+// shows now, where a predator has cried.
+pub fn sentences(news: [News], mark_at: fn(Cell) -> Text) -> List<Sentence> {
+  claim every later in 0..result.size {
+    every earlier in 0..later { result[earlier].text != result[later].text }
+  }
+
+  var told = List<Sentence>()
+  for item in news.sorted_by(one => not is_about_predators(one)) {
+    text = item.text_among(news, mark_at)
+    if not told.any(sentence => sentence.text == text) { told.push(Sentence { text, about: item }) }
+  }
+
+  told
+}
+
+table is_about_predators(item: News) -> Bool {
+  :chased(_, _) or :alarm(_, _) or :arrived(_, _) => true
+  :lingers(_, _) or :gave_up(_) or :all_clear     => true
+  :dawn or :woke_hungry(_) or :out_of_grubs(_)    => false
+  :too_hungry(_) or :too_hungry_in_cover(_)       => false
+}
+
+// The sentence that tells of this item, and of all those like it in `news`.
+fn News.text_among(self, news: [News], mark_at: fn(Cell) -> Text) -> Text {
   match self {
     :dawn => "Dawn. Post a sentry with w, set the others digging with d, then press Space."
-    :woke_hungry(names) =>
-      "{listed(names)} {if names.size == 1 { "is" } else { "are" }} too hungry to stand sentry."
-    :too_hungry(name) => "{name.title} is too hungry to stand sentry, and goes to look for food."
-    :too_hungry_in_cover(name) => "{name.title} is too hungry to go back on watch."
-    :out_of_grubs(name) => "{name.title} has run out of grubs, and needs a new order."
+    :woke_hungry(names) => said_of(names, "is", "are") + " too hungry to stand sentry."
+    :too_hungry(_) => said_of(
+      Name.all.filter(name => news.has(:too_hungry(name))),
+      "is too hungry to stand sentry, and goes to look for food.",
+      "are too hungry to stand sentry, and go to look for food.",
+    )
+    :too_hungry_in_cover(_) => said_of(
+      Name.all.filter(name => news.has(:too_hungry_in_cover(name))),
+      "is too hungry to go back on watch.",
+      "are too hungry to go back on watch.",
+    )
+    :out_of_grubs(_) => said_of(
+      Name.all.filter(name => news.has(:out_of_grubs(name))),
+      "has run out of grubs, and needs a new order.",
+      "have run out of grubs, and need new orders.",
+    )
     :arrived(species, at) =>
       "A {species.name} {species.cry()} to the {compass(at)}, at the {mark_at(at)} on the map."
-    :alarm(name, species) => "{name.title} sees a {species.name} and calls the alarm!"
-    :lingers(species, turns) =>
-      "The {species.name} will hunt for {turns.with_noun("more turn", "more turns")}."
-    :gave_up(species) => "The {species.name} gives up and leaves."
+    :alarm(sentry, _) => {
+      seen = seen_by(sentry, news)
+      said_of(
+        Name.all.filter(name => seen_by(name, news) == seen),
+        "sees {counted(seen, "a")} and calls the alarm!",
+        "see {counted(seen, "a")} and call the alarm!",
+      )
+    }
+    :lingers(_, turns) => {
+      hunters = predators_in(news, species => :lingers(species, turns))
+      "{capitalized(counted(hunters, "the"))} will hunt for {turns.with_noun("more turn", "more turns")}."
+    }
+    :gave_up(_) => {
+      leavers = predators_in(news, species => :gave_up(species))
+      leave = if leavers.size == 1 { "gives up and leaves" } else { "give up and leave" }
+      "{capitalized(counted(leavers, "the"))} {leave}."
+    }
     :all_clear => "Press r to send everyone back to work."
-    :chased(name, species) => "A {species.name} chases {name.title} away!"
+    :chased(_, species) => {
+      caught = Name.all.filter(name => news.has(:chased(name, species)))
+      chase = if caught.size == 1 { "chases" } else { "chase" }
+      "{capitalized(counted(caught.map(_ => species), "a"))} {chase} {listed(caught)} away!"
+    }
   }
+}
+
+fn seen_by(sentry: Name, news: [News]) -> List<Species> {
+  predators_in(news, species => :alarm(sentry, species))
+}
+
+// A predator for each time that the news has `item_for` its kind, with the jackals first.
+fn predators_in(news: [News], item_for: fn(Species) -> News) -> List<Species> {
+  Species.all.flat_map(species => news.filter(item => item == item_for(species)).map(_ => species))
+}
+
+fn counted(predators: [Species], article: Str) -> Text {
+  kinds = predators.chunks_by(species => species).map(kind => match kind.size {
+    1 => "{article} {kind[0].name}"
+    2 => "two {kind[0].name}s"
+    else => "{kind.size} {kind[0].name}s"
+  })
+
+  kinds.join(" and ")
+}
+
+expect counted([:jackal, :jackal, :hawk], "a") == "two jackals and a hawk"
+
+fn capitalized(words: Str) -> Text { words[..1].upper_ascii() + words[1..] }
+
+fn said_of(names: [Name], one: Str, several: Str) -> Text {
+  "{listed(names)} {if names.size == 1 { one } else { several }}"
 }
 
 fn listed(names: [Name]) -> Text {

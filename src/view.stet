@@ -7,7 +7,7 @@ import ./day { Day, time_of, turns_in_day }
 import ./guide_view { describe, help_page, legend }
 import ./map_view { draw_map, map_columns }
 import ./marks { danger_mark }
-import ./news { News }
+import ./news { News, sentences }
 import ./roster_view { roster }
 import ./season { days_in_season }
 import ./shading { Paint }
@@ -151,9 +151,10 @@ fn scene_keys(edit app: App) {
 }
 
 fn news_report(day: Day) {
-  ui.styled_text(day.news.map(item => Run {
-    text: item.text(cell => danger_mark(day, cell) else panic("a fresh cry has a mark")) + " ",
-    style: Style { color: news_color(item) },
+  told = sentences(day.news, cell => danger_mark(day, cell) else panic("a fresh cry has a mark"))
+  ui.styled_text(told.map(sentence => Run {
+    text: "{sentence.text} ",
+    style: Style { color: news_color(sentence.about) },
   }))
 }
 
