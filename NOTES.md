@@ -21,6 +21,7 @@
 15. A meerkat who is out, and is listed as neither unguarded nor exposed when the turn is ended, isn't caught in that turn by a predator that hadn't been seen.
 16. A cell is brown exactly if some one sentry both sees it and can call to it.
 17. Every fresh cry and every seen predator has a mark on the map.
+18. At 80 by 24, all of the news can be read.
 
 ## Other rules
 - A turn goes: eating and hunger, predators move, the alarm, those who heard it run, and then everyone takes the next turn's walk.
@@ -59,6 +60,7 @@
 - An unseen predator isn't drawn, and stops on the first watched cell that it reaches. It's shown only when the turn ends, even if a sentry was just posted over it.
 - Once it's seen, a jackal hunts for 2 more turns at 2 steps, and a hawk for 1 at 3. It raises the alarm again in any turn that a sentry sees it.
 - Like news goes in one sentence, with names in the list's order, and what's about predators comes first. Sentries share a sentence if they see as many of each kind, and those who were chased away share one if the same kind chased them.
+- News that doesn't fit under the map stops after a whole sentence. Enter then shows all of it on a page of its own, even from the DANGER screen. That page takes no orders, and Enter, Space or Esc closes it.
 - The news advises `r` when a seen predator gives up, or when any predator leaves after a catch while someone is fleeing or in a burrow. It does so only if no other seen predator is left, and at most once in a turn.
 - A predator chases away one meerkat and leaves. That meerkat is out for the day, and doesn't count as fed.
 - At night, whoever is in a burrow or running for one keeps that place. Then those who are out choose from where they stand, as in an alarm, however far it is. Last, those who were chased away choose in the same way from where they were caught.

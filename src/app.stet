@@ -15,6 +15,7 @@ pub data App {
   selected: Member = 0,
   is_surveying: Bool = false,
   is_reading_help: Bool = false,
+  is_reading_news: Bool = false,
   is_confirming_quit: Bool = false,
   // Why the last order couldn't be carried out, or what came of taking one back.
   notice: Text = "",

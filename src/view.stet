@@ -1,13 +1,12 @@
 // What the screen shows, and what each key does.
 import extra/term_ui as ui
-import extra/tui { Color, Run, Style }
+import extra/tui { Run, Style }
 import ./app { App }
 import ./cell { map_height }
-import ./day { Day, time_of, turns_in_day }
+import ./day { time_of, turns_in_day }
 import ./guide_view { describe, help_page, legend }
 import ./map_view { draw_map, map_columns }
-import ./marks { danger_mark }
-import ./news { News, sentences }
+import ./news_view { news_page, news_report }
 import ./roster_view { roster }
 import ./season { days_in_season }
 import ./shading { Paint }
@@ -48,6 +47,8 @@ fn page(edit app: App, paint: Paint) {
   header(app)
   if app.is_reading_help {
     help(edit app)
+  } else if app.is_reading_news {
+    whole_news(edit app)
   } else if app.season.is_over() {
     season_end(edit app)
   } else if app.is_evening() {
@@ -62,6 +63,14 @@ fn help(edit app: App) {
   key_line([("space", "play"), ("q", "quit")])
   if ui.is_pressed(:char(' ')) or ui.is_pressed(:char('?')) or ui.is_pressed(:escape) {
     app.is_reading_help = false
+  }
+}
+
+fn whole_news(edit app: App) {
+  news_page(app.shown_day())
+  key_line([("enter", "back to the map"), ("q", "quit")])
+  if ui.is_pressed(:enter) or ui.is_pressed(:char(' ')) or ui.is_pressed(:escape) {
+    app.is_reading_news = false
   }
 }
 
@@ -90,7 +99,10 @@ fn daytime(edit app: App, paint: Paint) {
   })
 
   status_line(app)
-  ui.column(height: :fill, () => news_report(app.shown_day()))
+  ui.with_size((columns, rows) => {
+    has_more = news_report(app.shown_day(), columns, rows)
+    if has_more and ui.is_pressed(:enter) { app.is_reading_news = true }
+  })
 
   // A notice lasts until the next key.
   ui.intercept_keys(_ => {
@@ -148,22 +160,6 @@ fn scene_keys(edit app: App) {
   })
 
   if ui.is_pressed(:char(' ')) { app.scene = none }
-}
-
-fn news_report(day: Day) {
-  told = sentences(day.news, cell => danger_mark(day, cell) else panic("a fresh cry has a mark"))
-  ui.styled_text(told.map(sentence => Run {
-    text: "{sentence.text} ",
-    style: Style { color: news_color(sentence.about) },
-  }))
-}
-
-table news_color(item: News) -> Color {
-  :chased(_, _) or :alarm(_, _)                => :numbered(203)
-  :arrived(_, _) or :lingers(_, _)             => :numbered(215)
-  :gave_up(_) or :all_clear                    => :numbered(114)
-  :dawn or :woke_hungry(_) or :out_of_grubs(_) => :usual
-  :too_hungry(_) or :too_hungry_in_cover(_)    => :usual
 }
 
 // The sun crosses the top of the screen as the turns go by.

@@ -1,8 +1,10 @@
 // A Session runs the view with no terminal.
 import random
+import extra/tui { Color }
 import ./cell { Cell, all_cells }
-import ./day { Scene }
+import ./day { Day, Scene }
 import ./meerkat { Name }
+import ./news { News }
 import ./pictures { at, troop_from }
 import ./predator { Predator }
 import ./raids { Raid }
@@ -1377,4 +1379,33 @@ test "any turn's news can all be read, once, with predators first and names in o
       })
     }
   }
+}
+
+test "Enter only opens news that doesn't fit, and reading it changes nothing" {
+  var app = app_on("6")
+  quiet = app
+  _ = press(edit app, "\r")
+  expect app == quiet
+
+  // Each sentry sees something different, and all that can follow does.
+  app.day.news = [:chased(:asha, :jackal), :chased(:bongo, :hawk)]
+  for who, seen in ["J", "H", "JJ", "JH", "JJH", "JJHH"] {
+    for kind in seen.bytes {
+      app.day.news.push(:alarm(Name.all[who], if kind == 'J' { :jackal } else { :hawk }))
+    }
+  }
+
+  app.day.news += [
+    :lingers(:jackal, 2),
+    :lingers(:hawk, 1),
+    :too_hungry(:cleo),
+    :out_of_grubs(:fig),
+  ]
+  if each(false, true) { app.scene = Scene { day: app.day, posts: [] } }
+  before = app
+  expect news_on(press(edit app, "")).ends_with("! Press Enter to read the rest.")
+  expect news_on(press(edit app, "", size: (80, 40))).ends_with("needs a new order.")
+  expect press(edit app, "\r1mb").text().contains("Fig has run out of grubs")
+  _ = press(edit app, each("\r", " ", "\x1b"))
+  expect app == before
 }
