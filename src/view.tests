@@ -1409,3 +1409,17 @@ test "Enter only opens news that doesn't fit, and reading it changes nothing" {
   _ = press(edit app, each("\r", " ", "\x1b"))
   expect app == before
 }
+
+test "day 5's lean verdict doesn't speak of tomorrow" {
+  var app = played(
+    7,
+    "1b2b3b4b5b6b"
+      + ("_".repeat(24) + "n").repeat(4)
+      + "_".repeat(17)
+      + "1d2d3d4d5d6d"
+      + "_".repeat(9),
+  )
+  screen = press(edit app, "").text()
+  expect screen.contains("day 5") and screen.contains("3 fed")
+  expect row_of(screen, "A lean") == "A lean day."
+}
