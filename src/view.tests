@@ -1423,3 +1423,19 @@ test "day 5's lean verdict doesn't speak of tomorrow" {
   expect screen.contains("day 5") and screen.contains("3 fed")
   expect row_of(screen, "A lean") == "A lean day."
 }
+
+test "however many are fed, only an evening with a day to come speaks of tomorrow" {
+  var dusk = Day { troop: troop_from("6\nABCDEF\n::::::"), turns_played: 24 }
+  for who in 0..each(0..=6) { dusk.troop.give_order(who, :dig, at(who, 2)) }
+  for _ in 0..2 { dusk.troop.work() }
+  is_lean = dusk.troop.meerkats.count(meerkat => meerkat.is_fed()) is 3..=4
+  var app = app_on("6")
+  for day in 1..=5 {
+    app.day = dusk
+    screen = press(edit app, "").text()
+    expect screen.contains("Evening tally") and screen.contains("tomorrow") == (is_lean and day < 5)
+    _ = press(edit app, "n")
+  }
+
+  expect not press(edit app, "").text().contains("tomorrow")
+}
