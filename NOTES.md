@@ -71,6 +71,7 @@
 - On days 2 to 5, `r` brings out one who has had no order that day, to stand idle on a free cell next to its burrow. If others stand on or have been sent to all eight, it takes the nearest free cell beyond. That counts as its order, so a later `r` sends it back to the same cell.
 - The line under the map names whoever is inside the burrow at the cursor, and not those who are still running for it.
 - `a` on an evening tally starts that day again from its own dawn, and the attempt is forgotten.
+- No verdict on day 5 speaks of tomorrow.
 - The score is one point for each meerkat fed at each dusk, out of 30. An evening tally's score so far includes that evening.
 - On the season's tally, `n` starts the season with the next number, and `a` starts this one again from day 1.
 - `q` asks first from the end of the season's first turn until the season's tally is on the screen. Starting day 1 again forgets that turn too.

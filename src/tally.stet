@@ -32,10 +32,11 @@ pub fn Tally.of(troop: Troop) -> Tally {
   }
 }
 
-pub fn Tally.verdict(self) -> Str {
+pub fn Tally.verdict(self, is_last_day: Bool) -> Str {
   match @fed {
     6 => "A perfect day. Six full bellies curl up together."
     5 => "A good day, for all but one."
+    3..=4 if is_last_day => "A lean day."
     3..=4 => "A lean day. The troop will have to do better tomorrow."
     1..=2 => "A hard day. The burrow is cold tonight."
     else => "A dreadful day. Nobody sleeps."

@@ -9,8 +9,9 @@ import ./troop { Troop }
 // The season hasn't kept this evening yet.
 pub fn evening_tally(troop: Troop, season: Season) {
   totals = Tally.of(troop)
+  is_last_day = season.today() == days_in_season
   ui.panel("Evening tally", height: :fill, gap: 1, padding: (3, 1), () => {
-    ui.label(totals.verdict(), style: Style { color: :numbered(214), bold: true })
+    ui.label(totals.verdict(is_last_day), style: Style { color: :numbered(214), bold: true })
     ui.column(() => {
       ui.label("        At dusk       Belly  Grubs  Turns on watch", style: Style { dim: true })
       for meerkat in troop.meerkats { tally_row(meerkat) }
