@@ -1,7 +1,7 @@
 # Notes
 
 ## Open questions about the spec
-- Should `u` let a meerkat step in? One who was found waiting beside its place goes back to waiting, even if the passer-by has left since, because `u` must give it just the place that it was found in. That also lets the passer-by go back after it. It steps in after the next order for anyone, but if Space comes first it misses that turn's work.
+None.
 
 ## Rules that must always hold
 1. No alarm sounds unless a meerkat who was on watch when the turn was ended has a clear line of sight from its mound to a predator.
@@ -39,6 +39,8 @@
 - `u` puts the picked meerkat back as it was before this turn's first order, whatever an order, a relief or stepping in has done to it. One who had had no order since it woke is like that again. It never reaches into an earlier turn, does nothing on the DANGER screen or a tally, and ends a `v` preview even if it's refused.
 - The other five keep their orders through a `u`, with one exception. If the picked meerkat is on a mound where it relieved the sentry who was found there this turn, by `w` or `r`, and that sentry has had no order since the relief, both go back or neither does. One who has left the mound again, or only relieved another newcomer, goes back alone.
 - `u` is refused if another stands on the meerkat's cell in the open, has been sent to its grubs or to where it was to wait, or has the last place in its burrow. The line under the map names it and says why.
+- One who was found waiting goes back to waiting, even beside a free place. It steps in after the next order for anyone, but if Space comes first it misses that turn's work.
+- One who has stepped in can block another's `u`, until it's put back too. Two who have swapped cells both refuse `u`, until one is ordered elsewhere.
 - Another who is only on the way to its mound doesn't stop a `u`. The old order keeps its old rank, so the one who was sent later still takes over.
 - One who was chased away has nothing to take back, and nor has one with the place and the job that it was found with, unless a repeated `w` has put it ahead of a relief.
 - Only a sentry who sees a predator calls. Other sentries don't pass the call on, and the caller flees too, unless it was caught.

@@ -1439,3 +1439,20 @@ test "however many are fed, only an evening with a day to come speaks of tomorro
 
   expect not press(edit app, "").text().contains("tomorrow")
 }
+
+// In season 1367, Asha is then waiting beside her grubs, where Dune has stopped on his way.
+const until_asha_waits = "1w2d3d4d5d6d_llllll5w4d_"
+
+test "one who stepped in blocks another's u, and goes back to waiting beside a free place" {
+  var app = played(1367, until_asha_waits + "4b")
+  expect places(app)[0] == at(19, 9)
+  check_u_refused(edit app, "4", "Dune can't go back, as Asha has taken that cell.")
+  expect shows(press(edit app, "1u"), 0, "walking", at(18, 9))
+  expect app.day.troop.standing_at(at(19, 9)) is none
+}
+
+test "two who have swapped cells both refuse u" {
+  var app = played(3, "1w2d3d4d5d6d_2mkk3djjjj2d")
+  check_u_refused(edit app, "2", "Bongo can't go back, as Cleo has taken that cell.")
+  check_u_refused(edit app, "3", "Cleo can't go back, as Bongo has taken that cell.")
+}
