@@ -22,6 +22,7 @@ None.
 16. A cell is brown exactly if some one sentry both sees it and can call to it.
 17. Every fresh cry and every seen predator has a mark on the map.
 18. At 80 by 24, all of the news can be read.
+19. No `d`, `w`, `m`, `b` or `r` that's carried out leaves anyone waiting beside its own free place, whatever came before.
 
 ## Other rules
 - A turn goes: eating and hunger, predators move, the alarm, those who heard it run, and then everyone takes the next turn's walk.

@@ -11,6 +11,9 @@ pub table Refusal | reason: Str {
 pub fn Troop.give_order(edit self, who: Member, job: Job, near: Cell) {
   claim if fails { self == old self }
 
+  // It leaves nobody beside a free place, even one whom u had left there.
+  claim if succeeds { @keeps_nobody_waiting() }
+
   // Nobody else loses a place in a burrow, or is sent to one.
   claim every other in 0..troop_size {
     other == who or @meerkats[other].state == (old @meerkats)[other].state

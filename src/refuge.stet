@@ -172,6 +172,9 @@ pub fn Troop.take_cover(edit self, who: Member) {
   // Nobody else is disturbed, though one who was waiting for a cell may get it.
   claim every other in 0..troop_size { other == who or @has_at_most_stepped_in(old self, other) }
 
+  // A bolt that's carried out leaves nobody beside a free place, even one whom u had left there.
+  claim if before.is_in_the_open() { @keeps_nobody_waiting() }
+
   meerkat = @meerkats[who]
   if not meerkat.is_in_the_open() { return }
   @relieved_by[who] = none
@@ -205,6 +208,9 @@ spec fn Troop.has_place_for(self, who: Member, burrow: Size) -> Bool {
 // Sends everyone who has taken cover back to the job that they left. One who has had no order since
 // it woke stands idle beside its burrow.
 pub fn Troop.resume_work(edit self) {
+  // It leaves nobody beside a free place, even one whom u had left there.
+  claim @keeps_nobody_waiting()
+
   earlier = @meerkats
   for who in 0..troop_size {
     invariant @keeps_watches_of(old self)

@@ -1456,3 +1456,8 @@ test "two who have swapped cells both refuse u" {
   check_u_refused(edit app, "2", "Bongo can't go back, as Cleo has taken that cell.")
   check_u_refused(edit app, "3", "Cleo can't go back, as Bongo has taken that cell.")
 }
+
+test "any order that's carried out brings in one whom u has left waiting" {
+  var app = played(1367, until_asha_waits + "4b1u")
+  expect shows(press(edit app, each("2d", "2w", "2m", "2b", "r")), 0, "digging", at(19, 9))
+}
