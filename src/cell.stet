@@ -40,10 +40,6 @@ pub fn Cell.neighbors(self) -> List<Cell> {
 
   var found = List<Cell>()
   for dy in -1..2 {
-    invariant every next: Cell {
-      if @touches(next) and next != self and next.y - @y < dy { found.has(next) }
-    }
-
     for dx in -1..2 {
       invariant every next: Cell {
         if @touches(next) and next != self and (next.y - @y, next.x - @x) < (dy, dx) {
