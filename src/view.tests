@@ -1461,3 +1461,37 @@ test "any order that's carried out brings in one whom u has left waiting" {
   var app = played(1367, until_asha_waits + "4b1u")
   expect shows(press(edit app, each("2d", "2w", "2m", "2b", "r")), 0, "digging", at(19, 9))
 }
+
+test "through a season of random orders, every screen fits and marks each known danger" {
+  set_time_limit(120s)
+  number = u32(each(0..20))
+  var app = App.new(number), rng = random.stream(number, 1)
+  sentries = rng.between(1, 6)
+  while not app.season.is_over() {
+    if app.is_evening() {
+      app.keep_day()
+    } else if app.scene is not none {
+      app.scene = none
+    } else {
+      for who in 0..6 {
+        near = at(rng.between(0, 25), rng.between(0, 15))
+        if rng.chance(0.7) { continue }
+        app.day.troop.give_order(who, if who < sentries { :watch } else { :dig }, near) catch _ {}
+      }
+
+      app.end_turn()
+    }
+
+    screen = press(edit app, "")
+    expect not screen.text().contains("…")
+    if app.is_evening() or app.season.is_over() { continue }
+    for predator in app.shown_day().predators {
+      if predator.rumor() is some(cell) {
+        expect glyph_on(screen, cell) is "??" | "!!" or glyph_on(screen, cell).ends_with("*")
+      } else if predator.mood is not :stalking {
+        mark = glyph_on(screen, predator.at)
+        expect mark == "!!" or mark.contains(if predator.species is :jackal { "J" } else { "H" })
+      }
+    }
+  }
+}
