@@ -8,27 +8,14 @@ import ./news { News }
 import ./pictures { at, troop_from }
 import ./predator { Predator }
 import ./raids { Raid }
-import ./season { Season }
+import ./screens {
+  app_on, bellies, east, first_evening, glyph_on, home, names, news_on, places, played, press,
+  render, row_of, second_dawn, second_turn, shade_on, shows, status_on, style_on, warnings_on, west,
+}
 import ./sight
 import ./shading { Paint, Shade }
 import ./species { Species }
 import ./troop { Troop }
-
-fn app_on(picture: Str) -> App {
-  App.at_dawn(Season.starting_with(0, Day { troop: troop_from(picture) }))
-}
-
-// Types the keys, and returns the screen that they leave.
-fn press(
-  edit app: App,
-  keys: Str,
-  size: (Int, Int) = (80, 24),
-  paint: Paint = :colors,
-) -> tui.Frame {
-  var session = ui.Session.new(size)
-  session.send_keys(keys)
-  session.render((edit provider) => with ui.View = edit provider { show(edit app, paint) })
-}
 
 test "the map shows mounds, scrub and burrows, and the legend has one of each" {
   var app = App.new(1)
@@ -37,26 +24,8 @@ test "the map shows mounds, scrub and burrows, and the legend has one of each" {
 }
 
 test "the cursor moves by arrows or letters, and stops at the edge" {
-  var app = App.new(1)
-  _ = press(edit app, "h".repeat(30) + "k".repeat(30) + "llj\x1b[C\x1b[B")
+  var app = played(1, "h".repeat(30) + "k".repeat(30) + "llj\x1b[C\x1b[B")
   expect app.cursor == at(3, 2)
-}
-
-fn style_on(screen: tui.Frame, cell: Cell) -> Style {
-  var column = 0
-  for run in screen.runs()[cell.y + 1] {
-    column += run.text.char_count()
-    if column > 2 * cell.x { return run.style }
-  }
-
-  Style {}  // Plain blanks at the end of a row are left out.
-}
-
-// Reads a cell's shade back from the screen.
-fn shade_on(screen: tui.Frame, cell: Cell) -> Shade {
-  background = style_on(screen, cell).background
-  Shade.all.first_where(shade => background == :numbered(shade.background))
-    else panic("the cell has no shade")
 }
 
 test "v shades the view from the mound nearest the cursor" {
@@ -70,7 +39,7 @@ test "v shades the view from the mound nearest the cursor" {
 test "posting a sentry shades the map once it has climbed the mound" {
   var app = app_on("3...^....B")
   expect shade_on(press(edit app, "2w"), at(4, 3)) is :dark
-  screen = press(edit app, " ")
+  screen = press(edit app, "_")
   expect shade_on(screen, at(4, 3)) is :guarded and screen.text().contains("2▴ Bongo sentry")
 }
 
@@ -88,7 +57,7 @@ test "an order that's refused says why, until the next key" {
 
 test "ending a turn moves the clock on, and a sentry's belly bar shrinks" {
   var app = app_on("3.A^")
-  screen = press(edit app, "w ").text()
+  screen = press(edit app, "w_").text()
   expect screen.contains("06:30  23 turns left") and screen.contains(" 8 ■■■■■■■■······┃······")
 }
 
@@ -102,32 +71,32 @@ test "a burrow shows how many places are left" {
 test "a predator's cry is marked on the map for two turns" {
   var app = app_on("3")
   app.day.raids = [Raid { turn: 1, species: :jackal, at: at(0, 5) }]
-  expect press(edit app, " ").text().contains("A jackal yips to the northwest")
-  expect press(edit app, " ").text().contains("??")
-  expect not press(edit app, " ").text().contains("??")
+  expect press(edit app, "_").text().contains("A jackal yips to the northwest")
+  expect press(edit app, "_").text().contains("??")
+  expect not press(edit app, "_").text().contains("??")
 }
 
 test "a predator is hidden until it's seen, and then the screen holds that moment" {
   var app = app_on("6.A^.B")
   app.day.predators = [Predator.new(:hawk, at(13, 0))]
   expect not press(edit app, "w").text().contains("Hk")
-  scene = press(edit app, " ")
+  scene = press(edit app, "_")
   expect scene.text().contains("Hk~~~~") and scene.text().contains("Asha sees a hawk")
   expect not scene.text().contains("will hunt")
   expect scene.text().contains("Asha  sentry") and shade_on(scene, at(10, 0)) is :watched
 
   // Orders wait until the player has seen what came of it.
-  after = press(edit app, "m ")
+  after = press(edit app, "m_")
   expect after.text().contains("Asha  in a burrow") and after.text().contains("Hk")
   expect shade_on(after, at(10, 0)) is :dark and app.day.turns_played == 1
-  expect press(edit app, " ").text().contains("gives up and leaves. Press r")
+  expect press(edit app, "_").text().contains("gives up and leaves. Press r")
 }
 
 test "the evening tally shows who fed, who watched and who was chased away" {
   var app = app_on("6A:.B^.......C")
   app.day.turns_played = 22
   app.day.predators = [Predator.new(:jackal, at(16, 0))]
-  screen = press(edit app, "1d2w   ").text()
+  screen = press(edit app, "1d2w___").text()
   expect screen.contains("Asha    fed              16      2   0")
   expect screen.contains("Bongo   hungry            6      0   2 ▴▴")
   expect screen.contains("Cleo    chased away       9      0   0")
@@ -138,9 +107,9 @@ test "the evening tally shows who fed, who watched and who was chased away" {
 test "the tally has a row for all six, and one who is caught with a full belly isn't fed" {
   var app = app_on("6A:.B^.......C:\n\nD^")
   app.day.turns_played = 22
-  _ = press(edit app, "1dlllll2w" + "l".repeat(9) + "3d " + "h".repeat(14) + "jj4w")
+  _ = press(edit app, "1dlllll2w" + "l".repeat(9) + "3d_" + "h".repeat(14) + "jj4w")
   app.day.predators = [Predator.new(:jackal, at(16, 0))]
-  screen = press(edit app, "  ").text()
+  screen = press(edit app, "__").text()
   for row in [
     "Asha    fed              16      2   0",
     "Bongo   hungry            6      0   2 ▴▴",
@@ -158,17 +127,17 @@ test "the tally has a row for all six, and one who is caught with a full belly i
 
 test "after the tally, the same day or the next can be played" {
   var app = App.new(7)
-  expect press(edit app, " ".repeat(60)).text().contains("Evening tally")
+  expect press(edit app, "_".repeat(60)).text().contains("Evening tally")
   _ = press(edit app, "a")
   expect app == App.new(7)
-  expect press(edit app, " ".repeat(60) + "n").text().contains("06:00  24 turns left  #7 day 2")
+  expect press(edit app, "_".repeat(60) + "n").text().contains("06:00  24 turns left  #7 day 2")
 }
 
 test "the help fits on the screen, and takes no orders" {
   var app = App.new(1)
   screen = press(edit app, "?dw").text()
   expect screen.contains("back to work.") and not screen.contains("…")
-  _ = press(edit app, " ")
+  _ = press(edit app, "_")
   expect app == App.new(1)
 }
 
@@ -181,7 +150,7 @@ test "the status line describes the cursor's cell, and says when the shading is 
 
 test "every cell is shaded by what the sentries can see, with colors or without" (seed: u32) {
   var app = App.new(seed)
-  screen = press(edit app, "1w" + "h".repeat(7) + "2w ")
+  screen = press(edit app, "1w" + "h".repeat(7) + "2w_")
   plain = press(edit app, "", paint: :styles)
   troop = app.day.troop
   sentries = troop.meerkats.filter(meerkat => meerkat.is_sentry())
@@ -225,11 +194,11 @@ test "the shading stays true through a day of alarms" {
     planning = press(edit app, "r{app.day.turns_played % 6 + 1}w")
     planned = app.day.troop
     check_shading(planning, app, planned)
-    screen = press(edit app, " ")
+    screen = press(edit app, "_")
     if app.scene is none { continue }
     check_shading(screen, app, planned)
     alarms += screen.text().count("calls the alarm")
-    _ = press(edit app, " ")
+    _ = press(edit app, "_")
   }
 
   expect alarms > 0
@@ -255,7 +224,7 @@ test "a hawk raises the alarm on just the cells that the screen shades as watche
 test "an order or the end of the turn puts the real shading back after a preview" {
   var app = app_on("3.A:\n....^")
   expect shade_on(press(edit app, "v"), at(4, 4)) is :guarded
-  screen = press(edit app, each("d", "m", "b", "r", "u", " "))
+  screen = press(edit app, each("d", "m", "b", "r", "u", "_"))
   expect shade_on(screen, at(4, 4)) is :dark and not screen.text().contains("preview")
 }
 
@@ -284,20 +253,20 @@ test "the status line and the legend give each shade its own meaning" {
 test "a stalker leaves no tracks on the screen" {
   var app = app_on("6A")
   app.day.predators = [Predator.new(:jackal, at(12, 0))]
-  screen = press(edit app, "  ").text()
+  screen = press(edit app, "__").text()
   expect app.day.predators[0].trail.size == 6 and not screen.contains("~~")
 }
 
 test "q asks first once the day is under way" {
   var app = App.new(1)
-  expect press(edit app, " q ").text().contains("Give up this season?")
+  expect press(edit app, "_q_").text().contains("Give up this season?")
     and app.day.turns_played == 1
   expect not press(edit app, "n").text().contains("Give up this season?")
 }
 
 test "a window that's too small says so, and takes no orders" {
   var app = App.new(1)
-  expect press(edit app, "d ", size: each((79, 24), (80, 23))).text().contains("needs a window")
+  expect press(edit app, "d_", size: each((79, 24), (80, 23))).text().contains("needs a window")
   expect app == App.new(1)
 }
 
@@ -310,7 +279,7 @@ test "any keys can be pressed in a window of any size" (
   set_time_limit(120s)
   var app = App.new(seed), session = ui.Session.new((80, 24))
   for choice in choices {
-    _ = session.render((edit provider) => with ui.View = edit provider { show(edit app, :colors) })
+    _ = render(edit app, edit session)
     events = session.active_events()
     session.send_event(events[choice % events.size])
   }
@@ -325,16 +294,7 @@ test "the list warns of a meerkat who is unwatched or out of earshot" {
   expect screen.contains("Cleo  idle unguarded") and screen.contains("Dune  idle unguarded")
 }
 
-// Three of day 3's burrows. Home holds 3, and the others hold 1 each.
-const home = Cell { x: 14, y: 8 }
-const west = Cell { x: 7, y: 6 }
-const east = Cell { x: 21, y: 10 }
 const aim_west = "hhhhhhhhhh"
-
-fn glyph_on(screen: tui.Frame, cell: Cell) -> Text {
-  row = screen.text().lines()[cell.y + 1].char_list()
-  "{row[2 * cell.x]}{row[2 * cell.x + 1]}"
-}
 
 test "a bolt after another order takes the burrow nearest to where the turn began" {
   var app = App.new(3)
@@ -346,7 +306,7 @@ test "a bolt after another order takes the burrow nearest to where the turn bega
 
 test "a bolt takes back this turn's part of an earlier turn's walk" {
   var app = App.new(3)
-  screen = press(edit app, "{aim_west}3m b")
+  screen = press(edit app, "{aim_west}3m_b")
   expect app.day.troop.meerkats[2].start == at(11, 8)
   expect screen.text().contains("Cleo  in a burrow")
   expect glyph_on(screen, home) == "Ω2" and glyph_on(screen, west) == "Ω1"
@@ -354,7 +314,7 @@ test "a bolt takes back this turn's part of an earlier turn's walk" {
 
 test "a meerkat who was just ordered out of a burrow bolts back into it" {
   var app = App.new(3)
-  screen = press(edit app, "1b {aim_west}mb")
+  screen = press(edit app, "1b_{aim_west}mb")
   expect app.day.troop.meerkats[0].start == home
   expect screen.text().contains("Asha  in a burrow")
   expect glyph_on(screen, home) == "Ω2" and glyph_on(screen, west) == "Ω1"
@@ -370,7 +330,7 @@ test "with home full, a bolt takes the next nearest burrow to where the turn beg
 
 test "a bolt doesn't take back the walk of a turn that's over" {
   var app = App.new(3)
-  screen = press(edit app, "{aim_west}2m b")
+  screen = press(edit app, "{aim_west}2m_b")
   expect app.day.troop.meerkats[1].start == at(9, 8)
   expect screen.text().contains("Bongo in a burrow")
   expect glyph_on(screen, west) == "Ω0" and glyph_on(screen, home) == "Ω3"
@@ -396,19 +356,19 @@ test "a second bolt counts the runner's own place as free, and takes it no farth
 
 test "r leaves a sentry who was posted after the alarm on its mound" {
   var app = App.new(2092)
-  expect press(edit app, "1w2d3d4d5d6d   r2d  5w").text().contains("Ebo   sentry")
+  expect press(edit app, "1w2d3d4d5d6d___r2d__5w").text().contains("Ebo   sentry")
   screen = press(edit app, "r").text()
   expect screen.contains("Ebo   sentry") and screen.contains("Asha  digging")
 }
 
 test "a digger doesn't spend a turn beside the free grubs that it's making for" {
   var app = App.new(489)
-  expect press(edit app, "1w2d3d4d5d6d ").text().contains("Bongo digging")
+  expect press(edit app, "1w2d3d4d5d6d_").text().contains("Bongo digging")
 }
 
 test "the news doesn't send everyone back to work while a second jackal is hunting" {
   var app = App.new(2173)
-  screen = press(edit app, "1w2d3d4d5d6d r1w rlll  r  r6d r5w r   r5w  ").text()
+  screen = press(edit app, "1w2d3d4d5d6d_r1w_rlll__r__r6d_r5w_r___r5w__").text()
   expect screen.contains("gives up and leaves") and app.day.seen_predators().size == 1
   expect not screen.contains("Press r")
 }
@@ -439,7 +399,7 @@ test "q asks first while the last turn's fright is on the screen" {
   var app = app_on("6.A^")
   app.day.turns_played = 23
   app.day.predators = [Predator.new(:hawk, at(9, 0))]
-  expect press(edit app, "w ").text().contains("DANGER!")
+  expect press(edit app, "w_").text().contains("DANGER!")
   expect press(edit app, "q").text().contains("Give up this season?")
 }
 
@@ -447,7 +407,7 @@ test "q asks first while the last turn's fright is on the screen" {
 fn quits_at_once(app: App) -> Bool {
   var draft = copy app, session = ui.Session.new((80, 24))
   session.send_keys("q")
-  _ = session.render((edit provider) => with ui.View = edit provider { show(edit draft, :colors) })
+  _ = render(edit draft, edit session)
   session.has_quit()
 }
 
@@ -455,7 +415,7 @@ test "on the first day, q only quits without asking at dawn" {
   var app = app_on("6.A^")
   app.day.turns_played = each(0..turns_in_day)
   app.day.predators = [Predator.new(:hawk, at(each(9, 25), 0))]
-  for keys in ["w", " ", " ", "?"] {
+  for keys in ["w", "_", "_", "?"] {
     screen = press(edit app, keys).text()
     expect quits_at_once(app) == (screen.contains("06:00") and not screen.contains("DANGER!"))
   }
@@ -463,16 +423,16 @@ test "on the first day, q only quits without asking at dawn" {
 
 test "a starving sentry who has taken cover isn't said to go looking for food" {
   var app = app_on("6A^\n:")
-  _ = press(edit app, "w    ")
+  _ = press(edit app, "w____")
   app.day.predators = [Predator.new(:jackal, at(9, 0))]
-  screen = press(edit app, "  ").text()
+  screen = press(edit app, "__").text()
   expect screen.contains("Asha  in a burrow") and screen.contains("Asha is too hungry")
   expect not screen.contains("goes to look for food")
 }
 
-// On day 18210, these end a turn in which one jackal catches Dune on watch, and a second is
+// In season 18210, these end a turn in which one jackal catches Dune on watch, and a second is
 // creeping up on Asha.
-const until_dune_is_caught = "1w2d3d4d5d6d   r6w  3w r1d r5w rhhh4w   rhhh "
+const until_dune_is_caught = "1w2d3d4d5d6d___r6w__3w_r1d_r5w_rhhh4w___rhhh_"
 
 test "ground that a caught sentry was watching still stops a second jackal" {
   var app = App.new(18210)
@@ -483,7 +443,7 @@ test "ground that a caught sentry was watching still stops a second jackal" {
   expect glyph_on(scene, at(14, 6)) == "Jk" and glyph_on(scene, at(19, 10)) == "Jk"
   expect glyph_on(scene, at(19, 9)) == "1▾" and scene.text().contains("Asha  digging\n")
 
-  after = press(edit app, " ")
+  after = press(edit app, "_")
   expect after.text().count("in a burrow") == 5
   expect [at(15, 8), at(10, 2), at(20, 2)].map(cell => glyph_on(after, cell)) == ["Ω0", "Ω0", "Ω1"]
   expect glyph_on(after, at(19, 10)) == "Jk"
@@ -495,27 +455,26 @@ test "ground that a caught sentry was watching still stops a second jackal" {
 
 test "a sentry calls the alarm for the hawk that catches it" {
   var app = App.new(114)
-  scene = press(edit app, "1w2d3d4d5d6d     r ")
+  scene = press(edit app, "1w2d3d4d5d6d_____r_")
   expect glyph_on(scene, at(12, 10)) == "Hk" and app.shown_day().troop.meerkats[0].at == at(12, 9)
   expect scene.text().contains("A hawk chases Asha away! Asha sees a hawk and calls the alarm!")
-  after = press(edit app, " ").text()
+  after = press(edit app, "_").text()
   expect after.count("in a burrow") == 5 and not after.contains("Hk") and after.contains("Press r")
 }
 
 test "a caught sentry's call carries from its mound, and no farther than any other" {
   var app = App.new(2088)
-  expect press(edit app, "1w2d3d4d5d6d     r ").text().contains("Asha  chased away")
+  expect press(edit app, "1w2d3d4d5d6d_____r_").text().contains("Asha  chased away")
   expect [0, 3, 4].map(who => app.shown_day().troop.meerkats[who].at)
     == [at(12, 5), at(13, 11), at(14, 11)]
-  screen = press(edit app, " ").text()
+  screen = press(edit app, "_").text()
   expect app.day.news.any(item => item is :alarm(:asha, _))
   for name in ["Bongo", "Cleo ", "Fig  "] { expect screen.contains("{name} in a burrow") }
   expect app.day.troop.meerkats[3..5].all(meerkat => meerkat.state is :out)
 }
 
 test "a sentry who left its mound before the turn was ended doesn't call" {
-  var app = App.new(114)
-  _ = press(edit app, "1w2d3d4d5d6d     r1b ")
+  var app = played(114, "1w2d3d4d5d6d_____r1b_")
   expect app.day.news.has(:gave_up(:hawk)) and not app.day.news.any(item => item is :alarm(_, _))
   expect app.day.troop.meerkats[1..].all(meerkat => meerkat.state is :out)
 }
@@ -523,7 +482,7 @@ test "a sentry who left its mound before the turn was ended doesn't call" {
 test "a sentry who is caught from the scrub, and sees no predator, doesn't call" {
   var app = app_on(":BA^#\n6")
   app.day.predators = [Predator.new(:jackal, at(4, 0))]
-  screen = press(edit app, "1w2d  ").text()
+  screen = press(edit app, "1w2d__").text()
   expect app.day.news == [:chased(:asha, :jackal)] and screen.contains("Bongo digging")
   expect app.day.troop.meerkats[1].at == at(0, 0)
 }
@@ -535,7 +494,7 @@ test "the DANGER screen keeps the shading and the warnings, whoever is caught" {
   caught = planned.meerkats[each(0..6)]
   app.day.predators = [Predator.new(:hawk, caught.at)]
   app.day.predators[0].be_spotted()
-  scene = press(edit app, " ")
+  scene = press(edit app, "_")
   expect planned.posts().size == 2 and scene.text().count("chased away") == 1
   check_shading(scene, app, planned)
   for who, meerkat in planned.meerkats {
@@ -549,23 +508,6 @@ test "a later order for a relief doesn't put the old sentry back up" {
   screen = press(edit app, "1w2w2d")
   expect glyph_on(screen, at(16, 7)) == "▟▙" and screen.text().contains("Asha  digging")
   expect glyph_on(press(edit app, "1w"), at(16, 7)) == "1▴"
-}
-
-fn places(app: App) -> List<Cell> { app.day.troop.meerkats.map(meerkat => meerkat.at) }
-
-fn bellies(app: App) -> List<Int> { app.day.troop.meerkats.map(meerkat => Int(meerkat.belly)) }
-
-// Season 1, after a morning in the burrows and an evening of digging with no sentry.
-fn first_evening() -> App {
-  var app = App.new(1)
-  _ = press(edit app, "1b2b3b4b5b6b{" ".repeat(18)}1d2d3d4d5d6d{" ".repeat(8)}")
-  app
-}
-
-fn second_dawn() -> App {
-  var app = first_evening()
-  _ = press(edit app, "n")
-  app
 }
 
 test "n passes the night, and the troop wakes in burrows with what's left in its bellies" {
@@ -614,7 +556,7 @@ test "at dawn an order brings out just the one who can obey it" {
   expect refused.contains("Bongo in a burrow") and app.day == second_dawn().day
   screen = press(edit app, "1w")
   expect glyph_on(screen, at(12, 8)) == "1▴" and glyph_on(screen, at(14, 8)) == "Ω1"
-  expect press(edit app, " ").text().count("in a burrow\n") == 5
+  expect press(edit app, "_").text().count("in a burrow\n") == 5
   expect bellies(app) == [6, 0, 11, 0, 2, 0] and places(app)[1..] == places(second_dawn())[1..]
 }
 
@@ -633,8 +575,8 @@ test "at dawn r brings all six out, to stand idle next to where they slept" {
 fn play_out(edit app: App, orders: Str) -> List<(Int, News)> {
   var arrivals = List<(Int, News)>()
   while not app.is_evening() {
-    _ = press(edit app, orders + " ")
-    if app.scene is not none { _ = press(edit app, " ") }
+    _ = press(edit app, orders + "_")
+    if app.scene is not none { _ = press(edit app, "_") }
     for item in app.day.news {
       if item is :arrived(_, _) { arrivals.push((app.day.turns_played, item)) }
     }
@@ -653,8 +595,7 @@ test "a starts a later day again from its own dawn, and the same predators come"
 }
 
 test "a day's predators don't depend on how the day before was played" {
-  var app = App.new(1)
-  _ = press(edit app, " ".repeat(60) + "n")
+  var app = played(1, "_".repeat(60) + "n")
   expect app.day.raids == second_dawn().day.raids and app.day.raids != App.new(1).day.raids
 }
 
@@ -662,9 +603,9 @@ test "no predator, cry or track is left at dawn" {
   var app = app_on("6.A^")
   app.day.turns_played = 23
   app.day.predators = [Predator.new(:jackal, at(13, 0)), Predator.new(:jackal, at(0, 15))]
-  dusk = press(edit app, "w ").text()
+  dusk = press(edit app, "w_").text()
   expect dusk.contains("Jk") and dusk.contains("~~") and dusk.contains("??")
-  dawn = press(edit app, " n").text()
+  dawn = press(edit app, "_n").text()
   expect dawn.contains("day 2") and app.day.predators.is_empty()
   expect not dawn.contains("Jk") and not dawn.contains("~~") and not dawn.contains("??")
 }
@@ -677,24 +618,15 @@ test "the top line has room for the day and any season's number" {
   expect top.starts_with(if number < 100_000 { "Who Stands Sentry  ☼" } else { "Sentry  ☼" })
 }
 
-// Reads a meerkat's row from a tally, with single spaces between its words.
-fn row_of(screen: Str, name: Str) -> Text {
-  row = screen.lines().first_where(line => line.contains("{name} ")) else panic("it has no row")
-  row.replace("│", "").words().list().join(" ")
-}
-
-const names: List<Text> = ["Asha", "Bongo", "Cleo", "Dune", "Ebo", "Fig"]
-
 test "a season in the burrows scores nothing, and then it or the next can be played" {
-  var app = App.new(3)
-  _ = press(edit app, "1b2b3b4b5b6b")
+  var app = played(3, "1b2b3b4b5b6b")
   for day in 1..=5 {
     if day > 1 {
       expect places(app) == [home, home, home, east, west, at(22, 2)]
       expect bellies(app) == [0, 0, 0, 0, 0, 0]
     }
 
-    evening = press(edit app, " ".repeat(24)).text()
+    evening = press(edit app, "_".repeat(24)).text()
     expect evening.contains("#3 day {day}") and evening.contains("Score so far: 0 out of 30.")
     _ = press(edit app, "n")
   }
@@ -715,8 +647,8 @@ test "the season's tally adds up the evening tallies of the attempts that were k
   var app = App.new(each(1, 2)), score = 0
   var days = List.filled(6, Text()), grubs = [0; 6], watches = [0; 6]
   for _ in 1..=5 {
-    _ = press(edit app, "1d2d3d4d5d6w{" ".repeat(60)}a")
-    _ = press(edit app, " ".repeat(15) + "1d2d3d4d5d6d  r1w   r2w" + " ".repeat(30))
+    _ = press(edit app, "1d2d3d4d5d6w{"_".repeat(60)}a")
+    _ = press(edit app, "_".repeat(15) + "1d2d3d4d5d6d__r1w___r2w" + "_".repeat(30))
     evening = press(edit app, "").text()
     for who, name in names {
       row = row_of(evening, name).replace("chased away", "chased_away")
@@ -767,14 +699,13 @@ fn check_q_asks(app: App) {
 }
 
 test "q asks first from the end of the first turn until the season's tally is on the screen" {
-  var app = App.new(3)
-  _ = press(edit app, "1b2b3b4b5b6b")
+  var app = played(3, "1b2b3b4b5b6b")
   expect quits_at_once(app)
   for day in 1..=5 {
     if day > 1 { check_q_asks(app) }
-    _ = press(edit app, " ")
+    _ = press(edit app, "_")
     check_q_asks(app)
-    expect press(edit app, " ".repeat(23)).text().contains("Evening tally")
+    expect press(edit app, "_".repeat(23)).text().contains("Evening tally")
     check_q_asks(app)
     var again = copy app
     _ = press(edit again, "a")
@@ -795,14 +726,12 @@ test "the dawn news names just those who are too hungry to stand sentry" {
   )
   app = app_on("6A^")
   app.day.turns_played = 24 - turns
-  expect press(edit app, "w{" ".repeat(turns)}n").text().contains(news)
+  expect press(edit app, "w{"_".repeat(turns)}n").text().contains(news)
 
   app = app_on("6A^")
   app.day.turns_played = 21
-  expect not press(edit app, "   n").text().contains("too hungry") and bellies(app) == [1; 6]
+  expect not press(edit app, "___n").text().contains("too hungry") and bellies(app) == [1; 6]
 }
-
-fn status_on(screen: tui.Frame) -> Text { screen.text().lines()[17] }
 
 test "the line under the map names whoever is inside the burrow at the cursor" {
   var app = second_dawn()
@@ -885,19 +814,6 @@ test "the help explains the season and the night, to its last word" {
   expect screen.contains("Bellies lose 6") and screen.contains("2 grubs, up to what it began with.")
 }
 
-// Season 3, with Asha on watch, Bongo digging, and the cursor on the empty burrow at home.
-fn second_turn() -> App {
-  var app = App.new(3)
-  _ = press(edit app, "1w2d3d4d5d6d ")
-  app
-}
-
-// Both the map and the list show the meerkat at `cell`, doing `activity`.
-fn shows(screen: tui.Frame, who: Int, activity: Str, cell: Cell) -> Bool {
-  glyph_on(screen, cell).starts_with("{who + 1}")
-    and screen.text().contains("{names[who].pad_end(6)}{activity}")
-}
-
 // u says why it can't, and nothing else changes.
 fn check_u_refused(edit app: App, pick: Str, line: Str) {
   before = app.day
@@ -913,7 +829,7 @@ test "u takes back all of the picked meerkat's orders, and costs nothing" {
   check_u_refused(edit app, "", "Bongo has nothing to take back.")
 
   var untouched = second_turn()
-  expect press(edit app, "3u ").runs() == press(edit untouched, "3 ").runs()
+  expect press(edit app, "3u_").runs() == press(edit untouched, "3_").runs()
   expect app.day.troop.meerkats == untouched.day.troop.meerkats
   expect app.day.troop.ground == untouched.day.troop.ground
   expect bellies(app) == [6, 16, 16, 16, 16, 16]
@@ -939,19 +855,18 @@ test "u is refused while another is on the way to the meerkat's grubs or its pla
 }
 
 test "u is refused while the meerkat's burrow is full" {
-  var app = App.new(3)
-  _ = press(edit app, "1b2b3b 1d4b")
+  var app = played(3, "1b2b3b_1d4b")
   check_u_refused(edit app, "1", "Asha can't go back, as that burrow has no room left.")
 }
 
 test "u puts a walker back on its way, and never reaches into an earlier turn" {
   var app = second_turn()
-  expect shows(press(edit app, "h".repeat(12) + "2m "), 1, "walking", at(6, 6))
+  expect shows(press(edit app, "h".repeat(12) + "2m_"), 1, "walking", at(6, 6))
   check_u_refused(edit app, "", "Bongo has nothing to take back.")
   expect press(edit app, "b").text().contains("Bongo in a burrow") and places(app)[1] == west
   screen = press(edit app, "u")
   expect shows(screen, 1, "walking", at(6, 6)) and glyph_on(screen, west) == "Ω1"
-  _ = press(edit app, " ")
+  _ = press(edit app, "_")
   expect places(app)[1] == at(3, 8)
 }
 
@@ -964,10 +879,9 @@ fn check_u_ignored(edit app: App, title: Str) {
 }
 
 test "u does nothing on the DANGER screen, and afterwards sends one runner back after r" {
-  var app = App.new(18)
-  _ = press(edit app, "1w2d3d4d5d6d    ")
+  var app = played(18, "1w2d3d4d5d6d____")
   check_u_ignored(edit app, "DANGER!")
-  found = press(edit app, " ")
+  found = press(edit app, "_")
   expect shows(found, 5, "fleeing", at(22, 3)) and glyph_on(found, at(23, 3)) == "Ω1"
   expect shows(press(edit app, "r"), 5, "digging", at(14, 3))
   others = copy app.day.troop.meerkats[..5]
@@ -977,16 +891,14 @@ test "u does nothing on the DANGER screen, and afterwards sends one runner back 
 }
 
 test "u does nothing on a tally" {
-  var app = App.new(3)
-  _ = press(edit app, "1b2b3b4b5b6b{" ".repeat(23)}1d ")
+  var app = played(3, "1b2b3b4b5b6b{"_".repeat(23)}1d_")
   check_u_ignored(edit app, "Evening tally")
-  _ = press(edit app, "n{" ".repeat(24)}".repeat(4) + "n")
+  _ = press(edit app, "n{"_".repeat(24)}".repeat(4) + "n")
   check_u_ignored(edit app, "The season's tally")
 }
 
 test "u makes a sleeper one who has had no order again" {
-  var app = App.new(3)
-  _ = press(edit app, "1b2b3b4b5b6b{" ".repeat(24)}nr")
+  var app = played(3, "1b2b3b4b5b6b{"_".repeat(24)}nr")
   screen = press(edit app, "2u1u")
   expect places(app)[..2] == [home, home] and glyph_on(screen, home) == "Ω1"
   expect screen.text().count("in a burrow\n") == 2 and screen.text().count(" idle") == 4
@@ -998,7 +910,7 @@ test "u makes a sleeper one who has had no order again" {
 
 test "u has nothing to take back for one who was chased away" {
   var app = App.new(114)
-  expect press(edit app, "1w2d3d4d5d6d     r  ").text().contains("Asha  chased away")
+  expect press(edit app, "1w2d3d4d5d6d_____r__").text().contains("Asha  chased away")
   check_u_refused(edit app, "1", "Asha has nothing to take back.")
 }
 
@@ -1037,8 +949,7 @@ test "a sentry who has had an order since its relief only goes back by its own u
 }
 
 test "the two go back even if the old sentry has taken the newcomer's grubs" {
-  var app = App.new(4)
-  _ = press(edit app, "1w2d3d4d5d6d ")
+  var app = played(4, "1w2d3d4d5d6d_")
   relieved = press(edit app, "3w")
   expect shows(relieved, 2, "sentry", at(12, 7)) and shows(relieved, 0, "digging", at(11, 5))
   screen = press(edit app, "u")
@@ -1066,7 +977,7 @@ test "the old sentry goes back with just the one who relieved it and is still up
     ("2w2m2u", false),
     ("2w3w2u", false),
     ("2w3w3u", false),
-    ("2w 2u", false),
+    ("2w_2u", false),
   )
   var app = second_turn()
   _ = press(edit app, keys[..keys.size - 1])
@@ -1074,30 +985,15 @@ test "the old sentry goes back with just the one who relieved it and is still up
   found = second_turn().day.troop.meerkats
   _ = press(edit app, "u")
   for who, now in app.day.troop.meerkats {
-    is_back = if who == 0 { goes_back } else { who == app.selected and not keys.has(' ') }
+    is_back = if who == 0 { goes_back } else { who == app.selected and not keys.has('_') }
     expect now == if is_back { found[who] } else { before[who] }
   }
-}
-
-// A fresh season after these keys, in which `_` is Space.
-fn played(number: u32, keys: Str) -> App {
-  var app = App.new(number)
-  _ = press(edit app, keys.replace("_", " "))
-  app
-}
-
-// Reads each meerkat's warning back from the list. It's "" for one who has none.
-fn warnings_on(screen: tui.Frame) -> List<Text> {
-  rows = screen.text().lines()
-  List.filled_by(6, who => {
-    ["unguarded", "exposed"].first_where(word => rows[1 + 2 * who].ends_with(word)) else ""
-  })
 }
 
 test "the list calls a digger exposed if a predator could pounce from the cell beside it" {
   var app = played(320, "hhj1w2d3d4d5d6d____")
   expect warnings_on(press(edit app, "")) == ["", "", "exposed", "", "exposed", "exposed"]
-  scene = press(edit app, " ")
+  scene = press(edit app, "_")
   expect app.shown_day().news == [:chased(:fig, :hawk)] and glyph_on(scene, at(5, 13)) == "Hk"
   expect app.day.troop.ground.terrain_at(at(5, 13)) is :scrub
 
@@ -1113,7 +1009,7 @@ test "the list calls a digger unguarded if one sentry sees it and only another c
   screen = press(edit app, "")
   expect places(app)[4..] == [at(6, 8), at(6, 7)] and shade_on(screen, at(6, 6)) is :guarded
   expect warnings_on(screen) == ["", "", "", "", "exposed", "unguarded"]
-  expect press(edit app, "  ").text().contains("Fig   digging")
+  expect press(edit app, "__").text().contains("Fig   digging")
   expect app.day.news.any(item => item is :alarm(:bongo, _))
 }
 
@@ -1191,16 +1087,6 @@ test "ground that one sentry sees, and only another can call to, is gray" {
   expect plain.reverse and not plain.underline
 }
 
-// The rows between the line about the cursor and the keys, joined up again.
-fn news_on(screen: tui.Frame) -> Text {
-  rows = screen.text()
-    .lines()[18..]
-    .filter(
-      row => not ["1-6 pick", "space end turn", " DANGER!"].any(keys => row.starts_with(keys))
-    )
-  rows.join(" ").words().list().join(" ")
-}
-
 test "a cry on a meerkat's cell is marked, and the news gives the mark that's there now" {
   var app = played(300, "kk1w2d3d4d5d6d__5d_")
   for (keys, mark) in [("", "2*"), ("2b", "??"), ("2u", "2*")] {
@@ -1216,16 +1102,16 @@ test "a meerkat has a cry's mark for as long as the ?? would last" {
   app.day.raids = [Raid { turn: 1, species: :jackal, at: at(0, 3) }]
 
   // Asha hides until the jackal has set off after the others, and then stands where it came in.
-  expect glyph_on(press(edit app, "b  jjjm"), at(0, 3)) == "1*"
+  expect glyph_on(press(edit app, "b__jjjm"), at(0, 3)) == "1*"
   app.day.predators[0].at = at(20, 10)
-  expect glyph_on(press(edit app, " "), at(0, 3)) == "1?"
+  expect glyph_on(press(edit app, "_"), at(0, 3)) == "1?"
 }
 
 test "a seen hawk and a seen jackal on one cell each get a letter" {
   var app = played(38368, "1w2d3d4d5d6d_____4w_5w_____________4w___")
   scene = press(edit app, "")
   expect scene.text().contains("DANGER!") and glyph_on(scene, at(11, 10)) == "JH"
-  expect glyph_on(press(edit app, " "), at(11, 10)) == "JH"
+  expect glyph_on(press(edit app, "_"), at(11, 10)) == "JH"
 }
 
 test "nothing on a cell hides a fresh cry or a seen predator, and the news gives the cry's mark" {
@@ -1406,7 +1292,7 @@ test "Enter only opens news that doesn't fit, and reading it changes nothing" {
   expect news_on(press(edit app, "")).ends_with("! Press Enter to read the rest.")
   expect news_on(press(edit app, "", size: (80, 40))).ends_with("needs a new order.")
   expect press(edit app, "\r1mb").text().contains("Fig has run out of grubs")
-  _ = press(edit app, each("\r", " ", "\x1b"))
+  _ = press(edit app, each("\r", "_", "\x1b"))
   expect app == before
 }
 
