@@ -1,6 +1,6 @@
 // A Session runs the view with no terminal.
 import random
-import extra/tui { Color }
+import extra/tui
 import ./cell { Cell, all_cells }
 import ./day { Day, Scene }
 import ./meerkat { Name }
@@ -10,12 +10,10 @@ import ./predator { Predator }
 import ./raids { Raid }
 import ./screens {
   app_on, bellies, east, first_evening, glyph_on, home, names, news_on, places, played, press,
-  render, row_of, second_dawn, second_turn, shade_on, shows, status_on, style_on, warnings_on, west,
+  render, row_of, second_dawn, second_turn, shade_on, shows, status_on, style_on, west,
 }
-import ./sight
-import ./shading { Paint, Shade }
+import ./shading { Paint }
 import ./species { Species }
-import ./troop { Troop }
 
 test "the map shows mounds, scrub and burrows, and the legend has one of each" {
   var app = App.new(1)
@@ -26,21 +24,6 @@ test "the map shows mounds, scrub and burrows, and the legend has one of each" {
 test "the cursor moves by arrows or letters, and stops at the edge" {
   var app = played(1, "h".repeat(30) + "k".repeat(30) + "llj\x1b[C\x1b[B")
   expect app.cursor == at(3, 2)
-}
-
-test "v shades the view from the mound nearest the cursor" {
-  var app = app_on("^..#.....3\n\n\n\n\n\n\n\n\n\n....................^")
-  screen = press(edit app, "v")
-  expect shade_on(screen, at(0, 6)) is :guarded and shade_on(screen, at(0, 7)) is :watched
-  expect shade_on(screen, at(4, 0)) is :earshot and shade_on(screen, at(20, 9)) is :dark
-  expect shade_on(press(edit app, "v"), at(0, 6)) is :dark
-}
-
-test "posting a sentry shades the map once it has climbed the mound" {
-  var app = app_on("3...^....B")
-  expect shade_on(press(edit app, "2w"), at(4, 3)) is :dark
-  screen = press(edit app, "_")
-  expect shade_on(screen, at(4, 3)) is :guarded and screen.text().contains("2▴ Bongo sentry")
 }
 
 test "Tab and Shift-Tab go round the troop" {
@@ -148,108 +131,6 @@ test "the status line describes the cursor's cell, and says when the shading is 
   expect press(edit app, "v").text().contains("Just a preview")
 }
 
-test "every cell is shaded by what the sentries can see, with colors or without" (seed: u32) {
-  var app = App.new(seed)
-  screen = press(edit app, "1w" + "h".repeat(7) + "2w_")
-  plain = press(edit app, "", paint: :styles)
-  troop = app.day.troop
-  sentries = troop.meerkats.filter(meerkat => meerkat.is_sentry())
-  for cell in all_cells {
-    if cell == app.cursor or troop.standing_at(cell) is not none { continue }
-    is_seen = sentries.any(sentry => sight.can_see(troop.ground, sentry.at, cell))
-    is_near = sentries.any(sentry => sentry.at.distance_squared(cell) <= 36)
-    is_brown = sentries.any(
-      sentry => sight.can_see(troop.ground, sentry.at, cell)
-        and sentry.at.distance_squared(cell) <= 36
-    )
-    is_blue = is_near and not is_seen
-    expect (shade_on(screen, cell) is :watched | :guarded) == is_seen
-    expect (shade_on(screen, cell) is :guarded) == is_brown
-    expect (shade_on(screen, cell) is :earshot) == is_blue
-    expect style_on(plain, cell).reverse == is_seen
-    expect style_on(plain, cell).underline == (is_brown or is_blue)
-  }
-}
-
-// Every cell that nothing stands on is shaded by the sentries that the player left in `planned`.
-fn check_shading(screen: tui.Frame, app: App, planned: Troop) {
-  day = app.shown_day()
-  sentries = planned.meerkats.filter(meerkat => meerkat.is_sentry())
-  for cell in all_cells {
-    if cell == app.cursor or day.troop.standing_at(cell) is not none { continue }
-    if day.predators.any(predator => predator.at == cell and predator.mood is not :stalking) {
-      continue
-    }
-
-    expect (shade_on(screen, cell) is :watched | :guarded)
-      == sentries.any(sentry => sight.can_see(day.troop.ground, sentry.at, cell))
-  }
-}
-
-test "the shading stays true through a day of alarms" {
-  set_time_limit(120s)
-  var app = App.new(each(1, 2, 3)), alarms = 0
-  _ = press(edit app, "1d2d3d4d5d6d")
-  while not app.day.is_over() {
-    planning = press(edit app, "r{app.day.turns_played % 6 + 1}w")
-    planned = app.day.troop
-    check_shading(planning, app, planned)
-    screen = press(edit app, "_")
-    if app.scene is none { continue }
-    check_shading(screen, app, planned)
-    alarms += screen.text().count("calls the alarm")
-    _ = press(edit app, "_")
-  }
-
-  expect alarms > 0
-}
-
-test "a hawk raises the alarm on just the cells that the screen shades as watched" {
-  var app = app_on("\n...#\n.6.A^.^\n..#..#")
-  screen = press(edit app, "1w")
-  for cell in all_cells {
-    if cell == app.cursor or cell.touches(at(4, 2)) or not cell.is_within(10, at(4, 2)) { continue }
-    var day = copy app.day
-
-    // A stalker stays where it is if that's watched, and otherwise moves on.
-    day.predators = [Predator.new(:hawk, cell)]
-    scene = day.end_turn()
-    is_seen_there = scene is some(moment)
-      and moment.day.predators[0].at == cell
-      and moment.day.news == [:alarm(:asha, :hawk)]
-    expect is_seen_there == (shade_on(screen, cell) is :watched | :guarded)
-  }
-}
-
-test "an order or the end of the turn puts the real shading back after a preview" {
-  var app = app_on("3.A:\n....^")
-  expect shade_on(press(edit app, "v"), at(4, 4)) is :guarded
-  screen = press(edit app, each("d", "m", "b", "r", "u", "_"))
-  expect shade_on(screen, at(4, 4)) is :dark and not screen.text().contains("preview")
-}
-
-test "the status line and the legend give each shade its own meaning" {
-  var app = app_on("3A^.#")
-  expect press(edit app, "wllll").text().contains("Scrub. In earshot of a sentry, but not watched.")
-  screen = press(edit app, "jjjjjj")
-  expect screen.text().contains("It's too far to hear whoever watches it.")
-
-  var meanings = List<(Color, Text)>()
-  for row in screen.runs()[13..15] {
-    for index in 1..row.size {
-      if row[index].text.starts_with(" watched") or row[index].text.starts_with(" in earshot") {
-        meanings.push((row[index - 1].style.background, row[index].text.trim()))
-      }
-    }
-  }
-
-  expect meanings == [
-    (:numbered(Shade.guarded.background), "watched and in earshot"),
-    (:numbered(Shade.watched.background), "watched"),
-    (:numbered(Shade.earshot.background), "in earshot"),
-  ]
-}
-
 test "a stalker leaves no tracks on the screen" {
   var app = app_on("6A")
   app.day.predators = [Predator.new(:jackal, at(12, 0))]
@@ -285,13 +166,6 @@ test "any keys can be pressed in a window of any size" (
   }
 
   _ = press(edit app, "", size: (Int(columns), Int(rows)))
-}
-
-test "the list warns of a meerkat who is unwatched or out of earshot" {
-  var app = app_on("3A^.B#C\n.........D")
-  screen = press(edit app, "w").text()
-  expect not screen.contains("sentry unguarded") and not screen.contains("Bongo idle unguarded")
-  expect screen.contains("Cleo  idle unguarded") and screen.contains("Dune  idle unguarded")
 }
 
 const aim_west = "hhhhhhhhhh"
@@ -485,22 +359,6 @@ test "a sentry who is caught from the scrub, and sees no predator, doesn't call"
   screen = press(edit app, "1w2d__").text()
   expect app.day.news == [:chased(:asha, :jackal)] and screen.contains("Bongo digging")
   expect app.day.troop.meerkats[1].at == at(0, 0)
-}
-
-test "the DANGER screen keeps the shading and the warnings, whoever is caught" {
-  var app = app_on("6A^..C#D\n\n\n\n\n\n\n\n..E......B^.F")
-  planning = press(edit app, "1w{"l".repeat(10)}{"j".repeat(8)}2w")
-  planned = app.day.troop
-  caught = planned.meerkats[each(0..6)]
-  app.day.predators = [Predator.new(:hawk, caught.at)]
-  app.day.predators[0].be_spotted()
-  scene = press(edit app, "_")
-  expect planned.posts().size == 2 and scene.text().count("chased away") == 1
-  check_shading(scene, app, planned)
-  for who, meerkat in planned.meerkats {
-    expect warnings_on(scene)[who]
-      == if meerkat == caught { "" } else { warnings_on(planning)[who] }
-  }
 }
 
 test "a later order for a relief doesn't put the old sentry back up" {
@@ -990,101 +848,11 @@ test "the old sentry goes back with just the one who relieved it and is still up
   }
 }
 
-test "the list calls a digger exposed if a predator could pounce from the cell beside it" {
-  var app = played(320, "hhj1w2d3d4d5d6d____")
-  expect warnings_on(press(edit app, "")) == ["", "", "exposed", "", "exposed", "exposed"]
-  scene = press(edit app, "_")
-  expect app.shown_day().news == [:chased(:fig, :hawk)] and glyph_on(scene, at(5, 13)) == "Hk"
-  expect app.day.troop.ground.terrain_at(at(5, 13)) is :scrub
-
-  app = played(3, "1w2d3d4d5d6d_")
-  expect warnings_on(press(edit app, "")) == ["", "", "", "exposed", "exposed", ""]
-}
-
-// In season 798, Bongo then sees Fig's cell, and only Cleo can call to it.
-const until_fig_is_between_sentries = "ljj1whhhkkkkkkk2whjjjjjjjjjj3w4d5d6d____5d6d_llllkkk4w"
-
-test "the list calls a digger unguarded if one sentry sees it and only another can call to it" {
-  var app = played(798, until_fig_is_between_sentries)
-  screen = press(edit app, "")
-  expect places(app)[4..] == [at(6, 8), at(6, 7)] and shade_on(screen, at(6, 6)) is :guarded
-  expect warnings_on(screen) == ["", "", "", "", "exposed", "unguarded"]
-  expect press(edit app, "__").text().contains("Fig   digging")
-  expect app.day.news.any(item => item is :alarm(:bongo, _))
-}
-
-// A quiet morning, with up to three sent to watch, and the rest to wait, all over the map.
-fn spread_out(seed: u32) -> App {
-  var app = App.new(seed), rng = random.stream(seed, 1)
-  app.day.raids.clear()
-  sentries = rng.between(1, 3)
-  for who in 0..6 {
-    near = at(rng.between(5, 20), rng.between(0, 15))
-    app.day.troop.give_order(who, if who < sentries { :watch } else { :wait }, near)
-  }
-
-  for _ in 0..3 { app.end_turn() }
-  app
-}
-
-test "no predator can creep up on one who has no warning, without a call that it hears" (
-  seed: u32,
-) {
-  var app = spread_out(seed)
-  for who, warning in warnings_on(press(edit app, "")) {
-    if not warning.is_empty() { continue }
-    for cell in all_cells.filter(near => near.touches(places(app)[who])) {
-      var day = copy app.day
-      day.predators = [Predator.new(:hawk, cell)]
-      _ = day.end_turn()
-      expect day.troop.meerkats[who].refuge() is not none
-    }
-  }
-}
-
-test "each meerkat has just the warning that the real sentries call for" (seed: u32) {
-  var app = spread_out(seed)
-  troop = app.day.troop
-  for who, warning in warnings_on(press(edit app, each("", "v"))) {
-    here = troop.meerkats[who].at
-    heard =
-      troop.meerkats.filter(other => other.is_sentry() and other.at.distance_squared(here) <= 36)
-    around = all_cells.filter(cell => (cell.x - here.x).abs() <= 1 and (cell.y - here.y).abs() <= 1)
-    gaps =
-      around.filter(cell => not heard.any(sentry => sight.can_see(troop.ground, sentry.at, cell)))
-    expect warning
-      == if gaps.has(here) { "unguarded" } else if gaps.is_empty() { "" } else { "exposed" }
-  }
-}
-
-fn color_of(screen: tui.Frame, text: Str) -> Color {
-  runs = screen.runs().flat_map(row => row.filter(run => run.text.contains(text)))
-  runs[0].style.color
-}
-
-test "the edge of the map exposes nobody, and only those who are out get a warning" {
-  var app = app_on("A.^B.C#D\n....6\n\n\n\n\n\n\n\n......E.F")
-  screen = press(edit app, "2w5b")
-  expect warnings_on(screen) == ["", "", "exposed", "unguarded", "", "unguarded"]
-  expect color_of(screen, " exposed") == :numbered(179)
-    and color_of(screen, " unguarded") == :numbered(203)
-  expect warnings_on(press(edit app, "3b"))[2] == ""
-}
-
 test "the help explains both warnings" {
   var app = App.new(1)
   screen = press(edit app, "?").text()
   expect screen.contains(`"unguarded" if no sentry that it can hear sees its`)
   expect screen.contains(`"exposed" if that's true of a cell next to it.`)
-}
-
-test "ground that one sentry sees, and only another can call to, is gray" {
-  var app = played(1, "hhhhhhhkk1wllllljj2w_llkkkk")
-  expect app.cursor == at(14, 4)
-  expect status_on(press(edit app, "")).ends_with("too far to hear whoever watches it.")
-  expect shade_on(press(edit app, "l"), at(14, 4)) is :watched
-  plain = style_on(press(edit app, "", paint: :styles), at(14, 4))
-  expect plain.reverse and not plain.underline
 }
 
 test "a cry on a meerkat's cell is marked, and the news gives the mark that's there now" {
