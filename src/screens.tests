@@ -53,6 +53,10 @@ pub fn second_dawn() -> App {
 // Season 3, with Asha on watch, Bongo digging, and the cursor on the empty burrow at home.
 pub fn second_turn() -> App { played(3, "1w2d3d4d5d6d_") }
 
+// In season 18210, these end a turn in which one jackal catches Dune on watch, and a second is
+// creeping up on Asha.
+pub const until_dune_is_caught = "1w2d3d4d5d6d___r6w__3w_r1d_r5w_rhhh4w___rhhh_"
+
 // Three of season 3's burrows. Home holds 3, and the others hold 1 each.
 pub const home = Cell { x: 14, y: 8 }
 pub const west = Cell { x: 7, y: 6 }

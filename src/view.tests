@@ -1,24 +1,13 @@
 // A Session runs the view with no terminal.
 import random
-import extra/tui
-import ./cell { Cell, all_cells }
-import ./day { Day, Scene }
-import ./meerkat { Name }
+import ./cell { all_cells }
+import ./day { Day }
 import ./news { News }
 import ./pictures { at, troop_from }
 import ./predator { Predator }
-import ./raids { Raid }
 import ./screens {
-  app_on, bellies, east, first_evening, glyph_on, home, names, news_on, places, played, press,
-  render, row_of, second_dawn, second_turn, shade_on, shows, status_on, style_on, west,
-}
-import ./shading { Paint }
-import ./species { Species }
-
-test "the map shows mounds, scrub and burrows, and the legend has one of each" {
-  var app = App.new(1)
-  screen = press(edit app, "").text()
-  expect screen.count("▟▙") == 7 + 1 and screen.count("Ω") == 6 + 1 and screen.count("♣♣") > 1
+  app_on, bellies, east, first_evening, glyph_on, home, names, places, played, press, render,
+  row_of, second_dawn, second_turn, shade_on, shows, status_on, until_dune_is_caught, west,
 }
 
 test "the cursor moves by arrows or letters, and stops at the edge" {
@@ -42,21 +31,6 @@ test "ending a turn moves the clock on, and a sentry's belly bar shrinks" {
   var app = app_on("3.A^")
   screen = press(edit app, "w_").text()
   expect screen.contains("06:30  23 turns left") and screen.contains(" 8 ■■■■■■■■······┃······")
-}
-
-test "a burrow shows how many places are left" {
-  var app = app_on("3.A")
-  screen = press(edit app, "b").text()
-  expect screen.contains("\nΩ2") and screen.contains("Asha  in a burrow")
-  expect press(edit app, "r").text().contains("Ω3")
-}
-
-test "a predator's cry is marked on the map for two turns" {
-  var app = app_on("3")
-  app.day.raids = [Raid { turn: 1, species: :jackal, at: at(0, 5) }]
-  expect press(edit app, "_").text().contains("A jackal yips to the northwest")
-  expect press(edit app, "_").text().contains("??")
-  expect not press(edit app, "_").text().contains("??")
 }
 
 test "a predator is hidden until it's seen, and then the screen holds that moment" {
@@ -129,13 +103,6 @@ test "the status line describes the cursor's cell, and says when the shading is 
   expect press(edit app, "").text().contains("A burrow for 3, with room for 3. Not watched")
   expect press(edit app, "wl").text().contains("Sand with 4 grubs. Watched, and in earshot")
   expect press(edit app, "v").text().contains("Just a preview")
-}
-
-test "a stalker leaves no tracks on the screen" {
-  var app = app_on("6A")
-  app.day.predators = [Predator.new(:jackal, at(12, 0))]
-  screen = press(edit app, "__").text()
-  expect app.day.predators[0].trail.size == 6 and not screen.contains("~~")
 }
 
 test "q asks first once the day is under way" {
@@ -240,35 +207,6 @@ test "a digger doesn't spend a turn beside the free grubs that it's making for" 
   expect press(edit app, "1w2d3d4d5d6d_").text().contains("Bongo digging")
 }
 
-test "the news doesn't send everyone back to work while a second jackal is hunting" {
-  var app = App.new(2173)
-  screen = press(edit app, "1w2d3d4d5d6d_r1w_rlll__r__r6d_r5w_r___r5w__").text()
-  expect screen.contains("gives up and leaves") and app.day.seen_predators().size == 1
-  expect not screen.contains("Press r")
-}
-
-test "a runner who stops on a predator's cell is still on the map" {
-  var app = app_on("6.........A")
-  app.day.predators = [Predator.new(:jackal, at(6, 0))]
-  app.day.predators[0].be_spotted()
-  screen = press(edit app, "b")
-  expect app.day.troop.meerkats[0].at == at(6, 0) and glyph_on(screen, at(6, 0)) == "1J"
-}
-
-test "the map shows every meerkat in the open and a seen predator, wherever that stands" {
-  var app = app_on("6A^B:C#\nD.E......F")
-  _ = press(edit app, "1w2d5b6b")
-  var predator = Predator.new(each(:jackal, :hawk), at(each(0..10), each(0, 1)))
-  predator.be_spotted()
-  app.day.predators = [predator]
-  screen = press(edit app, "", paint: each(Paint.all))
-  expect glyph_on(screen, predator.at).contains(if predator.species is :jackal { "J" } else { "H" })
-  for who, meerkat in app.day.troop.meerkats {
-    if meerkat.state is :hiding(_) { continue }
-    expect glyph_on(screen, meerkat.at).starts_with("{who + 1}")
-  }
-}
-
 test "q asks first while the last turn's fright is on the screen" {
   var app = app_on("6.A^")
   app.day.turns_played = 23
@@ -294,19 +232,6 @@ test "on the first day, q only quits without asking at dawn" {
     expect quits_at_once(app) == (screen.contains("06:00") and not screen.contains("DANGER!"))
   }
 }
-
-test "a starving sentry who has taken cover isn't said to go looking for food" {
-  var app = app_on("6A^\n:")
-  _ = press(edit app, "w____")
-  app.day.predators = [Predator.new(:jackal, at(9, 0))]
-  screen = press(edit app, "__").text()
-  expect screen.contains("Asha  in a burrow") and screen.contains("Asha is too hungry")
-  expect not screen.contains("goes to look for food")
-}
-
-// In season 18210, these end a turn in which one jackal catches Dune on watch, and a second is
-// creeping up on Asha.
-const until_dune_is_caught = "1w2d3d4d5d6d___r6w__3w_r1d_r5w_rhhh4w___rhhh_"
 
 test "ground that a caught sentry was watching still stops a second jackal" {
   var app = App.new(18210)
@@ -574,23 +499,6 @@ test "q asks first from the end of the first turn until the season's tally is on
   expect quits_at_once(app)
 }
 
-test "the dawn news names just those who are too hungry to stand sentry" {
-  var app = second_dawn()
-  expect press(edit app, "").text().contains("Bongo and Dune are too hungry to stand sentry.")
-
-  (turns, news) = each(
-    (3, "Asha is too hungry to stand sentry."),
-    (4, "Asha, Bongo, Cleo, Dune, Ebo and Fig are too hungry to stand sentry."),
-  )
-  app = app_on("6A^")
-  app.day.turns_played = 24 - turns
-  expect press(edit app, "w{"_".repeat(turns)}n").text().contains(news)
-
-  app = app_on("6A^")
-  app.day.turns_played = 21
-  expect not press(edit app, "___n").text().contains("too hungry") and bellies(app) == [1; 6]
-}
-
 test "the line under the map names whoever is inside the burrow at the cursor" {
   var app = second_dawn()
   expect status_on(press(edit app, ""))
@@ -622,47 +530,6 @@ test "that line fits for an empty burrow on gray ground" {
   var app = app_on("3......^A")
   expect status_on(press(edit app, "w"))
     == "A burrow for 3, with room for 3. It's too far to hear whoever watches it."
-}
-
-// The nine cells around `center`, a row at a time.
-fn glyphs_around(screen: tui.Frame, center: Cell) -> List<Text> {
-  [-1, 0, 1].map(
-    dy => [-1, 0, 1].map(dx => glyph_on(screen, at(center.x + dx, center.y + dy))).join("")
-  )
-}
-
-test "the burrow that the picked meerkat is in has a frame, with colors or without" {
-  var app = second_dawn()
-  paint = each(Paint.all)
-  for who, burrow in places(app) {
-    screen = press(edit app, "{who + 1}", paint: paint)
-    expect glyphs_around(screen, burrow) == [" ┌──┐ ", " │{glyph_on(screen, burrow)}│ ", " └──┘ "]
-    expect screen.text().count("┌") == 1
-  }
-
-  expect not press(edit app, "r", paint: paint).text().contains("┌")
-}
-
-test "the frame hides no meerkat, and isn't drawn for one who is still running" {
-  var app = App.new(3)
-  expect glyphs_around(press(edit app, "1b"), home) == ["5?──6?", "2?Ω23?", " └4?┘ "]
-  screen = press(edit app, "3b4b2b").text()
-  expect screen.contains("▸2! Bongo fleeing") and not screen.contains("┘")
-}
-
-test "that burrow's own cell stands out too, even under the cursor, and keeps its shade" {
-  var app = app_on(each("B3C.D^\n.A", "B3C.D\n.A"))
-  paint = each(Paint.all)
-  _ = press(edit app, "4w1b" + each("", "j"))
-  screen = press(edit app, "1", paint: paint)
-  expect [0, 1, 2].map(x => glyph_on(screen, at(x, 0))) == ["2?", "Ω2", "3?"]
-  picked = style_on(screen, at(1, 0))
-  other = style_on(press(edit app, "2", paint: paint), at(1, 0))
-  expect picked.background == other.background and picked.reverse == other.reverse
-  match paint {
-    :colors => expect picked.underline and not other.underline
-    :styles => expect picked.bold and not other.bold and picked.underline == other.underline
-  }
 }
 
 test "the help explains the season and the night, to its last word" {
@@ -853,215 +720,6 @@ test "the help explains both warnings" {
   screen = press(edit app, "?").text()
   expect screen.contains(`"unguarded" if no sentry that it can hear sees its`)
   expect screen.contains(`"exposed" if that's true of a cell next to it.`)
-}
-
-test "a cry on a meerkat's cell is marked, and the news gives the mark that's there now" {
-  var app = played(300, "kk1w2d3d4d5d6d__5d_")
-  for (keys, mark) in [("", "2*"), ("2b", "??"), ("2u", "2*")] {
-    screen = press(edit app, keys)
-    expect glyph_on(screen, at(8, 0)) == mark
-    expect news_on(screen).contains("A jackal yips to the northwest, at the {mark} on the map.")
-    expect screen.text().contains("Bongo digging unguarded") == (mark == "2*")
-  }
-}
-
-test "a meerkat has a cry's mark for as long as the ?? would last" {
-  var app = app_on("3A")
-  app.day.raids = [Raid { turn: 1, species: :jackal, at: at(0, 3) }]
-
-  // Asha hides until the jackal has set off after the others, and then stands where it came in.
-  expect glyph_on(press(edit app, "b__jjjm"), at(0, 3)) == "1*"
-  app.day.predators[0].at = at(20, 10)
-  expect glyph_on(press(edit app, "_"), at(0, 3)) == "1?"
-}
-
-test "a seen hawk and a seen jackal on one cell each get a letter" {
-  var app = played(38368, "1w2d3d4d5d6d_____4w_5w_____________4w___")
-  scene = press(edit app, "")
-  expect scene.text().contains("DANGER!") and glyph_on(scene, at(11, 10)) == "JH"
-  expect glyph_on(press(edit app, "_"), at(11, 10)) == "JH"
-}
-
-test "nothing on a cell hides a fresh cry or a seen predator, and the news gives the cry's mark" {
-  // Asha is picked. The cell is hers, Bongo's, scrub, a burrow, a mound or grubs.
-  var app = app_on("AB#6^,")
-  cell = at(each(0..6), 0)
-  app.cursor = each(cell, at(9, 9))
-  hunters = each("", "J", "H", "JJ", "JH", "HJ", "HH", "HJH")
-  for letter in hunters.bytes {
-    var predator = Predator.new(if letter == 'J' { :jackal } else { :hawk }, cell)
-    predator.be_spotted()
-    app.day.predators.push(predator)
-  }
-
-  // This one came in long ago, and hasn't been seen.
-  app.day.predators.push(Predator { species: :hawk, at: cell, patience: 1 })
-  has_cry = each(false, true)
-  if has_cry {
-    app.day.predators.push(Predator.new(:jackal, cell))
-    app.day.news = [:arrived(:jackal, cell)]
-  }
-
-  number = if cell.x < 2 { "{cell.x + 1}" } else { "" }
-  signs = number + hunters.replace("HJ", "JH") + if has_cry { "*" } else { "" }
-  screen = press(edit app, "", paint: each(Paint.all))
-  mark = glyph_on(screen, cell)
-  match signs {
-    "" => expect mark == ["♣♣", "Ω6", "▟▙", ". "][cell.x - 2]
-    "1" | "2" => expect mark == "{signs}?"
-    "J" | "H" => expect mark == "{signs}k"
-    "*" => expect mark == "??"
-    else => expect mark == if signs.size == 2 { signs } else { "!!" }
-  }
-
-  expect news_on(screen).contains("at the {mark} on the map.") == has_cry
-}
-
-test "a busy turn's news fits, with like news in one sentence" {
-  var app = played(
-    78,
-    "lll1whhh2d3d4d5d6d_3d_4d______rlll2w____hhh3d4d____r_5d_lll1w____r____hhh4d___"
-      + "nrlll2whhh1d3d4d5d6d__4d___r3d6d____",
-  )
-  var news = news_on(press(edit app, ""))
-  expect news.contains("Asha, Cleo, Dune, Ebo and Fig have run out of grubs, and need new orders.")
-  expect news.starts_with("A jackal yips") and news.contains("Bongo is too hungry to stand sentry")
-  expect not news.contains("…")
-
-  app = played(799, "hhkk1wljjjjjjjj2wllllllllkkkkkk3whhjjjjjj4whhhhhkkkkkk5d6d_______")
-  news = news_on(press(edit app, ""))
-  expect news.contains("Bongo and Dune are") and news.contains("Ebo and Fig have")
-  expect not news.contains("…")
-}
-
-test "a sentry who sees two jackals says so once" {
-  var app = played(18210, until_dune_is_caught)
-  expect news_on(press(edit app, ""))
-    == "A jackal chases Dune away! Dune sees two jackals and calls the alarm!"
-}
-
-// Up to all that one turn could bring, with anything from a quiet morning to four predators in
-// view.
-fn random_news(seed: u32) -> List<News> {
-  var rng = random.new(seed), news = List<News>()
-  odds = rng.float()
-  hunters = [Species.jackal, :hawk, :jackal, :hawk].filter(_ => rng.chance(odds))
-  var order = copy Name.all
-  rng.shuffle(edit order)
-  for index, species in hunters {
-    if rng.chance(0.3) { news.push(:chased(order[index], species)) }
-    for name in order {
-      if rng.chance(odds) { news.push(:alarm(name, species)) }
-    }
-
-    news.push([News.gave_up(species), :lingers(species, 1), :lingers(species, 2)][rng.below(3)])
-  }
-
-  for name in order {
-    choices: List<News> = [:too_hungry(name), :too_hungry_in_cover(name), :out_of_grubs(name)]
-    if rng.chance(odds) { news.push(choices[rng.below(3)]) }
-  }
-
-  if rng.chance(odds) { news.push(:all_clear) }
-  if rng.chance(odds) { news.push(:arrived(:hawk, at(0, 0))) }
-  news
-}
-
-// Words that the sentence which tells of `item` must have.
-fn words_for(item: News, news: [News]) -> List<Text> {
-  match item {
-    :too_hungry(name) => [name.title, "look for food"]
-    :too_hungry_in_cover(name) => [name.title, "back on watch"]
-    :out_of_grubs(name) => [name.title, "out of grubs"]
-    :chased(name, species) => [name.title, species.name, "away!"]
-    :alarm(name, species) => [
-      name.title,
-      if news.count(other => other == item) == 2 {
-        "two {species.name}s"
-      } else {
-        "a {species.name}"
-      },
-      "alarm!",
-    ]
-    :lingers(species, turns) => [species.name, "hunt for {turns} more"]
-    :gave_up(species) => [species.name, " up and leave"]
-    :all_clear => ["Press r"]
-    :arrived(species, _) => [species.name, "at the ?? on the map"]
-    :dawn | :woke_hungry(_) => panic("no turn brings this")
-  }
-}
-
-fn sentences_in(text: Str) -> List<Text> {
-  text.replace(". ", ".\n").replace("! ", "!\n").lines().map(line => copy line)
-}
-
-// All that a player can read of the news, by doing what the screen says.
-fn read_news(edit app: App) -> List<Text> {
-  shown = sentences_in(news_on(press(edit app, "")))
-  if shown.last() != some("Press Enter to read the rest.") { return shown }
-  page = press(edit app, "\r").text().lines()[2..22].join(" ").replace("│", " ")
-  all = sentences_in(page.words().list().join(" "))
-  expect shown.size <= all.size and all[..shown.size - 1] == shown[..shown.size - 1]
-  all
-}
-
-test "any turn's news can all be read, once, with predators first and names in order" (seed: u32) {
-  var app = app_on("6")
-  news = random_news(seed)
-  app.day.news = news
-  app.day.predators = [Predator.new(:hawk, at(0, 0))]
-  if each(false, true) { app.scene = Scene { day: app.day, posts: [] } }
-  told = read_news(edit app)
-  expect Set.of(told).size == told.size
-  for item in news {
-    expect told.count(sentence => words_for(item, news).all(word => sentence.contains(word))) == 1
-  }
-
-  for like in ["look for food", "back on watch", "out of grubs", " up and leave", "for 1 more"] {
-    expect told.count(sentence => sentence.contains(like)) <= 1
-  }
-
-  expect told.map(sentence => sentence.contains("hungry") or sentence.contains("grubs")).is_sorted()
-  for sentence in told {
-    expect names.filter_map(name => sentence.find_bytes(name)).is_sorted()
-
-    // It names nobody whom it isn't about.
-    for name in names.filter(one => sentence.contains(one)) {
-      expect news.any(item => {
-        words = words_for(item, news)
-        words.has(name) and words.all(word => sentence.contains(word))
-      })
-    }
-  }
-}
-
-test "Enter only opens news that doesn't fit, and reading it changes nothing" {
-  var app = app_on("6")
-  quiet = app
-  _ = press(edit app, "\r")
-  expect app == quiet
-
-  // Each sentry sees something different, and all that can follow does.
-  app.day.news = [:chased(:asha, :jackal), :chased(:bongo, :hawk)]
-  for who, seen in ["J", "H", "JJ", "JH", "JJH", "JJHH"] {
-    for kind in seen.bytes {
-      app.day.news.push(:alarm(Name.all[who], if kind == 'J' { :jackal } else { :hawk }))
-    }
-  }
-
-  app.day.news += [
-    :lingers(:jackal, 2),
-    :lingers(:hawk, 1),
-    :too_hungry(:cleo),
-    :out_of_grubs(:fig),
-  ]
-  if each(false, true) { app.scene = Scene { day: app.day, posts: [] } }
-  before = app
-  expect news_on(press(edit app, "")).ends_with("! Press Enter to read the rest.")
-  expect news_on(press(edit app, "", size: (80, 40))).ends_with("needs a new order.")
-  expect press(edit app, "\r1mb").text().contains("Fig has run out of grubs")
-  _ = press(edit app, each("\r", "_", "\x1b"))
-  expect app == before
 }
 
 test "day 5's lean verdict doesn't speak of tomorrow" {
