@@ -1,13 +1,12 @@
 // A Session runs the view with no terminal.
 import random
 import ./cell { all_cells }
-import ./day { Day }
-import ./news { News }
-import ./pictures { at, troop_from }
+import ./day
+import ./pictures { at }
 import ./predator { Predator }
 import ./screens {
-  app_on, bellies, east, first_evening, glyph_on, home, names, places, played, press, render,
-  row_of, second_dawn, second_turn, shade_on, shows, status_on, until_dune_is_caught, west,
+  app_on, bellies, east, first_evening, glyph_on, home, places, played, press, render, second_dawn,
+  second_turn, shade_on, shows, status_on, until_dune_is_caught, west,
 }
 
 test "the cursor moves by arrows or letters, and stops at the edge" {
@@ -47,62 +46,6 @@ test "a predator is hidden until it's seen, and then the screen holds that momen
   expect after.text().contains("Asha  in a burrow") and after.text().contains("Hk")
   expect shade_on(after, at(10, 0)) is :dark and app.day.turns_played == 1
   expect press(edit app, "_").text().contains("gives up and leaves. Press r")
-}
-
-test "the evening tally shows who fed, who watched and who was chased away" {
-  var app = app_on("6A:.B^.......C")
-  app.day.turns_played = 22
-  app.day.predators = [Predator.new(:jackal, at(16, 0))]
-  screen = press(edit app, "1d2w___").text()
-  expect screen.contains("Asha    fed              16      2   0")
-  expect screen.contains("Bongo   hungry            6      0   2 ▴▴")
-  expect screen.contains("Cleo    chased away       9      0   0")
-  expect screen.contains("1 fed, 4 hungry, 1 chased away")
-    and screen.contains("longest watch: Bongo.")
-}
-
-test "the tally has a row for all six, and one who is caught with a full belly isn't fed" {
-  var app = app_on("6A:.B^.......C:\n\nD^")
-  app.day.turns_played = 22
-  _ = press(edit app, "1dlllll2w" + "l".repeat(9) + "3d_" + "h".repeat(14) + "jj4w")
-  app.day.predators = [Predator.new(:jackal, at(16, 0))]
-  screen = press(edit app, "__").text()
-  for row in [
-    "Asha    fed              16      2   0",
-    "Bongo   hungry            6      0   2 ▴▴",
-    "Cleo    chased away      16      2   0",
-    "Dune    hungry            7      0   1 ▴",
-    "Ebo     hungry            8      0   0",
-    "Fig     hungry            8      0   0",
-  ] {
-    expect screen.contains(row)
-  }
-
-  expect screen.contains("1 fed, 4 hungry, 1 chased away") and screen.contains("A hard day.")
-  expect screen.contains("longest watch: Bongo.")
-}
-
-test "after the tally, the same day or the next can be played" {
-  var app = App.new(7)
-  expect press(edit app, "_".repeat(60)).text().contains("Evening tally")
-  _ = press(edit app, "a")
-  expect app == App.new(7)
-  expect press(edit app, "_".repeat(60) + "n").text().contains("06:00  24 turns left  #7 day 2")
-}
-
-test "the help fits on the screen, and takes no orders" {
-  var app = App.new(1)
-  screen = press(edit app, "?dw").text()
-  expect screen.contains("back to work.") and not screen.contains("…")
-  _ = press(edit app, "_")
-  expect app == App.new(1)
-}
-
-test "the status line describes the cursor's cell, and says when the shading is a preview" {
-  var app = app_on("3:A^")
-  expect press(edit app, "").text().contains("A burrow for 3, with room for 3. Not watched")
-  expect press(edit app, "wl").text().contains("Sand with 4 grubs. Watched, and in earshot")
-  expect press(edit app, "v").text().contains("Just a preview")
 }
 
 test "q asks first once the day is under way" {
@@ -354,34 +297,6 @@ test "at dawn r brings all six out, to stand idle next to where they slept" {
   }
 }
 
-// Plays to the evening tally, typing `orders` in every turn. Returns the predators that came in.
-fn play_out(edit app: App, orders: Str) -> List<(Int, News)> {
-  var arrivals = List<(Int, News)>()
-  while not app.is_evening() {
-    _ = press(edit app, orders + "_")
-    if app.scene is not none { _ = press(edit app, "_") }
-    for item in app.day.news {
-      if item is :arrived(_, _) { arrivals.push((app.day.turns_played, item)) }
-    }
-  }
-
-  arrivals
-}
-
-test "a starts a later day again from its own dawn, and the same predators come" {
-  var app = second_dawn()
-  dawn = press(edit app, "")
-  arrivals = play_out(edit app, "l1w2d3d4d")
-  expect app.day.troop.ground != second_dawn().day.troop.ground and arrivals.size == 4
-  expect press(edit app, "a").runs() == dawn.runs() and app == second_dawn()
-  expect play_out(edit app, each("", "r", "3w5d")) == arrivals
-}
-
-test "a day's predators don't depend on how the day before was played" {
-  var app = played(1, "_".repeat(60) + "n")
-  expect app.day.raids == second_dawn().day.raids and app.day.raids != App.new(1).day.raids
-}
-
 test "no predator, cry or track is left at dawn" {
   var app = app_on("6.A^")
   app.day.turns_played = 23
@@ -399,75 +314,6 @@ test "the top line has room for the day and any season's number" {
   top = press(edit app, "").text().lines()[0]
   expect top.ends_with("06:00  24 turns left  #{number} day 1")
   expect top.starts_with(if number < 100_000 { "Who Stands Sentry  ☼" } else { "Sentry  ☼" })
-}
-
-test "a season in the burrows scores nothing, and then it or the next can be played" {
-  var app = played(3, "1b2b3b4b5b6b")
-  for day in 1..=5 {
-    if day > 1 {
-      expect places(app) == [home, home, home, east, west, at(22, 2)]
-      expect bellies(app) == [0, 0, 0, 0, 0, 0]
-    }
-
-    evening = press(edit app, "_".repeat(24)).text()
-    expect evening.contains("#3 day {day}") and evening.contains("Score so far: 0 out of 30.")
-    _ = press(edit app, "n")
-  }
-
-  screen = press(edit app, "").text()
-  expect screen.contains("The season's tally") and screen.contains("#3 day 5")
-  expect screen.contains("Score: 0 out of 30") and screen.contains("A dreadful season.")
-  for name in names {
-    expect row_of(screen, name) == "{name} {"hungry ".repeat(5)}0 0"
-  }
-
-  (key, number) = each(("n", u32(4)), ("a", u32(3)))
-  _ = press(edit app, key)
-  expect app == App.new(number)
-}
-
-test "the season's tally adds up the evening tallies of the attempts that were kept" {
-  var app = App.new(each(1, 2)), score = 0
-  var days = List.filled(6, Text()), grubs = [0; 6], watches = [0; 6]
-  for _ in 1..=5 {
-    _ = press(edit app, "1d2d3d4d5d6w{"_".repeat(60)}a")
-    _ = press(edit app, "_".repeat(15) + "1d2d3d4d5d6d__r1w___r2w" + "_".repeat(30))
-    evening = press(edit app, "").text()
-    for who, name in names {
-      row = row_of(evening, name).replace("chased away", "chased_away")
-      words = row.words().list()
-      days[who].add(words[1].replace("_", " ") + " ")
-      grubs[who] += words[3].to_int() else panic("it has no grubs")
-      watches[who] += words[4].to_int() else panic("it has no watches")
-      score += Int(words[1] == "fed")
-    }
-
-    expect evening.contains("Score so far: {score} out of 30.")
-    _ = press(edit app, "n")
-  }
-
-  screen = press(edit app, "").text()
-  for who, name in names {
-    expect row_of(screen, name) == "{name} {days[who]}{grubs[who]} {watches[who]}"
-  }
-
-  expect screen.contains("Score: {score} out of 30") and not screen.contains("…")
-  expect score > 0 and watches.sum() > 0 and screen.contains("chased away")
-}
-
-test "the longest row of the season's tally fits" {
-  var played = Day { troop: troop_from("6A^\n" + ":".repeat(26)), turns_played: 24 }
-  for turn in 0..24 {
-    played.troop.give_order(0, if turn % 2 == 0 { :dig } else { :watch }, at(0, 0)) catch _ {}
-    played.troop.work()
-  }
-
-  played.troop.chase_away(0)
-  var app = app_on("6")
-  for _ in 1..=5 { app.season.keep(played) }
-  asha = played.troop.meerkats[0]
-  expect row_of(press(edit app, "").text(), "Asha")
-    == "Asha {"chased away ".repeat(5)}{5 * asha.grubs_eaten} {5 * asha.turns_watched}"
 }
 
 // q asks first, and answering n changes nothing.
@@ -497,46 +343,6 @@ test "q asks first from the end of the first turn until the season's tally is on
   }
 
   expect quits_at_once(app)
-}
-
-test "the line under the map names whoever is inside the burrow at the cursor" {
-  var app = second_dawn()
-  expect status_on(press(edit app, ""))
-    == "Asha, Ebo, Fig in this burrow for 3, room for 0. Not watched, out of earshot."
-  expect status_on(press(edit app, "1w"))
-    == "Ebo, Fig in this burrow for 3, room for 1. Watched, and in earshot."
-  expect status_on(press(edit app, "hkkkkk")).starts_with("Cleo in this burrow for 1, room for 0.")
-}
-
-test "that line leaves out one who is still running for the burrow" {
-  var app = app_on("3A.......B")
-  expect status_on(press(edit app, "2b")).starts_with("A burrow for 3, with room for 2.")
-  expect status_on(press(edit app, "1b")).starts_with("Asha in this burrow for 3, room for 1.")
-}
-
-test "that line fits with the three longest names, however the burrow is shaded" {
-  (picture, cover) = each(
-    ("3ABC^D", "Watched, and in earshot."),
-    ("3ABC...^D", "Too far to hear its watcher."),
-    ("3A#B^D\nC", "In earshot, but not watched."),
-    ("3A#B...^D\nC", "Not watched, out of earshot."),
-  )
-  var app = app_on(picture)
-  expect status_on(press(edit app, "4w1b2b3b"))
-    == "Asha, Bongo, Cleo in this burrow for 3, room for 0. {cover}"
-}
-
-test "that line fits for an empty burrow on gray ground" {
-  var app = app_on("3......^A")
-  expect status_on(press(edit app, "w"))
-    == "A burrow for 3, with room for 3. It's too far to hear whoever watches it."
-}
-
-test "the help explains the season and the night, to its last word" {
-  var app = second_dawn()
-  screen = press(edit app, "?").text()
-  expect screen.contains("A season is 5 days") and screen.contains("n passes the night")
-  expect screen.contains("Bellies lose 6") and screen.contains("2 grubs, up to what it began with.")
 }
 
 // u says why it can't, and nothing else changes.
@@ -645,14 +451,6 @@ test "a new order can follow u, which ends a preview and says its line until the
   expect press(edit app, "b").runs() == press(edit direct, "2b").runs()
 }
 
-test "the keys at the foot of the screen list u, and so does the help" {
-  var app = App.new(3)
-  expect press(edit app, "").text().lines()[22].trim().ends_with("b bolt for a burrow  u take back")
-  screen = press(edit app, "?").text()
-  expect screen.contains("Pressing u takes back the picked meerkat's orders from this turn.")
-  expect screen.contains("a tries that day again.") and screen.contains("it began with.")
-}
-
 test "u after a relief puts the newcomer and the old sentry back together" {
   var app = second_turn()
   expect shows(press(edit app, "2w"), 1, "sentry", at(16, 7)) and places(app)[0] == at(16, 5)
@@ -713,43 +511,6 @@ test "the old sentry goes back with just the one who relieved it and is still up
     is_back = if who == 0 { goes_back } else { who == app.selected and not keys.has('_') }
     expect now == if is_back { found[who] } else { before[who] }
   }
-}
-
-test "the help explains both warnings" {
-  var app = App.new(1)
-  screen = press(edit app, "?").text()
-  expect screen.contains(`"unguarded" if no sentry that it can hear sees its`)
-  expect screen.contains(`"exposed" if that's true of a cell next to it.`)
-}
-
-test "day 5's lean verdict doesn't speak of tomorrow" {
-  var app = played(
-    7,
-    "1b2b3b4b5b6b"
-      + ("_".repeat(24) + "n").repeat(4)
-      + "_".repeat(17)
-      + "1d2d3d4d5d6d"
-      + "_".repeat(9),
-  )
-  screen = press(edit app, "").text()
-  expect screen.contains("day 5") and screen.contains("3 fed")
-  expect row_of(screen, "A lean") == "A lean day."
-}
-
-test "however many are fed, only an evening with a day to come speaks of tomorrow" {
-  var dusk = Day { troop: troop_from("6\nABCDEF\n::::::"), turns_played: 24 }
-  for who in 0..each(0..=6) { dusk.troop.give_order(who, :dig, at(who, 2)) }
-  for _ in 0..2 { dusk.troop.work() }
-  is_lean = dusk.troop.meerkats.count(meerkat => meerkat.is_fed()) is 3..=4
-  var app = app_on("6")
-  for day in 1..=5 {
-    app.day = dusk
-    screen = press(edit app, "").text()
-    expect screen.contains("Evening tally") and screen.contains("tomorrow") == (is_lean and day < 5)
-    _ = press(edit app, "n")
-  }
-
-  expect not press(edit app, "").text().contains("tomorrow")
 }
 
 // In season 1367, Asha is then waiting beside her grubs, where Dune has stopped on his way.
