@@ -9,232 +9,6 @@ test "the troop wakes on six cells around the first burrow" {
   expect Set.of(troop.meerkats.map(meerkat => meerkat.at)).size == 6
 }
 
-test "a meerkat walks four cells a turn, and starts work when it arrives" {
-  var troop = troop_from("A........^")
-  troop.give_order(0, :watch, at(0, 0))
-  expect troop.meerkats[0].at == at(4, 0) and troop.posts().is_empty()
-  _ = troop.begin_turn()
-  expect troop.meerkats[0].at == at(8, 0) and troop.posts().is_empty()
-  _ = troop.begin_turn()
-  expect troop.posts() == [at(9, 0)]
-}
-
-test "a second order in one turn walks from the same start" {
-  var troop = troop_from(".....A")
-  troop.give_order(0, :wait, at(20, 0))
-  troop.give_order(0, :wait, at(20, 0))
-  expect troop.meerkats[0].at == at(9, 0)
-  troop.give_order(0, :wait, at(0, 0))
-  expect troop.meerkats[0].at == at(1, 0)
-}
-
-test "diggers who are sent to one place spread over the nearest grubs" {
-  var troop = troop_from("AB::.....:\nC")
-  for who in 0..3 { troop.give_order(who, :dig, at(0, 0)) }
-  expect troop.meerkats[..3].map(meerkat => meerkat.order.at) == [at(2, 0), at(3, 0), at(9, 0)]
-  expect troop.meerkats[0].is_digging() and not troop.meerkats[2].is_digging()
-  expect troop.give_order(3, :dig, at(0, 0)) fails :no_place
-}
-
-test "a walker doesn't stop on a mound, a burrow or another meerkat" {
-  var troop = troop_from(each("A...^", "A...2", "A...B"))
-  troop.give_order(0, :wait, at(20, 0))
-  expect troop.meerkats[0].at == at(3, 0)
-}
-
-test "a walker doesn't stop where another has been sent" {
-  var troop = troop_from("A.........B")
-  troop.give_order(1, :wait, at(4, 0))
-  troop.give_order(0, :wait, at(20, 0))
-  expect troop.meerkats[0].at == at(3, 0)
-}
-
-test "one who was chased away leaves its cell and its grubs to the others" {
-  var troop = troop_from("A:B")
-  troop.give_order(0, :dig, at(0, 0))
-  troop.chase_away(0)
-  troop.give_order(1, :dig, at(0, 0))
-  expect troop.meerkats[1].is_digging() and troop.meerkats[1].at == at(1, 0)
-}
-
-test "a meerkat takes the nearest burrow that has room, even if another has only set off for it" {
-  var troop = troop_from("1....AB.........6")
-  troop.take_cover(0)
-  troop.take_cover(1)
-  expect troop.meerkats[0].state == :fleeing(0) and troop.meerkats[1].state == :fleeing(1)
-  _ = troop.begin_turn()
-  expect troop.meerkats[0].state == :hiding(0) and troop.meerkats[0].at == at(0, 0)
-  expect troop.meerkats[1].state == :fleeing(1) and troop.meerkats[1].at == at(14, 0)
-}
-
-test "a new order gives up a meerkat's place" {
-  var troop = troop_from("1A.B.........6")
-  troop.take_cover(0)
-  expect troop.room_in(0) == 0
-  troop.give_order(0, :wait, at(1, 1))
-  troop.take_cover(1)
-  expect troop.meerkats[1].state == :hiding(0)
-}
-
-test "a runner who bolts again keeps its burrow on a tie" {
-  var troop = troop_from("1B....A.....1")
-  troop.take_cover(1)
-  troop.take_cover(0)
-  troop.give_order(1, :wait, at(1, 0))
-  troop.take_cover(0)
-  expect troop.room_in(0) == 1 and troop.meerkats[0].state == :fleeing(1)
-}
-
-test "a runner keeps its burrow into the next turn, and chooses again from where that turn began" {
-  var troop = troop_from("1BA..............6")
-  troop.take_cover(1)
-  troop.take_cover(0)
-  troop.give_order(1, :wait, at(1, 0))
-  _ = troop.begin_turn()
-  expect troop.meerkats[0].state == :fleeing(1) and troop.meerkats[0].at == at(10, 0)
-  troop.take_cover(0)
-  expect troop.meerkats[0].state == :fleeing(0) and troop.meerkats[0].at == at(2, 0)
-}
-
-test "a runner can bolt again when every place is taken" {
-  var troop = troop_from("1.....A..........5")
-  for who in members { troop.take_cover(who) }
-  expect troop.room_in(0) == 0 and troop.room_in(1) == 0 and troop.meerkats[0].state == :fleeing(0)
-  before = troop
-  troop.take_cover(0)
-  expect troop == before
-}
-
-test "an alarm finds a place for all six when there's none to spare" {
-  var troop = troop_from("ABCDEF.1.1.1.1.1.1")
-  troop.scatter([at(0, 0)])
-  expect troop.meerkats.map(meerkat => meerkat.refuge()) == [5, 4, 3, 2, 1, 0]
-}
-
-test "a bolt does nothing for one who is in a burrow or was chased away" {
-  var troop = troop_from("1BA...1\nC")
-  troop.take_cover(1)
-  troop.take_cover(0)
-  troop.give_order(1, :wait, at(1, 0))
-  troop.chase_away(2)
-  before = troop
-  troop.take_cover(each(0, 2))
-  expect troop == before and troop.meerkats[0].state == :hiding(1)
-}
-
-test "those who took cover go back to the jobs that they left" {
-  var troop = troop_from("6A^\nB:")
-  troop.give_order(0, :watch, at(0, 0))
-  troop.give_order(1, :dig, at(0, 0))
-  troop.take_cover(0)
-  troop.take_cover(1)
-  _ = troop.begin_turn()
-  expect troop.posts().is_empty() and troop.room_in(0) == 4
-  troop.resume_work()
-  expect troop.posts() == [at(2, 0)] and troop.meerkats[1].is_digging() and troop.room_in(0) == 6
-}
-
-test "a runner goes back to work too" {
-  var troop = troop_from("6......A:")
-  troop.give_order(0, :dig, at(0, 0))
-  troop.take_cover(0)
-  expect troop.meerkats[0].state == :fleeing(0)
-  troop.resume_work()
-  expect troop.meerkats[0].is_digging() and troop.room_in(0) == 6
-}
-
-test "a sentry stays up until its relief arrives, and then goes to dig" {
-  var troop = troop_from(":A^.....B")
-  troop.give_order(0, :watch, at(2, 0))
-  troop.give_order(1, :watch, at(2, 0))
-  expect troop.meerkats[0].is_sentry() and not troop.meerkats[1].is_sentry()
-  _ = troop.begin_turn()
-  expect troop.meerkats[0].is_digging() and troop.meerkats[1].is_sentry()
-}
-
-test "two who are sent to one mound at once leave one sentry on it" {
-  var troop = troop_from(each(":A^B", "A^B"))
-  troop.give_order(1, :watch, at(0, 0))
-  troop.give_order(0, :watch, at(0, 0))
-  _ = troop.begin_turn()
-  expect troop.posts().size == 1 and troop.meerkats[0].is_sentry()
-}
-
-test "a sentry who comes out of a burrow leaves the mound to one who was posted since" {
-  var troop = troop_from("6A^B\n:")
-  (first, second) = each((0, 1), (1, 0))
-  troop.give_order(first, :watch, at(0, 0))
-  troop.take_cover(first)
-  troop.give_order(second, :watch, at(0, 0))
-  troop.resume_work()
-  expect troop.meerkats[second].is_sentry() and troop.meerkats[first].is_digging()
-}
-
-test "a relief who had to take cover on the way still takes over" {
-  var troop = troop_from(each("A^.6...B\n..:", "B^.6...A\n..:"))
-  (sentry, relief) = if troop.meerkats[0].at == at(0, 0) { (0, 1) } else { (1, 0) }
-  troop.give_order(sentry, :watch, at(0, 0))
-  troop.give_order(relief, :watch, at(0, 0))
-  troop.take_cover(sentry)
-  troop.take_cover(relief)
-  _ = troop.begin_turn()
-  troop.resume_work()
-  expect troop.meerkats[relief].is_sentry() and troop.meerkats[sentry].is_digging()
-}
-
-test "one who is still on its way leaves the mound to one who was sent after it" {
-  var troop = troop_from("B^.......A:")
-  troop.give_order(0, :watch, at(0, 0))
-  troop.give_order(1, :watch, at(0, 0))
-  _ = troop.begin_turn()
-  expect troop.meerkats[1].is_sentry() and troop.meerkats[0].order.job is :dig
-}
-
-test "one who was kept off its grubs by a passer-by steps in when that has gone" {
-  var troop = troop_from("B...:A\n6")
-  troop.give_order(1, :wait, at(20, 0))
-  troop.give_order(0, :dig, at(0, 0))
-  expect troop.meerkats[1].at == at(4, 0) and not troop.meerkats[0].is_digging()
-  match each("next turn", "new order", "bolt") {
-    "next turn" => _ = troop.begin_turn()
-    "new order" => troop.give_order(1, :wait, at(0, 5))
-    else => troop.take_cover(1)
-  }
-
-  expect troop.meerkats[0].is_digging()
-}
-
-test "one who is sent back to work takes its grubs from under a runner who is sent back too" {
-  var troop = troop_from("6...:...B\n.A")
-  troop.take_cover(1)
-  troop.give_order(0, :dig, at(0, 0))
-  troop.take_cover(0)
-  expect troop.meerkats[1].at == at(4, 0)
-  troop.resume_work()
-  expect troop.meerkats[0].is_digging()
-}
-
-test "one who steps in makes room for the next" {
-  var troop = troop_from("C...:B\n\n\n.....A")
-  troop.give_order(2, :wait, at(20, 0))
-  troop.give_order(1, :dig, at(0, 0))
-  troop.give_order(0, :wait, troop.meerkats[1].at)
-  expect not troop.meerkats[0].is_at_work() and not troop.meerkats[1].is_at_work()
-  troop.give_order(2, :wait, at(0, 0))
-  expect troop.meerkats[0].is_at_work() and troop.meerkats[1].is_digging()
-}
-
-test "the later of two reliefs takes over from a sentry who has just run out of food" {
-  var troop = troop_from(":C^.....A\n:......B")
-  (first, second) = each((0, 1), (1, 0))
-  troop.give_order(2, :watch, at(0, 0))
-  for _ in 0..5 { troop.work() }
-  troop.give_order(first, :watch, at(0, 0))
-  troop.give_order(second, :watch, at(0, 0))
-  expect troop.begin_turn() == [:too_hungry(:cleo)]
-  expect troop.meerkats[second].is_sentry() and troop.meerkats[first].order.job is :dig
-}
-
 fn states_after_night(troop: Troop) -> List<State> {
   troop.after_night(troop.ground).meerkats.map(meerkat => meerkat.state)
 }

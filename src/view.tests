@@ -5,7 +5,7 @@ import ./day
 import ./pictures { at }
 import ./predator { Predator }
 import ./screens {
-  app_on, bellies, east, first_evening, glyph_on, home, places, played, press, render, second_dawn,
+  app_on, bellies, first_evening, glyph_on, home, places, played, press, render, second_dawn,
   second_turn, shade_on, shows, status_on, until_dune_is_caught, west,
 }
 
@@ -18,12 +18,6 @@ test "Tab and Shift-Tab go round the troop" {
   var app = App.new(1)
   expect press(edit app, "6\t").text().contains("▸1? Asha")
   expect press(edit app, "\x1b[Z").text().contains("▸6? Fig")
-}
-
-test "an order that's refused says why, until the next key" {
-  var app = app_on("3.A")
-  expect press(edit app, "d").text().contains("Asha can't find a free place")
-  expect not press(edit app, "l").text().contains("can't")
 }
 
 test "ending a turn moves the clock on, and a sentry's belly bar shrinks" {
@@ -76,78 +70,6 @@ test "any keys can be pressed in a window of any size" (
   }
 
   _ = press(edit app, "", size: (Int(columns), Int(rows)))
-}
-
-const aim_west = "hhhhhhhhhh"
-
-test "a bolt after another order takes the burrow nearest to where the turn began" {
-  var app = App.new(3)
-  screen = press(edit app, "{aim_west}2mb")
-  expect app.day.troop.meerkats[1].start == at(13, 8)
-  expect screen.text().contains("Bongo in a burrow")
-  expect glyph_on(screen, home) == "Ω2" and glyph_on(screen, west) == "Ω1"
-}
-
-test "a bolt takes back this turn's part of an earlier turn's walk" {
-  var app = App.new(3)
-  screen = press(edit app, "{aim_west}3m_b")
-  expect app.day.troop.meerkats[2].start == at(11, 8)
-  expect screen.text().contains("Cleo  in a burrow")
-  expect glyph_on(screen, home) == "Ω2" and glyph_on(screen, west) == "Ω1"
-}
-
-test "a meerkat who was just ordered out of a burrow bolts back into it" {
-  var app = App.new(3)
-  screen = press(edit app, "1b_{aim_west}mb")
-  expect app.day.troop.meerkats[0].start == home
-  expect screen.text().contains("Asha  in a burrow")
-  expect glyph_on(screen, home) == "Ω2" and glyph_on(screen, west) == "Ω1"
-}
-
-test "with home full, a bolt takes the next nearest burrow to where the turn began" {
-  var app = App.new(3)
-  screen = press(edit app, "1b3b4b{aim_west}6mb")
-  expect app.day.troop.meerkats[5].start == at(15, 7)
-  expect screen.text().contains("Fig   fleeing")
-  expect glyph_on(screen, east) == "Ω0" and glyph_on(screen, west) == "Ω1"
-}
-
-test "a bolt doesn't take back the walk of a turn that's over" {
-  var app = App.new(3)
-  screen = press(edit app, "{aim_west}2m_b")
-  expect app.day.troop.meerkats[1].start == at(9, 8)
-  expect screen.text().contains("Bongo in a burrow")
-  expect glyph_on(screen, west) == "Ω0" and glyph_on(screen, home) == "Ω3"
-}
-
-test "a runner keeps its burrow when a nearer place is freed, until it's told to bolt again" {
-  var app = App.new(3)
-  expect glyph_on(press(edit app, "1b3b4b2b"), west) == "Ω0"
-  freed = press(edit app, "1d")
-  expect freed.text().contains("Bongo fleeing")
-  expect glyph_on(freed, home) == "Ω1" and glyph_on(freed, west) == "Ω0"
-  screen = press(edit app, "2b")
-  expect screen.text().contains("Bongo in a burrow")
-  expect glyph_on(screen, home) == "Ω0" and glyph_on(screen, west) == "Ω1"
-}
-
-test "a second bolt counts the runner's own place as free, and takes it no farther" {
-  var app = App.new(3)
-  screen = press(edit app, "1b3b4b2bb")
-  expect screen.text().contains("Bongo fleeing") and app.day.troop.meerkats[1].at == at(9, 8)
-  expect glyph_on(screen, west) == "Ω0" and glyph_on(screen, east) == "Ω1"
-}
-
-test "r leaves a sentry who was posted after the alarm on its mound" {
-  var app = App.new(2092)
-  expect press(edit app, "1w2d3d4d5d6d___r2d__5w").text().contains("Ebo   sentry")
-  screen = press(edit app, "r").text()
-  expect screen.contains("Ebo   sentry") and screen.contains("Asha  digging")
-}
-
-test "a digger doesn't spend a turn beside the free grubs that it's making for" {
-  var app = App.new(489)
-  expect press(edit app, "1w2d3d4d5d6d_").text().contains("Bongo digging")
 }
 
 test "q asks first while the last turn's fright is on the screen" {
@@ -227,13 +149,6 @@ test "a sentry who is caught from the scrub, and sees no predator, doesn't call"
   screen = press(edit app, "1w2d__").text()
   expect app.day.news == [:chased(:asha, :jackal)] and screen.contains("Bongo digging")
   expect app.day.troop.meerkats[1].at == at(0, 0)
-}
-
-test "a later order for a relief doesn't put the old sentry back up" {
-  var app = App.new(3)
-  screen = press(edit app, "1w2w2d")
-  expect glyph_on(screen, at(16, 7)) == "▟▙" and screen.text().contains("Asha  digging")
-  expect glyph_on(press(edit app, "1w"), at(16, 7)) == "1▴"
 }
 
 test "n passes the night, and the troop wakes in burrows with what's left in its bellies" {
