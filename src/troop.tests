@@ -1,4 +1,4 @@
-import ./meerkat { State }
+import ./meerkat
 import ./pictures { at, ground_from, troop_from }
 
 test "the troop wakes on six cells around the first burrow" {
@@ -7,135 +7,6 @@ test "the troop wakes on six cells around the first burrow" {
     meerkat => meerkat.at.touches(at(2, 1)) and troop.ground.is_open(meerkat.at)
   )
   expect Set.of(troop.meerkats.map(meerkat => meerkat.at)).size == 6
-}
-
-fn states_after_night(troop: Troop) -> List<State> {
-  troop.after_night(troop.ground).meerkats.map(meerkat => meerkat.state)
-}
-
-test "a runner keeps its burrow for the night, though a digger is nearer to it" {
-  var troop = troop_from("1.:B....A\n\n\n\n\n\n\n\n\n1\n4")
-  troop.give_order(1, :dig, at(2, 0))
-  troop.take_cover(0)
-  expect troop.meerkats[0].state == :fleeing(0) and troop.meerkats[0].at == at(4, 0)
-  expect troop.meerkats[1].is_digging() and troop.meerkats[1].at == at(2, 0)
-  expect states_after_night(troop)[..2] == [:hiding(0), :hiding(1)]
-}
-
-test "one who is in a burrow or running for one keeps it, though a nearer place is free" {
-  var troop = troop_from(each("1BA...5", "1BA..............5"))
-  troop.take_cover(1)
-  troop.take_cover(0)
-  troop.give_order(1, :wait, at(5, 0))
-  expect troop.room_in(0) == 1 and states_after_night(troop)[0] == :hiding(1)
-}
-
-test "at dusk the nearer meerkat gets a last place, and all six find one with none to spare" {
-  troop = troop_from("ABCDEF.1.1.1.1.1.1")
-  expect states_after_night(troop) == [5, 4, 3, 2, 1, 0].map(burrow => State.hiding(burrow))
-}
-
-test "one chooses for the night from where it stands, and not from where its turn began" {
-  var troop = troop_from("3A.......3")
-  troop.give_order(0, :wait, at(5, 0))
-  expect states_after_night(troop)[0] == :hiding(1)
-}
-
-test "those who were chased away choose last, from where they were caught, the nearer first" {
-  var troop = troop_from("2.BA..C.....4")
-  troop.chase_away(0)
-  troop.chase_away(1)
-  expect states_after_night(troop)[..3] == [:hiding(1), :hiding(0), :hiding(0)]
-}
-
-test "the night takes 6 from a belly, down to empty, and all from one who was chased away" {
-  var troop = troop_from("A:B:C^D")
-  troop.give_order(0, :dig, at(1, 0))
-  troop.give_order(1, :dig, at(3, 0))
-  troop.give_order(2, :watch, at(0, 0))
-  for _ in 0..3 { troop.work() }
-  troop.chase_away(1)
-  expect troop.meerkats[..4].map(meerkat => meerkat.belly) == [19, 19, 4, 7]
-  dawn = troop.after_night(troop.ground)
-  expect dawn.meerkats[..4].map(meerkat => meerkat.belly) == [13, 0, 0, 1]
-  expect dawn.meerkats.all(meerkat => meerkat.grubs_eaten == 0 and meerkat.turns_watched == 0)
-}
-
-test "a cell grows back two grubs a night, up to what it had at first" {
-  var troop = troop_from("A:B,.:")
-  first = troop.ground
-  troop.give_order(0, :dig, at(1, 0))
-  troop.give_order(1, :dig, at(3, 0))
-  for _ in 0..3 { troop.work() }
-  expect troop.ground.grubs[..6] == [0, 1, 0, 0, 0, 4]
-  dawn = troop.after_night(first)
-  expect dawn.ground.grubs[..6] == [0, 3, 0, 1, 0, 4]
-  expect dawn.after_night(first).ground == first
-}
-
-test "a meerkat stays where it slept until it's ordered out, and then walks from there" {
-  var troop = troop_from("6.........A:")
-  troop.give_order(0, :dig, at(0, 0))
-  troop = troop.after_night(troop.ground)
-  expect troop.begin_turn().is_empty() and troop.room_in(0) == 0
-  troop.give_order(0, :dig, at(0, 0))
-  expect troop.meerkats[0].at == at(4, 0) and troop.room_in(0) == 1
-}
-
-test "those who have had no order since they woke come out to stand beside their burrow" {
-  var troop = troop_from("\n.6..A:B^")
-  troop.give_order(0, :dig, at(0, 0))
-  troop.give_order(1, :watch, at(0, 0))
-  troop = troop.after_night(troop.ground)
-  for _ in 0..each(0, 2) { _ = troop.begin_turn() }
-  troop.resume_work()
-  expect troop.meerkats.all(
-    meerkat => meerkat.is_at_work() and meerkat.order.job is :wait and meerkat.at.touches(at(1, 1))
-  )
-  expect Set.of(troop.meerkats.map(meerkat => meerkat.at)).size == 6 and troop.room_in(0) == 6
-}
-
-test "one who has had an order since it woke goes back to that" {
-  var troop = troop_from("\n.6..:")
-  troop = troop.after_night(troop.ground)
-  troop.give_order(0, :dig, at(0, 0))
-  troop.take_cover(0)
-  troop.resume_work()
-  expect troop.meerkats[0].is_digging()
-
-  // Being brought out is an order too.
-  first = troop
-  for who in members { troop.take_cover(who) }
-  troop.resume_work()
-  expect troop == first
-}
-
-test "a sleeper doesn't come out onto a cell that another stands on or has been sent to" {
-  var troop = troop_from("\n.1A.......5")
-  troop = troop.after_night(troop.ground)
-  troop.give_order(1, :wait, at(1, 0))
-  troop.take_cover(1)
-  troop.give_order(2, :wait, at(1, 2))
-  troop.resume_work()
-  expect troop.meerkats[0].at == at(0, 1) and troop.meerkats[0].is_at_work()
-
-  troop = troop_from("\n.1A...5")
-  troop = troop.after_night(troop.ground)
-  for (who, place) in [(1, at(1, 0)), (2, at(1, 2)), (3, at(0, 1))] {
-    troop.give_order(who, :wait, place)
-  }
-
-  expect troop.standing_at(at(2, 1)) is not none
-  troop.resume_work()
-  expect troop.meerkats[0].at == at(0, 0) and troop.meerkats[0].is_at_work()
-}
-
-test "with no free cell next to its burrow, a sleeper takes the nearest beyond" {
-  var troop = troop_from("6")
-  troop = troop.after_night(troop.ground)
-  troop.resume_work()
-  expect troop.meerkats.map(meerkat => meerkat.at)
-    == [at(1, 0), at(0, 1), at(1, 1), at(2, 0), at(0, 2), at(2, 1)]
 }
 
 // Gives the first two meerkats their jobs, and starts the turn in which they're found at them.

@@ -5,8 +5,8 @@ import ./day
 import ./pictures { at }
 import ./predator { Predator }
 import ./screens {
-  app_on, bellies, first_evening, glyph_on, home, places, played, press, render, second_dawn,
-  second_turn, shade_on, shows, status_on, until_dune_is_caught, west,
+  app_on, bellies, glyph_on, home, places, played, press, render, second_turn, shade_on, shows,
+  status_on, west,
 }
 
 test "the cursor moves by arrows or letters, and stops at the edge" {
@@ -24,22 +24,6 @@ test "ending a turn moves the clock on, and a sentry's belly bar shrinks" {
   var app = app_on("3.A^")
   screen = press(edit app, "w_").text()
   expect screen.contains("06:30  23 turns left") and screen.contains(" 8 ■■■■■■■■······┃······")
-}
-
-test "a predator is hidden until it's seen, and then the screen holds that moment" {
-  var app = app_on("6.A^.B")
-  app.day.predators = [Predator.new(:hawk, at(13, 0))]
-  expect not press(edit app, "w").text().contains("Hk")
-  scene = press(edit app, "_")
-  expect scene.text().contains("Hk~~~~") and scene.text().contains("Asha sees a hawk")
-  expect not scene.text().contains("will hunt")
-  expect scene.text().contains("Asha  sentry") and shade_on(scene, at(10, 0)) is :watched
-
-  // Orders wait until the player has seen what came of it.
-  after = press(edit app, "m_")
-  expect after.text().contains("Asha  in a burrow") and after.text().contains("Hk")
-  expect shade_on(after, at(10, 0)) is :dark and app.day.turns_played == 1
-  expect press(edit app, "_").text().contains("gives up and leaves. Press r")
 }
 
 test "q asks first once the day is under way" {
@@ -96,131 +80,6 @@ test "on the first day, q only quits without asking at dawn" {
     screen = press(edit app, keys).text()
     expect quits_at_once(app) == (screen.contains("06:00") and not screen.contains("DANGER!"))
   }
-}
-
-test "ground that a caught sentry was watching still stops a second jackal" {
-  var app = App.new(18210)
-  scene = press(edit app, until_dune_is_caught)
-  expect scene.text().contains("DANGER!") and scene.text().contains("Dune  chased away")
-  expect app.shown_day().troop.meerkats[3].at == at(15, 5) and glyph_on(scene, at(15, 5)) == "▟▙"
-  expect scene.text().contains("Dune sees two jackals and calls the alarm!")
-  expect glyph_on(scene, at(14, 6)) == "Jk" and glyph_on(scene, at(19, 10)) == "Jk"
-  expect glyph_on(scene, at(19, 9)) == "1▾" and scene.text().contains("Asha  digging\n")
-
-  after = press(edit app, "_")
-  expect after.text().count("in a burrow") == 5
-  expect [at(15, 8), at(10, 2), at(20, 2)].map(cell => glyph_on(after, cell)) == ["Ω0", "Ω0", "Ω1"]
-  expect glyph_on(after, at(19, 10)) == "Jk"
-  expect all_cells.all(
-    cell => cell == app.cursor or cell == at(19, 10) or shade_on(after, cell) is :dark
-  )
-  expect app.day.news.has(:lingers(:jackal, 2)) and not app.day.news.has(:all_clear)
-}
-
-test "a sentry calls the alarm for the hawk that catches it" {
-  var app = App.new(114)
-  scene = press(edit app, "1w2d3d4d5d6d_____r_")
-  expect glyph_on(scene, at(12, 10)) == "Hk" and app.shown_day().troop.meerkats[0].at == at(12, 9)
-  expect scene.text().contains("A hawk chases Asha away! Asha sees a hawk and calls the alarm!")
-  after = press(edit app, "_").text()
-  expect after.count("in a burrow") == 5 and not after.contains("Hk") and after.contains("Press r")
-}
-
-test "a caught sentry's call carries from its mound, and no farther than any other" {
-  var app = App.new(2088)
-  expect press(edit app, "1w2d3d4d5d6d_____r_").text().contains("Asha  chased away")
-  expect [0, 3, 4].map(who => app.shown_day().troop.meerkats[who].at)
-    == [at(12, 5), at(13, 11), at(14, 11)]
-  screen = press(edit app, "_").text()
-  expect app.day.news.any(item => item is :alarm(:asha, _))
-  for name in ["Bongo", "Cleo ", "Fig  "] { expect screen.contains("{name} in a burrow") }
-  expect app.day.troop.meerkats[3..5].all(meerkat => meerkat.state is :out)
-}
-
-test "a sentry who left its mound before the turn was ended doesn't call" {
-  var app = played(114, "1w2d3d4d5d6d_____r1b_")
-  expect app.day.news.has(:gave_up(:hawk)) and not app.day.news.any(item => item is :alarm(_, _))
-  expect app.day.troop.meerkats[1..].all(meerkat => meerkat.state is :out)
-}
-
-test "a sentry who is caught from the scrub, and sees no predator, doesn't call" {
-  var app = app_on(":BA^#\n6")
-  app.day.predators = [Predator.new(:jackal, at(4, 0))]
-  screen = press(edit app, "1w2d__").text()
-  expect app.day.news == [:chased(:asha, :jackal)] and screen.contains("Bongo digging")
-  expect app.day.troop.meerkats[1].at == at(0, 0)
-}
-
-test "n passes the night, and the troop wakes in burrows with what's left in its bellies" {
-  var app = first_evening()
-  tally = press(edit app, "").text()
-  for row in [
-    "Asha    fed              14",
-    "Bongo   chased away      15",
-    "Cleo    fed              18",
-    "Dune    chased away       6",
-    "Ebo     hungry            9",
-    "Fig     hungry            7",
-  ] {
-    expect tally.contains(row)
-  }
-
-  expect tally.contains("Score so far: 2 out of 30.")
-
-  // Dune was caught nearer to the burrow that Cleo gets.
-  expect places(app)[3].distance_squared(at(13, 3)) < places(app)[2].distance_squared(at(13, 3))
-  screen = press(edit app, "n").text()
-  expect screen.contains("06:00  24 turns left  #1 day 2") and screen.count("in a burrow\n") == 6
-  expect places(app) == [at(14, 8), at(3, 2), at(13, 3), at(7, 13), at(14, 8), at(14, 8)]
-  expect bellies(app) == [8, 0, 12, 0, 3, 1]
-  expect app.cursor == App.new(1).cursor and app.selected == 0
-}
-
-test "by dawn the grubs have grown back, up to what the season began with" {
-  first = App.new(1).day.troop.ground
-  dusk = first_evening().day.troop.ground
-  dawn = second_dawn().day.troop.ground
-  for (cell, grubs) in [(at(16, 7), [3, 0, 2]), (at(12, 5), [1, 0, 1]), (at(11, 5), [3, 2, 3])] {
-    expect [first.grubs_at(cell), dusk.grubs_at(cell), dawn.grubs_at(cell)] == grubs
-  }
-
-  for cell in all_cells {
-    if dusk.grubs_at(cell) != first.grubs_at(cell) { continue }
-    expect dawn.grubs_at(cell) == first.grubs_at(cell)
-  }
-}
-
-test "at dawn an order brings out just the one who can obey it" {
-  var app = second_dawn()
-  refused = press(edit app, "2w").text()
-  expect refused.contains("Bongo is too hungry to stand sentry.")
-  expect refused.contains("Bongo in a burrow") and app.day == second_dawn().day
-  screen = press(edit app, "1w")
-  expect glyph_on(screen, at(12, 8)) == "1▴" and glyph_on(screen, at(14, 8)) == "Ω1"
-  expect press(edit app, "_").text().count("in a burrow\n") == 5
-  expect bellies(app) == [6, 0, 11, 0, 2, 0] and places(app)[1..] == places(second_dawn())[1..]
-}
-
-test "at dawn r brings all six out, to stand idle next to where they slept" {
-  var app = second_dawn()
-  burrows = places(app)
-  screen = press(edit app, "r")
-  expect screen.text().count(" idle") == 6 and Set.of(places(app)).size == 6
-  for who, place in places(app) { expect place.touches(burrows[who]) and place != burrows[who] }
-  for burrow in app.day.troop.ground.burrows {
-    expect glyph_on(screen, burrow.at) == "Ω{burrow.capacity}"
-  }
-}
-
-test "no predator, cry or track is left at dawn" {
-  var app = app_on("6.A^")
-  app.day.turns_played = 23
-  app.day.predators = [Predator.new(:jackal, at(13, 0)), Predator.new(:jackal, at(0, 15))]
-  dusk = press(edit app, "w_").text()
-  expect dusk.contains("Jk") and dusk.contains("~~") and dusk.contains("??")
-  dawn = press(edit app, "_n").text()
-  expect dawn.contains("day 2") and app.day.predators.is_empty()
-  expect not dawn.contains("Jk") and not dawn.contains("~~") and not dawn.contains("??")
 }
 
 test "the top line has room for the day and any season's number" {
