@@ -36,3 +36,12 @@ test "it says so if there's no terminal" {
   Terminal.attached = false
   expect main() == 1 and Log.lines.any(line => line.contains("can't use the terminal"))
 }
+
+test "it says what's wrong with a season's number" {
+  (number, problem) = each(
+    ("4294967296", "SEASON must be from 0 to 4294967295"),
+    ("abc", "SEASON has to be an integer"),
+  )
+  Env.arguments = [number]
+  expect main() == 2 and Log.lines.any(line => line.contains(problem))
+}

@@ -5,7 +5,9 @@ import ./cell { Cell }
 import ./pictures { at }
 import ./predator { Predator }
 import ./raids { Raid }
-import ./screens { app_on, glyph_on, home, news_on, places, played, press, second_dawn, style_on }
+import ./screens {
+  app_on, glyph_on, home, news_on, places, played, press, second_dawn, shows, status_on, style_on,
+}
 import ./shading { Paint }
 
 // The nine cells around `center`, a row at a time.
@@ -26,6 +28,22 @@ test "a burrow shows how many places are left" {
   screen = press(edit app, "b").text()
   expect screen.contains("\nΩ2") and screen.contains("Asha  in a burrow")
   expect press(edit app, "r").text().contains("Ω3")
+}
+
+test "a walker's goal is marked while it's picked, and otherwise shows its grubs" {
+  var app = App.new(3)
+  screen = press(edit app, "hhhhhhhhhh2mk")
+  expect shows(screen, 1, "walking", at(9, 8)) and glyph_on(screen, at(4, 8)) == "×2"
+  expect glyph_on(press(edit app, "3"), at(4, 8)) == "::"
+}
+
+test "the cursor has brackets on bare sand, which the line under the map describes" {
+  var app = App.new(3)
+  screen = press(edit app, "kkkkk")
+  expect app.cursor == at(14, 3) and glyph_on(screen, app.cursor) == "[]"
+  expect status_on(screen) == "Bare sand. Not watched, and out of earshot."
+  expect news_on(screen)
+    == "Dawn. Post a sentry with w, set the others digging with d, then press Space."
 }
 
 test "a predator's cry is marked on the map for two turns" {

@@ -6,7 +6,7 @@ import ./meerkat { Name }
 import ./pictures { at }
 import ./predator { Predator }
 import ./screens {
-  app_on, bellies, names, news_on, played, press, second_dawn, until_dune_is_caught,
+  app_on, bellies, names, news_on, played, press, second_dawn, status_on, until_dune_is_caught,
 }
 import ./species { Species }
 
@@ -108,6 +108,13 @@ test "a sentry who sees two jackals says so once" {
   var app = played(18210, until_dune_is_caught)
   expect news_on(press(edit app, ""))
     == "A jackal chases Dune away! Dune sees two jackals and calls the alarm!"
+}
+
+test "the news says where a hawk has screamed" {
+  var app = App.new(320)
+  screen = press(edit app, "hhj1w2d3d4d5d6d___")
+  expect news_on(screen) == "A hawk screams to the west, at the ?? on the map."
+  expect status_on(screen) == "A mound. Watched, and in earshot of a sentry."
 }
 
 test "a starving sentry who has taken cover isn't said to go looking for food" {

@@ -1,7 +1,7 @@
 // Orders, walks and reliefs.
 import ./app { App }
 import ./pictures { at, troop_from }
-import ./screens { app_on, glyph_on, press }
+import ./screens { app_on, glyph_on, press, status_on }
 
 test "a meerkat walks four cells a turn, and starts work when it arrives" {
   var troop = troop_from("A........^")
@@ -55,6 +55,12 @@ test "an order that's refused says why, until the next key" {
   var app = app_on("3.A")
   expect press(edit app, "d").text().contains("Asha can't find a free place")
   expect not press(edit app, "l").text().contains("can't")
+}
+
+test "one who was chased away takes no more orders" {
+  var app = App.new(114)
+  expect status_on(press(edit app, "1w2d3d4d5d6d_____r__1d"))
+    == "Asha was chased away, and won't be back today."
 }
 
 // Changing the guard.

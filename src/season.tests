@@ -64,3 +64,9 @@ test "a season in the burrows scores nothing, and then it or the next can be pla
   _ = press(edit app, key)
   expect app == App.new(number)
 }
+
+test "the season after the one with the largest number is season 0" {
+  var app = played(4_294_967_295, "1b2b3b4b5b6b")
+  expect press(edit app, ("_".repeat(24) + "n").repeat(5)).text().contains("The season's tally")
+  expect press(edit app, "n").text().contains("#0 day 1") and app == App.new(0)
+}

@@ -38,7 +38,21 @@ test "the tally has a row for all six, and one who is caught with a full belly i
   expect screen.contains("longest watch: Bongo.")
 }
 
-test "day 5's lean verdict doesn't speak of tomorrow" {
+test "a day in the burrows is dreadful, and nobody gets credit for a watch" {
+  var app = played(3, "1b2b3b4b5b6b")
+  expect press(edit app, "_".repeat(23)).text().lines()[0].contains("17:30  1 turn left")
+  screen = press(edit app, "_").text()
+  expect screen.contains("A dreadful day. Nobody sleeps.")
+    and screen.contains("Nobody stood sentry.")
+}
+
+test "two who watched for as long share the credit" {
+  var app = played(3, "2whhhhhhkk5w__2b5b" + "_".repeat(32))
+  expect [1, 4].map(who => app.day.troop.meerkats[who].turns_watched) == [2, 2]
+  expect press(edit app, "").text().contains("The longest watch: Bongo, Ebo.")
+}
+
+test "day 5's lean verdict doesn't speak of tomorrow, and that season is lean too" {
   var app = played(
     7,
     "1b2b3b4b5b6b"
@@ -50,6 +64,10 @@ test "day 5's lean verdict doesn't speak of tomorrow" {
   screen = press(edit app, "").text()
   expect screen.contains("day 5") and screen.contains("3 fed")
   expect row_of(screen, "A lean") == "A lean day."
+
+  tally = press(edit app, "n").text()
+  expect tally.contains("Score: 3 out of 30")
+    and tally.contains("A lean season. The troop is all ribs.")
 }
 
 test "however many are fed, only an evening with a day to come speaks of tomorrow" {

@@ -26,6 +26,7 @@ fn check_q_asks(app: App) {
 test "the cursor moves by arrows or letters, and stops at the edge" {
   var app = played(1, "h".repeat(30) + "k".repeat(30) + "llj\x1b[C\x1b[B")
   expect app.cursor == at(3, 2)
+  expect played(3, "\x1b[D\x1b[A").cursor == at(13, 7)
 }
 
 test "Tab and Shift-Tab go round the troop" {
@@ -61,6 +62,16 @@ test "q asks first once the day is under way" {
   expect press(edit app, "_q_").text().contains("Give up this season?")
     and app.day.turns_played == 1
   expect not press(edit app, "n").text().contains("Give up this season?")
+}
+
+test "Esc closes the opening page, and the question that q asks" {
+  var app = App.new(3)
+  app.is_reading_help = true
+  expect not press(edit app, "\x1b").text().contains("How to play")
+  expect press(edit app, "_q").text().contains("Give up this season?")
+  screen = press(edit app, "\x1b").text()
+  expect screen.contains("06:30") and not screen.contains("Give up this season?")
+  expect app == played(3, "_")
 }
 
 test "q asks first while the last turn's fright is on the screen" {
