@@ -213,7 +213,7 @@ fn Day.play_to_alarm(edit self) {
 
   posts = @troop.posts()
   @news.clear()
-  @troop.work()
+  @troop.play_turn()
   @move_predators(posts)
 }
 

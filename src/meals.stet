@@ -5,7 +5,10 @@ part of troop
 const forage_range = 2
 
 // One turn's eating and hunger, for everyone.
-pub fn Troop.work(edit self) {
+fn Troop.work(edit self) {
+  // Putting a meerkat back after this would undo its meal.
+  proved require @memory is none
+
   // Standing sentry costs food, unless there's none left to lose.
   claim every who in 0..troop_size {
     before = (old @meerkats)[who]
@@ -25,7 +28,6 @@ pub fn Troop.work(edit self) {
   claim @ground.terrain == old @ground.terrain and @ground.burrows == old @ground.burrows
   claim @ground.has_no_more_grubs_than(old @ground)
 
-  @found = [none; troop_size]
   for who in 0..troop_size {
     // The prover can do without these, but takes several times as long.
     invariant every done in 0..who { @is_one_meal_after(old self, done) }

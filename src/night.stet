@@ -44,7 +44,7 @@ pub fn Troop.after_night(self, first: Ground) -> Troop {
     meerkats[who] = @meerkats[who].waking_in(burrow, @ground.burrows[burrow].at)
   }
 
-  Troop { ground: @ground.regrown(first), meerkats, found: as_found(meerkats) }
+  Troop { ground: @ground.regrown(first), meerkats, memory: TurnMemory { found: meerkats } }
 }
 
 // The troop once everyone has a place. Those who were chased away come back last.

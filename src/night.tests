@@ -52,7 +52,7 @@ test "the night takes 6 from a belly, down to empty, and all from one who was ch
   troop.give_order(0, :dig, at(1, 0))
   troop.give_order(1, :dig, at(3, 0))
   troop.give_order(2, :watch, at(0, 0))
-  for _ in 0..3 { troop.work() }
+  for _ in 0..3 { troop.play_turn() }
   troop.chase_away(1)
   expect troop.meerkats[..4].map(meerkat => meerkat.belly) == [19, 19, 4, 7]
   dawn = troop.after_night(troop.ground)
@@ -90,7 +90,7 @@ test "a cell grows back two grubs a night, up to what it had at first" {
   first = troop.ground
   troop.give_order(0, :dig, at(1, 0))
   troop.give_order(1, :dig, at(3, 0))
-  for _ in 0..3 { troop.work() }
+  for _ in 0..3 { troop.play_turn() }
   expect troop.ground.grubs[..6] == [0, 1, 0, 0, 0, 4]
   dawn = troop.after_night(first)
   expect dawn.ground.grubs[..6] == [0, 3, 0, 1, 0, 4]

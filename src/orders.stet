@@ -35,9 +35,13 @@ pub fn Troop.give_order(edit self, who: Member, job: Job, near: Cell) {
   @meerkats[who].order = Order { job, at, number: @orders_given }
   @meerkats[who].state = :out
   @walk(who)
+  @finish_order(earlier)
+}
+
+// Every order that's carried out ends with this. `earlier` is how the meerkats were before it.
+fn Troop.finish_order(edit self, earlier: [Meerkat; troop_size]) {
   @close_up()
   @note_reliefs(earlier)
-  @relieved_by[who] = none
 }
 
 // The meerkat has been told to watch, and anyone else who was sent to that mound was sent before

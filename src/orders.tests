@@ -116,7 +116,7 @@ test "the later of two reliefs takes over from a sentry who has just run out of 
   var troop = troop_from(":C^.....A\n:......B")
   (first, second) = each((0, 1), (1, 0))
   troop.give_order(2, :watch, at(0, 0))
-  for _ in 0..5 { troop.work() }
+  for _ in 0..5 { troop.play_turn() }
   troop.give_order(first, :watch, at(0, 0))
   troop.give_order(second, :watch, at(0, 0))
   expect troop.begin_turn() == [:too_hungry(:cleo)]

@@ -19,26 +19,75 @@ pub fn Obstacle.reason(self) -> Text {
   }
 }
 
-// What `take_back` would go back to, if the player were to find the meerkats like this.
-fn as_found(meerkats: [Meerkat; troop_size]) -> [Meerkat?; troop_size] {
-  var found: [Meerkat?; troop_size] = [none; troop_size]
-  for who, meerkat in meerkats {
-    if meerkat.state is not :chased_away { found[who] = meerkat }
+// All that u needs to know of this turn.
+data TurnMemory {
+  // The meerkats as the player found them.
+  found: [Meerkat; troop_size],
+  // For a sentry who was relieved on the mound where it was found, and has had no order since, the
+  // one who took over.
+  relieved_by: [Member?; troop_size] = [none; troop_size],
+}
+
+// What a u would put back. One who was chased away stays away.
+fn Troop.found(self, who: Member) -> Meerkat? {
+  was = (try @memory).found[who]
+  if was.state is :chased_away or @meerkats[who].state is :chased_away { return none }
+  was
+}
+
+fn Troop.is_as_found(self, who: Member) -> Bool { @found(who) == some(@meerkats[who]) }
+
+fn Troop.relieved_by(self, sentry: Member) -> Member? { (try @memory).relieved_by[sentry] }
+
+// A u would go back to just how things are now.
+pub spec fn Troop.has_nothing_to_take_back(self) -> Bool {
+  @memory is some(memory)
+    and memory.found == @meerkats
+    and every who in 0..troop_size { memory.relieved_by[who] is none }
+}
+
+// This goes by how a whole order ends, since one `r` can change a mound's guard twice.
+fn Troop.note_reliefs(edit self, earlier: [Meerkat; troop_size]) {
+  claim @remembers_no_stale_relief()
+
+  var memory = copy (@memory else return)
+  for who in 0..troop_size {
+    mound = earlier[who].at
+    if not is_left_to_itself(@meerkats[who]) {
+      // It has an order of the player's now, which another's u mustn't undo.
+      memory.relieved_by[who] = none
+    } else if @was_found_watching(who, mound)
+        and @standing_at(mound) is some(newcomer)
+        and newcomer != who {
+      memory.relieved_by[who] = newcomer
+    }
   }
 
-  found
+  @memory = memory
+}
+
+// A sentry who is relieved chooses its own job. Any order then gives it a numbered job or a burrow.
+fn is_left_to_itself(meerkat: Meerkat) -> Bool {
+  meerkat.order.number == 0 and meerkat.refuge() is none
+}
+
+// No sentry who has had an order since its relief would go back with the newcomer.
+spec fn Troop.remembers_no_stale_relief(self) -> Bool {
+  every who in 0..troop_size {
+    @relieved_by(who) is none or is_left_to_itself(@meerkats[who])
+  }
 }
 
 // Puts a meerkat back as the player found it this turn, along with any sentry that it has just
 // relieved.
 pub fn Troop.take_back(edit self, who: Member) {
   claim if fails { self == old self }
-  claim if succeeds { (old @found)[who] == some(@meerkats[who]) }
+  claim if succeeds { (old self).found(who) == some(@meerkats[who]) }
 
   // The sentry goes back too. The others keep their orders, though one may get a cell that's freed.
   claim every other in 0..troop_size {
     if succeeds and (old self).has_taken_over(who, other) {
-      (old @found)[other] == some(@meerkats[other])
+      (old self).found(other) == some(@meerkats[other])
     } else {
       other == who or @has_at_most_stepped_in(old self, other)
     }
@@ -61,7 +110,7 @@ pub fn Troop.take_back(edit self, who: Member) {
   }
 
   // It's never refused without a reason.
-  claim if fails and (old @found)[who] is some(was) {
+  claim if fails and (old self).found(who) is some(was) {
     now = (old @meerkats)[who]
     (now.at == was.at
         and now.state == was.state
@@ -75,7 +124,7 @@ pub fn Troop.take_back(edit self, who: Member) {
       }
   }
 
-  was = @found[who] else fail Obstacle.nothing_to_take_back
+  was = @found(who) else fail Obstacle.nothing_to_take_back
   if not @has_changed_from(who, was) { fail Obstacle.nothing_to_take_back }
   if @obstacle_to(who, was) is some(obstacle) { fail obstacle }
 
@@ -86,7 +135,7 @@ pub fn Troop.take_back(edit self, who: Member) {
         @is_as_found(other) and @meerkats[other].state is :out
       } else {
         @meerkats[other] == (old @meerkats)[other]
-          and @relieved_by[other] == (old @relieved_by)[other]
+          and @relieved_by(other) == (old self).relieved_by(other)
       }
     }
 
@@ -108,45 +157,25 @@ spec fn is_in_the_way_of(other: Meerkat, meerkat: Meerkat, ground: Ground) -> Bo
       and every burrow in ground.burrows { burrow.at != meerkat.order.at })
 }
 
-fn Troop.is_as_found(self, who: Member) -> Bool { @found[who] == some(@meerkats[who]) }
-
-// A u would go back to just how things are now.
-pub spec fn Troop.has_nothing_to_take_back(self) -> Bool {
-  every who in 0..troop_size {
-    @relieved_by[who] is none and (@is_as_found(who) or @meerkats[who].state is :chased_away)
-  }
-}
-
 fn Troop.put_back(edit self, who: Member) {
-  proved require @found[who] is some(was)
+  proved require @found(who) is some(was)
     and if was.refuge() is some(burrow) { @has_place_for(who, burrow) }
 
-  @meerkats[who] = @found[who] else never
-  @relieved_by[who] = none
-}
-
-// This goes by how a whole order ends, since one `r` can change a mound's guard twice.
-fn Troop.note_reliefs(edit self, earlier: [Meerkat; troop_size]) {
-  for who in 0..troop_size {
-    mound = earlier[who].at
-    if @was_found_watching(who, mound)
-        and @standing_at(mound) is some(newcomer)
-        and newcomer != who {
-      @relieved_by[who] = newcomer
-    }
-  }
+  @meerkats[who] = @found(who) else never
+  edit memory = @memory else never
+  memory.relieved_by[who] = none
 }
 
 // The newcomer is still on the mound where it relieved the sentry who was found there.
 fn Troop.has_taken_over(self, newcomer: Member, sentry: Member) -> Bool {
-  @relieved_by[sentry] == some(newcomer)
+  @relieved_by(sentry) == some(newcomer)
     and newcomer != sentry
     and @meerkats[newcomer].is_sentry()
     and @was_found_watching(sentry, @meerkats[newcomer].at)
 }
 
 fn Troop.was_found_watching(self, who: Member, mound: Cell) -> Bool {
-  @found[who] is some(was) and was.is_sentry() and was.at == mound
+  @found(who) is some(was) and was.is_sentry() and was.at == mound
 }
 
 // Repeating an order only changes its number, and that only matters between two who want one mound.
@@ -158,7 +187,7 @@ fn Troop.has_changed_from(self, who: Member, was: Meerkat) -> Bool {
     or now.order.at != was.order.at
     or members.any(other => {
       is_overtaken(@meerkats[other].order, was.order, now.order)
-        or (@found[other] is some(rival) and is_overtaken(rival.order, was.order, now.order))
+        or (@found(other) is some(rival) and is_overtaken(rival.order, was.order, now.order))
     })
 }
 
@@ -169,7 +198,7 @@ fn is_overtaken(rival: Order, first: Order, repeated: Order) -> Bool {
 
 // A sentry who is going back too isn't in the way.
 fn Troop.obstacle_to(self, who: Member, was: Meerkat) -> Obstacle? {
-  proved require @found[who] == some(was)
+  proved require @found(who) == some(was)
 
   claim (result is not none)
     == ((was.refuge() is some(burrow) and not @has_place_for(who, burrow))

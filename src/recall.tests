@@ -105,7 +105,7 @@ test "nothing is taken back from an earlier turn, or for one who was chased away
   troop.give_order(0, :dig, at(0, 0))
   match each("next turn", "played", "night", "chased") {
     "next turn" => _ = troop.begin_turn()
-    "played" => troop.work()
+    "played" => troop.play_turn()
     "night" => troop = troop.after_night(troop.ground)
     else => troop.chase_away(0)
   }

@@ -177,7 +177,7 @@ pub fn Troop.take_cover(edit self, who: Member) {
 
   meerkat = @meerkats[who]
   if not meerkat.is_in_the_open() { return }
-  @relieved_by[who] = none
+  earlier = @meerkats
 
   // A runner frees its place while it chooses, and takes it back on a tie.
   @meerkats[who].state = :out
@@ -189,7 +189,7 @@ pub fn Troop.take_cover(edit self, who: Member) {
   }
 
   @walk(who)
-  @close_up()
+  @finish_order(earlier)
 }
 
 spec fn Troop.is_nearest_for(self, who: Member, chosen: Size, from: Cell) -> Bool {
@@ -224,8 +224,7 @@ pub fn Troop.resume_work(edit self) {
     @walk(who)
   }
 
-  @close_up()
-  @note_reliefs(earlier)
+  @finish_order(earlier)
 }
 
 fn Troop.run_for(edit self, who: Member, burrow: Size, from: Cell) {

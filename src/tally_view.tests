@@ -73,7 +73,7 @@ test "day 5's lean verdict doesn't speak of tomorrow, and that season is lean to
 test "however many are fed, only an evening with a day to come speaks of tomorrow" {
   var dusk = Day { troop: troop_from("6\nABCDEF\n::::::"), turns_played: 24 }
   for who in 0..each(0..=6) { dusk.troop.give_order(who, :dig, at(who, 2)) }
-  for _ in 0..2 { dusk.troop.work() }
+  for _ in 0..2 { dusk.troop.play_turn() }
   is_lean = dusk.troop.meerkats.count(meerkat => meerkat.is_fed()) is 3..=4
   var app = app_on("6")
   for day in 1..=5 {
@@ -119,7 +119,7 @@ test "the longest row of the season's tally fits" {
   var played = Day { troop: troop_from("6A^\n" + ":".repeat(26)), turns_played: 24 }
   for turn in 0..24 {
     played.troop.give_order(0, if turn % 2 == 0 { :dig } else { :watch }, at(0, 0)) catch _ {}
-    played.troop.work()
+    played.troop.play_turn()
   }
 
   played.troop.chase_away(0)

@@ -18,12 +18,8 @@ pub type Troop {
   pub readonly ground: Ground,
   pub readonly meerkats: [Meerkat; troop_size],
   orders_given: Size = 0,
-  // Each one as the player found it this turn. It's none for one who was chased away, and for all
-  // six once the turn is being played.
-  found: [Meerkat?; troop_size],
-  // For a sentry who was relieved this turn on the mound where it was found, and has had no order
-  // since, the one who took over.
-  relieved_by: [Member?; troop_size] = [none; troop_size],
+  // What u goes by. It's none while a turn is being played, when nothing can be taken back.
+  memory: TurnMemory?,
 }
   // No burrow exceeds its capacity, counting those inside and those on their way.
   claim every burrow in 0..@ground.burrows.size {
@@ -46,12 +42,12 @@ pub type Troop {
   // Each of the six is here once, so a name is enough to tell them apart.
   claim every who in 0..troop_size { Int(@meerkats[who].name) == who }
   // Orders, walks and alarms neither feed anyone nor make them hungry, and leave the ground alone.
-  claim every method except [work] {
+  claim every method except [play_turn, work] {
     @ground == old @ground
       and every who in 0..troop_size { @meerkats[who].has_fared_as((old @meerkats)[who]) }
   }
   // Nor do they put up a sentry who has no food left to lose.
-  claim every method except [work] {
+  claim every method except [play_turn, work] {
     every who in 0..troop_size {
       if @meerkats[who].would_watch_for_free() { (old @meerkats)[who].would_watch_for_free() }
     }
@@ -86,12 +82,11 @@ pub type Troop {
   }
   // Going back to how it was found would keep a meerkat within all of those rules.
   claim every who in 0..troop_size {
-    if @found[who] is some(was) {
+    if @memory is some(memory) {
+      was = memory.found[who]
       now = @meerkats[who]
       was.name == now.name
         and was.has_fared_as(now)
-        and was.state is not :chased_away
-        and now.state is not :chased_away
         and not was.would_watch_for_free()
         and was.order.number <= @orders_given
         and (was.order.job is not :watch or @ground.terrain_at(was.order.at) is :mound)
@@ -100,7 +95,11 @@ pub type Troop {
     }
   }
   // No order, and no taking one back, changes how they were found.
-  claim every method except [begin_turn, work, chase_away] { @found == old @found }
+  claim every method except [begin_turn, play_turn] { @memory?.found == (old @memory)?.found }
+  // Every order has to bring the memory of reliefs up to date, which `finish_order` does.
+  claim every pub method except [scatter] {
+    if (old self).remembers_no_stale_relief() { @remembers_no_stale_relief() }
+  }
 
 // The meerkats take the first six of `places`.
 pub fn Troop.new(ground: Ground, places: [Cell]) -> Troop {
@@ -118,7 +117,7 @@ pub fn Troop.new(ground: Ground, places: [Cell]) -> Troop {
     Meerkat.new(:ebo, places[4]),
     Meerkat.new(:fig, places[5]),
   ]
-  Troop { ground, meerkats, found: as_found(meerkats) }
+  Troop { ground, meerkats, memory: TurnMemory { found: meerkats } }
 }
 
 // The troop as it wakes, around the first burrow.
@@ -193,9 +192,14 @@ pub fn Troop.begin_turn(edit self) -> List<News> {
   }
 
   @close_up()
-  @found = as_found(@meerkats)
-  @relieved_by = [none; troop_size]
+  @memory = TurnMemory { found: @meerkats }
   news
+}
+
+// The player's orders are final, and everyone spends the turn on them.
+pub fn Troop.play_turn(edit self) {
+  @memory = none
+  @work()
 }
 
 // Nothing has changed since `before`, except that some who were in the open may be chased away.
@@ -227,6 +231,5 @@ pub fn Troop.chase_away(edit self, who: Member) {
   claim @meerkats[who] == Meerkat { ..(old @meerkats)[who], state: :chased_away }
   claim every other in 0..troop_size { other == who or @meerkats[other] == (old @meerkats)[other] }
 
-  @found[who] = none
   @meerkats[who].state = :chased_away
 }
