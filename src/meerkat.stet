@@ -22,7 +22,8 @@ const usual_hunger = 1
 const sentry_hunger = 2
 pub const night_hunger = 6
 
-pub type Job = wait | dig | watch
+// A meerkat wakes with `sleep_in`, which keeps it in its burrow until it has had an order.
+pub type Job = wait | dig | watch | sleep_in
 
 // An order stands until it's replaced. The meerkat walks to the place, and then does the job there.
 pub data Order {
@@ -54,7 +55,8 @@ pub fn Meerkat.new(name: Name, at: Cell) -> Meerkat {
 // The meerkat after a night in `burrow`, which opens at `mouth`. Only its hunger carries over.
 pub fn Meerkat.waking_in(self, burrow: Size, mouth: Cell) -> Meerkat {
   belly = if @state is :chased_away { 0 } else { max(@belly - night_hunger, 0) }
-  Meerkat { ..Meerkat.new(@name, mouth), state: :hiding(burrow), belly }
+  order = Order { job: :sleep_in, at: mouth }
+  Meerkat { ..Meerkat.new(@name, mouth), order, state: :hiding(burrow), belly }
 }
 
 // The burrow in which it has a place, whether or not it has got there.
@@ -72,6 +74,8 @@ pub fn Meerkat.is_at_work(self) -> Bool { @state is :out and @at == @order.at }
 pub fn Meerkat.is_digging(self) -> Bool { @is_at_work() and @order.job is :dig }
 
 pub fn Meerkat.is_sentry(self) -> Bool { @is_at_work() and @order.job is :watch }
+
+pub fn Meerkat.awaits_first_order(self) -> Bool { @order.job is :sleep_in }
 
 pub fn Meerkat.is_fed(self) -> Bool { @belly >= fed_belly }
 

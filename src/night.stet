@@ -102,12 +102,6 @@ spec fn Troop.has_place_ahead_of_the_chased(self, dusk: Troop, who: Member) -> B
   }
 }
 
-// A meerkat wakes with an order to wait in its burrow, which the player can't give.
-fn Troop.awaits_first_order(self, who: Member) -> Bool {
-  order = @meerkats[who].order
-  order.job is :wait and @ground.burrow_at(order.at) is not none
-}
-
 // The nearest open cell that nobody else stands on or has been sent to.
 fn Troop.place_to_idle(self, who: Member) -> Cell {
   free = all_cells.filter(
@@ -122,7 +116,7 @@ pub spec fn Troop.has_just_woken(self, who: Member) -> Bool {
   meerkat = @meerkats[who]
   meerkat.state is :hiding(_)
     and meerkat.start == meerkat.at
-    and meerkat.order == Order { job: :wait, at: meerkat.at }
+    and meerkat.order == Order { job: :sleep_in, at: meerkat.at }
     and meerkat.grubs_eaten == 0
     and meerkat.turns_watched == 0
 }

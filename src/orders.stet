@@ -84,6 +84,7 @@ fn suits(ground: Ground, job: Job, cell: Cell) -> Bool {
     :wait => ground.is_open(cell)
     :dig => ground.grubs_at(cell) > 0
     :watch => ground.terrain_at(cell) is :mound
+    :sleep_in => false  // Only the night gives this job.
   }
 }
 

@@ -105,7 +105,7 @@ pub fn Troop.take_back(edit self, who: Member) {
   // It isn't put on top of anyone, or set to dig another's grubs.
   claim every other in 0..troop_size {
     if succeeds and other != who and not (old self).has_taken_over(who, other) {
-      not is_in_the_way_of(@meerkats[other], @meerkats[who], @ground)
+      not is_in_the_way_of(@meerkats[other], @meerkats[who])
     }
   }
 
@@ -120,7 +120,7 @@ pub fn Troop.take_back(edit self, who: Member) {
       or any other in 0..troop_size {
         other != who
           and not (old self).has_taken_over(who, other)
-          and is_in_the_way_of((old @meerkats)[other], was, old @ground)
+          and is_in_the_way_of((old @meerkats)[other], was)
       }
   }
 
@@ -149,12 +149,11 @@ pub fn Troop.take_back(edit self, who: Member) {
 }
 
 // `other` stands on the meerkat's cell in the open, or has been sent to its grubs or waiting place.
-spec fn is_in_the_way_of(other: Meerkat, meerkat: Meerkat, ground: Ground) -> Bool {
+spec fn is_in_the_way_of(other: Meerkat, meerkat: Meerkat) -> Bool {
   (other.is_in_the_open() and meerkat.is_in_the_open() and other.at == meerkat.at)
     or (other.state is not :chased_away
       and other.order.at == meerkat.order.at
-      and meerkat.order.job is not :watch
-      and every burrow in ground.burrows { burrow.at != meerkat.order.at })
+      and meerkat.order.job is :dig | :wait)
 }
 
 fn Troop.put_back(edit self, who: Member) {
@@ -203,9 +202,7 @@ fn Troop.obstacle_to(self, who: Member, was: Meerkat) -> Obstacle? {
   claim (result is not none)
     == ((was.refuge() is some(burrow) and not @has_place_for(who, burrow))
       or any other in 0..troop_size {
-        other != who
-          and not @has_taken_over(who, other)
-          and is_in_the_way_of(@meerkats[other], was, @ground)
+        other != who and not @has_taken_over(who, other) and is_in_the_way_of(@meerkats[other], was)
       })
 
   rest = members.filter(other => other != who and not @has_taken_over(who, other))
@@ -217,7 +214,7 @@ fn Troop.obstacle_to(self, who: Member, was: Meerkat) -> Obstacle? {
   }
 
   // A mound can be promised twice, and those who have just woken all wait in their burrow.
-  is_shared = was.order.job is :watch or @ground.burrow_at(was.order.at) is not none
+  is_shared = was.order.job is :watch or was.awaits_first_order()
   if not is_shared and others.first_where(other => other.order.at == was.order.at) is some(other) {
     return if was.order.job is :dig {
       :grubs_promised(other.name)

@@ -216,7 +216,7 @@ pub fn Troop.resume_work(edit self) {
     invariant @keeps_watches_of(old self)
 
     if @meerkats[who].refuge() is none { continue }
-    if @awaits_first_order(who) {
+    if @meerkats[who].awaits_first_order() {
       @meerkats[who].order = Order { job: :wait, at: @place_to_idle(who) }
     }
 

@@ -66,7 +66,7 @@ fn activity(meerkat: Meerkat) -> Activity {
     (:fleeing(_), _) => :fleeing
     (:hiding(_), _) => :hiding
     (:out, _) if not meerkat.is_at_work() => :walking
-    (:out, :wait) => :idle
+    (:out, :wait | :sleep_in) => :idle
     (:out, :dig) => :digging
     (:out, :watch) => :watching
   }

@@ -30,7 +30,7 @@ fn give_random_order(
       check_sleepers(before, troop)
     }
     else => {
-      job = Job.all[rng.below(3)]
+      job = [Job.wait, :dig, :watch][rng.below(3)]
       troop.give_order(who, job, near) catch _ {
         expect troop == before
         return

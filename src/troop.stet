@@ -35,6 +35,12 @@ pub type Troop {
   claim every meerkat in @meerkats {
     if meerkat.state is :hiding(burrow) { meerkat.at == @ground.burrows[burrow].at }
   }
+  // Whoever has had no order since it woke is still in the burrow where it slept.
+  claim every meerkat in @meerkats {
+    if meerkat.awaits_first_order() {
+      meerkat.state is :hiding(_) and meerkat.order.at == meerkat.at
+    }
+  }
   // Only a mound is ever watched from, since a sentry stands where it was sent.
   claim every meerkat in @meerkats {
     if meerkat.order.job is :watch { @ground.terrain_at(meerkat.order.at) is :mound }
@@ -90,6 +96,7 @@ pub type Troop {
         and not was.would_watch_for_free()
         and was.order.number <= @orders_given
         and (was.order.job is not :watch or @ground.terrain_at(was.order.at) is :mound)
+        and (if was.awaits_first_order() { was.state is :hiding(_) and was.order.at == was.at })
         and (if was.refuge() is some(burrow) { burrow < @ground.burrows.size })
         and (if was.state is :hiding(burrow) { was.at == @ground.burrows[burrow].at })
     }
