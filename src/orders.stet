@@ -90,17 +90,12 @@ fn suits(ground: Ground, job: Job, cell: Cell) -> Bool {
 
 // Whether anyone but `who` has been sent to this cell.
 fn Troop.is_promised(self, cell: Cell, who: Member) -> Bool {
-  @meerkats.any(
-    other => other.name != @meerkats[who].name
-      and other.state is not :chased_away
-      and other.order.at == cell
-  )
+  @sent_to(cell, ignoring: [who]) is not none
 }
 
+// Whether anyone but `who` stands on it.
 fn Troop.is_blocked(self, cell: Cell, who: Member) -> Bool {
-  @meerkats.any(
-    other => other.name != @meerkats[who].name and other.is_in_the_open() and other.at == cell
-  )
+  @standing_at(cell, ignoring: [who]) is not none
 }
 
 fn Troop.walk(edit self, who: Member) {

@@ -205,21 +205,16 @@ fn Troop.obstacle_to(self, who: Member, was: Meerkat) -> Obstacle? {
         other != who and not @has_taken_over(who, other) and is_in_the_way_of(@meerkats[other], was)
       })
 
-  rest = members.filter(other => other != who and not @has_taken_over(who, other))
-  others = rest.map(other => @meerkats[other]).filter(other => other.state is not :chased_away)
-  if was.is_in_the_open()
-      and others.first_where(other => other.is_in_the_open() and other.at == was.at)
-        is some(other) {
-    return :cell_taken(other.name)
+  going_back = members.filter(other => other == who or @has_taken_over(who, other))
+  if was.is_in_the_open() and @standing_at(was.at, ignoring: going_back) is some(other) {
+    return :cell_taken(@meerkats[other].name)
   }
 
-  // A mound can be promised twice, and those who have just woken all wait in their burrow.
-  is_shared = was.order.job is :watch or was.awaits_first_order()
-  if not is_shared and others.first_where(other => other.order.at == was.order.at) is some(other) {
-    return if was.order.job is :dig {
-      :grubs_promised(other.name)
-    } else {
-      :place_promised(other.name)
+  if @sent_to(was.order.at, ignoring: going_back) is some(other) {
+    match was.order.job {
+      :dig => return :grubs_promised(@meerkats[other].name)
+      :wait => return :place_promised(@meerkats[other].name)
+      :watch | :sleep_in => {}  // A mound can be promised twice, and sleepers share their burrow.
     }
   }
 

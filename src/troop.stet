@@ -144,8 +144,20 @@ pub fn Troop.posts(self) -> List<Cell> {
   @meerkats.filter(meerkat => meerkat.is_sentry()).map(meerkat => meerkat.at)
 }
 
-pub fn Troop.standing_at(self, cell: Cell) -> Size? {
-  @meerkats.find_where(meerkat => meerkat.is_in_the_open() and meerkat.at == cell)
+// Who is on this cell, in the open.
+pub fn Troop.standing_at(self, cell: Cell, ignoring: [Member] = []) -> Member? {
+  members.first_where(
+    who => @meerkats[who].at == cell and @meerkats[who].is_in_the_open() and not ignoring.has(who)
+  )
+}
+
+// Who has been sent to this cell, whether or not it has got there.
+fn Troop.sent_to(self, cell: Cell, ignoring: [Member]) -> Member? {
+  members.first_where(who => {
+    @meerkats[who].order.at == cell
+      and @meerkats[who].state is not :chased_away
+      and not ignoring.has(who)
+  })
 }
 
 // Everyone sets off from where the last turn left them.
