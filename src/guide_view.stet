@@ -2,10 +2,12 @@
 import extra/term_ui as ui
 import extra/tui { Run, Style }
 import ./cell { Cell }
+import ./colors
 import ./ground { regrowth }
 import ./meerkat { fed_belly, night_hunger }
+import ./paint { Paint, shaded }
 import ./season { days_in_season }
-import ./shading { Paint, Shade, shade_at, shaded }
+import ./shading { Shade, shade_at }
 import ./sight { call_range, sight_range }
 import ./species { Species }
 import ./troop { Troop, pace }
@@ -49,7 +51,7 @@ pub fn help_page() {
 
 fn topic(title: Str, text: Str) {
   ui.row(() => {
-    ui.label(title, style: Style { color: :numbered(214), bold: true }, width: :fixed(9))
+    ui.label(title, style: Style { color: colors.accent, bold: true }, width: :fixed(9))
     ui.text(text, width: :fill)
   })
 }

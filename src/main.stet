@@ -7,7 +7,7 @@ import screen_io { ScreenIo }
 import terminal
 import extra/term_ui as ui
 import ./app { App }
-import ./shading { Paint }
+import ./paint { Paint }
 import ./view
 
 // Who Stands Sentry: feed six meerkats for five days, and keep them from jackals and hawks.

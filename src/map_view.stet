@@ -2,19 +2,21 @@
 import extra/tui { Frame, Style }
 import ./app { App }
 import ./cell { Cell, all_cells, map_width }
+import ./colors
 import ./day { Day }
 import ./ground { Grubs }
 import ./marks { danger_mark }
+import ./paint { Paint, shaded }
 import ./roster_view { badge, badge_style }
-import ./shading { Paint, shade_at, shaded }
+import ./shading { shade_at }
 import ./troop { Member, Troop }
 
 pub const map_columns = 2 * map_width
 
 data Tile { glyph: Text, style: Style = Style {} }
 
-const danger = Style { color: :numbered(210), bold: true }
-const marker = Style { color: :numbered(231), bold: true }
+const danger = Style { color: colors.traces, bold: true }
+const marker = Style { color: colors.picked, bold: true }
 
 // It takes all eight cells around a burrow, so that the other five meerkats can't cover it.
 const burrow_frame: [[Str; 3]; 3] = [[" ┌", "──", "┐ "], [" │", "  ", "│ "], [" └", "──", "┘ "]]
@@ -44,7 +46,7 @@ fn animal_tile(day: Day, selected: Member, cell: Cell) -> Tile? {
   if mark is some(glyph) and day.seen_predators().any(predator => predator.at == cell) {
     return Tile {
       glyph,
-      style: Style { color: :numbered(231), background: :numbered(160), bold: true },
+      style: Style { color: colors.light_ink, background: colors.predator, bold: true },
     }
   }
 
@@ -83,7 +85,7 @@ fn mark_tile(day: Day, selected: Member, cell: Cell) -> Tile? {
 // background with colors, and reverse video and underlining without.
 fn stressed(style: Style, paint: Paint) -> Style {
   match paint {
-    :colors => Style { ..style, color: :numbered(231), underline: true }
+    :colors => Style { ..style, color: colors.picked, underline: true }
     :styles => Style { ..style, bold: true, italic: true }
   }
 }
@@ -91,7 +93,7 @@ fn stressed(style: Style, paint: Paint) -> Style {
 fn under_cursor(tile: Tile) -> Tile {
   Tile {
     glyph: if tile.glyph.is_blank() { "[]" } else { tile.glyph },
-    style: Style { color: :numbered(231), background: :numbered(163), bold: true },
+    style: Style { color: colors.light_ink, background: colors.cursor, bold: true },
   }
 }
 
@@ -100,16 +102,16 @@ fn ground_tile(troop: Troop, cell: Cell) -> Tile {
   if ground.burrow_at(cell) is some(burrow) {
     return Tile {
       glyph: "Ω{troop.room_in(burrow)}",
-      style: Style { color: :numbered(123), bold: true },
+      style: Style { color: colors.burrow, bold: true },
     }
   }
 
   match ground.terrain_at(cell) {
-    :mound => Tile { glyph: "▟▙", style: Style { color: :numbered(215) } }
-    :scrub => Tile { glyph: "♣♣", style: Style { color: :numbered(77) } }
+    :mound => Tile { glyph: "▟▙", style: Style { color: colors.mound } }
+    :scrub => Tile { glyph: "♣♣", style: Style { color: colors.scrub } }
     :sand => Tile {
       glyph: grub_dots(ground.grubs_at(cell)),
-      style: Style { color: :numbered(230), bold: true },
+      style: Style { color: colors.grubs, bold: true },
     }
   }
 }

@@ -2,13 +2,13 @@
 import extra/tui
 import ./app { App }
 import ./cell { Cell }
+import ./paint { Paint }
 import ./pictures { at }
 import ./predator { Predator }
 import ./raids { Raid }
 import ./screens {
   app_on, glyph_on, home, news_on, places, played, press, second_dawn, shows, status_on, style_on,
 }
-import ./shading { Paint }
 
 // The nine cells around `center`, a row at a time.
 fn glyphs_around(screen: tui.Frame, center: Cell) -> List<Text> {

@@ -1,6 +1,7 @@
 // The news, under the map or on a page of its own.
 import extra/term_ui as ui
 import extra/tui { Color, Run, Style }
+import ./colors
 import ./day { Day }
 import ./marks { danger_mark }
 import ./news { News, sentences }
@@ -35,9 +36,9 @@ fn news_runs(day: Day) -> List<Run> {
 }
 
 table news_color(item: News) -> Color {
-  :chased(_, _) or :alarm(_, _)                => :numbered(203)
-  :arrived(_, _) or :lingers(_, _)             => :numbered(215)
-  :gave_up(_) or :all_clear                    => :numbered(114)
+  :chased(_, _) or :alarm(_, _)                => colors.bad
+  :arrived(_, _) or :lingers(_, _)             => colors.prowling
+  :gave_up(_) or :all_clear                    => colors.good
   :dawn or :woke_hungry(_) or :out_of_grubs(_) => :usual
   :too_hungry(_) or :too_hungry_in_cover(_)    => :usual
 }

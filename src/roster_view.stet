@@ -1,7 +1,8 @@
 // The list of meerkats beside the map.
 import extra/term_ui as ui
-import extra/tui { Run, Style }
+import extra/tui { Color, Run, Style }
 import ./cell { Cell }
+import ./colors
 import ./meerkat { Meerkat, fed_belly, full_belly }
 import ./troop { Member, Troop }
 import ./warning { Warning, warning_for }
@@ -14,10 +15,7 @@ pub fn roster(troop: Troop, posts: [Cell], selected: Member) {
         Run { text: if is_selected { "▸" } else { " " } },
         Run { text: badge(meerkat), style: badge_style(meerkat, is_selected) },
         Run { text: " {meerkat.name.title.pad_end(6)}", style: Style { bold: is_selected } },
-        Run {
-          text: activity(meerkat).title,
-          style: Style { color: :numbered(activity(meerkat).color) },
-        },
+        Run { text: activity(meerkat).title, style: Style { color: activity(meerkat).color } },
         warning_run(warning_for(meerkat, troop.ground, posts)),
       ],
       wraps: false,
@@ -28,19 +26,26 @@ pub fn roster(troop: Troop, posts: [Cell], selected: Member) {
 
 table warning_run(warning: Warning?) -> Run {
   none             => Run { text: "" }
-  some(:unguarded) => Run { text: " unguarded", style: Style { color: :numbered(203) } }
-  some(:exposed)   => Run { text: " exposed", style: Style { color: :numbered(179) } }
+  some(:unguarded) => Run { text: " unguarded", style: Style { color: colors.bad } }
+  some(:exposed)   => Run { text: " exposed", style: Style { color: colors.caution } }
 }
 
 // The mark across the bar is what the meerkat needs by dusk.
 fn belly_bar(meerkat: Meerkat) {
-  color: u8 = if meerkat.is_fed() { 114 } else if meerkat.belly > fed_belly / 3 { 179 } else { 203 }
+  color = if meerkat.is_fed() {
+    colors.good
+  } else if meerkat.belly > fed_belly / 3 {
+    colors.caution
+  } else {
+    colors.bad
+  }
+
   var runs: List<Run> = [Run { text: " {meerkat.belly.text().pad_start(2)} " }]
   for level in 0..full_belly {
     if level == fed_belly { runs.push(Run { text: "┃" }) }
     runs.push(
       if level < meerkat.belly {
-        Run { text: "■", style: Style { color: :numbered(color) } }
+        Run { text: "■", style: Style { color } }
       } else {
         Run { text: "·", style: Style { dim: true } }
       }
@@ -50,14 +55,14 @@ fn belly_bar(meerkat: Meerkat) {
   ui.styled_text(runs, wraps: false)
 }
 
-table Activity | title: Str    | mark: Str | color: u8 {
-  idle         | "idle"        | "?"       | 250
-  walking      | "walking"     | "»"       | 152
-  digging      | "digging"     | "▾"       | 150
-  watching     | "sentry"      | "▴"       | 220
-  fleeing      | "fleeing"     | "!"       | 209
-  hiding       | "in a burrow" | "Ω"       | 123
-  gone         | "chased away" | "×"       | 203
+table Activity | title: Str    | mark: Str | color: Color {
+  idle         | "idle"        | "?"       | colors.idle
+  walking      | "walking"     | "»"       | colors.walking
+  digging      | "digging"     | "▾"       | colors.digging
+  watching     | "sentry"      | "▴"       | colors.sentry
+  fleeing      | "fleeing"     | "!"       | colors.fleeing
+  hiding       | "in a burrow" | "Ω"       | colors.burrow
+  gone         | "chased away" | "×"       | colors.bad
 }
 
 fn activity(meerkat: Meerkat) -> Activity {
@@ -76,6 +81,6 @@ fn activity(meerkat: Meerkat) -> Activity {
 pub fn badge(meerkat: Meerkat) -> Text { "{Int(meerkat.name) + 1}{activity(meerkat).mark}" }
 
 pub fn badge_style(meerkat: Meerkat, is_selected: Bool) -> Style {
-  color = if is_selected { 231 } else { activity(meerkat).color }
-  Style { color: :numbered(16), background: :numbered(color), bold: true, underline: is_selected }
+  background = if is_selected { colors.picked } else { activity(meerkat).color }
+  Style { color: colors.dark_ink, background, bold: true, underline: is_selected }
 }

@@ -4,9 +4,10 @@ import extra/tui { Style }
 import ./app { App }
 import ./cell { Cell }
 import ./day { Day }
+import ./paint { Paint, background_of }
 import ./pictures { troop_from }
 import ./season { Season }
-import ./shading { Paint, Shade }
+import ./shading { Shade }
 import ./view
 
 // Handles any keys that the session has been sent, and returns the screen that they leave.
@@ -85,7 +86,7 @@ pub fn style_on(screen: tui.Frame, cell: Cell) -> Style {
 // Reads a cell's shade back from the screen.
 pub fn shade_on(screen: tui.Frame, cell: Cell) -> Shade {
   background = style_on(screen, cell).background
-  Shade.all.first_where(shade => background == :numbered(shade.background))
+  Shade.all.first_where(shade => background == background_of(shade))
     else panic("the cell has no shade")
 }
 

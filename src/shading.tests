@@ -137,8 +137,8 @@ test "the status line and the legend give each shade its own meaning" {
   }
 
   expect meanings == [
-    (:numbered(Shade.guarded.background), "watched and in earshot"),
-    (:numbered(Shade.watched.background), "watched"),
-    (:numbered(Shade.earshot.background), "in earshot"),
+    (:numbered(94), "watched and in earshot"),
+    (:numbered(239), "watched"),
+    (:numbered(17), "in earshot"),
   ]
 }

@@ -1,6 +1,7 @@
 // The evening tally and the season's: who fed, who watched and who was chased away.
 import extra/term_ui as ui
-import extra/tui { Run, Style }
+import extra/tui { Color, Run, Style }
+import ./colors
 import ./meerkat { Meerkat, Name, fed_belly }
 import ./season { Record, Season, best_score, days_in_season, verdict }
 import ./tally { Outcome, Tally, outcome }
@@ -11,7 +12,7 @@ pub fn evening_tally(troop: Troop, season: Season) {
   totals = Tally.of(troop)
   is_last_day = season.today() == days_in_season
   ui.panel("Evening tally", height: :fill, gap: 1, padding: (3, 1), () => {
-    ui.label(totals.verdict(is_last_day), style: Style { color: :numbered(214), bold: true })
+    ui.label(totals.verdict(is_last_day), style: Style { color: colors.accent, bold: true })
     ui.column(() => {
       ui.label("        At dusk       Belly  Grubs  Turns on watch", style: Style { dim: true })
       for meerkat in troop.meerkats { tally_row(meerkat) }
@@ -25,10 +26,10 @@ pub fn evening_tally(troop: Troop, season: Season) {
   })
 }
 
-table outcome_label(result: Outcome) -> (Str, u8) {
-  :fed         => ("fed", 114)
-  :hungry      => ("hungry", 179)
-  :chased_away => ("chased away", 203)
+table outcome_label(result: Outcome) -> (Str, Color) {
+  :fed         => ("fed", colors.good)
+  :hungry      => ("hungry", colors.caution)
+  :chased_away => ("chased away", colors.bad)
 }
 
 fn tally_row(meerkat: Meerkat) {
@@ -36,10 +37,10 @@ fn tally_row(meerkat: Meerkat) {
   ui.styled_text(
     [
       Run { text: meerkat.name.title.pad_end(8), style: Style { bold: true } },
-      Run { text: title.pad_end(14), style: Style { color: :numbered(color) } },
+      Run { text: title.pad_end(14), style: Style { color } },
       Run { text: "{meerkat.belly.text().pad_start(5)}{meerkat.grubs_eaten.text().pad_start(7)}" },
       Run { text: "{meerkat.turns_watched.text().pad_start(4)} " },
-      Run { text: "▴".repeat(meerkat.turns_watched), style: Style { color: :numbered(220) } },
+      Run { text: "▴".repeat(meerkat.turns_watched), style: Style { color: colors.sentry } },
     ],
     wraps: false,
   )
@@ -58,7 +59,7 @@ const day_columns = 12
 
 pub fn season_tally(season: Season) {
   ui.panel("The season's tally", height: :fill, gap: 1, padding: (1, 1), () => {
-    ui.label(verdict(season.score()), style: Style { color: :numbered(214), bold: true })
+    ui.label(verdict(season.score()), style: Style { color: colors.accent, bold: true })
     ui.column(() => {
       days = List.filled_by(days_in_season, index => "Day {index + 1}".pad_end(day_columns))
       ui.label("Turns on", style: Style { dim: true }, align: :right)
@@ -81,7 +82,7 @@ fn season_row(name: Name, record: Record) {
   ]
   for result in record.outcomes {
     (title, color) = outcome_label(result)
-    runs.push(Run { text: title.pad_end(day_columns), style: Style { color: :numbered(color) } })
+    runs.push(Run { text: title.pad_end(day_columns), style: Style { color } })
   }
 
   runs.push(Run {

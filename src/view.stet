@@ -3,13 +3,14 @@ import extra/term_ui as ui
 import extra/tui { Run, Style }
 import ./app { App }
 import ./cell { map_height }
+import ./colors
 import ./day { time_of, turns_in_day }
 import ./guide_view { describe, help_page, legend }
 import ./map_view { draw_map, map_columns }
 import ./news_view { news_page, news_report }
+import ./paint { Paint }
 import ./roster_view { roster }
 import ./season { days_in_season }
-import ./shading { Paint }
 import ./tally_view { evening_tally, season_tally }
 
 const min_columns = 80
@@ -173,7 +174,7 @@ fn header(app: App) {
   ui.styled_text(
     [
       Run { text: "{title}  ", style: Style { bold: true } },
-      Run { text: "━".repeat(played) + "☼", style: Style { color: :numbered(214), bold: true } },
+      Run { text: "━".repeat(played) + "☼", style: Style { color: colors.accent, bold: true } },
       Run { text: "─".repeat(left), style: Style { dim: true } },
       Run { text: "  {time_of(played)}  {left.with_noun("turn", "turns")} left" },
       Run { text: "  #{number}", style: Style { dim: true } },
@@ -186,7 +187,7 @@ fn header(app: App) {
 fn key_line(keys: [(Str, Str)]) {
   var runs = List<Run>()
   for (key, meaning) in keys {
-    runs.push(Run { text: key, style: Style { color: :numbered(214), bold: true } })
+    runs.push(Run { text: key, style: Style { color: colors.accent, bold: true } })
     runs.push(Run { text: " {meaning}  " })
   }
 
