@@ -36,6 +36,11 @@ pub fn Ground.is_open(self, cell: Cell) -> Bool {
   @terrain_at(cell) is not :mound and @burrow_at(cell) is none
 }
 
+// Sand, with neither grubs nor a burrow.
+pub fn Ground.is_bare(self, cell: Cell) -> Bool {
+  @terrain_at(cell) is :sand and @grubs_at(cell) == 0 and @burrow_at(cell) is none
+}
+
 // The ground after a night. No cell grows more grubs than it has in `first`.
 pub fn Ground.regrown(self, first: Ground) -> Ground {
   var grubs = @grubs

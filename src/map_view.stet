@@ -4,8 +4,9 @@ import ./app { App }
 import ./cell { Cell, all_cells, map_width }
 import ./colors
 import ./day { Day }
-import ./ground { Grubs }
-import ./marks { danger_mark }
+import ./ground { Ground, Grubs }
+import ./marks { Occupants }
+import ./meerkat { Meerkat }
 import ./paint { Paint, shaded }
 import ./roster_view { badge, badge_style }
 import ./shading { shade_at }
@@ -15,20 +16,23 @@ pub const map_columns = 2 * map_width
 
 data Tile { glyph: Text, style: Style = Style {} }
 
-const danger = Style { color: colors.traces, bold: true }
-const marker = Style { color: colors.picked, bold: true }
+const traces = Style { color: colors.traces, bold: true }
+const pointer = Style { color: colors.picked, bold: true }
 
 // It takes all eight cells around a burrow, so that the other five meerkats can't cover it.
 const burrow_frame: [[Str; 3]; 3] = [[" ┌", "──", "┐ "], [" │", "  ", "│ "], [" └", "──", "┘ "]]
 
+// From the bottom up, a cell has its floor and its shade, then any animals, and then the cursor.
+// The picked meerkat's burrow stands out even under that.
 pub fn draw_map(edit frame: Frame, app: App, paint: Paint) {
   day = app.shown_day()
   posts = app.shaded_posts()
   picked = day.troop.meerkats[app.selected]
   for cell in all_cells {
-    var floor = mark_tile(day, app.selected, cell) else ground_tile(day.troop, cell)
+    occupants = Occupants.of(day, cell)
+    var floor = floor_tile(day, picked, cell, occupants)
     floor.style = shaded(floor.style, shade_at(day.troop.ground, posts, cell), paint)
-    var tile = animal_tile(day, app.selected, cell) else floor
+    var tile = animal_tile(day.troop, app.selected, occupants) else floor
     if cell == app.cursor and app.scene is none {
       match paint {
         :colors => tile = under_cursor(tile)
@@ -41,60 +45,55 @@ pub fn draw_map(edit frame: Frame, app: App, paint: Paint) {
   }
 }
 
-fn animal_tile(day: Day, selected: Member, cell: Cell) -> Tile? {
-  mark = danger_mark(day, cell)
-  if mark is some(glyph) and day.seen_predators().any(predator => predator.at == cell) {
+// Those who share a cell share its mark, and a seen predator's colors win over a meerkat's.
+fn animal_tile(troop: Troop, selected: Member, occupants: Occupants) -> Tile? {
+  mark = occupants.danger_mark()
+  if mark is some(glyph) and not occupants.predators.is_empty() {
     return Tile {
       glyph,
       style: Style { color: colors.light_ink, background: colors.predator, bold: true },
     }
   }
 
-  who = try day.troop.standing_at(cell)
-  meerkat = day.troop.meerkats[who]
+  who = try occupants.meerkat
+  meerkat = troop.meerkats[who]
   style = badge_style(meerkat, who == selected)
   glyph = mark else return Tile { glyph: badge(meerkat), style }
-  Tile { glyph, style: Style { ..style, background: danger.color } }
+  Tile { glyph, style: Style { ..style, background: colors.traces } }
 }
 
-// A predator's cry or tracks, or where the selected meerkat is going or hiding.
-fn mark_tile(day: Day, selected: Member, cell: Cell) -> Tile? {
-  meerkat = day.troop.meerkats[selected]
-  if danger_mark(day, cell) is some(glyph) { return Tile { glyph, style: danger } }
-  if day.troop.ground.burrow_at(cell) is not none { return none }
-  if day.seen_predators().any(predator => predator.trail.has(cell))
-      and day.troop.ground.is_open(cell) {
-    return Tile { glyph: "~~", style: danger }
-  }
-
-  // The frame only goes on bare sand, so it hides nothing.
-  if meerkat.state is :hiding(_)
-      and cell.touches(meerkat.at)
-      and ground_tile(day.troop, cell).glyph.is_blank() {
-    return Tile {
-      glyph: burrow_frame[cell.y - meerkat.at.y + 1][cell.x - meerkat.at.x + 1],
-      style: marker,
-    }
-  }
-
-  if meerkat.state is not :out or meerkat.order.at != cell { return none }
-  Tile { glyph: "×{selected + 1}", style: marker }
+// Each of these is drawn over those after it.
+fn floor_tile(day: Day, picked: Meerkat, cell: Cell, occupants: Occupants) -> Tile {
+  cry_tile(occupants)
+    else tracks_tile(day, cell)
+    else frame_tile(day.troop.ground, picked, cell)
+    else goal_tile(picked, cell)
+    else ground_tile(day.troop, cell)
 }
 
-// Picks out the framed burrow's own cell. It leaves alone whatever shows the shade, which is the
-// background with colors, and reverse video and underlining without.
-fn stressed(style: Style, paint: Paint) -> Style {
-  match paint {
-    :colors => Style { ..style, color: colors.picked, underline: true }
-    :styles => Style { ..style, bold: true, italic: true }
-  }
+fn cry_tile(occupants: Occupants) -> Tile? {
+  if not occupants.has_cry { return none }
+  Tile { glyph: try occupants.danger_mark(), style: traces }
 }
 
-fn under_cursor(tile: Tile) -> Tile {
-  Tile {
-    glyph: if tile.glyph.is_blank() { "[]" } else { tile.glyph },
-    style: Style { color: colors.light_ink, background: colors.cursor, bold: true },
-  }
+// The way that a seen predator came, which hides no mound or burrow.
+fn tracks_tile(day: Day, cell: Cell) -> Tile? {
+  has_tracks = day.seen_predators().any(predator => predator.trail.has(cell))
+  if not has_tracks or not day.troop.ground.is_open(cell) { return none }
+  Tile { glyph: "~~", style: traces }
+}
+
+// The frame around the picked meerkat's burrow only goes on bare sand, so it hides nothing.
+fn frame_tile(ground: Ground, picked: Meerkat, cell: Cell) -> Tile? {
+  if picked.state is not :hiding(_) or not cell.touches(picked.at) { return none }
+  if not ground.is_bare(cell) { return none }
+  Tile { glyph: burrow_frame[cell.y - picked.at.y + 1][cell.x - picked.at.x + 1], style: pointer }
+}
+
+// Where the picked meerkat is walking to.
+fn goal_tile(picked: Meerkat, cell: Cell) -> Tile? {
+  if picked.state is not :out or picked.order.at != cell { return none }
+  Tile { glyph: "×{Int(picked.name) + 1}", style: pointer }
 }
 
 fn ground_tile(troop: Troop, cell: Cell) -> Tile {
@@ -122,4 +121,20 @@ table grub_dots(grubs: Grubs) -> Str {
   2    => ".."
   3    => ":."
   else => "::"
+}
+
+fn under_cursor(tile: Tile) -> Tile {
+  Tile {
+    glyph: if tile.glyph.is_blank() { "[]" } else { tile.glyph },
+    style: Style { color: colors.light_ink, background: colors.cursor, bold: true },
+  }
+}
+
+// Picks out the framed burrow's own cell. It leaves alone whatever shows the shade, which is the
+// background with colors, and reverse video and underlining without.
+fn stressed(style: Style, paint: Paint) -> Style {
+  match paint {
+    :colors => Style { ..style, color: colors.picked, underline: true }
+    :styles => Style { ..style, bold: true, italic: true }
+  }
 }

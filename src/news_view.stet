@@ -3,7 +3,7 @@ import extra/term_ui as ui
 import extra/tui { Color, Run, Style }
 import ./colors
 import ./day { Day }
-import ./marks { danger_mark }
+import ./marks { Occupants }
 import ./news { News, sentences }
 
 // Shows as many whole sentences as fit. Returns true if it has had to offer the rest.
@@ -28,7 +28,10 @@ pub fn news_page(day: Day) {
 }
 
 fn news_runs(day: Day) -> List<Run> {
-  told = sentences(day.news, cell => danger_mark(day, cell) else panic("a fresh cry has a mark"))
+  told = sentences(
+    day.news,
+    cell => Occupants.of(day, cell).danger_mark() else panic("a fresh cry has a mark"),
+  )
   told.map(sentence => Run {
     text: "{sentence.text} ",
     style: Style { color: news_color(sentence.about) },

@@ -8,13 +8,6 @@ pub table Species | speed: Int | patience: Int | spotted_speed: Int | lingers: I
 
 pub fn Species.sneaks(self) -> Bool { self is :jackal }
 
-pub fn Species.glyph(self) -> Str {
-  match self {
-    :jackal => "Jk"
-    :hawk => "Hk"
-  }
-}
-
 pub fn Species.cry(self) -> Str {
   match self {
     :jackal => "yips"
