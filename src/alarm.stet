@@ -8,7 +8,7 @@ part of day
 fn Day.sound_alarm(edit self, planned: Troop) -> List<Cell> {
   // There's an alarm exactly when a predator stands on ground that's shaded as watched.
   claim result.is_empty() == every predator in old @predators {
-    shade_at(planned.ground, planned.posts(), predator.at) is :dark | :earshot
+    shade_at(planned.ground, planned.posts(), predator.at) is :dark | :earshot_only
   }
 
   // Whoever is out, and near a sentry who sees a predator, makes for the nearest burrow with room.

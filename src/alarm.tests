@@ -56,7 +56,7 @@ test "a predator is hidden until it's seen, and then the screen holds that momen
   scene = press(edit app, "_")
   expect scene.text().contains("Hk~~~~") and scene.text().contains("Asha sees a hawk")
   expect not scene.text().contains("will hunt")
-  expect scene.text().contains("Asha  sentry") and shade_on(scene, at(10, 0)) is :watched
+  expect scene.text().contains("Asha  sentry") and shade_on(scene, at(10, 0)) is :watched_only
 
   // Orders wait until the player has seen what came of it.
   after = press(edit app, "m_")

@@ -13,7 +13,7 @@ pub data App {
   scene: Scene? = none,
   cursor: Cell,
   selected: Member = 0,
-  is_surveying: Bool = false,
+  is_previewing: Bool = false,
   is_reading_help: Bool = false,
   is_reading_news: Bool = false,
   is_confirming_quit: Bool = false,
@@ -63,19 +63,19 @@ pub fn App.select(edit self, who: Member) { @selected = who }
 pub fn App.select_next(edit self, step: Int) { @select((@selected + step).floor_mod(troop_size)) }
 
 pub fn App.give_order(edit self, job: Job) {
-  @is_surveying = false
+  @is_previewing = false
   @day.troop.give_order(@selected, job, @cursor) catch refusal {
     @notice = "{@day.troop.meerkats[@selected].name.title} {refusal.reason}."
   }
 }
 
 pub fn App.take_cover(edit self) {
-  @is_surveying = false
+  @is_previewing = false
   @day.troop.take_cover(@selected)
 }
 
 pub fn App.resume_work(edit self) {
-  @is_surveying = false
+  @is_previewing = false
   @day.troop.resume_work()
 }
 
@@ -87,7 +87,7 @@ pub fn App.take_back(edit self) {
     @day.troop.meerkats[who].has_fared_as((old @day.troop.meerkats)[who])
   }
 
-  @is_surveying = false
+  @is_previewing = false
   name = @day.troop.meerkats[@selected].name.title
   @day.troop.take_back(@selected) catch obstacle {
     @notice = "{name} {obstacle.reason()}."
@@ -98,7 +98,7 @@ pub fn App.take_back(edit self) {
 }
 
 pub fn App.end_turn(edit self) {
-  @is_surveying = false
+  @is_previewing = false
   @scene = @day.end_turn()
 }
 
@@ -111,10 +111,10 @@ pub fn App.shown_posts(self) -> List<Cell> {
   if @scene is some(scene) { scene.posts } else { @day.troop.posts() }
 }
 
-// The mounds that the map is shaded from. A survey shows what a sentry would cover from the mound
-// nearest the cursor, before anyone is sent there.
+// The mounds that the map is shaded from. A preview shows what a sentry would see and reach from
+// the mound nearest the cursor, before anyone is sent there.
 pub fn App.shaded_posts(self) -> List<Cell> {
-  if not @is_surveying { return @shown_posts() }
+  if not @is_previewing { return @shown_posts() }
   mounds = all_cells.filter(cell => @day.troop.ground.terrain_at(cell) is :mound)
   [mounds.min_by(cell => cell.distance_squared(@cursor)) else panic("every map has mounds")]
 }

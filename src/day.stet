@@ -123,7 +123,7 @@ pub fn Day.end_turn(edit self) -> Scene? {
   // The player is told of an alarm exactly when a predator then stands on ground that was shaded as
   // watched when the turn was ended, and by which sentries.
   claim @has_alarm() == any predator in moment.predators {
-    shade_at(old @troop.ground, (old @troop).posts(), predator.at) is :watched | :guarded
+    shade_at(old @troop.ground, (old @troop).posts(), predator.at) is :watched_only | :guarded
   }
 
   claim @announces_sightings_of(moment, old @troop)
@@ -305,8 +305,8 @@ pub fn Day.seen_predators(self) -> List<Predator> {
   @predators.filter(predator => predator.mood is not :stalking)
 }
 
-pub fn Day.is_rumored(self, cell: Cell) -> Bool {
-  @predators.any(predator => predator.rumor() == some(cell))
+pub fn Day.has_fresh_cry_at(self, cell: Cell) -> Bool {
+  @predators.any(predator => predator.fresh_cry() == some(cell))
 }
 
 pub fn time_of(turn: Turn) -> Text { "{(6 + turn / 2).zero_pad(2)}:{(turn % 2 * 30).zero_pad(2)}" }

@@ -60,9 +60,9 @@ pub fn legend(paint: Paint) {
   ui.styled_text([swatch(:guarded, paint), Run { text: " watched and in earshot" }], wraps: false)
   ui.styled_text(
     [
-      swatch(:watched, paint),
+      swatch(:watched_only, paint),
       Run { text: " watched  " },
-      swatch(:earshot, paint),
+      swatch(:earshot_only, paint),
       Run { text: " in earshot" },
     ],
     wraps: false,
@@ -77,24 +77,24 @@ fn swatch(shade: Shade, paint: Paint) -> Run {
 
 // This has to fit on one line, so it's terser when it has names to give.
 pub fn describe(troop: Troop, cell: Cell) -> Text {
-  (cover, terse_cover) = describe_cover(shade_at(troop.ground, troop.posts(), cell))
+  (shade, terse_shade) = describe_shade(shade_at(troop.ground, troop.posts(), cell))
   if troop.ground.burrow_at(cell) is some(burrow) {
     inside = troop.meerkats.filter(meerkat => meerkat.state == :hiding(burrow))
     if not inside.is_empty() {
       names = inside.map(meerkat => meerkat.name.title).join(", ")
       capacity = troop.ground.burrows[burrow].capacity
-      return "{names} in this burrow for {capacity}, room for {troop.room_in(burrow)}. {terse_cover}"
+      return "{names} in this burrow for {capacity}, room for {troop.room_in(burrow)}. {terse_shade}"
     }
   }
 
-  "{describe_ground(troop, cell)}. {cover}"
+  "{describe_ground(troop, cell)}. {shade}"
 }
 
-table describe_cover(shade: Shade) -> (Str, Str) {
-  :guarded => ("Watched, and in earshot of a sentry.", "Watched, and in earshot.")
-  :watched => ("It's too far to hear whoever watches it.", "Too far to hear its watcher.")
-  :earshot => ("In earshot of a sentry, but not watched.", "In earshot, but not watched.")
-  :dark    => ("Not watched, and out of earshot.", "Not watched, out of earshot.")
+table describe_shade(shade: Shade) -> (Str, Str) {
+  :guarded      => ("Watched, and in earshot of a sentry.", "Watched, and in earshot.")
+  :watched_only => ("It's too far to hear whoever watches it.", "Too far to hear its watcher.")
+  :earshot_only => ("In earshot of a sentry, but not watched.", "In earshot, but not watched.")
+  :dark         => ("Not watched, and out of earshot.", "Not watched, out of earshot.")
 }
 
 fn describe_ground(troop: Troop, cell: Cell) -> Text {

@@ -55,7 +55,7 @@ test "that line leaves out one who is still running for the burrow" {
 }
 
 test "that line fits with the three longest names, however the burrow is shaded" {
-  (picture, cover) = each(
+  (picture, shade) = each(
     ("3ABC^D", "Watched, and in earshot."),
     ("3ABC...^D", "Too far to hear its watcher."),
     ("3A#B^D\nC", "In earshot, but not watched."),
@@ -63,7 +63,7 @@ test "that line fits with the three longest names, however the burrow is shaded"
   )
   var app = app_on(picture)
   expect status_on(press(edit app, "4w1b2b3b"))
-    == "Asha, Bongo, Cleo in this burrow for 3, room for 0. {cover}"
+    == "Asha, Bongo, Cleo in this burrow for 3, room for 0. {shade}"
 }
 
 test "that line fits for an empty burrow on gray ground" {

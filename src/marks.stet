@@ -17,7 +17,7 @@ pub fn Occupants.of(day: Day, cell: Cell) -> Occupants {
   Occupants {
     meerkat: day.troop.standing_at(cell),
     predators: seen.map(predator => predator.species).sorted_by(species => Int(species)),
-    has_cry: day.is_rumored(cell),
+    has_cry: day.has_fresh_cry_at(cell),
   }
 }
 

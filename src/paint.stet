@@ -7,18 +7,18 @@ import ./shading { Shade }
 pub type Paint = colors | styles
 
 pub table background_of(shade: Shade) -> Color {
-  :guarded => colors.brown
-  :watched => colors.gray
-  :earshot => colors.blue
-  :dark    => colors.dark
+  :guarded      => colors.brown
+  :watched_only => colors.gray
+  :earshot_only => colors.blue
+  :dark         => colors.dark
 }
 
 pub fn shaded(style: Style, shade: Shade, paint: Paint) -> Style {
   match paint {
     :colors => Style { ..style, background: background_of(shade) }
     :styles => Style {
-      reverse: shade is :watched | :guarded,
-      underline: shade is :earshot | :guarded,
+      reverse: shade is :watched_only | :guarded,
+      underline: shade is :earshot_only | :guarded,
     }
   }
 }

@@ -6,7 +6,7 @@ import ./sight
 import ./species { Species }
 import ./troop { Member, Troop, members, troop_size }
 
-const rumor_turns = 2
+const cry_turns = 2
 
 // The player can't see a predator while it's stalking.
 pub type Mood = stalking | spotted | pounced
@@ -102,8 +102,8 @@ spec fn is_walk(from: Cell, left: [Cell], to: Cell) -> Bool {
 }
 
 // Where it cried out as it came in, while that's recent. The player knows no more of a stalker.
-pub fn Predator.rumor(self) -> Cell? {
-  if @mood is not :stalking or @species.patience - @patience >= rumor_turns { return none }
+pub fn Predator.fresh_cry(self) -> Cell? {
+  if @mood is not :stalking or @species.patience - @patience >= cry_turns { return none }
   @trail.first() else @at
 }
 
@@ -118,8 +118,8 @@ pub fn Predator.be_spotted(edit self) {
 }
 
 fn nearest_prey(troop: Troop, from: Cell) -> Member? {
-  exposed = members.filter(who => troop.meerkats[who].is_in_the_open())
-  exposed.min_by(who => troop.meerkats[who].at.distance_squared(from))
+  in_the_open = members.filter(who => troop.meerkats[who].is_in_the_open())
+  in_the_open.min_by(who => troop.meerkats[who].at.distance_squared(from))
 }
 
 // Every step brings it nearer. One that sneaks will keep off watched ground while it can.

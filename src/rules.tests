@@ -214,11 +214,13 @@ fn check_fright(before: Day, scene: Day, after: Day) {
     now = scene.predators[index]
     var crossed = copy now.trail[was.trail.size..]
     if now.mood is :pounced { crossed.push(now.at) }
-    expect crossed.all(cell => shade_at(ground, posts, cell) is :dark | :earshot)
+    expect crossed.all(cell => shade_at(ground, posts, cell) is :dark | :earshot_only)
   }
 
   callers = posts.filter(post => {
-    scene.predators.any(predator => shade_at(ground, [post], predator.at) is :watched | :guarded)
+    scene.predators.any(
+      predator => shade_at(ground, [post], predator.at) is :watched_only | :guarded
+    )
   })
 
   expect scene.news.any(item => item is :alarm(_, _)) == not callers.is_empty()
@@ -285,7 +287,7 @@ fn play_to_dusk(edit day: Day, edit rng: Rng) -> Int {
       for predator in day.predators.filter(
         each_one => each_one.patience < each_one.species.patience
       ) {
-        expect shade_at(day.troop.ground, posts, predator.at) is :dark | :earshot
+        expect shade_at(day.troop.ground, posts, predator.at) is :dark | :earshot_only
       }
     }
 

@@ -26,9 +26,9 @@ fn check_shading(take shown: App, planned: Troop) {
     is_seen = not watchers.is_empty()
     is_brown = watchers.any(sentry => sentry.at.distance_squared(cell) <= 36)
     is_blue = not is_seen and sentries.any(sentry => sentry.at.distance_squared(cell) <= 36)
-    expect (shade_on(screen, cell) is :watched | :guarded) == is_seen
+    expect (shade_on(screen, cell) is :watched_only | :guarded) == is_seen
     expect (shade_on(screen, cell) is :guarded) == is_brown
-    expect (shade_on(screen, cell) is :earshot) == is_blue
+    expect (shade_on(screen, cell) is :earshot_only) == is_blue
     expect style_on(plain, cell).reverse == is_seen
     expect style_on(plain, cell).underline == (is_brown or is_blue)
   }
@@ -45,7 +45,7 @@ test "ground that one sentry sees, and only another can call to, is gray" {
   var app = played(1, "hhhhhhhkk1wllllljj2w_llkkkk")
   expect app.cursor == at(14, 4)
   expect status_on(press(edit app, "")).ends_with("too far to hear whoever watches it.")
-  expect shade_on(press(edit app, "l"), at(14, 4)) is :watched
+  expect shade_on(press(edit app, "l"), at(14, 4)) is :watched_only
   plain = style_on(press(edit app, "", paint: :styles), at(14, 4))
   expect plain.reverse and not plain.underline
 }
@@ -86,7 +86,7 @@ test "a hawk raises the alarm on just the cells that the screen shades as watche
     is_seen_there = scene is some(moment)
       and moment.day.predators[0].at == cell
       and moment.day.news == [:alarm(:asha, :hawk)]
-    expect is_seen_there == (shade_on(screen, cell) is :watched | :guarded)
+    expect is_seen_there == (shade_on(screen, cell) is :watched_only | :guarded)
   }
 }
 
@@ -109,8 +109,8 @@ test "the DANGER screen keeps the shading and the warnings, whoever is caught" {
 test "v shades the view from the mound nearest the cursor" {
   var app = app_on("^..#.....3\n\n\n\n\n\n\n\n\n\n....................^")
   screen = press(edit app, "v")
-  expect shade_on(screen, at(0, 6)) is :guarded and shade_on(screen, at(0, 7)) is :watched
-  expect shade_on(screen, at(4, 0)) is :earshot and shade_on(screen, at(20, 9)) is :dark
+  expect shade_on(screen, at(0, 6)) is :guarded and shade_on(screen, at(0, 7)) is :watched_only
+  expect shade_on(screen, at(4, 0)) is :earshot_only and shade_on(screen, at(20, 9)) is :dark
   expect shade_on(press(edit app, "v"), at(0, 6)) is :dark
 }
 

@@ -26,7 +26,7 @@ pub fn is_in_earshot(posts: [Cell], listener: Cell) -> Bool {
 }
 
 // One and the same sentry sees `target` and can call to `listener`. No sentry passes a call on.
-pub fn is_covered(ground: Ground, posts: [Cell], target: Cell, listener: Cell) -> Bool {
+pub fn is_guarded(ground: Ground, posts: [Cell], target: Cell, listener: Cell) -> Bool {
   posts.any(post => can_hear(post, listener) and can_see(ground, post, target))
 }
 

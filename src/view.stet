@@ -118,7 +118,7 @@ fn status_line(app: App) {
   alert = Style { color: :yellow, bold: true }
   if not app.notice.is_empty() {
     ui.label(app.notice, style: alert)
-  } else if app.is_surveying {
+  } else if app.is_previewing {
     ui.label(
       "Just a preview: the view from the mound nearest the cursor. Press v to go back.",
       style: alert,
@@ -215,5 +215,5 @@ fn cursor_keys(edit app: App) {
   if ui.is_pressed(:down) or ui.is_pressed(:char('j')) { app.move_cursor(0, 1) }
   if ui.is_pressed(:up) or ui.is_pressed(:char('k')) { app.move_cursor(0, -1) }
   if ui.is_pressed(:right) or ui.is_pressed(:char('l')) { app.move_cursor(1, 0) }
-  if ui.is_pressed(:char('v')) { app.is_surveying = not app.is_surveying }
+  if ui.is_pressed(:char('v')) { app.is_previewing = not app.is_previewing }
 }

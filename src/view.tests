@@ -153,7 +153,7 @@ test "through a season of random orders, every screen fits and marks each known 
     expect not screen.text().contains("…")
     if app.is_evening() or app.season.is_over() { continue }
     for predator in app.shown_day().predators {
-      if predator.rumor() is some(cell) {
+      if predator.fresh_cry() is some(cell) {
         expect glyph_on(screen, cell) is "??" | "!!" or glyph_on(screen, cell).ends_with("*")
       } else if predator.mood is not :stalking {
         mark = glyph_on(screen, predator.at)

@@ -2,7 +2,7 @@
 import ./cell { Cell }
 import ./ground { Ground }
 import ./meerkat { Meerkat }
-import ./sight { is_covered }
+import ./sight { is_guarded }
 
 pub type Warning = unguarded | exposed
 
@@ -21,7 +21,7 @@ pub fn warning_for(meerkat: Meerkat, ground: Ground, posts: [Cell]) -> Warning? 
 
   here = meerkat.at
   if meerkat.state is not :out { return none }
-  if not is_covered(ground, posts, here, here) { return :unguarded }
-  if not here.neighbors().all(cell => is_covered(ground, posts, cell, here)) { return :exposed }
+  if not is_guarded(ground, posts, here, here) { return :unguarded }
+  if not here.neighbors().all(cell => is_guarded(ground, posts, cell, here)) { return :exposed }
   none
 }
