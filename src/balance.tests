@@ -105,7 +105,7 @@ fn play(plan: Plan, take dawn: Day) -> Day {
 }
 
 fn tallies(plan: Plan) -> List<Tally> {
-  List.filled_by(40, seed => Tally.of(play(plan, Day.new(u32(seed))).troop))
+  List.filled_by(40, number => Tally.of(play(plan, Day.first(u32(number))).troop))
 }
 
 test "a troop with no sentry loses most of its number" {

@@ -28,13 +28,14 @@ pub data Day {
   news: List<News> = [:dawn],
 }
 
-pub fn Day.new(seed: u32) -> Day {
+// A season's first dawn, on new ground. `Day.next` gives the later ones.
+pub fn Day.first(season_number: u32) -> Day {
   claim result.troop.charges_for_watching() and result.troop.keeps_nobody_waiting()
   claim result.troop.has_nothing_to_take_back()
 
-  var rng = random.new(seed)
+  var rng = random.new(season_number)
   ground = landscape.generate(edit rng)
-  Day { troop: Troop.at_dawn(ground), raids: raids.plan_first_day(edit rng) }
+  Day { troop: Troop.on_first_day(ground), raids: raids.plan_first_day(edit rng) }
 }
 
 // The dawn after this day. `first` is the ground as it was at the season's first dawn.

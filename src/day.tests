@@ -56,8 +56,8 @@ test "a predator is announced a turn before it moves, and gives up in the end" {
   expect day.predators.is_empty()
 }
 
-test "two jackals and two hawks come in from the edge, in time to hunt" (seed: u32) {
-  planned = Day.new(seed).raids
+test "two jackals and two hawks come in from the edge, in time to hunt" (number: u32) {
+  planned = Day.first(number).raids
   expect planned.size == 4 and planned.count(raid => raid.species is :jackal) == 2
   for raid in planned {
     expect (raid.at.x is 0 | 25 or raid.at.y is 0 | 15) and 1 <= raid.turn < turns_in_day

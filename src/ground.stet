@@ -15,7 +15,7 @@ pub data Burrow { at: Cell, capacity: Capacity }
 pub data Ground {
   terrain: [Terrain; cell_count] = [:sand; cell_count],
   grubs: [Grubs; cell_count] = [0; cell_count],
-  // The troop wakes beside the first one.
+  // The first is home: the troop starts the season around it, and the cursor starts each day on it.
   burrows: List<Burrow> = [],
 }
 

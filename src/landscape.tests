@@ -1,17 +1,17 @@
 import random
 import ./troop { count_ways_forward, pace }
 
-fn ground_for(seed: u32) -> Ground {
-  var rng = random.new(seed)
+fn ground_for(number: u32) -> Ground {
+  var rng = random.new(number)
   generate(edit rng)
 }
 
-test "a seed always gives the same ground" {
+test "a season's number always gives the same ground" {
   expect ground_for(1) == ground_for(1) and ground_for(1) != ground_for(2)
 }
 
-test "every map has mounds, scrub, food and shelter for six" (seed: u32) {
-  ground = ground_for(seed)
+test "every map has mounds, scrub, food and shelter for six" (number: u32) {
+  ground = ground_for(number)
   expect ground.terrain.count(terrain => terrain is :mound) == mound_count
   expect ground.terrain.count(terrain => terrain is :scrub) >= thicket_count
   expect ground.grubs.sum() >= 70
@@ -19,8 +19,8 @@ test "every map has mounds, scrub, food and shelter for six" (seed: u32) {
 }
 
 // The proof that a runner gets nearer to its burrow supposes this, as `leaves_room_to_run`.
-test "every map leaves a runner more than ten ways forward" (seed: u32) {
-  ground = ground_for(seed)
+test "every map leaves a runner more than ten ways forward" (number: u32) {
+  ground = ground_for(number)
   for from in all_cells {
     for burrow in ground.burrows {
       expect from.is_within(pace, burrow.at) or count_ways_forward(ground, from, burrow.at) > 10
@@ -28,8 +28,8 @@ test "every map leaves a runner more than ten ways forward" (seed: u32) {
   }
 }
 
-test "only bare sand touches a mound or a burrow" (seed: u32) {
-  ground = ground_for(seed)
+test "only bare sand touches a mound or a burrow" (number: u32) {
+  ground = ground_for(number)
   for cell in all_cells {
     if ground.terrain_at(cell) is not :mound and ground.burrow_at(cell) is none { continue }
     expect ground.grubs_at(cell) == 0

@@ -12,13 +12,13 @@ import ./view
 
 // Who Stands Sentry: feed six meerkats for five days, and keep them from jackals and hawks.
 data Options {
-  seed: u32?,  // the number of the season to play, or leave it out for a surprise
+  season_number: u32?,  // the number of the season to play, or leave it out for a surprise
 }
 
-Options is cli.Cli { seed as "SEASON" }
+Options is cli.Cli { season_number as "SEASON" }
 
 // A season that's picked at random has a number that's short enough to pass on to a friend.
-const random_seeds = 100_000
+const random_seasons = 100_000
 
 // How long the program has to finish after a signal such as SIGTERM.
 const time_to_stop = 5s
@@ -43,7 +43,7 @@ fn run_on_screen(edit app: App) -> ui.Ending {
 
 fn main() -> u8 {
   options = cli.read<Options>("sentry") catch e { return cli.report(e) }
-  var app = App.new(options.seed else u32(Random.below(random_seeds)))
+  var app = App.new(options.season_number else u32(Random.below(random_seasons)))
   app.is_reading_help = true
   ending = run_on_screen(edit app) catch e {
     return io.report(1, "sentry: can't use the terminal: {e}")

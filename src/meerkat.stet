@@ -16,7 +16,9 @@ pub type Belly = Int where 0 <= it <= full_belly
 // What a meerkat needs in its belly at dusk, to last the night.
 pub const fed_belly = 14
 
-const dawn_belly = 10
+// What each one has at the start of a season.
+const starting_belly = 10
+
 const grub_food = 4
 const usual_hunger = 1
 const sentry_hunger = 2
@@ -43,7 +45,7 @@ pub data Meerkat {
   start: Cell,
   order: Order,
   state: State = :out,
-  belly: Belly = dawn_belly,
+  belly: Belly = starting_belly,
   grubs_eaten: Size = 0,
   turns_watched: Size = 0,
 }

@@ -29,8 +29,8 @@ pub fn plan_first_day(edit rng: Rng) -> List<Raid> {
   raids
 }
 
-pub fn plan_later_day(season: u32, day: Int) -> List<Raid> {
-  var rng = random.stream(season, day)
+pub fn plan_later_day(season_number: u32, day: Int) -> List<Raid> {
+  var rng = random.stream(season_number, day)
   hunters = shuffled_hunters(edit rng)
 
   // Different slots are at least one turn apart, and the padding makes up the rest of each gap. So

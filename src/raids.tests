@@ -11,8 +11,8 @@ fn check_plan(raids: [Raid]) {
   }
 }
 
-test "a later day brings two jackals and two hawks from the edge, well apart" (season: u32) {
-  for day in 2..=5 { check_plan(plan_later_day(season, day)) }
+test "a later day brings two jackals and two hawks from the edge, well apart" (number: u32) {
+  for day in 2..=5 { check_plan(plan_later_day(number, day)) }
 }
 
 test "each of the four comes at every time that leaves room for the others" {

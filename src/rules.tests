@@ -249,8 +249,8 @@ fn check_runner(before: Meerkat, after: Meerkat, troop: Troop) {
 }
 
 // Returns how many alarms there were.
-fn play_at_random(seed: u32) -> Int {
-  var day = Day.new(seed), rng = random.stream(seed, 1)
+fn play_at_random(number: u32) -> Int {
+  var day = Day.first(number), rng = random.stream(number, 1)
   play_to_dusk(edit day, edit rng)
 }
 
@@ -311,10 +311,10 @@ fn play_to_dusk(edit day: Day, edit rng: Rng) -> Int {
   alarms
 }
 
-test "the rules hold whatever orders are given" (seed: u32) { _ = play_at_random(seed) }
+test "the rules hold whatever orders are given" (number: u32) { _ = play_at_random(number) }
 
 test "those days have enough alarms to be worth checking" {
-  expect List.filled_by(300, seed => play_at_random(u32(seed))).sum() >= 300
+  expect List.filled_by(300, number => play_at_random(u32(number))).sum() >= 300
 }
 
 // Where each meerkat sleeps, by a slow reading of the rule. Of those who have yet to choose, the
@@ -357,7 +357,7 @@ fn check_night(first: Ground, dusk: Troop, dawn: Day) {
 }
 
 fn play_season_at_random(number: u32) {
-  first = Day.new(number)
+  first = Day.first(number)
   var season = Season.new(number), rng = random.stream(number, 1)
   expect season.dawn == first
   while not season.is_over() {

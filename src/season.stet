@@ -25,7 +25,7 @@ pub type Season {
     @number == old @number and @first_ground == old @first_ground
   }
 
-pub fn Season.new(number: u32) -> Season { Season.starting_with(number, Day.new(number)) }
+pub fn Season.new(number: u32) -> Season { Season.starting_with(number, Day.first(number)) }
 
 pub fn Season.starting_with(number: u32, take dawn: Day) -> Season {
   claim result.first_ground == result.dawn.troop.ground and result.dusks.is_empty()

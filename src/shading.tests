@@ -50,8 +50,8 @@ test "ground that one sentry sees, and only another can call to, is gray" {
   expect plain.reverse and not plain.underline
 }
 
-test "every cell is shaded by what the sentries can see, with colors or without" (seed: u32) {
-  app = played(seed, "1w" + "h".repeat(7) + "2w_")
+test "every cell is shaded by what the sentries can see, with colors or without" (number: u32) {
+  app = played(number, "1w" + "h".repeat(7) + "2w_")
   check_shading(app, app.day.troop)
 }
 

@@ -42,8 +42,8 @@ fn sees_by_walking(ground: Ground, from: Cell, to: Cell) -> Bool {
   true
 }
 
-test "sight agrees with walking along the line" (seed: u32, post: Cell) {
-  var rng = random.new(seed)
+test "sight agrees with walking along the line" (number: u32, post: Cell) {
+  var rng = random.new(number)
   ground = landscape.generate(edit rng)
   for target in all_cells {
     expect can_see(ground, post, target) == sees_by_walking(ground, post, target)

@@ -127,8 +127,8 @@ pub fn Troop.new(ground: Ground, places: [Cell]) -> Troop {
   Troop { ground, meerkats, memory: TurnMemory { found: meerkats } }
 }
 
-// The troop as it wakes, around the first burrow.
-pub fn Troop.at_dawn(ground: Ground) -> Troop {
+// The troop starts a season in the open, around the first burrow. Later days start `after_night`.
+pub fn Troop.on_first_day(ground: Ground) -> Troop {
   proved require ground.shelter() >= troop_size
 
   home = ground.burrows[0].at

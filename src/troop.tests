@@ -1,7 +1,7 @@
 import ./pictures { at, ground_from }
 
-test "the troop wakes on six cells around the first burrow" {
-  troop = Troop.at_dawn(ground_from("\n.^3.....3"))
+test "the troop starts a season on six cells around the first burrow" {
+  troop = Troop.on_first_day(ground_from("\n.^3.....3"))
   expect troop.meerkats.all(
     meerkat => meerkat.at.touches(at(2, 1)) and troop.ground.is_open(meerkat.at)
   )

@@ -113,13 +113,13 @@ test "q asks first from the end of the first turn until the season's tally is on
 // Random play.
 
 test "any keys can be pressed in a window of any size" (
-  seed: u32,
+  number: u32,
   choices: List<u8>,
   columns: u8,
   rows: u8,
 ) {
   set_time_limit(120s)
-  var app = App.new(seed), session = ui.Session.new((80, 24))
+  var app = App.new(number), session = ui.Session.new((80, 24))
   for choice in choices {
     _ = render(edit app, edit session)
     events = session.active_events()

@@ -12,8 +12,8 @@ import ./sight
 const until_fig_is_between_sentries = "ljj1whhhkkkkkkk2whjjjjjjjjjj3w4d5d6d____5d6d_llllkkk4w"
 
 // A quiet morning, with up to three sent to watch, and the rest to wait, all over the map.
-fn spread_out(seed: u32) -> App {
-  var app = App.new(seed), rng = random.stream(seed, 1)
+fn spread_out(number: u32) -> App {
+  var app = App.new(number), rng = random.stream(number, 1)
   app.day.raids.clear()
   sentries = rng.between(1, 3)
   for who in 0..6 {
@@ -66,8 +66,8 @@ test "the edge of the map exposes nobody, and only those who are out get a warni
   expect warnings_on(press(edit app, "3b"))[2] == ""
 }
 
-test "each meerkat has just the warning that the real sentries call for" (seed: u32) {
-  var app = spread_out(seed)
+test "each meerkat has just the warning that the real sentries call for" (number: u32) {
+  var app = spread_out(number)
   troop = app.day.troop
   for who, warning in warnings_on(press(edit app, each("", "v"))) {
     here = troop.meerkats[who].at
@@ -82,9 +82,9 @@ test "each meerkat has just the warning that the real sentries call for" (seed: 
 }
 
 test "no predator can creep up on one who has no warning, without a call that it hears" (
-  seed: u32,
+  number: u32,
 ) {
-  var app = spread_out(seed)
+  var app = spread_out(number)
   for who, warning in warnings_on(press(edit app, "")) {
     if not warning.is_empty() { continue }
     for cell in all_cells.filter(near => near.touches(places(app)[who])) {
