@@ -12,7 +12,7 @@ pub data App {
   // A fright that stays on the screen until the player has had a look at it.
   scene: Scene? = none,
   cursor: Cell,
-  selected: Member = 0,
+  picked: Member = 0,
   is_previewing: Bool = false,
   is_reading_help: Bool = false,
   is_reading_news: Bool = false,
@@ -58,20 +58,20 @@ pub fn App.move_cursor(edit self, dx: Int, dy: Int) {
 }
 
 // The cursor stays where it is, so that several meerkats can be sent to one place.
-pub fn App.select(edit self, who: Member) { @selected = who }
+pub fn App.pick(edit self, who: Member) { @picked = who }
 
-pub fn App.select_next(edit self, step: Int) { @select((@selected + step).floor_mod(troop_size)) }
+pub fn App.pick_next(edit self, step: Int) { @pick((@picked + step).floor_mod(troop_size)) }
 
 pub fn App.give_order(edit self, job: Job) {
   @is_previewing = false
-  @day.troop.give_order(@selected, job, @cursor) catch refusal {
-    @notice = "{@day.troop.meerkats[@selected].name.title} {refusal.reason}."
+  @day.troop.give_order(@picked, job, @cursor) catch refusal {
+    @notice = "{@day.troop.meerkats[@picked].name.title} {refusal.reason}."
   }
 }
 
-pub fn App.take_cover(edit self) {
+pub fn App.bolt(edit self) {
   @is_previewing = false
-  @day.troop.take_cover(@selected)
+  @day.troop.bolt(@picked)
 }
 
 pub fn App.resume_work(edit self) {
@@ -88,8 +88,8 @@ pub fn App.take_back(edit self) {
   }
 
   @is_previewing = false
-  name = @day.troop.meerkats[@selected].name.title
-  @day.troop.take_back(@selected) catch obstacle {
+  name = @day.troop.meerkats[@picked].name.title
+  @day.troop.take_back(@picked) catch obstacle {
     @notice = "{name} {obstacle.reason()}."
     return
   }

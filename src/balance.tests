@@ -27,7 +27,7 @@ fn dig_nearby(edit troop: Troop) {
 }
 
 fn hide(edit troop: Troop) {
-  for who in members { troop.take_cover(who) }
+  for who in members { troop.bolt(who) }
 }
 
 // Grubs that are in earshot of the post, where nothing can creep up unseen.

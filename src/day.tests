@@ -47,7 +47,7 @@ test "a predator is announced a turn before it moves, and gives up in the end" {
     raids: [Raid { turn: 2, species: :hawk, at: at(0, 9) }],
   }
 
-  for who in 0..6 { day.troop.take_cover(who) }
+  for who in 0..6 { day.troop.bolt(who) }
   play(edit day, 2)
   expect day.news == [:arrived(:hawk, at(0, 9))] and day.predators[0].at == at(0, 9)
   play(edit day, 4)
@@ -80,7 +80,7 @@ test "a full digger leaves its grubs for later" {
 
 test "the player is told to go back to work just when the last seen predator gives up" {
   var day = Day { troop: troop_from("6") }
-  for who in 0..6 { day.troop.take_cover(who) }
+  for who in 0..6 { day.troop.bolt(who) }
   for _ in 0..3 {
     day.predators.push(Predator {
       species: :jackal,
@@ -103,7 +103,7 @@ test "after a catch, r is advised once if anyone has taken cover and no seen pre
 
   // Cleo would be in the burrow, and Dune still running for it.
   bolter: Int? = each(none, 2, 3)
-  if bolter is some(who) { day.troop.take_cover(who) }
+  if bolter is some(who) { day.troop.bolt(who) }
   for prey in 0..each(1, 2) {
     day.predators.push(Predator {
       species: :jackal,
@@ -129,7 +129,7 @@ test "after a catch, r is advised once if anyone has taken cover and no seen pre
 
 test "r isn't advised when the only one who took cover is caught on the way" {
   var day = Day { troop: troop_from("6.........A"), predators: [Predator.new(:jackal, at(7, 0))] }
-  day.troop.take_cover(0)
+  day.troop.bolt(0)
   play(edit day, 1)
   expect day.news == [:chased(:asha, :jackal)]
 }

@@ -10,7 +10,7 @@ import ./meerkat { Meerkat }
 import ./paint { Paint, shaded }
 import ./roster_view { badge, badge_style }
 import ./shading { shade_at }
-import ./troop { Member, Troop }
+import ./troop { Troop }
 
 pub const map_columns = 2 * map_width
 
@@ -27,12 +27,12 @@ const burrow_frame: [[Str; 3]; 3] = [[" ┌", "──", "┐ "], [" │", "  ", 
 pub fn draw_map(edit frame: Frame, app: App, paint: Paint) {
   day = app.shown_day()
   posts = app.shaded_posts()
-  picked = day.troop.meerkats[app.selected]
+  picked = day.troop.meerkats[app.picked]
   for cell in all_cells {
     occupants = Occupants.of(day, cell)
     var floor = floor_tile(day, picked, cell, occupants)
     floor.style = shaded(floor.style, shade_at(day.troop.ground, posts, cell), paint)
-    var tile = animal_tile(day.troop, app.selected, occupants) else floor
+    var tile = animal_tile(day.troop, picked, occupants) else floor
     if cell == app.cursor and app.scene is none {
       match paint {
         :colors => tile = under_cursor(tile)
@@ -46,7 +46,7 @@ pub fn draw_map(edit frame: Frame, app: App, paint: Paint) {
 }
 
 // Those who share a cell share its mark, and a seen predator's colors win over a meerkat's.
-fn animal_tile(troop: Troop, selected: Member, occupants: Occupants) -> Tile? {
+fn animal_tile(troop: Troop, picked: Meerkat, occupants: Occupants) -> Tile? {
   mark = occupants.danger_mark()
   if mark is some(glyph) and not occupants.predators.is_empty() {
     return Tile {
@@ -57,7 +57,7 @@ fn animal_tile(troop: Troop, selected: Member, occupants: Occupants) -> Tile? {
 
   who = try occupants.meerkat
   meerkat = troop.meerkats[who]
-  style = badge_style(meerkat, who == selected)
+  style = badge_style(meerkat, meerkat.name == picked.name)
   glyph = mark else return Tile { glyph: badge(meerkat), style }
   Tile { glyph, style: Style { ..style, background: colors.traces } }
 }

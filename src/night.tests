@@ -13,7 +13,7 @@ fn states_after_night(troop: Troop) -> List<State> {
 test "a runner keeps its burrow for the night, though a digger is nearer to it" {
   var troop = troop_from("1.:B....A\n\n\n\n\n\n\n\n\n1\n4")
   troop.give_order(1, :dig, at(2, 0))
-  troop.take_cover(0)
+  troop.bolt(0)
   expect troop.meerkats[0].state == :fleeing(0) and troop.meerkats[0].at == at(4, 0)
   expect troop.meerkats[1].is_digging() and troop.meerkats[1].at == at(2, 0)
   expect states_after_night(troop)[..2] == [:hiding(0), :hiding(1)]
@@ -21,8 +21,8 @@ test "a runner keeps its burrow for the night, though a digger is nearer to it" 
 
 test "one who is in a burrow or running for one keeps it, though a nearer place is free" {
   var troop = troop_from(each("1BA...5", "1BA..............5"))
-  troop.take_cover(1)
-  troop.take_cover(0)
+  troop.bolt(1)
+  troop.bolt(0)
   troop.give_order(1, :wait, at(5, 0))
   expect troop.room_in(0) == 1 and states_after_night(troop)[0] == :hiding(1)
 }
@@ -82,7 +82,7 @@ test "n passes the night, and the troop wakes in burrows with what's left in its
   expect screen.contains("06:00  24 turns left  #1 day 2") and screen.count("in a burrow\n") == 6
   expect places(app) == [at(14, 8), at(3, 2), at(13, 3), at(7, 13), at(14, 8), at(14, 8)]
   expect bellies(app) == [8, 0, 12, 0, 3, 1]
-  expect app.cursor == App.new(1).cursor and app.selected == 0
+  expect app.cursor == App.new(1).cursor and app.picked == 0
 }
 
 test "a cell grows back two grubs a night, up to what it had at first" {
@@ -172,13 +172,13 @@ test "one who has had an order since it woke goes back to that" {
   var troop = troop_from("\n.6..:")
   troop = troop.after_night(troop.ground)
   troop.give_order(0, :dig, at(0, 0))
-  troop.take_cover(0)
+  troop.bolt(0)
   troop.resume_work()
   expect troop.meerkats[0].is_digging()
 
   // Being brought out is an order too.
   first = troop
-  for who in members { troop.take_cover(who) }
+  for who in members { troop.bolt(who) }
   troop.resume_work()
   expect troop == first
 }
@@ -187,7 +187,7 @@ test "a sleeper doesn't come out onto a cell that another stands on or has been 
   var troop = troop_from("\n.1A.......5")
   troop = troop.after_night(troop.ground)
   troop.give_order(1, :wait, at(1, 0))
-  troop.take_cover(1)
+  troop.bolt(1)
   troop.give_order(2, :wait, at(1, 2))
   troop.resume_work()
   expect troop.meerkats[0].at == at(0, 1) and troop.meerkats[0].is_at_work()

@@ -86,7 +86,7 @@ test "a sentry who comes out of a burrow leaves the mound to one who was posted 
   var troop = troop_from("6A^B\n:")
   (first, second) = each((0, 1), (1, 0))
   troop.give_order(first, :watch, at(0, 0))
-  troop.take_cover(first)
+  troop.bolt(first)
   troop.give_order(second, :watch, at(0, 0))
   troop.resume_work()
   expect troop.meerkats[second].is_sentry() and troop.meerkats[first].is_digging()
@@ -97,8 +97,8 @@ test "a relief who had to take cover on the way still takes over" {
   (sentry, relief) = if troop.meerkats[0].at == at(0, 0) { (0, 1) } else { (1, 0) }
   troop.give_order(sentry, :watch, at(0, 0))
   troop.give_order(relief, :watch, at(0, 0))
-  troop.take_cover(sentry)
-  troop.take_cover(relief)
+  troop.bolt(sentry)
+  troop.bolt(relief)
   _ = troop.begin_turn()
   troop.resume_work()
   expect troop.meerkats[relief].is_sentry() and troop.meerkats[sentry].is_digging()
@@ -147,7 +147,7 @@ test "one who was kept off its grubs by a passer-by steps in when that has gone"
   match each("next turn", "new order", "bolt") {
     "next turn" => _ = troop.begin_turn()
     "new order" => troop.give_order(1, :wait, at(0, 5))
-    else => troop.take_cover(1)
+    else => troop.bolt(1)
   }
 
   expect troop.meerkats[0].is_digging()
@@ -155,9 +155,9 @@ test "one who was kept off its grubs by a passer-by steps in when that has gone"
 
 test "one who is sent back to work takes its grubs from under a runner who is sent back too" {
   var troop = troop_from("6...:...B\n.A")
-  troop.take_cover(1)
+  troop.bolt(1)
   troop.give_order(0, :dig, at(0, 0))
-  troop.take_cover(0)
+  troop.bolt(0)
   expect troop.meerkats[1].at == at(4, 0)
   troop.resume_work()
   expect troop.meerkats[0].is_digging()

@@ -30,14 +30,14 @@ test "a predator chases away one meerkat, and that ends its hunt" {
 
 test "a meerkat in a burrow is passed over" {
   var troop = troop_from(".1A.B"), hawk = Predator.new(:hawk, at(0, 0))
-  troop.take_cover(0)
+  troop.bolt(0)
   expect hawk.hunt(edit troop, []) == :chased(:bongo, :hawk)
     and troop.meerkats[0].state is :hiding(_)
 }
 
 test "a runner who is caught gives up its place" {
   var troop = troop_from("A.......1"), hawk = Predator.new(:hawk, at(0, 0))
-  troop.take_cover(0)
+  troop.bolt(0)
   expect hawk.hunt(edit troop, []) == :chased(:asha, :hawk) and troop.room_in(0) == 1
 }
 

@@ -48,7 +48,7 @@ test "all of a turn's orders for one meerkat are taken back at once" {
   found = troop.meerkats
   who = each(0, 1)
   troop.give_order(who, :wait, at(9, 9))
-  troop.take_cover(who)
+  troop.bolt(who)
   if each(false, true) { troop.resume_work() }
   troop.take_back(who)
   expect troop.meerkats == found
@@ -177,7 +177,7 @@ test "a meerkat can't go back to a job that another has been sent to, even from 
     each((Job.dig, Obstacle.grubs_promised(:bongo)), (Job.wait, Obstacle.place_promised(:bongo)))
   var troop = found_at_work("6A:........B", job, :wait)
   place = troop.meerkats[0].at
-  if each(false, true) { troop.take_cover(0) }
+  if each(false, true) { troop.bolt(0) }
   _ = troop.begin_turn()
   troop.give_order(0, :wait, at(0, 2))
   troop.give_order(1, job, place)
@@ -191,16 +191,16 @@ test "u is refused while the meerkat's burrow is full" {
 
 test "a meerkat can't go back to a burrow that has filled up, but can to a place that it holds" {
   var troop = troop_from(each("1AB:....5", "1....AB:......5"))
-  troop.take_cover(0)
+  troop.bolt(0)
   _ = troop.begin_turn()
   found = troop.meerkats[0]
   troop.give_order(0, :dig, at(0, 0))
   var again = copy troop
-  again.take_cover(0)
+  again.bolt(0)
   again.take_back(0)
   expect again.meerkats[0] == found
 
-  troop.take_cover(1)
+  troop.bolt(1)
   check_refused(troop, 0, :burrow_full)
   troop.take_back(1)
   troop.take_back(0)
@@ -325,7 +325,7 @@ test "the old sentry goes back with just the one who relieved it and is still up
   found = second_turn().day.troop.meerkats
   _ = press(edit app, "u")
   for who, now in app.day.troop.meerkats {
-    is_back = if who == 0 { goes_back } else { who == app.selected and not keys.has('_') }
+    is_back = if who == 0 { goes_back } else { who == app.picked and not keys.has('_') }
     expect now == if is_back { found[who] } else { before[who] }
   }
 }
@@ -333,7 +333,7 @@ test "the old sentry goes back with just the one who relieved it and is still up
 test "a relief that r brings about is taken back like one by w" {
   var troop = found_at_work(":A^.6...B", :watch, :wait)
   troop.give_order(1, :watch, at(0, 0))
-  troop.take_cover(1)
+  troop.bolt(1)
   _ = troop.begin_turn()
   found = troop.meerkats
   troop.resume_work()
@@ -347,7 +347,7 @@ test "if r brings two reliefs to one mound, the old sentry goes back with the on
   (first, last) = each((1, 2), (2, 1))
   for who in [first, last] {
     troop.give_order(who, :watch, at(0, 0))
-    troop.take_cover(who)
+    troop.bolt(who)
   }
 
   _ = troop.begin_turn()

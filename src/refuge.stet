@@ -137,7 +137,7 @@ pub fn Troop.dash(edit self, callers: [Cell]) {
 
 // Sends a meerkat to shelter without waiting for an alarm. Like any other order, this runs from
 // where its turn began.
-pub fn Troop.take_cover(edit self, who: Member) {
+pub fn Troop.bolt(edit self, who: Member) {
   spec before = (old @meerkats)[who]
 
   claim @ground == old @ground

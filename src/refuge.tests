@@ -7,8 +7,8 @@ const aim_west = "hhhhhhhhhh"
 
 test "a meerkat takes the nearest burrow that has room, even if another has only set off for it" {
   var troop = troop_from("1....AB.........6")
-  troop.take_cover(0)
-  troop.take_cover(1)
+  troop.bolt(0)
+  troop.bolt(1)
   expect troop.meerkats[0].state == :fleeing(0) and troop.meerkats[1].state == :fleeing(1)
   _ = troop.begin_turn()
   expect troop.meerkats[0].state == :hiding(0) and troop.meerkats[0].at == at(0, 0)
@@ -17,10 +17,10 @@ test "a meerkat takes the nearest burrow that has room, even if another has only
 
 test "a new order gives up a meerkat's place" {
   var troop = troop_from("1A.B.........6")
-  troop.take_cover(0)
+  troop.bolt(0)
   expect troop.room_in(0) == 0
   troop.give_order(0, :wait, at(1, 1))
-  troop.take_cover(1)
+  troop.bolt(1)
   expect troop.meerkats[1].state == :hiding(0)
 }
 
@@ -32,12 +32,12 @@ test "an alarm finds a place for all six when there's none to spare" {
 
 test "a bolt does nothing for one who is in a burrow or was chased away" {
   var troop = troop_from("1BA...1\nC")
-  troop.take_cover(1)
-  troop.take_cover(0)
+  troop.bolt(1)
+  troop.bolt(0)
   troop.give_order(1, :wait, at(1, 0))
   troop.chase_away(2)
   before = troop
-  troop.take_cover(each(0, 2))
+  troop.bolt(each(0, 2))
   expect troop == before and troop.meerkats[0].state == :hiding(1)
 }
 
@@ -85,30 +85,30 @@ test "a bolt doesn't take back the walk of a turn that's over" {
 
 test "a runner who bolts again keeps its burrow on a tie" {
   var troop = troop_from("1B....A.....1")
-  troop.take_cover(1)
-  troop.take_cover(0)
+  troop.bolt(1)
+  troop.bolt(0)
   troop.give_order(1, :wait, at(1, 0))
-  troop.take_cover(0)
+  troop.bolt(0)
   expect troop.room_in(0) == 1 and troop.meerkats[0].state == :fleeing(1)
 }
 
 test "a runner keeps its burrow into the next turn, and chooses again from where that turn began" {
   var troop = troop_from("1BA..............6")
-  troop.take_cover(1)
-  troop.take_cover(0)
+  troop.bolt(1)
+  troop.bolt(0)
   troop.give_order(1, :wait, at(1, 0))
   _ = troop.begin_turn()
   expect troop.meerkats[0].state == :fleeing(1) and troop.meerkats[0].at == at(10, 0)
-  troop.take_cover(0)
+  troop.bolt(0)
   expect troop.meerkats[0].state == :fleeing(0) and troop.meerkats[0].at == at(2, 0)
 }
 
 test "a runner can bolt again when every place is taken" {
   var troop = troop_from("1.....A..........5")
-  for who in members { troop.take_cover(who) }
+  for who in members { troop.bolt(who) }
   expect troop.room_in(0) == 0 and troop.room_in(1) == 0 and troop.meerkats[0].state == :fleeing(0)
   before = troop
-  troop.take_cover(0)
+  troop.bolt(0)
   expect troop == before
 }
 
@@ -136,8 +136,8 @@ test "those who took cover go back to the jobs that they left" {
   var troop = troop_from("6A^\nB:")
   troop.give_order(0, :watch, at(0, 0))
   troop.give_order(1, :dig, at(0, 0))
-  troop.take_cover(0)
-  troop.take_cover(1)
+  troop.bolt(0)
+  troop.bolt(1)
   _ = troop.begin_turn()
   expect troop.posts().is_empty() and troop.room_in(0) == 4
   troop.resume_work()
@@ -147,7 +147,7 @@ test "those who took cover go back to the jobs that they left" {
 test "a runner goes back to work too" {
   var troop = troop_from("6......A:")
   troop.give_order(0, :dig, at(0, 0))
-  troop.take_cover(0)
+  troop.bolt(0)
   expect troop.meerkats[0].state == :fleeing(0)
   troop.resume_work()
   expect troop.meerkats[0].is_digging() and troop.room_in(0) == 6

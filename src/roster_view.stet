@@ -7,14 +7,14 @@ import ./meerkat { Meerkat, fed_belly, full_belly }
 import ./troop { Member, Troop }
 import ./warning { Warning, warning_for }
 
-pub fn roster(troop: Troop, posts: [Cell], selected: Member) {
+pub fn roster(troop: Troop, posts: [Cell], picked: Member) {
   for who, meerkat in troop.meerkats {
-    is_selected = who == selected
+    is_picked = who == picked
     ui.styled_text(
       [
-        Run { text: if is_selected { "▸" } else { " " } },
-        Run { text: badge(meerkat), style: badge_style(meerkat, is_selected) },
-        Run { text: " {meerkat.name.title.pad_end(6)}", style: Style { bold: is_selected } },
+        Run { text: if is_picked { "▸" } else { " " } },
+        Run { text: badge(meerkat), style: badge_style(meerkat, is_picked) },
+        Run { text: " {meerkat.name.title.pad_end(6)}", style: Style { bold: is_picked } },
         Run { text: activity(meerkat).title, style: Style { color: activity(meerkat).color } },
         warning_run(warning_for(meerkat, troop.ground, posts)),
       ],
@@ -77,10 +77,10 @@ fn activity(meerkat: Meerkat) -> Activity {
   }
 }
 
-// How a meerkat looks, both here and on the map: the key that selects it, and what it's doing.
+// How a meerkat looks, both here and on the map: the key that picks it, and what it's doing.
 pub fn badge(meerkat: Meerkat) -> Text { "{Int(meerkat.name) + 1}{activity(meerkat).mark}" }
 
-pub fn badge_style(meerkat: Meerkat, is_selected: Bool) -> Style {
-  background = if is_selected { colors.picked } else { activity(meerkat).color }
-  Style { color: colors.dark_ink, background, bold: true, underline: is_selected }
+pub fn badge_style(meerkat: Meerkat, is_picked: Bool) -> Style {
+  background = if is_picked { colors.picked } else { activity(meerkat).color }
+  Style { color: colors.dark_ink, background, bold: true, underline: is_picked }
 }

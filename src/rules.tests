@@ -22,7 +22,7 @@ fn give_random_order(
   before = troop
   match rng.below(8) {
     0 => {
-      troop.take_cover(who)
+      troop.bolt(who)
       turn.reliefs.retain(relief => relief.sentry != who)
     }
     1..=2 => {
@@ -154,7 +154,7 @@ fn check_watches(before: Troop, after: Troop, sent: [Member]) {
 // Tries a bolt on a copy of the troop, whatever the meerkat is in the middle of.
 fn check_bolt(before: Troop, who: Member) {
   var after = copy before
-  after.take_cover(who)
+  after.bolt(who)
   was = before.meerkats[who]
   now = after.meerkats[who]
   if was.state is :hiding(_) | :chased_away {

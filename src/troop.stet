@@ -59,7 +59,7 @@ pub type Troop {
     }
   }
   // Only the player or a predator can take a meerkat's burrow from it.
-  claim every method except [give_order, take_cover, resume_work, take_back, put_back, chase_away] {
+  claim every method except [give_order, bolt, resume_work, take_back, put_back, chase_away] {
     every who in 0..troop_size { @meerkats[who].keeps_cover_of((old @meerkats)[who]) }
   }
   // An order is never numbered ahead of the next one.

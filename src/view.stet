@@ -94,7 +94,7 @@ fn daytime(edit app: App, paint: Paint) {
   ui.row(height: :fixed(map_height), gap: 1, () => {
     ui.canvas(width: :fixed(map_columns), (edit frame) => draw_map(edit frame, app, paint))
     ui.column(width: :fill, () => {
-      roster(app.shown_day().troop, app.shown_posts(), app.selected)
+      roster(app.shown_day().troop, app.shown_posts(), app.picked)
       legend(paint)
     })
   })
@@ -196,15 +196,15 @@ fn key_line(keys: [(Str, Str)]) {
 
 fn order_keys(edit app: App) {
   for who, digit in "123456".bytes {
-    if ui.is_pressed(:char(Char(digit))) { app.select(who) }
+    if ui.is_pressed(:char(Char(digit))) { app.pick(who) }
   }
 
-  if ui.is_pressed(:tab) { app.select_next(1) }
-  if ui.is_pressed(:tab, mods: :shift) { app.select_next(-1) }
+  if ui.is_pressed(:tab) { app.pick_next(1) }
+  if ui.is_pressed(:tab, mods: :shift) { app.pick_next(-1) }
   if ui.is_pressed(:char('d')) { app.give_order(:dig) }
   if ui.is_pressed(:char('w')) { app.give_order(:watch) }
   if ui.is_pressed(:char('m')) { app.give_order(:wait) }
-  if ui.is_pressed(:char('b')) { app.take_cover() }
+  if ui.is_pressed(:char('b')) { app.bolt() }
   if ui.is_pressed(:char('r')) { app.resume_work() }
   if ui.is_pressed(:char('u')) { app.take_back() }
   if ui.is_pressed(:char(' ')) { app.end_turn() }
