@@ -53,10 +53,10 @@ test "a predator is hidden until it's seen, and then the screen holds that momen
   var app = app_on("6.A^.B")
   app.day.predators = [Predator.new(:hawk, at(13, 0))]
   expect not press(edit app, "w").text().contains("Hk")
-  scene = press(edit app, "_")
-  expect scene.text().contains("Hk~~~~") and scene.text().contains("Asha sees a hawk")
-  expect not scene.text().contains("will hunt")
-  expect scene.text().contains("Asha  sentry") and shade_on(scene, at(10, 0)) is :watched_only
+  danger = press(edit app, "_")
+  expect danger.text().contains("Hk~~~~") and danger.text().contains("Asha sees a hawk")
+  expect not danger.text().contains("will hunt")
+  expect danger.text().contains("Asha  sentry") and shade_on(danger, at(10, 0)) is :watched_only
 
   // Orders wait until the player has seen what came of it.
   after = press(edit app, "m_")
@@ -156,12 +156,12 @@ test "wherever a stalker starts, it goes the same way whether or not the sentry 
 
 test "ground that a caught sentry was watching still stops a second jackal" {
   var app = App.new(18210)
-  scene = press(edit app, until_dune_is_caught)
-  expect scene.text().contains("DANGER!") and scene.text().contains("Dune  chased away")
-  expect app.shown_day().troop.meerkats[3].at == at(15, 5) and glyph_on(scene, at(15, 5)) == "▟▙"
-  expect scene.text().contains("Dune sees two jackals and calls the alarm!")
-  expect glyph_on(scene, at(14, 6)) == "Jk" and glyph_on(scene, at(19, 10)) == "Jk"
-  expect glyph_on(scene, at(19, 9)) == "1▾" and scene.text().contains("Asha  digging\n")
+  danger = press(edit app, until_dune_is_caught)
+  expect danger.text().contains("DANGER!") and danger.text().contains("Dune  chased away")
+  expect app.shown_day().troop.meerkats[3].at == at(15, 5) and glyph_on(danger, at(15, 5)) == "▟▙"
+  expect danger.text().contains("Dune sees two jackals and calls the alarm!")
+  expect glyph_on(danger, at(14, 6)) == "Jk" and glyph_on(danger, at(19, 10)) == "Jk"
+  expect glyph_on(danger, at(19, 9)) == "1▾" and danger.text().contains("Asha  digging\n")
 
   after = press(edit app, "_")
   expect after.text().count("in a burrow") == 5
@@ -175,9 +175,9 @@ test "ground that a caught sentry was watching still stops a second jackal" {
 
 test "a sentry calls the alarm for the hawk that catches it" {
   var app = App.new(114)
-  scene = press(edit app, "1w2d3d4d5d6d_____r_")
-  expect glyph_on(scene, at(12, 10)) == "Hk" and app.shown_day().troop.meerkats[0].at == at(12, 9)
-  expect scene.text().contains("A hawk chases Asha away! Asha sees a hawk and calls the alarm!")
+  danger = press(edit app, "1w2d3d4d5d6d_____r_")
+  expect glyph_on(danger, at(12, 10)) == "Hk" and app.shown_day().troop.meerkats[0].at == at(12, 9)
+  expect danger.text().contains("A hawk chases Asha away! Asha sees a hawk and calls the alarm!")
   after = press(edit app, "_").text()
   expect after.count("in a burrow") == 5 and not after.contains("Hk") and after.contains("Press r")
 }

@@ -1,6 +1,6 @@
 // The state of the interface, and what the player can do to it.
 import ./cell { Cell, all_cells }
-import ./day { Day, Scene }
+import ./day { Day, Danger }
 import ./meerkat { Job }
 import ./season { Season }
 import ./troop { Member, troop_size }
@@ -9,8 +9,8 @@ pub data App {
   season: Season,
   // This attempt at the season's latest day.
   day: Day,
-  // A fright that stays on the screen until the player has had a look at it.
-  scene: Scene? = none,
+  // What stays on the DANGER screen until the player has had a look at it.
+  danger: Danger? = none,
   cursor: Cell,
   picked: Member = 0,
   is_previewing: Bool = false,
@@ -45,8 +45,8 @@ pub fn App.retry_day(edit self) {
   self = App.at_dawn(@season)
 }
 
-// The tally waits until the player has seen the last turn's fright.
-pub fn App.is_evening(self) -> Bool { @day.is_over() and @scene is none }
+// The tally waits until the player has seen the last turn's DANGER screen.
+pub fn App.is_evening(self) -> Bool { @day.is_over() and @danger is none }
 
 pub fn App.is_mid_season(self) -> Bool {
   (@season.today() > 1 or @day.turns_played > 0) and not @season.is_over()
@@ -99,16 +99,16 @@ pub fn App.take_back(edit self) {
 
 pub fn App.end_turn(edit self) {
   @is_previewing = false
-  @scene = @day.end_turn()
+  @danger = @day.end_turn()
 }
 
 pub fn App.shown_day(self) -> read Day {
-  if @scene is some(scene) { scene.day } else { @day }
+  if @danger is some(danger) { danger.day } else { @day }
 }
 
 // The mounds that are watched from, at the moment that's on the screen.
 pub fn App.shown_posts(self) -> List<Cell> {
-  if @scene is some(scene) { scene.posts } else { @day.troop.posts() }
+  if @danger is some(danger) { danger.posts } else { @day.troop.posts() }
 }
 
 // The mounds that the map is shaded from. A preview shows what a sentry would see and reach from

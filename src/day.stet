@@ -51,15 +51,15 @@ pub fn Day.next(self, first: Ground, take planned: List<Raid>) -> Day {
 
 pub fn Day.is_over(self) -> Bool { @turns_played == turns_in_day }
 
-// The moment of an alarm or a chase, before anyone ran.
-pub data Scene {
+// What the DANGER screen shows: the moment of an alarm or a chase, before anyone ran.
+pub data Danger {
   day: Day,
   // The mounds that the alarm was decided from, even if a sentry has just been caught on one.
   posts: List<Cell>,
 }
 
 // Returns none if there was no alarm and no chase.
-pub fn Day.end_turn(edit self) -> Scene? {
+pub fn Day.end_turn(edit self) -> Danger? {
   require not @is_over()
 
   // A turn brings one meal's worth of food and hunger, whatever else happens in it.
@@ -131,11 +131,11 @@ pub fn Day.end_turn(edit self) -> Scene? {
 
   // The screen stops at that moment, keeps its shading, and shows the predators that were seen.
   claim if @has_alarm() { result is not none }
-  claim if result is some(scene) {
-    scene.day.troop == moment.troop
-      and scene.posts == (old @troop).posts()
-      and scene.day.announces_sightings_of(moment, old @troop)
-      and scene.day.shows_sightings_of(moment, old @troop)
+  claim if result is some(danger) {
+    danger.day.troop == moment.troop
+      and danger.posts == (old @troop).posts()
+      and danger.day.announces_sightings_of(moment, old @troop)
+      and danger.day.shows_sightings_of(moment, old @troop)
   }
 
   // Whoever is out and hears it runs for a burrow, and every nearer one is full. The rest stay out.
@@ -153,15 +153,16 @@ pub fn Day.end_turn(edit self) -> Scene? {
   planned = @troop
   @play_to_alarm()
   unalarmed = @troop
+  has_chase = @has_chase()
   callers = @sound_alarm(planned)
-  scene = if @news.is_empty() {
+  danger = if callers.is_empty() and not has_chase {
     none
   } else {
-    some(Scene { day: Day { ..self, troop: unalarmed }, posts: planned.posts() })
+    some(Danger { day: Day { ..self, troop: unalarmed }, posts: planned.posts() })
   }
 
   @play_from_alarm(callers)
-  scene
+  danger
 }
 
 // Those who heard the callers run, and then the next turn begins.
@@ -197,6 +198,7 @@ fn Day.play_from_alarm(edit self, callers: [Cell]) {
 
   @troop.dash(callers)
   @let_predators_go()
+  if @should_advise_return() { @news.push(:all_clear) }
   @turns_played += 1
   if not @is_over() {
     @let_predators_in()
@@ -284,13 +286,17 @@ fn Day.let_predators_go(edit self) {
   }
 
   @predators.retain(predator => predator.patience > 0)
-  has_given_up = @news.any(item => item is :gave_up(_))
-  has_caught = @news.any(item => item is :chased(_, _))
-  is_anyone_in_cover = @troop.meerkats.any(meerkat => meerkat.refuge() is not none)
-  if (has_given_up or (has_caught and is_anyone_in_cover)) and @seen_predators().is_empty() {
-    @news.push(:all_clear)
-  }
 }
+
+// Whether the news should advise r, once this turn's predators have gone.
+fn Day.should_advise_return(self) -> Bool {
+  has_given_up = @news.any(item => item is :gave_up(_))
+  is_anyone_in_cover = @troop.meerkats.any(meerkat => meerkat.refuge() is not none)
+  (has_given_up or (@has_chase() and is_anyone_in_cover)) and @seen_predators().is_empty()
+}
+
+// Whether anyone has been chased away in this turn.
+fn Day.has_chase(self) -> Bool { @news.any(item => item is :chased(_, _)) }
 
 fn Day.let_predators_in(edit self) {
   claim @has_alarms_of(old self)

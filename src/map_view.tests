@@ -105,8 +105,8 @@ test "a meerkat has a cry's mark for as long as the ?? would last" {
 
 test "a seen hawk and a seen jackal on one cell each get a letter" {
   var app = played(38368, "1w2d3d4d5d6d_____4w_5w_____________4w___")
-  scene = press(edit app, "")
-  expect scene.text().contains("DANGER!") and glyph_on(scene, at(11, 10)) == "JH"
+  danger = press(edit app, "")
+  expect danger.text().contains("DANGER!") and glyph_on(danger, at(11, 10)) == "JH"
   expect glyph_on(press(edit app, "_"), at(11, 10)) == "JH"
 }
 

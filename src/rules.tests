@@ -204,28 +204,28 @@ fn check_meal(before: Meerkat, after: Meerkat) {
   }
 }
 
-// `before` is when the turn was ended, `scene` is the moment of the fright, and `after` is when the
-// player next gives orders.
-fn check_fright(before: Day, scene: Day, after: Day) {
+// `before` is when the turn was ended, `danger` is what the DANGER screen shows, and `after` is
+// when the player next gives orders.
+fn check_danger(before: Day, danger: Day, after: Day) {
   ground = before.troop.ground
   posts = before.troop.posts()
   for index, was in before.predators {
     if was.mood is not :stalking { continue }
-    now = scene.predators[index]
+    now = danger.predators[index]
     var crossed = copy now.trail[was.trail.size..]
     if now.mood is :pounced { crossed.push(now.at) }
     expect crossed.all(cell => shade_at(ground, posts, cell) is :dark | :earshot_only)
   }
 
   callers = posts.filter(post => {
-    scene.predators.any(
+    danger.predators.any(
       predator => shade_at(ground, [post], predator.at) is :watched_only | :guarded
     )
   })
 
-  expect scene.news.any(item => item is :alarm(_, _)) == not callers.is_empty()
+  expect danger.news.any(item => item is :alarm(_, _)) == not callers.is_empty()
   for who in members {
-    was = scene.troop.meerkats[who]
+    was = danger.troop.meerkats[who]
     now = after.troop.meerkats[who]
     if was.state is not :out { continue }
     expect (now.state is not :out) == callers.any(post => distance_squared(post, was.at) <= 36)
@@ -278,9 +278,9 @@ fn play_to_dusk(edit day: Day, edit rng: Rng) -> Int {
     }
 
     before = day
-    if day.end_turn() is some(scene) {
-      check_fright(before, scene.day, day)
-      alarms += scene.day.news.count(item => item is :alarm(_, _))
+    if day.end_turn() is some(danger) {
+      check_danger(before, danger.day, day)
+      alarms += danger.day.news.count(item => item is :alarm(_, _))
     } else {
       // No predator stands on the ground that the player was shown as watched.
       posts = before.troop.posts()

@@ -9,7 +9,7 @@ fn play_out(edit app: App, orders: Str) -> List<(Int, News)> {
   var arrivals = List<(Int, News)>()
   while not app.is_evening() {
     _ = press(edit app, orders + "_")
-    if app.scene is not none { _ = press(edit app, "_") }
+    if app.danger is not none { _ = press(edit app, "_") }
     for item in app.day.news {
       if item is :arrived(_, _) { arrivals.push((app.day.turns_played, item)) }
     }

@@ -64,7 +64,7 @@ test "the shading stays true through a day of alarms" {
     planned = app.day.troop
     check_shading(app, planned)
     screen = press(edit app, "_")
-    if app.scene is none { continue }
+    if app.danger is none { continue }
     check_shading(app, planned)
     alarms += screen.text().count("calls the alarm")
     _ = press(edit app, "_")
@@ -82,8 +82,8 @@ test "a hawk raises the alarm on just the cells that the screen shades as watche
 
     // A stalker stays where it is if that's watched, and otherwise moves on.
     day.predators = [Predator.new(:hawk, cell)]
-    scene = day.end_turn()
-    is_seen_there = scene is some(moment)
+    danger = day.end_turn()
+    is_seen_there = danger is some(moment)
       and moment.day.predators[0].at == cell
       and moment.day.news == [:alarm(:asha, :hawk)]
     expect is_seen_there == (shade_on(screen, cell) is :watched_only | :guarded)
@@ -97,11 +97,11 @@ test "the DANGER screen keeps the shading and the warnings, whoever is caught" {
   caught = planned.meerkats[each(0..6)]
   app.day.predators = [Predator.new(:hawk, caught.at)]
   app.day.predators[0].be_spotted()
-  scene = press(edit app, "_")
-  expect planned.posts().size == 2 and scene.text().count("chased away") == 1
+  danger = press(edit app, "_")
+  expect planned.posts().size == 2 and danger.text().count("chased away") == 1
   check_shading(app, planned)
   for who, meerkat in planned.meerkats {
-    expect warnings_on(scene)[who]
+    expect warnings_on(danger)[who]
       == if meerkat == caught { "" } else { warnings_on(planning)[who] }
   }
 }

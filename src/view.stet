@@ -111,7 +111,7 @@ fn daytime(edit app: App, paint: Paint) {
     false
   })
 
-  if app.scene is none { planning_keys(edit app) } else { scene_keys(edit app) }
+  if app.danger is none { planning_keys(edit app) } else { danger_keys(edit app) }
 }
 
 fn status_line(app: App) {
@@ -125,7 +125,7 @@ fn status_line(app: App) {
     )
   } else {
     ui.label(
-      if app.scene is none { describe(app.day.troop, app.cursor) } else { "" },
+      if app.danger is none { describe(app.day.troop, app.cursor) } else { "" },
       style: Style { dim: true },
     )
   }
@@ -153,14 +153,14 @@ fn planning_keys(edit app: App) {
   order_keys(edit app)
 }
 
-fn scene_keys(edit app: App) {
+fn danger_keys(edit app: App) {
   ui.label(" DANGER! Press Space to see what happens next.", style: Style {
     color: :red,
     reverse: true,
     bold: true,
   })
 
-  if ui.is_pressed(:char(' ')) { app.scene = none }
+  if ui.is_pressed(:char(' ')) { app.danger = none }
 }
 
 // The sun crosses the top of the screen as the turns go by.

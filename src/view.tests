@@ -74,7 +74,7 @@ test "Esc closes the opening page, and the question that q asks" {
   expect app == played(3, "_")
 }
 
-test "q asks first while the last turn's fright is on the screen" {
+test "q asks first while the last turn's DANGER screen is up" {
   var app = app_on("6.A^")
   app.day.turns_played = 23
   app.day.predators = [Predator.new(:hawk, at(9, 0))]
@@ -137,8 +137,8 @@ test "through a season of random orders, every screen fits and marks each known 
   while not app.season.is_over() {
     if app.is_evening() {
       app.keep_day()
-    } else if app.scene is not none {
-      app.scene = none
+    } else if app.danger is not none {
+      app.danger = none
     } else {
       for who in 0..6 {
         near = at(rng.between(0, 25), rng.between(0, 15))

@@ -40,8 +40,8 @@ test "the list warns of a meerkat who is unwatched or out of earshot" {
 test "the list calls a digger exposed if a predator could pounce from the cell beside it" {
   var app = played(320, "hhj1w2d3d4d5d6d____")
   expect warnings_on(press(edit app, "")) == ["", "", "exposed", "", "exposed", "exposed"]
-  scene = press(edit app, "_")
-  expect app.shown_day().news == [:chased(:fig, :hawk)] and glyph_on(scene, at(5, 13)) == "Hk"
+  danger = press(edit app, "_")
+  expect app.shown_day().news == [:chased(:fig, :hawk)] and glyph_on(danger, at(5, 13)) == "Hk"
   expect app.day.troop.ground.terrain_at(at(5, 13)) is :scrub
 
   app = played(3, "1w2d3d4d5d6d_")
