@@ -30,6 +30,8 @@ pub fn Predator.new(species: Species, at: Cell) -> Predator {
 pub fn Predator.hunt(edit self, edit troop: Troop, posts: [Cell]) -> News? {
   claim troop.is_what_remains_of(old troop)
   claim result is none | some(:chased(_, _))
+  claim result is none
+    or any who in 0..troop_size { troop.meerkats[who] != (old troop).meerkats[who] }
 
   // The news names whoever was chased away, who was next to the predator.
   claim every who in 0..troop_size {
