@@ -9,18 +9,7 @@ fn Troop.work(edit self) {
   // Putting a meerkat back after this would undo its meal.
   proved require @memory is none
 
-  // Standing sentry costs food, unless there's none left to lose.
-  claim every who in 0..troop_size {
-    before = (old @meerkats)[who]
-    if before.is_sentry() { @meerkats[who].belly == max(before.belly - 2, 0) }
-  }
-
-  // Nobody but a digger gets any fuller.
-  claim every who in 0..troop_size {
-    before = (old @meerkats)[who]
-    before.is_digging() or @meerkats[who].belly <= before.belly
-  }
-
+  // A sentry goes hungry twice as fast as the rest, and nobody but a digger gets any fuller.
   claim every who in 0..troop_size { @is_one_meal_after(old self, who) }
 
   // Nobody moves or changes its job, and only the grubs change on the ground.

@@ -29,11 +29,12 @@ pub fn Predator.new(species: Species, at: Cell) -> Predator {
 // patience. `posts` are the mounds that are watched from in this turn.
 pub fn Predator.hunt(edit self, edit troop: Troop, posts: [Cell]) -> News? {
   claim troop.is_what_remains_of(old troop)
+
+  // The news names whoever was chased away, who was next to the predator, and tells of nothing
+  // else.
   claim result is none | some(:chased(_, _))
   claim result is none
     or any who in 0..troop_size { troop.meerkats[who] != (old troop).meerkats[who] }
-
-  // The news names whoever was chased away, who was next to the predator.
   claim every who in 0..troop_size {
     before = (old troop).meerkats[who]
     is_caught = troop.meerkats[who] != before
@@ -41,21 +42,8 @@ pub fn Predator.hunt(edit self, edit troop: Troop, posts: [Cell]) -> News? {
       and (not is_caught or @has_pounced_near(before.at))
   }
 
-  // Watched ground is safe from surprise: a stalker neither moves on from it nor pounces from it.
-  claim if old @mood is :stalking {
-    (old @trail).is_prefix_of(@trail) and every step in (old @trail).size..@trail.size {
-      not sight.is_watched(troop.ground, posts, @trail[step])
-    }
-  }
-
-  claim if old @mood is :stalking and result is not none {
-    not sight.is_watched(troop.ground, posts, @at)
-  }
-
-  // It moves a cell at a time, so its trail is all the ground that it has crossed.
-  claim @trail.size <= (old @trail).size + (old self).speed()
-  claim is_walk(old @at, @trail[(old @trail).size..], @at)
-
+  // Seen or not, it moves a cell at a time, and watched ground is safe from surprise.
+  claim @has_walked_from(old self)
   claim @has_crept_from(old self, troop.ground, posts)
 
   @patience -= 1
@@ -86,13 +74,19 @@ pub spec fn Predator.has_pounced_near(self, cell: Cell) -> Bool {
 // ground that's watched from `posts` nor pounced from it.
 pub spec fn Predator.has_crept_from(self, was: Predator, ground: Ground, posts: [Cell]) -> Bool {
   if was.mood is :stalking {
-    was.trail.size <= @trail.size <= was.trail.size + was.speed()
-      and is_walk(was.at, @trail[was.trail.size..], @at)
+    @has_walked_from(was)
       and (every step in was.trail.size..@trail.size {
         not sight.is_watched(ground, posts, @trail[step])
       })
       and (@mood is :stalking or not sight.is_watched(ground, posts, @at))
   }
+}
+
+// It has gone a cell at a time for one turn, so its trail is all the ground that it has crossed.
+spec fn Predator.has_walked_from(self, was: Predator) -> Bool {
+  was.trail.is_prefix_of(@trail)
+    and @trail.size <= was.trail.size + was.speed()
+    and is_walk(was.at, @trail[was.trail.size..], @at)
 }
 
 // Each of the cells that were `left` touches the next, all the way from `from` to `to`.
