@@ -65,7 +65,7 @@ pub fn App.pick_next(edit self, step: Int) { @pick((@picked + step).floor_mod(tr
 pub fn App.give_order(edit self, job: Job) {
   @is_previewing = false
   @day.troop.give_order(@picked, job, @cursor) catch refusal {
-    @notice = "{@day.troop.meerkats[@picked].name.title} {refusal.reason}."
+    @notice = "{@day.troop.meerkats[@picked].name.title} {refusal.reason()}."
   }
 }
 
@@ -89,8 +89,8 @@ pub fn App.take_back(edit self) {
 
   @is_previewing = false
   name = @day.troop.meerkats[@picked].name.title
-  @day.troop.take_back(@picked) catch obstacle {
-    @notice = "{name} {obstacle.reason()}."
+  @day.troop.take_back(@picked) catch refusal {
+    @notice = "{name} {refusal.reason()}."
     return
   }
 

@@ -1,12 +1,6 @@
 // Giving a meerkat a job, and walking it there.
 part of troop
 
-pub table Refusal | reason: Str {
-  no_place        | "can't find a free place for that"
-  too_hungry      | "is too hungry to stand sentry"
-  chased_away     | "was chased away, and won't be back today"
-}
-
 // Sends a meerkat to the nearest place to `near` that suits the job, so the player needn't aim.
 pub fn Troop.give_order(edit self, who: Member, job: Job, near: Cell) {
   claim if fails { self == old self }

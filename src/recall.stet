@@ -1,24 +1,6 @@
 // Taking back what this turn's orders have done to a meerkat.
 part of troop
 
-// Why a meerkat wasn't put back.
-pub type Obstacle =
-  | nothing_to_take_back
-  | cell_taken(Name)
-  | grubs_promised(Name)
-  | place_promised(Name)
-  | burrow_full
-
-pub fn Obstacle.reason(self) -> Text {
-  match self {
-    :nothing_to_take_back => "has nothing to take back"
-    :cell_taken(other) => "can't go back, as {other.title} has taken that cell"
-    :grubs_promised(other) => "can't go back, as {other.title} has been sent to those grubs"
-    :place_promised(other) => "can't go back, as {other.title} has been sent to that place"
-    :burrow_full => "can't go back, as that burrow has no room left"
-  }
-}
-
 // All that u needs to know of this turn.
 data TurnMemory {
   // The meerkats as the player found them.
@@ -124,9 +106,9 @@ pub fn Troop.take_back(edit self, who: Member) {
       }
   }
 
-  was = @found(who) else fail Obstacle.nothing_to_take_back
-  if not @has_changed_from(who, was) { fail Obstacle.nothing_to_take_back }
-  if @obstacle_to(who, was) is some(obstacle) { fail obstacle }
+  was = @found(who) else fail Refusal.nothing_to_take_back
+  if not @has_changed_from(who, was) { fail Refusal.nothing_to_take_back }
+  if @refusal_to_put_back(who, was) is some(refusal) { fail refusal }
 
   // Nothing can be in the old sentry's way but the newcomer.
   for sentry in 0..troop_size {
@@ -196,7 +178,7 @@ fn is_overtaken(rival: Order, first: Order, repeated: Order) -> Bool {
 }
 
 // A sentry who is going back too isn't in the way.
-fn Troop.obstacle_to(self, who: Member, was: Meerkat) -> Obstacle? {
+fn Troop.refusal_to_put_back(self, who: Member, was: Meerkat) -> Refusal? {
   proved require @found(who) == some(was)
 
   claim (result is not none)

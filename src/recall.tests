@@ -19,10 +19,10 @@ fn found_at_work(picture: Str, first: Job, second: Job) -> Troop {
   troop
 }
 
-fn check_refused(troop: Troop, who: Member, expected: Obstacle) {
+fn check_refused(troop: Troop, who: Member, expected: Refusal) {
   var after = copy troop
-  after.take_back(who) catch obstacle {
-    expect obstacle == expected and after == troop
+  after.take_back(who) catch refusal {
+    expect refusal == expected and after == troop
     return
   }
 
@@ -173,15 +173,15 @@ test "u is refused while another is on the way to the meerkat's grubs or its pla
 }
 
 test "a meerkat can't go back to a job that another has been sent to, even from a burrow" {
-  (job, obstacle) =
-    each((Job.dig, Obstacle.grubs_promised(:bongo)), (Job.wait, Obstacle.place_promised(:bongo)))
+  (job, refusal) =
+    each((Job.dig, Refusal.grubs_promised(:bongo)), (Job.wait, Refusal.place_promised(:bongo)))
   var troop = found_at_work("6A:........B", job, :wait)
   place = troop.meerkats[0].at
   if each(false, true) { troop.bolt(0) }
   _ = troop.begin_turn()
   troop.give_order(0, :wait, at(0, 2))
   troop.give_order(1, job, place)
-  check_refused(troop, 0, obstacle)
+  check_refused(troop, 0, refusal)
 }
 
 test "u is refused while the meerkat's burrow is full" {

@@ -91,8 +91,8 @@ fn check_take_back(edit troop: Troop, turn: TurnSoFar, who: Member) -> List<Memb
 
   for one in going { wanted[one] = found[one] }
   looks_the_same = without_number(before.meerkats[who]) == without_number(found[who])
-  troop.take_back(who) catch obstacle {
-    expect troop == before and (obstacle is :nothing_to_take_back) == looks_the_same
+  troop.take_back(who) catch refusal {
+    expect troop == before and (refusal is :nothing_to_take_back) == looks_the_same
     expect looks_the_same or not has_room_for_all(troop.ground, wanted)
     return []
   }

@@ -3,8 +3,9 @@ part orders, meals, refuge, recall, night, proofs/shelter, proofs/running
 
 import ./cell { Cell, all_cells }
 import ./ground { Ground }
-import ./meerkat { Job, Meerkat, Name, Order }
+import ./meerkat { Job, Meerkat, Order }
 import ./news { News }
+import ./refusal { Refusal }
 import ./sight
 
 pub const troop_size = 6
