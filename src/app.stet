@@ -62,24 +62,24 @@ pub fn App.pick(edit self, who: Member) { @picked = who }
 
 pub fn App.pick_next(edit self, step: Int) { @pick((@picked + step).floor_mod(troop_size)) }
 
-pub fn App.give_order(edit self, job: Job) {
+// All that the player can do to the day itself.
+pub type Command = order(Job) | bolt | resume_work | take_back | end_turn
+
+// Any command ends a preview, even one that's refused, so that the player sees what came of it.
+pub fn App.carry_out(edit self, command: Command) {
   @is_previewing = false
-  @day.troop.give_order(@picked, job, @cursor) catch refusal {
-    @notice = "{@day.troop.meerkats[@picked].name.title} {refusal.reason()}."
+  match command {
+    :order(job) => @day.troop.give_order(@picked, job, @cursor) catch refusal {
+      @notify(refusal.reason())
+    }
+    :bolt => @day.troop.bolt(@picked)
+    :resume_work => @day.troop.resume_work()
+    :take_back => @take_back()
+    :end_turn => @danger = @day.end_turn()
   }
 }
 
-pub fn App.bolt(edit self) {
-  @is_previewing = false
-  @day.troop.bolt(@picked)
-}
-
-pub fn App.resume_work(edit self) {
-  @is_previewing = false
-  @day.troop.resume_work()
-}
-
-pub fn App.take_back(edit self) {
+fn App.take_back(edit self) {
   // It costs nothing, and only the meerkats' places and jobs can change.
   claim @season == old @season and @day == Day { ..old @day, troop: @day.troop }
   claim @day.troop.ground == old @day.troop.ground
@@ -87,19 +87,17 @@ pub fn App.take_back(edit self) {
     @day.troop.meerkats[who].has_fared_as((old @day.troop.meerkats)[who])
   }
 
-  @is_previewing = false
-  name = @day.troop.meerkats[@picked].name.title
   @day.troop.take_back(@picked) catch refusal {
-    @notice = "{name} {refusal.reason()}."
+    @notify(refusal.reason())
     return
   }
 
-  @notice = "{name} is back as the turn began."
+  @notify("is back as the turn began")
 }
 
-pub fn App.end_turn(edit self) {
-  @is_previewing = false
-  @danger = @day.end_turn()
+// Says something of the picked meerkat, on the line under the map.
+fn App.notify(edit self, words: Str) {
+  @notice = "{@day.troop.meerkats[@picked].name.title} {words}."
 }
 
 pub fn App.shown_day(self) -> read Day {

@@ -149,8 +149,36 @@ fn planning_keys(edit app: App) {
     ("q", "quit"),
   ])
   if ui.is_pressed(:char('?')) { app.is_reading_help = true }
+  if ui.is_pressed(:char('v')) { app.is_previewing = not app.is_previewing }
   cursor_keys(edit app)
-  order_keys(edit app)
+  pick_keys(edit app)
+  command_keys(edit app)
+}
+
+fn cursor_keys(edit app: App) {
+  if ui.is_pressed(:left) or ui.is_pressed(:char('h')) { app.move_cursor(-1, 0) }
+  if ui.is_pressed(:down) or ui.is_pressed(:char('j')) { app.move_cursor(0, 1) }
+  if ui.is_pressed(:up) or ui.is_pressed(:char('k')) { app.move_cursor(0, -1) }
+  if ui.is_pressed(:right) or ui.is_pressed(:char('l')) { app.move_cursor(1, 0) }
+}
+
+fn pick_keys(edit app: App) {
+  for who, digit in "123456".bytes {
+    if ui.is_pressed(:char(Char(digit))) { app.pick(who) }
+  }
+
+  if ui.is_pressed(:tab) { app.pick_next(1) }
+  if ui.is_pressed(:tab, mods: :shift) { app.pick_next(-1) }
+}
+
+fn command_keys(edit app: App) {
+  if ui.is_pressed(:char('d')) { app.carry_out(:order(:dig)) }
+  if ui.is_pressed(:char('w')) { app.carry_out(:order(:watch)) }
+  if ui.is_pressed(:char('m')) { app.carry_out(:order(:wait)) }
+  if ui.is_pressed(:char('b')) { app.carry_out(:bolt) }
+  if ui.is_pressed(:char('r')) { app.carry_out(:resume_work) }
+  if ui.is_pressed(:char('u')) { app.carry_out(:take_back) }
+  if ui.is_pressed(:char(' ')) { app.carry_out(:end_turn) }
 }
 
 fn danger_keys(edit app: App) {
@@ -192,28 +220,4 @@ fn key_line(keys: [(Str, Str)]) {
   }
 
   ui.styled_text(runs, wraps: false)
-}
-
-fn order_keys(edit app: App) {
-  for who, digit in "123456".bytes {
-    if ui.is_pressed(:char(Char(digit))) { app.pick(who) }
-  }
-
-  if ui.is_pressed(:tab) { app.pick_next(1) }
-  if ui.is_pressed(:tab, mods: :shift) { app.pick_next(-1) }
-  if ui.is_pressed(:char('d')) { app.give_order(:dig) }
-  if ui.is_pressed(:char('w')) { app.give_order(:watch) }
-  if ui.is_pressed(:char('m')) { app.give_order(:wait) }
-  if ui.is_pressed(:char('b')) { app.bolt() }
-  if ui.is_pressed(:char('r')) { app.resume_work() }
-  if ui.is_pressed(:char('u')) { app.take_back() }
-  if ui.is_pressed(:char(' ')) { app.end_turn() }
-}
-
-fn cursor_keys(edit app: App) {
-  if ui.is_pressed(:left) or ui.is_pressed(:char('h')) { app.move_cursor(-1, 0) }
-  if ui.is_pressed(:down) or ui.is_pressed(:char('j')) { app.move_cursor(0, 1) }
-  if ui.is_pressed(:up) or ui.is_pressed(:char('k')) { app.move_cursor(0, -1) }
-  if ui.is_pressed(:right) or ui.is_pressed(:char('l')) { app.move_cursor(1, 0) }
-  if ui.is_pressed(:char('v')) { app.is_previewing = not app.is_previewing }
 }

@@ -146,7 +146,7 @@ test "through a season of random orders, every screen fits and marks each known 
         app.day.troop.give_order(who, if who < sentries { :watch } else { :dig }, near) catch _ {}
       }
 
-      app.end_turn()
+      app.carry_out(:end_turn)
     }
 
     screen = press(edit app, "")

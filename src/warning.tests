@@ -21,7 +21,7 @@ fn spread_out(number: u32) -> App {
     app.day.troop.give_order(who, if who < sentries { :watch } else { :wait }, near)
   }
 
-  for _ in 0..3 { app.end_turn() }
+  for _ in 0..3 { app.carry_out(:end_turn) }
   app
 }
 
