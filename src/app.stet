@@ -1,21 +1,30 @@
 // The state of the interface, and what the player can do to it.
 import ./cell { Cell, all_cells }
-import ./day { Day, Danger }
+import ./day { Danger, Day }
 import ./meerkat { Job }
 import ./season { Season }
 import ./troop { Member, troop_size }
+
+// What fills the screen, under the top line.
+pub type Page =
+  | help
+  | planning
+  // This stays up until the player has had a look, even after the day's last turn.
+  | danger(Danger)
+  // All of the news. It keeps the DANGER screen, if that's where it was opened from.
+  | news(Danger?)
+  | evening_tally
+  | season_tally
 
 pub data App {
   season: Season,
   // This attempt at the season's latest day.
   day: Day,
-  // What stays on the DANGER screen until the player has had a look at it.
-  danger: Danger? = none,
+  page: Page = :planning,
   cursor: Cell,
   picked: Member = 0,
   is_previewing: Bool = false,
-  is_reading_help: Bool = false,
-  is_reading_news: Bool = false,
+  // The question is asked over whichever page is up.
   is_confirming_quit: Bool = false,
   // Why the last order couldn't be carried out, or what came of taking one back.
   notice: Text = "",
@@ -35,7 +44,7 @@ pub fn App.keep_day(edit self) {
   claim @season.is_over() or @day == @season.dawn
 
   @season.keep(@day)
-  if not @season.is_over() { self = App.at_dawn(@season) }
+  if @season.is_over() { @page = :season_tally } else { self = App.at_dawn(@season) }
 }
 
 pub fn App.retry_day(edit self) {
@@ -45,8 +54,16 @@ pub fn App.retry_day(edit self) {
   self = App.at_dawn(@season)
 }
 
-// The tally waits until the player has seen the last turn's DANGER screen.
-pub fn App.is_evening(self) -> Bool { @day.is_over() and @danger is none }
+pub fn App.open_news(edit self) { @page = :news(@shown_danger()) }
+
+pub fn App.close_page(edit self) {
+  @page = if @page is :news(some(danger)) { :danger(copy danger) } else { @next_page() }
+}
+
+// Where play goes on, when there's no DANGER screen left to look at.
+fn App.next_page(self) -> Page {
+  if @day.is_over() { :evening_tally } else { :planning }
+}
 
 pub fn App.is_mid_season(self) -> Bool {
   (@season.today() > 1 or @day.turns_played > 0) and not @season.is_over()
@@ -75,7 +92,9 @@ pub fn App.carry_out(edit self, command: Command) {
     :bolt => @day.troop.bolt(@picked)
     :resume_work => @day.troop.resume_work()
     :take_back => @take_back()
-    :end_turn => @danger = @day.end_turn()
+    :end_turn => {
+      @page = if @day.end_turn() is some(danger) { :danger(danger) } else { @next_page() }
+    }
   }
 }
 
@@ -100,13 +119,20 @@ fn App.notify(edit self, words: Str) {
   @notice = "{@day.troop.meerkats[@picked].name.title} {words}."
 }
 
+fn App.shown_danger(self) -> read Danger? {
+  match @page {
+    :danger(danger) | :news(some(danger)) => danger
+    :help | :planning | :news(none) | :evening_tally | :season_tally => none
+  }
+}
+
 pub fn App.shown_day(self) -> read Day {
-  if @danger is some(danger) { danger.day } else { @day }
+  if @shown_danger() is some(danger) { danger.day } else { @day }
 }
 
 // The mounds that are watched from, at the moment that's on the screen.
 pub fn App.shown_posts(self) -> List<Cell> {
-  if @danger is some(danger) { danger.posts } else { @day.troop.posts() }
+  if @shown_danger() is some(danger) { danger.posts } else { @day.troop.posts() }
 }
 
 // The mounds that the map is shaded from. A preview shows what a sentry would see and reach from

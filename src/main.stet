@@ -44,7 +44,7 @@ fn run_on_screen(edit app: App) -> ui.Ending {
 fn main() -> u8 {
   options = cli.read<Options>("sentry") catch e { return cli.report(e) }
   var app = App.new(options.season_number else u32(Random.below(random_seasons)))
-  app.is_reading_help = true
+  app.page = :help
   ending = run_on_screen(edit app) catch e {
     return io.report(1, "sentry: can't use the terminal: {e}")
   }

@@ -33,7 +33,7 @@ pub fn draw_map(edit frame: Frame, app: App, paint: Paint) {
     var floor = floor_tile(day, picked, cell, occupants)
     floor.style = shaded(floor.style, shade_at(day.troop.ground, posts, cell), paint)
     var tile = animal_tile(day.troop, picked, occupants) else floor
-    if cell == app.cursor and app.danger is none {
+    if cell == app.cursor and app.page is :planning {
       match paint {
         :colors => tile = under_cursor(tile)
         :styles => frame.cursor = (2 * cell.x, cell.y)

@@ -172,7 +172,7 @@ test "any turn's news can all be read, once, with predators first and names in o
   news = random_news(seed)
   app.day.news = news
   app.day.predators = [Predator.new(:hawk, at(0, 0))]
-  if each(false, true) { app.danger = Danger { day: app.day, posts: [] } }
+  if each(false, true) { app.page = :danger(Danger { day: app.day, posts: [] }) }
   told = read_news(edit app)
   expect Set.of(told).size == told.size
   for item in news {
@@ -217,7 +217,7 @@ test "Enter only opens news that doesn't fit, and reading it changes nothing" {
     :too_hungry(:cleo),
     :out_of_grubs(:fig),
   ]
-  if each(false, true) { app.danger = Danger { day: app.day, posts: [] } }
+  if each(false, true) { app.page = :danger(Danger { day: app.day, posts: [] }) }
   before = app
   expect news_on(press(edit app, "")).ends_with("! Press Enter to read the rest.")
   expect news_on(press(edit app, "", size: (80, 40))).ends_with("needs a new order.")

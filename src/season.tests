@@ -7,9 +7,9 @@ import ./screens { bellies, east, home, names, places, played, press, row_of, se
 // Plays to the evening tally, typing `orders` in every turn. Returns the predators that came in.
 fn play_out(edit app: App, orders: Str) -> List<(Int, News)> {
   var arrivals = List<(Int, News)>()
-  while not app.is_evening() {
+  while app.page is not :evening_tally {
     _ = press(edit app, orders + "_")
-    if app.danger is not none { _ = press(edit app, "_") }
+    if app.page is :danger(_) { _ = press(edit app, "_") }
     for item in app.day.news {
       if item is :arrived(_, _) { arrivals.push((app.day.turns_played, item)) }
     }

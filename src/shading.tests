@@ -64,7 +64,7 @@ test "the shading stays true through a day of alarms" {
     planned = app.day.troop
     check_shading(app, planned)
     screen = press(edit app, "_")
-    if app.danger is none { continue }
+    if app.page is not :danger(_) { continue }
     check_shading(app, planned)
     alarms += screen.text().count("calls the alarm")
     _ = press(edit app, "_")

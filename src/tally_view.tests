@@ -78,6 +78,7 @@ test "however many are fed, only an evening with a day to come speaks of tomorro
   var app = app_on("6")
   for day in 1..=5 {
     app.day = dusk
+    app.page = :evening_tally
     screen = press(edit app, "").text()
     expect screen.contains("Evening tally") and screen.contains("tomorrow") == (is_lean and day < 5)
     _ = press(edit app, "n")
@@ -125,6 +126,7 @@ test "the longest row of the season's tally fits" {
   played.troop.chase_away(0)
   var app = app_on("6")
   for _ in 1..=5 { app.season.keep(played) }
+  app.page = :season_tally
   asha = played.troop.meerkats[0]
   expect row_of(press(edit app, "").text(), "Asha")
     == "Asha {"chased away ".repeat(5)}{5 * asha.grubs_eaten} {5 * asha.turns_watched}"

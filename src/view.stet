@@ -46,16 +46,13 @@ fn quit_dialog(edit app: App) {
 
 fn page(edit app: App, paint: Paint) {
   header(app)
-  if app.is_reading_help {
-    help(edit app)
-  } else if app.is_reading_news {
-    whole_news(edit app)
-  } else if app.season.is_over() {
-    season_end(edit app)
-  } else if app.is_evening() {
-    evening(edit app)
-  } else {
-    daytime(edit app, paint)
+  match app.page {
+    :help => help(edit app)
+    :planning => planning(edit app, paint)
+    :danger(_) => danger(edit app, paint)
+    :news(_) => whole_news(edit app)
+    :evening_tally => evening(edit app)
+    :season_tally => season_end(edit app)
   }
 }
 
@@ -63,7 +60,7 @@ fn help(edit app: App) {
   help_page()
   key_line([("space", "play"), ("q", "quit")])
   if ui.is_pressed(:char(' ')) or ui.is_pressed(:char('?')) or ui.is_pressed(:escape) {
-    app.is_reading_help = false
+    app.close_page()
   }
 }
 
@@ -71,7 +68,7 @@ fn whole_news(edit app: App) {
   news_page(app.shown_day())
   key_line([("enter", "back to the map"), ("q", "quit")])
   if ui.is_pressed(:enter) or ui.is_pressed(:char(' ')) or ui.is_pressed(:escape) {
-    app.is_reading_news = false
+    app.close_page()
   }
 }
 
@@ -90,6 +87,7 @@ fn season_end(edit app: App) {
   if ui.is_pressed(:char('a')) { app = App.new(app.season.number) }
 }
 
+// What the planning page and the DANGER screen both show, above their own keys.
 fn daytime(edit app: App, paint: Paint) {
   ui.row(height: :fixed(map_height), gap: 1, () => {
     ui.canvas(width: :fixed(map_columns), (edit frame) => draw_map(edit frame, app, paint))
@@ -102,7 +100,7 @@ fn daytime(edit app: App, paint: Paint) {
   status_line(app)
   ui.with_size((columns, rows) => {
     has_more = news_report(app.shown_day(), columns, rows)
-    if has_more and ui.is_pressed(:enter) { app.is_reading_news = true }
+    if has_more and ui.is_pressed(:enter) { app.open_news() }
   })
 
   // A notice lasts until the next key.
@@ -110,8 +108,6 @@ fn daytime(edit app: App, paint: Paint) {
     app.notice.clear()
     false
   })
-
-  if app.danger is none { planning_keys(edit app) } else { danger_keys(edit app) }
 }
 
 fn status_line(app: App) {
@@ -125,13 +121,14 @@ fn status_line(app: App) {
     )
   } else {
     ui.label(
-      if app.danger is none { describe(app.day.troop, app.cursor) } else { "" },
+      if app.page is :planning { describe(app.day.troop, app.cursor) } else { "" },
       style: Style { dim: true },
     )
   }
 }
 
-fn planning_keys(edit app: App) {
+fn planning(edit app: App, paint: Paint) {
+  daytime(edit app, paint)
   key_line([
     ("1-6", "pick"),
     ("arrows", "aim"),
@@ -148,7 +145,7 @@ fn planning_keys(edit app: App) {
     ("?", "help"),
     ("q", "quit"),
   ])
-  if ui.is_pressed(:char('?')) { app.is_reading_help = true }
+  if ui.is_pressed(:char('?')) { app.page = :help }
   if ui.is_pressed(:char('v')) { app.is_previewing = not app.is_previewing }
   cursor_keys(edit app)
   pick_keys(edit app)
@@ -181,14 +178,15 @@ fn command_keys(edit app: App) {
   if ui.is_pressed(:char(' ')) { app.carry_out(:end_turn) }
 }
 
-fn danger_keys(edit app: App) {
+fn danger(edit app: App, paint: Paint) {
+  daytime(edit app, paint)
   ui.label(" DANGER! Press Space to see what happens next.", style: Style {
     color: :red,
     reverse: true,
     bold: true,
   })
 
-  if ui.is_pressed(:char(' ')) { app.danger = none }
+  if ui.is_pressed(:char(' ')) { app.close_page() }
 }
 
 // The sun crosses the top of the screen as the turns go by.

@@ -66,7 +66,7 @@ test "q asks first once the day is under way" {
 
 test "Esc closes the opening page, and the question that q asks" {
   var app = App.new(3)
-  app.is_reading_help = true
+  app.page = :help
   expect not press(edit app, "\x1b").text().contains("How to play")
   expect press(edit app, "_q").text().contains("Give up this season?")
   screen = press(edit app, "\x1b").text()
@@ -135,10 +135,10 @@ test "through a season of random orders, every screen fits and marks each known 
   var app = App.new(number), rng = random.stream(number, 1)
   sentries = rng.between(1, 6)
   while not app.season.is_over() {
-    if app.is_evening() {
+    if app.page is :evening_tally {
       app.keep_day()
-    } else if app.danger is not none {
-      app.danger = none
+    } else if app.page is :danger(_) {
+      app.close_page()
     } else {
       for who in 0..6 {
         near = at(rng.between(0, 25), rng.between(0, 15))
@@ -151,7 +151,7 @@ test "through a season of random orders, every screen fits and marks each known 
 
     screen = press(edit app, "")
     expect not screen.text().contains("…")
-    if app.is_evening() or app.season.is_over() { continue }
+    if app.page is :evening_tally or app.season.is_over() { continue }
     for predator in app.shown_day().predators {
       if predator.fresh_cry() is some(cell) {
         expect glyph_on(screen, cell) is "??" | "!!" or glyph_on(screen, cell).ends_with("*")
