@@ -23,9 +23,9 @@ fn Troop.relieved_by(self, sentry: Member) -> Member? { (try @memory).relieved_b
 
 // A u would go back to just how things are now.
 pub spec fn Troop.has_nothing_to_take_back(self) -> Bool {
-  @memory is some(memory)
-    and memory.found == @meerkats
-    and every who in 0..troop_size { memory.relieved_by[who] is none }
+  every who in 0..troop_size {
+    @relieved_by(who) is none and (@is_as_found(who) or @meerkats[who].state is :chased_away)
+  }
 }
 
 // This goes by how a whole order ends, since one `r` can change a mound's guard twice.

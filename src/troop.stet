@@ -103,7 +103,9 @@ pub type Troop {
     }
   }
   // No order, and no taking one back, changes how they were found.
-  claim every method except [begin_turn, play_turn] { @memory?.found == (old @memory)?.found }
+  claim every method except [begin_turn, play_turn, chase_away] {
+    every who in 0..troop_size { @found(who) == (old self).found(who) }
+  }
   // Every order has to bring the memory of reliefs up to date, which `finish_order` does.
   claim every pub method except [scatter] {
     if (old self).remembers_no_stale_relief() { @remembers_no_stale_relief() }
