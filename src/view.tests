@@ -4,6 +4,8 @@ import ./pictures { at }
 import ./predator { Predator }
 import ./screens { app_on, glyph_on, played, press, render }
 
+const readme: [u8] = embed "../README.md"
+
 // Tries q on a copy of the app, to see whether it quits without asking.
 fn quits_at_once(app: App) -> Bool {
   var draft = copy app, session = ui.Session.new((80, 24))
@@ -53,6 +55,13 @@ test "a window that's too small says so, and takes no orders" {
   var app = App.new(1)
   expect press(edit app, "d_", size: each((79, 24), (80, 23))).text().contains("needs a window")
   expect app == App.new(1)
+}
+
+test "the README's first turn leaves the screen that it shows" {
+  var app = App.new(3)
+  app.page = :help
+  screen = press(edit app, "_1w2d3d4d5d6d_").text()
+  expect readme.contains("```text\n{screen.trim_end()}\n```")
 }
 
 // Quitting.
